@@ -1,0 +1,16 @@
+# Notes
+
+## Open questions about the spec
+- **What is the store's API?** The spec gives none, so this program defines one. Overrides are written one at a time, and every write names the revision of the scene that it was planned for.
+- **Is a parent, such as `windows`, a platform in its own right?** We say yes. Approving all of its cards doesn't change it, and approving it doesn't change its cards.
+- **May a platform with no reference gain one when its parent is approved?** We say no, since it's outside the approval. It gets an override that says "no reference".
+- **What is the tolerance?** The user gives it, since it has to agree with their tests. By default, pictures have to be equal.
+- **What is a plain grid of pixels?** We read PPM files with 8 bits a channel, and no alpha.
+
+## Rules that must always hold
+1. If my platform isn't in the approval, it resolves to exactly the same pixels after every write.
+2. Each platform that I approve ends with a reference within tolerance of its own picture.
+3. An image is never deleted while anything refers to it, and nothing refers to an image that isn't there yet.
+4. If a colleague changes one of my platforms while I'm approving it, I'm told, and their reference isn't overwritten.
+5. If my run is cut short, each of my platforms has its old reference or its new one, and running it again finishes the job.
+6. A dry run changes nothing.
