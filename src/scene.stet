@@ -1,0 +1,43 @@
+// What the store holds for one test scene, at one revision.
+import ./picture { ImageId }
+import ./tree { Override, Platform, Reference, Tree }
+
+pub type Revision = Int where it >= 0
+
+pub type Scene {
+  pub readonly revision: Revision,
+  pub readonly tree: Tree,
+  pub readonly overrides: List<Override>,
+  pub readonly images: Set<ImageId>,
+}
+  claim @overrides.size == @tree.size()
+
+  // Nothing refers to an image that isn't there.
+  claim every override in @overrides {
+    if override is :own(some(id)) { @images.has(id) }
+  }
+
+// Returns none if an override refers to an image that isn't there.
+pub fn checked(
+  revision: Revision,
+  tree: Tree,
+  overrides: [Override],
+  images: Set<ImageId>,
+) -> Scene? {
+  require overrides.size == tree.size()
+
+  if overrides.any(override => override is :own(some(id)) and not images.has(id)) { return none }
+  Scene { revision, tree, overrides, images }
+}
+
+pub fn Scene.references(self) -> List<Reference> { @tree.references(@overrides) }
+
+pub fn Scene.refers_to(self, id: ImageId) -> Bool { @overrides.has(:own(id)) }
+
+test "a scene can't refer to a missing image" {
+  root = tree.from_parents(Map.of_pairs([("all", none)])) else panic("it's a tree")
+  id: ImageId = "a".repeat(64)
+  expect checked(0, root, [:own(id)], Set.of([id]))?.refers_to(id) == true
+  expect checked(0, root, [:own(none)], Set.of([id]))?.refers_to(id) == false
+  expect checked(0, root, [:own(id)], Set()) is none
+}

@@ -1,0 +1,73 @@
+// The tree of platforms and graphics cards, and how references are inherited down it.
+import ./picture { ImageId }
+
+// A position in a Tree. It means nothing in another Tree, so match those by name.
+pub type Platform = Size
+
+// What a platform's tests compare with. In a new scene, that's none.
+pub type Reference = ImageId?
+
+// `own(none)` stops a platform from inheriting, and leaves it with no reference.
+pub type Override = inherit | own(Reference)
+
+pub data Node { name: Text, parent: Platform? }
+
+pub type Tree { pub readonly nodes: List<Node> }
+  // Parents come before their children, so there are no cycles.
+  claim every platform, node in @nodes {
+    if node.parent is some(parent) { parent < platform }
+  }
+
+// Takes each platform's name and its parent's. Returns none if a parent is unknown, or if a
+// platform is its own ancestor.
+pub fn from_parents(parents: Map<Text, Text?>) -> Tree? {
+  children = parents.keys().sorted().group_by(name => parents[name])
+  var nodes = List<Node>()
+  for name in children.get(none) else [] { nodes.push(Node { name, parent: none }) }
+
+  var parent: Platform = 0
+  while parent < nodes.size {
+    for name in children.get(nodes[parent].name) else [] { nodes.push(Node { name, parent }) }
+    parent += 1
+  }
+
+  if nodes.size == parents.size { Tree { nodes } } else { none }
+}
+
+pub fn Tree.size(self) -> Size { @nodes.size }
+
+pub fn Tree.find(self, name: Str) -> Platform? { @nodes.find_where(node => node.name == name) }
+
+// The rule of inheritance: a platform has the reference of the nearest override at or above it.
+pub spec fn resolve(tree: Tree, overrides: [Override], platform: Int) -> Reference {
+  decreases platform
+
+  if not (0 <= platform < min(tree.nodes.size, overrides.size)) { return none }
+  if overrides[platform] is :own(reference) { return reference }
+  parent = try tree.nodes[platform].parent
+  resolve(tree, overrides, parent)
+}
+
+// Returns every platform's reference.
+pub fn Tree.references(self, overrides: [Override]) -> List<Reference> {
+  require overrides.size == @size()
+  claim result.size == @size()
+  claim every platform, reference in result { reference == resolve(self, overrides, platform) }
+
+  var references = List<Reference>()
+  for platform, override in overrides {
+    reference = match override {
+      :own(own) => own
+      :inherit => @inherited(references, platform)
+    }
+
+    references.push(reference)
+  }
+
+  references
+}
+
+// Returns what a platform would have without an override, given the references of those before it.
+pub fn Tree.inherited(self, references: [Reference], platform: Platform) -> Reference {
+  references[try @nodes[platform].parent]
+}
