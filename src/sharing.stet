@@ -1,0 +1,69 @@
+// Decides which reference each platform ends with, and so which platforms share an image.
+import ./picture { ImageId }
+import ./scene { Scene }
+import ./tree { Platform, Reference, resolve }
+
+// The images that are within tolerance of a platform's approved picture, closest first. There's
+// always one, which is the picture itself.
+pub type Matches = List<ImageId> where it.size > 0
+
+// A platform that isn't a key is outside the approval.
+pub type Approved = Map<Platform, Matches>
+
+fn is_match(matches: [ImageId], reference: Reference) -> Bool {
+  reference is some(id) and matches.has(id)
+}
+
+pub fn choose_references(scene: Scene, approved: Approved) -> List<Reference> {
+  claim result.size == scene.tree.size()
+  claim every platform, reference in result {
+    if approved.get(platform) is some(matches) {
+      reference is some(id) and matches.has(id)
+    } else {
+      reference == resolve(scene.tree, scene.overrides, platform)
+    }
+  }
+
+  var chosen = List<Reference>(), at_hand = copy scene.images
+  for platform, current in scene.references() {
+    matches = approved.get(platform) else {
+      chosen.push(current)
+      continue
+    }
+
+    inherited = scene.tree.inherited(chosen, platform)
+    id = reusable(matches, inherited, current, at_hand) else most_wanted(matches, approved, at_hand)
+    at_hand.add(id)
+    chosen.push(id)
+  }
+
+  chosen
+}
+
+// Inheriting needs no override, keeping needs no write, and an image at hand needs no upload.
+fn reusable(
+  matches: Matches,
+  inherited: Reference,
+  current: Reference,
+  at_hand: Set<ImageId>,
+) -> ImageId? {
+  claim if result is some(id) { matches.has(id) }
+
+  if is_match(matches, inherited) { return inherited }
+  if is_match(matches, current) { return current }
+  matches.first_where(id => at_hand.has(id))
+}
+
+// Picks the new image that would serve the most platforms that still need one. The closest wins a
+// tie. It's greedy, since finding the fewest images is set cover.
+fn most_wanted(matches: Matches, approved: Approved, at_hand: Set<ImageId>) -> ImageId {
+  claim matches.has(result)
+
+  var demand = Map<ImageId, Int>()
+  for _, wanted in approved {
+    if wanted.any(id => at_hand.has(id)) { continue }
+    for id in wanted { demand.increment(id) }
+  }
+
+  matches.max_by(id => demand[id]) else panic("there's always a match")
+}

@@ -1,0 +1,28 @@
+import ./samples { a, b, c, d, family }
+import ./tree { Override }
+
+fn choose(overrides: [Override], approved: [(Platform, Matches)]) -> List<Reference> {
+  choose_references(family(overrides), Map.of_pairs(approved))
+}
+
+test "cards that are too far apart share the picture between them" {
+  expect choose([:own(a), :inherit, :inherit, :inherit], [(1, [b, c]), (2, [d, c]), (3, [c, b, d])])
+    == [a, c, c, c]
+}
+
+test "a platform that has an image already doesn't sway the choice of a new one" {
+  expect choose([:own(a), :inherit, :inherit, :inherit], [(1, [b, c]), (2, [c, b]), (3, [a, c])])
+    == [a, b, b, a]
+}
+
+test "a card prefers its parent's new reference to its own old one" {
+  expect choose([:own(a), :own(c)], [(0, [b]), (1, [c, b])]) == [b, b]
+}
+
+test "a reference that still matches is kept, even if another is closer" {
+  expect choose([:own(a), :own(b), :own(c)], [(1, [d, c, b])]) == [a, b, c]
+}
+
+test "another card's image is shared before a new one is added" {
+  expect choose([:own(a), :inherit, :own(c)], [(1, [d, c])]) == [a, c, c]
+}
