@@ -1,0 +1,99 @@
+// All the writes that an approval needs, for one revision of a scene.
+import ./order { Change, replay, stays_between }
+import ./picture { ImageId }
+import ./scene { Scene }
+import ./sharing { Approved }
+import ./tree { Override, Reference, resolve }
+
+// The uploads come first, then the changes in their order, and the deletions last.
+pub data Plan {
+  references: List<Reference>,  // what each platform ends with
+  overrides: List<Override>,
+  uploads: List<ImageId>,
+  changes: List<Change>,
+  deletions: List<ImageId>,
+}
+
+// What has to be true of a plan before any of it is sent.
+pub spec fn is_sound(plan: Plan, scene: Scene, approved: Approved) -> Bool {
+  replay(scene.overrides, plan.changes) == plan.overrides
+    and stays_between(scene.tree, scene.overrides, plan.overrides, plan.changes)
+    and spares_others(scene, plan.overrides, approved)
+    and satisfies(scene, plan.overrides, approved)
+    and (every change in plan.changes { plan.overrides.get(change.platform) == change.to })
+    and (every override in plan.overrides {
+      if override is :own(some(id)) { scene.images.has(id) or plan.uploads.has(id) }
+    })
+    and (every id in plan.deletions { not plan.overrides.has(:own(id)) })
+}
+
+// With these overrides, each platform outside the approval resolves as it does in the scene.
+pub spec fn spares_others(scene: Scene, overrides: [Override], approved: Approved) -> Bool {
+  every platform in 0..scene.tree.nodes.size {
+    approved.has(platform)
+      or resolve(scene.tree, overrides, platform) == resolve(scene.tree, scene.overrides, platform)
+  }
+}
+
+// With these overrides, each approved platform resolves to one of its matches.
+pub spec fn satisfies(scene: Scene, overrides: [Override], approved: Approved) -> Bool {
+  every platform in 0..scene.tree.nodes.size {
+    if approved.get(platform) is some(matches) {
+      resolve(scene.tree, overrides, platform) is some(id) and matches.has(id)
+    }
+  }
+}
+
+pub fn make(scene: Scene, approved: Approved) -> Plan {
+  claim is_sound(result, scene, approved)
+
+  references = sharing.choose_references(scene, approved)
+  overrides = overrides_for(scene, approved, references)
+  needed = images_in(overrides)
+  Plan {
+    references,
+    overrides,
+    uploads: needed.keys().filter(id => not scene.images.has(id)),
+    changes: order.safe_order(scene.tree, scene.overrides, overrides),
+    // This includes whatever an interrupted run left behind.
+    deletions: scene.images.keys().filter(id => not needed.has(id)),
+  }
+}
+
+// Approved platforms and their children get an override only if they need one. No other is touched.
+fn overrides_for(scene: Scene, approved: Approved, references: [Reference]) -> List<Override> {
+  require references.size == scene.tree.size()
+  proved require every platform, reference in references {
+    approved.has(platform) or reference == resolve(scene.tree, scene.overrides, platform)
+  }
+
+  claim result.size == references.size
+  claim every platform, reference in references {
+    resolve(scene.tree, result, platform) == reference
+  }
+
+  List.filled_by(references.size, platform => {
+    parent = scene.tree.nodes[platform].parent
+    is_affected = approved.has(platform) or (parent is some(above) and approved.has(above))
+    if not is_affected {
+      scene.overrides[platform]
+    } else if references[platform] == scene.tree.inherited(references, platform) {
+      :inherit
+    } else {
+      :own(references[platform])
+    }
+  })
+}
+
+fn images_in(overrides: [Override]) -> Set<ImageId> {
+  claim every override in overrides {
+    if override is :own(some(id)) { result.has(id) }
+  }
+
+  var images = Set<ImageId>()
+  for override in overrides {
+    if override is :own(some(id)) { images.add(id) }
+  }
+
+  images
+}
