@@ -1,5 +1,5 @@
-// Scenes for other modules' tests.
-import ./picture { ImageId }
+// Scenes and pictures for other modules' tests.
+import ./picture { ImageId, Picture }
 import ./scene { Scene }
 import ./tree { Override }
 
@@ -18,4 +18,8 @@ pub fn family(overrides: [Override]) -> Scene {
 
   platforms = tree.from_parents(parents) else panic("it's a tree")
   scene.checked(0, platforms, overrides, images) else panic("it has every image")
+}
+
+pub fn gray(level: u8) -> Picture {
+  Picture { width: 1, height: 1, samples: [level, level, level] }
 }

@@ -1,0 +1,85 @@
+// The approved pictures, and how far each is from the images that it might share.
+import ./difference { Difference, Tolerance }
+import ./picture { ImageId, Picture }
+import ./scene { Scene }
+import ./sharing { Approved, Matches }
+import ./tree { Reference }
+
+pub data UnknownPlatform { name: Text }
+
+// Everything is kept by id, so equal pictures are measured once, and no measurement goes stale when
+// the scene changes.
+pub type Approval {
+  tolerance: Tolerance,
+  picture_ids: Map<Text, ImageId> = Map(),  // by platform
+  pictures: Map<ImageId, Picture> = Map(),
+  // From a picture to another image. An image of another shape has no entry.
+  differences: Map<(ImageId, ImageId), Difference> = Map(),
+  measured: Set<ImageId> = Set(),
+}
+
+// Takes each approved platform's name and picture.
+pub fn Approval.new(take pictures: List<(Text, Picture)>, tolerance: Tolerance) -> Approval {
+  var approval = Approval { tolerance }
+  for (platform, picture) in take pictures { approval.add(platform, picture) }
+  approval
+}
+
+fn Approval.add(edit self, platform: Str, take picture: Picture) {
+  id = picture.id()
+  @picture_ids[platform] = id
+  if @pictures.has(id) { return }
+
+  for (other, found) in @compare_with(picture) {
+    @differences[(id, other)] = found
+    @differences[(other, id)] = found
+  }
+
+  @differences[(id, id)] = Difference {}
+  @measured.add(id)
+  @pictures[id] = picture
+}
+
+// Measures a stored image against every picture. Its pixels aren't needed after that.
+pub fn Approval.measure(edit self, id: ImageId, image: Picture) {
+  for (own, found) in @compare_with(image) { @differences[(own, id)] = found }
+  @measured.add(id)
+}
+
+fn Approval.compare_with(self, image: Picture) -> List<(ImageId, Difference)> {
+  @pictures.filter_map((id, picture) => (id, try difference.measure(picture, image, @tolerance)))
+}
+
+pub fn Approval.has_measured(self, id: ImageId) -> Bool { @measured.has(id) }
+
+pub fn Approval.platforms(self) -> List<Text> { @picture_ids.keys().sorted() }
+
+pub fn Approval.covers(self, platform: Str) -> Bool { @picture_ids.has(platform) }
+
+pub fn Approval.picture(self, id: ImageId) -> read Picture { @pictures[id] }
+
+// Returns none if there's no reference, or if it has another shape than the platform's picture.
+pub fn Approval.difference(self, platform: Str, reference: Reference) -> Difference? {
+  @differences.get((@picture_ids[platform], try reference))
+}
+
+// Finds each approved platform's matches, among the pictures and the images that the scene has now.
+pub fn Approval.matches_in(self, scene: Scene) -> Approved {
+  // Sorting settles ties, so the result doesn't depend on the order of the arguments.
+  candidates = scene.images.union(Set.of(@pictures.keys())).keys().sorted()
+  var approved: Approved = Map()
+  for name in @platforms() {
+    platform = scene.tree.find(name) else fail UnknownPlatform { name }
+    approved[platform] = @matches_among(candidates, name)
+  }
+
+  approved
+}
+
+fn Approval.matches_among(self, candidates: [ImageId], platform: Str) -> Matches {
+  own = @picture_ids[platform]
+  candidates.filter(id => @differences.get((own, id))?.is_tolerated == true).sorted_by(id => {
+    found = @differences[(own, id)]
+    (found.largest_gap, found.changed_pixels)
+  })
+}
