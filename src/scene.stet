@@ -34,6 +34,27 @@ pub fn Scene.references(self) -> List<Reference> { @tree.references(@overrides) 
 
 pub fn Scene.refers_to(self, id: ImageId) -> Bool { @overrides.has(:own(id)) }
 
+// The methods below record a write that the store has confirmed, with the revision that it made.
+
+pub fn Scene.add_image(edit self, id: ImageId, revision: Revision) {
+  @images.add(id)
+  @revision = revision
+}
+
+pub fn Scene.set_override(edit self, platform: Platform, to: Override, revision: Revision) {
+  proved require if to is :own(some(id)) { @images.has(id) }
+
+  @overrides[platform] = to
+  @revision = revision
+}
+
+pub fn Scene.remove_image(edit self, id: ImageId, revision: Revision) {
+  proved require not @overrides.has(:own(id))
+
+  _ = @images.swap_remove(id)
+  @revision = revision
+}
+
 test "a scene can't refer to a missing image" {
   root = tree.from_parents(Map.of_pairs([("all", none)])) else panic("it's a tree")
   id: ImageId = "a".repeat(64)

@@ -1,0 +1,29 @@
+# The store's API
+A store has one tree of platforms. Each test scene has its own overrides, its own images and a revision.
+
+| Request | Body | Response |
+|-|-|-|
+| `GET /scenes/SCENE` | | The scene, as below |
+| `GET /scenes/SCENE/images/ID` | | The image, or 404 |
+| `PUT /scenes/SCENE/images/ID` | The image | `{"revision": 8}` |
+| `DELETE /scenes/SCENE/images/ID` | | `{"revision": 8}` |
+| `PUT /scenes/SCENE/overrides/PLATFORM` | `{"image": "ID"}` or `{"image": null}` | `{"revision": 8}` |
+| `DELETE /scenes/SCENE/overrides/PLATFORM` | | `{"revision": 8}` |
+
+    {
+      "revision": 7,
+      "platforms": {"all": null, "windows": "all", "rtx-4090": "windows", "mac": "all"},
+      "overrides": {"all": "3fa2…", "mac": null},
+      "images": ["3fa2…"]
+    }
+
+- `platforms` gives each platform's parent, or null for a root.
+- A platform's reference is that of the nearest override at or above it. A null override means "no reference".
+- An image is a binary PPM whose header is exactly `P6\nWIDTH HEIGHT\n255\n`. Its id is the SHA-256 of that file, in lower-case hex.
+
+## What the store has to guarantee
+- A scene is read as one consistent snapshot.
+- Every write has a header such as `If-Match: "7"`. If the scene's revision is any other, the store changes nothing and responds with 412. The test and the write are one atomic step.
+- Every write raises the scene's revision, and a change to the tree raises every scene's. A revision is never used again.
+
+The store needn't know about inheritance, or which images are in use. A reader that gets a 404 for an image should read the scene again, since an approval may have replaced it.

@@ -1,0 +1,139 @@
+// The reference store's HTTP API, for one scene. STORE.md describes it.
+import error
+import json { Json }
+import settings
+import system
+import web
+import ./order { Change }
+import ./picture { ImageId, Picture }
+import ./scene as scenes { Revision, Scene }
+import ./tree { Override, Reference }
+
+pub type Store { api: web.Client, scene_name: Text }
+
+pub type StoreError =
+  | stale              // The scene has moved on, so the write wasn't made.
+  | unavailable(Text)  // It may work later. A write may have been made, or may be yet.
+  | refused(Text)
+  | damaged(Text)
+
+// An image may be a hundred megabytes.
+const image_timeout = 3m
+
+pub fn connect(scene_name: Str) -> Store {
+  url = settings.url("REFERENCE_STORE_URL")
+    else fail error.bad_request("REFERENCE_STORE_URL isn't set")
+
+  // Every write names its revision, so one that's sent twice is made at most once.
+  retry = web.Retry { statuses: [429, 500, 502, 503, 504] }
+  var api = web.Client { site: web.site(url), retry }
+  if settings.has("REFERENCE_STORE_TOKEN") {
+    api.auth = web.bearer_from_env("REFERENCE_STORE_TOKEN", url)
+  }
+
+  Store { api, scene_name }
+}
+
+// ## Reading
+
+data SceneBody is Json {
+  revision: Revision,
+  platforms: Map<Text, Text?>,
+  overrides: Map<Text, Reference>,
+  images: List<ImageId>,
+}
+
+pub fn Store.read_scene(self) -> Scene {
+  call = web.Request { headers: [("cache-control", "no-cache")], max_body: system.no_limit }
+  parse_scene(successful(@api.send("/scenes/{@scene_name}", call)).body)
+}
+
+fn parse_scene(text: [u8]) -> Scene {
+  body = json.decode<SceneBody>(text) catch e { fail StoreError.damaged("{e}") }
+  platforms = tree.from_parents(body.platforms)
+    else fail StoreError.damaged("its platforms don't form a tree")
+
+  // If such an override were ignored, its image would look unused, and be deleted.
+  if body.overrides.keys().first_where(name => not body.platforms.has(name)) is some(name) {
+    fail StoreError.damaged("it has an override for {name}, which isn't a platform")
+  }
+
+  overrides: List<Override> = platforms.nodes.map(node => {
+    if body.overrides.has(node.name) { :own(body.overrides[node.name]) } else { :inherit }
+  })
+
+  scenes.checked(body.revision, platforms, overrides, Set.of(body.images))
+    else fail StoreError.damaged("an override refers to an image that it doesn't have")
+}
+
+pub fn Store.download(self, id: ImageId) -> Picture {
+  claim if succeeds { result.id() == id }
+
+  call = web.Request { timeout: image_timeout, max_body: system.no_limit }
+  sent = @api.send("/scenes/{@scene_name}/images/{id}", call)
+
+  // A colleague may have deleted it since the scene was read.
+  if sent.status() == 404 { fail StoreError.unavailable("image {id} is missing") }
+
+  file = successful(sent).body
+  image = picture.from_ppm(file) catch e { fail StoreError.damaged("image {id}: {e.message}") }
+  if image.id() != id { fail StoreError.damaged("image {id} has the wrong pixels") }
+  image
+}
+
+// ## Writing
+// The store only makes a write if it still holds exactly `scene`, which is then brought up to date.
+
+data OverrideBody { image: Reference }
+OverrideBody is Json { writes_null = true }
+
+data Written is Json { revision: Revision }
+
+pub fn Store.upload(self, edit scene: Scene, id: ImageId, image: Picture) {
+  file = image.to_ppm()
+  body: web.Body = :bytes("image/x-portable-pixmap", file)
+  call = web.Request { method: "PUT", body, timeout: image_timeout }
+  scene.add_image(id, @write(scene.revision, "/scenes/{@scene_name}/images/{id}", call))
+}
+
+pub fn Store.change_override(self, edit scene: Scene, change: Change) {
+  proved require if change.to is :own(some(id)) { scene.images.has(id) }
+
+  path: Url = "/scenes/{@scene_name}/overrides/{scene.tree.nodes[change.platform].name}"
+  revision = match change.to {
+    :inherit => @write(scene.revision, path, web.Request { method: "DELETE" })
+    :own(image) => {
+      body = json.encode(OverrideBody { image })
+      @write(scene.revision, path, web.Request { method: "PUT", body: :json(body) })
+    }
+  }
+
+  scene.set_override(change.platform, change.to, revision)
+}
+
+pub fn Store.delete_image(self, edit scene: Scene, id: ImageId) {
+  proved require not scene.overrides.has(:own(id))
+
+  call = web.Request { method: "DELETE" }
+  scene.remove_image(id, @write(scene.revision, "/scenes/{@scene_name}/images/{id}", call))
+}
+
+fn Store.write(self, revision: Revision, path: Url, call: web.Request) -> Revision {
+  tag = "\"{revision}\""
+  response = successful(@api.send(path, web.Request { ..call, headers: [("if-match", tag)] }))
+  written = json.decode<Written>(response.body) catch _ {
+    fail StoreError.unavailable("its reply to a write has no revision")
+  }
+
+  written.revision
+}
+
+fn successful(take sent: web.SendResult) -> web.Response {
+  :response(response) = sent else fail StoreError.unavailable(sent.describe())
+  match response.status {
+    200..=299 => response
+    412 => fail StoreError.stale
+    408 | 429 | 500..=599 => fail StoreError.unavailable("status {response.status}")
+    else => fail StoreError.refused("status {response.status}")
+  }
+}
