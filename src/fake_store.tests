@@ -1,0 +1,109 @@
+// A store for the scene "water", written from STORE.md. It checks the spec's rules at every write,
+// and shares no code with the program.
+import codec
+import json
+import sha256
+import server/scenarios { FakeResponse, PeerRequest, Peers }
+
+pub const platforms: List<(Text, Text?)> = [
+  ("all", none),
+  ("mac", "all"),
+  ("windows", "all"),
+  ("arc", "windows"),
+  ("nvidia", "windows"),
+  ("rtx3080", "nvidia"),
+  ("rtx4090", "nvidia"),
+]
+
+// A picture of one gray pixel.
+pub fn gray_file(level: u8) -> List<u8> { concat(["P6\n1 1\n255\n", [level, level, level]]) }
+
+pub fn gray_id(level: u8) -> Text { codec.hex(sha256.sha256(gray_file(level))) }
+
+pub data Contents {
+  revision: Int = 0,
+  parents: Map<Text, Text?> = Map.of_pairs(platforms),
+  overrides: Map<Text, Text?> = Map(),
+  images: Map<Text, List<u8>> = Map(),
+}
+
+// The gray that a platform resolves to.
+pub fn Contents.level(self, platform: Str) -> u8? {
+  if not @overrides.has(platform) { return @level(try @parents[platform]) }
+  @images[try @overrides[platform]].last()
+}
+
+fn Contents.set(edit self, platform: Str, level: u8) {
+  @images[gray_id(level)] = gray_file(level)
+  @overrides[platform] = gray_id(level)
+  @revision += 1
+}
+
+fn Contents.to_json(self) -> Text {
+  json.object()
+    .put("revision", @revision)
+    .put("platforms", @parents)
+    .put("overrides", @overrides)
+    .put("images", @images.keys())
+    .finish()
+}
+
+fn Contents.write(edit self, request: PeerRequest) {
+  match request.route {
+    ["PUT", "scenes", "water", "images", id] => {
+      file = request.binary_body else copy request.body.bytes
+      expect codec.hex(sha256.sha256(file)) == id
+      @images[id] = file
+    }
+    ["DELETE", "scenes", "water", "images", id] => _ = @images.swap_remove(id)
+    ["PUT", "scenes", "water", "overrides", platform] => {
+      body = json.try_decode<Map<Text, Text?>>(request.body) else panic("it isn't an override")
+      @overrides[platform] = body["image"]
+    }
+    ["DELETE", "scenes", "water", "overrides", platform] => _ = @overrides.swap_remove(platform)
+    else => panic("there's no such route")
+  }
+
+  @revision += 1
+}
+
+pub shared data FakeStore {
+  contents: Contents = Contents {},
+  approved: Set<Text> = Set(),  // the platforms that the program may change
+}
+
+// Changes the store directly, as a colleague would.
+pub fn FakeStore.set(edit self, platform: Str, level: u8) { @contents.set(platform, level) }
+
+pub fn FakeStore.allow(edit self, platform: Str) { @approved.add(platform) }
+
+pub fn FakeStore.level(self, platform: Str) -> u8? { @contents.level(platform) }
+
+pub FakeStore is Peers {
+  fn respond(edit self, request: PeerRequest) -> FakeResponse {
+    if request.route is ["GET", "scenes", "water"] {
+      return FakeResponse { body: @contents.to_json() }
+    }
+
+    if request.route is ["GET", "scenes", "water", "images", id] {
+      file = @contents.images.get(id) else return FakeResponse { status: 404 }
+      return FakeResponse { binary_body: file }
+    }
+
+    if request.header("if-match") != "\"{@contents.revision}\"" {
+      return FakeResponse { status: 412 }
+    }
+
+    before = copy @contents
+    @contents.write(request)
+    for _, image in @contents.overrides {
+      if image is some(id) { expect @contents.images.has(id) }
+    }
+
+    for platform, _ in before.parents {
+      expect @approved.has(platform) or @contents.level(platform) == before.level(platform)
+    }
+
+    FakeResponse { body: json.object().put("revision", @contents.revision).finish() }
+  }
+}
