@@ -70,10 +70,16 @@ fn Contents.write(edit self, request: PeerRequest) {
 pub shared data FakeStore {
   contents: Contents = Contents {},
   approved: Set<Text> = Set(),  // the platforms that the program may change
+  interruptions: Map<Int, (Text, u8)> = Map(),
 }
 
 // Changes the store directly, as a colleague would.
 pub fn FakeStore.set(edit self, platform: Str, level: u8) { @contents.set(platform, level) }
+
+// Has a colleague get in just ahead of the write that finds the scene at this revision.
+pub fn FakeStore.interrupt(edit self, revision: Int, platform: Str, level: u8) {
+  @interruptions[revision] = (platform, level)
+}
 
 pub fn FakeStore.allow(edit self, platform: Str) { @approved.add(platform) }
 
@@ -88,6 +94,10 @@ pub FakeStore is Peers {
     if request.route is ["GET", "scenes", "water", "images", id] {
       file = @contents.images.get(id) else return FakeResponse { status: 404 }
       return FakeResponse { binary_body: file }
+    }
+
+    if @interruptions.swap_remove(@contents.revision) is some((platform, level)) {
+      @set(platform, level)
     }
 
     if request.header("if-match") != "\"{@contents.revision}\"" {

@@ -7,7 +7,7 @@ import system
 import ./approval { Approval, UnknownPlatform }
 import ./difference { Tolerance }
 import ./picture { Picture }
-import ./promotion
+import ./promotion { Conflict }
 import ./store as stores { StoreError }
 
 // Makes each PICTURE, a file named PLATFORM.ppm, that platform's reference for SCENE, or shares one
@@ -27,6 +27,7 @@ type Files = List<cli.File> where it.size > 0
 Options is cli.Cli { scene as "SCENE", pictures as "PICTURE" }
 
 table Exit   | code: u8 {
+  conflict   | 1
   bad_input  | 2
   unfinished | 3
 }
@@ -54,9 +55,18 @@ fn read_pictures(files: [cli.File]) -> List<(Text, Picture)> {
   pictures
 }
 
+fn conflict_failure(conflict: Conflict) -> Failure {
+  var message = "a colleague changed {conflict.contested.join(", ")}, so this approval stopped"
+  if not conflict.promoted.is_empty() {
+    message.add(" after it had promoted {conflict.promoted.join(", ")}")
+  }
+
+  Failure { exit: :conflict, message }
+}
+
 fn store_failure(error: StoreError) -> Failure {
   message: Text = match error {
-    :stale => "the scene changed during the approval. Run this again to finish"
+    :stale => "others keep changing the scene. Run this again to finish"
     :unavailable(why) => "the store is unavailable: {why}. Run this again to finish"
     :refused(why) => "the store refused a request: {why}"
     :damaged(why) => "the store's scene is damaged: {why}"
@@ -72,6 +82,7 @@ fn run(options: Options) -> Text {
   promotion.promote(store, edit approval) catch e {
     fail match e {
       UnknownPlatform(unknown) => bad_input("the store has no platform named {unknown.name}")
+      Conflict(conflict) => conflict_failure(conflict)
       StoreError(error) => store_failure(error)
     }
   }

@@ -1,4 +1,5 @@
 // These tests run the real main against a fake store, which checks the rules at every write.
+import tasks
 import server/scenarios { CommandResult, Peers, peer_address, run_command, set_peer, write_file }
 import ./fake_store { FakeStore, gray_file, gray_id }
 
@@ -90,5 +91,83 @@ test "a store that refuses or fails is reported" {
 test "the store's address has to be set" {
   scenarios.run(main, autostart: false, () => {
     expect run_command("water mac.ppm") == failure(2, "REFERENCE_STORE_URL isn't set")
+  })
+}
+
+// ## Colleagues and failures
+
+// Sets up an approval that makes five writes from revision 2: an upload, a pin, an override, the
+// removal of an override, and a deletion.
+fn busy_approval() -> Text {
+  Peers.set("all", 10)
+  Peers.set("rtx4090", 20)
+  "--tolerance 1 {pictures([("nvidia", 200), ("rtx4090", 201)])}"
+}
+
+fn nvidia_levels() -> List<u8?> {
+  ["nvidia", "rtx3080", "rtx4090"].map(name => Peers.level(name))
+}
+
+test "a competing approval stops the run, whichever write it gets ahead of" {
+  revision = each(2..7)
+  with_store(() => {
+    Peers.interrupt(revision, "rtx4090", 99)
+    progress = if revision >= 5 { " after it had promoted nvidia" } else { "" }
+    expect run_command(busy_approval())
+      == failure(1, "a colleague changed rtx4090, so this approval stopped{progress}")
+    expect Peers.level("rtx4090") == 99 and Peers.contents.revision == revision + 1
+  })
+}
+
+test "a colleague's approval of another card survives, even of the image that was to be deleted" {
+  revision = each(2..7)
+  with_store(() => {
+    Peers.interrupt(revision, "rtx3080", 20)
+    run = run_command(busy_approval())
+    expect run.exit_code == 0 and nvidia_levels() == [200, 20, 200]
+    expect not run.stdout.contains("rtx3080") and not run.stdout.contains("image")
+  })
+}
+
+test "a run that's always overtaken gives up" {
+  with_store(() => {
+    for revision in 2..100 { Peers.interrupt(revision, "mac", 99) }
+    expect run_command(busy_approval())
+      == failure(3, "others keep changing the scene. Run this again to finish")
+  })
+}
+
+test "whatever fails, each platform has its old or its new reference, and a second run finishes" {
+  with_store(() => {
+    arguments = busy_approval()
+    run = simulate(() => run_command(arguments))
+    expect run.exit_code != 1  // Its own writes are never taken for a colleague's.
+    expect Peers.level("nvidia") is some(10 | 200) and Peers.level("rtx4090") is some(20 | 200)
+    if run.exit_code == 0 {
+      expect run.stdout.lines().size == 5
+    } else {
+      expect run_command(arguments).exit_code == 0
+    }
+
+    expect nvidia_levels() == [200, 10, 200] and Peers.contents.images.size == 2
+  })
+}
+
+test "three people can approve neighboring platforms at once" {
+  with_store(() => {
+    commands = [busy_approval(), pictures([("rtx3080", 20)]), pictures([("windows", 30)])]
+    runs = simulate(only: [], () => tasks.map(commands, command => run_command(command)))
+    expect runs.all(run => run.exit_code == 0)
+    expect nvidia_levels() == [200, 20, 200] and Peers.level("windows") == 30
+  })
+}
+
+test "of two people who approve one platform at once, one wins and the other is told" {
+  with_store(() => {
+    commands = [pictures([("nvidia", 1)]), pictures([("nvidia", 2)])]
+    set_peer("store", :slow(1s))  // Both read the scene before either has written.
+    runs = simulate(only: [], () => tasks.map(commands, command => run_command(command)))
+    outcome = (runs[0].exit_code, runs[1].exit_code, Peers.level("nvidia"))
+    expect outcome is (0, 1, some(1)) | (1, 0, some(2))
   })
 }

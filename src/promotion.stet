@@ -1,21 +1,63 @@
 // Takes an approval to the store: reads the scene, measures it, plans, and makes the writes.
+import backoff
 import ./approval { Approval }
+import ./conflicts { Intended }
 import ./order { replay }
+import ./picture { ImageId }
 import ./plan as plans { Plan, is_sound, satisfies, spares_others }
+import ./report
 import ./scene { Scene }
 import ./sharing { Approved }
-import ./store { Store }
-import ./report
+import ./store { Store, StoreError }
 
-// Returns the report.
+pub data Conflict {
+  contested: List<Text>,  // the approved platforms that a colleague changed during the run
+  promoted: List<Text>,   // those that have their new references already
+}
+
+// What all of a run's plans have set out to do.
+type Attempts { intended: Intended = Set(), deletions: Set<ImageId> = Set() }
+
+// Returns the report. If a write is overtaken or in doubt, this reads the scene again and makes a
+// new plan, since the old one is only safe for the revision that it was made for.
 pub fn promote(store: Store, edit approval: Approval) -> Text {
   start = store.read_scene()
-  var scene = copy start
+  var scene = copy start, attempts = Attempts {}
+  var retries = backoff.Backoff.new(max_attempts: 10, first_delay: 250ms, max_delay: 15s)
+  loop {
+    attempt(store, edit scene, edit approval, edit attempts) catch StoreError(problem) {
+      if problem is :refused(_) | :damaged(_) or not retries.wait() { fail problem }
+
+      latest = store.read_scene()
+      contested = conflicts.contested(approval.platforms(), scene, latest, attempts.intended)
+      if not contested.is_empty() {
+        promoted = approval.platforms().filter(name => {
+          not contested.has(name) and latest.reference_of(name) != start.reference_of(name)
+        })
+
+        fail Conflict { contested, promoted }
+      }
+
+      scene = latest
+      continue
+    }
+
+    deleted = attempts.deletions.difference(scene.images).keys()
+    return report.render(approval, start, scene.tree, scene.overrides, deleted)
+  }
+}
+
+fn attempt(store: Store, edit scene: Scene, edit approval: Approval, edit attempts: Attempts) {
   measure_references(store, scene, edit approval)
   approved = approval.matches_in(scene)
   plan = plans.make(scene, approved)
+
+  attempts.deletions.extend(plan.deletions)
+  for platform, _ in approved {
+    attempts.intended.add((scene.tree.nodes[platform].name, plan.references[platform]))
+  }
+
   carry_out(store, edit scene, approval, approved, plan)
-  report.render(approval, start, scene.tree, plan.overrides, plan.deletions)
 }
 
 fn measure_references(store: Store, scene: Scene, edit approval: Approval) {

@@ -32,6 +32,9 @@ pub fn checked(
 
 pub fn Scene.references(self) -> List<Reference> { @tree.references(@overrides) }
 
+// A platform that isn't in the tree has no reference.
+pub fn Scene.reference_of(self, name: Str) -> Reference { @references()[try @tree.find(name)] }
+
 pub fn Scene.refers_to(self, id: ImageId) -> Bool { @overrides.has(:own(id)) }
 
 // The methods below record a write that the store has confirmed, with the revision that it made.
