@@ -4,19 +4,26 @@
 import cli
 import io
 import system
+import web
 import ./approval { Approval, UnknownPlatform }
 import ./difference { Tolerance }
 import ./picture { Picture }
 import ./promotion { Conflict }
-import ./store as stores { StoreError }
+import ./scene { Revision }
+import ./store as stores { Store, StoreError }
+
+// Every write is made by `carry_out`, so its claims cover them all.
+claim never uses network except [Store.read_scene, Store.download, promotion.carry_out]
 
 // Makes each PICTURE, a file named PLATFORM.ppm, that platform's reference for SCENE, or shares one
 // that's within tolerance of it. REFERENCE_STORE_URL says where the store is.
 data Options {
   scene: SceneName,
   pictures: Files,
-  tolerance: u8 = 0,   // how many levels a pixel's red, green or blue may be off
-  outliers: Size = 0,  // how many pixels may be off by more than that
+  tolerance: u8 = 0,    // how many levels a pixel's red, green or blue may be off
+  outliers: Size = 0,   // how many pixels may be off by more than that
+  revision: Revision?,  // stop unless the scene is still at this revision
+  dry_run: Bool,        // report what would happen, and change nothing
 }
 
 type SceneName = Text
@@ -75,12 +82,27 @@ fn store_failure(error: StoreError) -> Failure {
   Failure { exit: :unfinished, message }
 }
 
+fn approve(store: Store, edit approval: Approval, options: Options) -> Text {
+  start = store.read_scene()
+  if options.revision is some(reviewed) and reviewed != start.revision {
+    message = "the scene is at revision {start.revision}, not {reviewed}, so nothing was changed"
+    fail Failure { exit: :conflict, message }
+  }
+
+  if options.dry_run { return promotion.preview(store, start, edit approval) }
+  promotion.promote(store, start, edit approval)
+}
+
 fn run(options: Options) -> Text {
+  // A dry run only reads.
+  claim before web.Client.send(_, _, call) { not options.dry_run or call.method == "GET" }
+
   store = stores.connect(options.scene) catch e { fail bad_input("{e}") }
   tolerance = Tolerance { levels: options.tolerance, max_outliers: options.outliers }
   var approval = Approval(read_pictures(options.pictures), tolerance)
-  promotion.promote(store, edit approval) catch e {
+  approve(store, edit approval, options) catch e {
     fail match e {
+      Failure(failure) => failure
       UnknownPlatform(unknown) => bad_input("the store has no platform named {unknown.name}")
       Conflict(conflict) => conflict_failure(conflict)
       StoreError(error) => store_failure(error)

@@ -41,6 +41,7 @@ test "similar cards share one image, and the other card keeps its pixels" {
         shared  rtx4090  {short(200)} (1 pixel off by up to 1)  was {short(20)} (1 pixel off by up to 181)
         removed  override of rtx4090
         removed  image {short(20)}
+        The scene is at revision 7.
 
         """,
     }
@@ -54,6 +55,27 @@ test "outliers let a pixel be off by any amount" {
   with_store(() => {
     Peers.set("all", 10)
     expect run_command("--outliers 1 {pictures([("mac", 200)])}").stdout.contains("kept")
+    expect Peers.contents.revision == 1
+  })
+}
+
+test "a dry run changes nothing, and its revision lets the real run do just what it showed" {
+  with_store(() => {
+    arguments = busy_approval()
+    preview = run_command("--dry-run {arguments}").stdout
+    expect Peers.contents.revision == 2
+    expect run_command("--revision 2 {arguments}").stdout == preview.replace(
+      "This was a dry run. The scene is still at revision 2.",
+      "The scene is at revision 7.",
+    )
+  })
+}
+
+test "an approval since the reviewed revision is a conflict" {
+  with_store(() => {
+    Peers.set("mac", 99)
+    expect run_command("--revision 0 {pictures([("mac", 1)])}")
+      == failure(1, "the scene is at revision 1, not 0, so nothing was changed")
     expect Peers.contents.revision == 1
   })
 }
@@ -144,7 +166,7 @@ test "whatever fails, each platform has its old or its new reference, and a seco
     expect run.exit_code != 1  // Its own writes are never taken for a colleague's.
     expect Peers.level("nvidia") is some(10 | 200) and Peers.level("rtx4090") is some(20 | 200)
     if run.exit_code == 0 {
-      expect run.stdout.lines().size == 5
+      expect run.stdout.lines().size == 6
     } else {
       expect run_command(arguments).exit_code == 0
     }

@@ -18,10 +18,17 @@ pub data Conflict {
 // What all of a run's plans have set out to do.
 type Attempts { intended: Intended = Set(), deletions: Set<ImageId> = Set() }
 
+// Returns the report that `promote` would, if nobody else changed the scene.
+pub fn preview(store: Store, start: Scene, edit approval: Approval) -> Text {
+  measure_references(store, start, edit approval)
+  plan = plans.make(start, approval.matches_in(start))
+  report.render(approval, start, start.tree, plan.overrides, plan.deletions)
+    + "This was a dry run. The scene is still at revision {start.revision}."
+}
+
 // Returns the report. If a write is overtaken or in doubt, this reads the scene again and makes a
 // new plan, since the old one is only safe for the revision that it was made for.
-pub fn promote(store: Store, edit approval: Approval) -> Text {
-  start = store.read_scene()
+pub fn promote(store: Store, start: Scene, edit approval: Approval) -> Text {
   var scene = copy start, attempts = Attempts {}
   var retries = backoff.Backoff.new(max_attempts: 10, first_delay: 250ms, max_delay: 15s)
   loop {
@@ -44,6 +51,7 @@ pub fn promote(store: Store, edit approval: Approval) -> Text {
 
     deleted = attempts.deletions.difference(scene.images).keys()
     return report.render(approval, start, scene.tree, scene.overrides, deleted)
+      + "The scene is at revision {scene.revision}."
   }
 }
 
