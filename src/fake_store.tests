@@ -76,6 +76,16 @@ pub shared data FakeStore {
 // Changes the store directly, as a colleague would.
 pub fn FakeStore.set(edit self, platform: Str, level: u8) { @contents.set(platform, level) }
 
+pub fn FakeStore.set_blank(edit self, platform: Str) {
+  @contents.overrides[platform] = none
+  @contents.revision += 1
+}
+
+pub fn FakeStore.add_platform(edit self, name: Str, parent: Text?) {
+  @contents.parents[name] = parent
+  @contents.revision += 1
+}
+
 // Has a colleague get in just ahead of the write that finds the scene at this revision.
 pub fn FakeStore.interrupt(edit self, revision: Int, platform: Str, level: u8) {
   @interruptions[revision] = (platform, level)

@@ -1,6 +1,8 @@
 // These tests run the real main against a fake store, which checks the rules at every write.
 import tasks
-import server/scenarios { CommandResult, Peers, peer_address, run_command, set_peer, write_file }
+import server/scenarios {
+  CommandResult, Peers, peer_address, run_command, set_peer, start_command, wait_for, write_file,
+}
 import ./fake_store { FakeStore, gray_file, gray_id }
 
 with scenarios
@@ -11,16 +13,17 @@ fn with_store(story: fn()) {
   scenarios.run(main, autostart: false, settings: settings, story)
 }
 
-// Saves a gray picture for each platform, and returns the arguments that approve them.
-fn pictures(grays: [(Str, u8)]) -> Text {
-  var arguments = "water"
-  for (platform, level) in grays {
-    Peers.allow(platform)
-    write_file("{level}/{platform}.ppm", gray_file(level))
-    arguments.add(" {level}/{platform}.ppm")
-  }
+// Saves a gray picture to be approved, and returns its path.
+fn save_picture(platform: Str, level: u8) -> Text {
+  path = "{level}/{platform}.ppm"
+  Peers.allow(platform)
+  write_file(path, gray_file(level))
+  path
+}
 
-  arguments
+// Returns the arguments that approve these pictures.
+fn pictures(grays: [(Str, u8)]) -> Text {
+  "water " + grays.map(((platform, level)) => save_picture(platform, level)).join(" ")
 }
 
 fn short(level: u8) -> Text { gray_id(level).first_bytes(12) }
@@ -151,6 +154,17 @@ test "a colleague's approval of another card survives, even of the image that wa
   })
 }
 
+test "a card that joins the tree during the run keeps its pixels too" {
+  with_store(() => {
+    set_peer("store", :slow(1s))
+    process = start_command(busy_approval())
+    wait_for(1m, () => Peers.contents.revision == 3)
+    Peers.add_platform("gtx1060", "nvidia")
+    expect process.wait_for_exit(1m) == 0
+    expect Peers.level("gtx1060") == 10 and nvidia_levels() == [200, 10, 200]
+  })
+}
+
 test "a run that's always overtaken gives up" {
   with_store(() => {
     for revision in 2..100 { Peers.interrupt(revision, "mac", 99) }
@@ -191,5 +205,44 @@ test "of two people who approve one platform at once, one wins and the other is 
     runs = simulate(only: [], () => tasks.map(commands, command => run_command(command)))
     outcome = (runs[0].exit_code, runs[1].exit_code, Peers.level("nvidia"))
     expect outcome is (0, 1, some(1)) | (1, 0, some(2))
+  })
+}
+
+// ## Generated scenes
+
+// There are few grays, so that pictures are often equal or close.
+type Gray = u8 where it <= 5
+type SampleOverride = inherits | blank | gray(Gray)
+data SamplePlatform { parent: u8, override: SampleOverride, approved: Gray? }
+type SamplePlatforms = List<SamplePlatform> where it.size <= 12
+
+test "the rules hold for any tree" (platforms: SamplePlatforms, tolerance: Gray) {
+  with_store(() => {
+    var arguments = "--tolerance {tolerance} water"
+    for at, platform in platforms {
+      name = "card{at}"
+      parent = at - 1 - Int(platform.parent) % (at + 1)
+      Peers.add_platform(name, if parent < 0 { none } else { "card{parent}" })
+      match platform.override {
+        :inherits => {}
+        :blank => Peers.set_blank(name)
+        :gray(level) => Peers.set(name, level)
+      }
+
+      if platform.approved is some(level) { arguments.add(" {save_picture(name, level)}") }
+    }
+
+    if Peers.approved.is_empty() { return }
+
+    // The store checks the platforms outside the approval, at each write.
+    expect run_command(arguments).exit_code == 0
+    for at, platform in platforms {
+      wanted = platform.approved else continue
+      expect Peers.level("card{at}") is some(level) and (Int(level) - wanted).abs() <= tolerance
+    }
+
+    finished = Peers.contents
+    expect finished.images.all((id, _) => finished.overrides.values().has(id))
+    expect run_command(arguments).exit_code == 0 and Peers.contents == finished
   })
 }
