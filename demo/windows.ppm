@@ -1,0 +1,3 @@
+P3 2 2 255
+20 60 120   20 60 120
+30 90 160   30 90 160
