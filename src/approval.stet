@@ -1,4 +1,5 @@
 // The approved pictures, and how far each is from the images that it might share.
+import cores
 import ./difference { Difference, Tolerance }
 import ./picture { ImageId, Picture }
 import ./scene { Scene }
@@ -47,7 +48,9 @@ pub fn Approval.measure(edit self, id: ImageId, image: Picture) {
 }
 
 fn Approval.compare_with(self, image: Picture) -> List<(ImageId, Difference)> {
-  @pictures.filter_map((id, picture) => (id, try difference.measure(picture, image, @tolerance)))
+  results =
+    cores.map(@pictures.keys(), id => (id, difference.measure(@pictures[id], image, @tolerance)))
+  results.filter_map(((id, found)) => (id, try found))
 }
 
 pub fn Approval.has_measured(self, id: ImageId) -> Bool { @measured.has(id) }
