@@ -76,6 +76,12 @@ pub shared data FakeStore {
 // Changes the store directly, as a colleague would.
 pub fn FakeStore.set(edit self, platform: Str, level: u8) { @contents.set(platform, level) }
 
+// Like `set`, but also deletes the platform's old image.
+pub fn FakeStore.replace_image(edit self, platform: Str, level: u8) {
+  if @level(platform) is some(old_level) { _ = @contents.images.swap_remove(gray_id(old_level)) }
+  @set(platform, level)
+}
+
 pub fn FakeStore.set_blank(edit self, platform: Str) {
   @contents.overrides[platform] = none
   @contents.revision += 1

@@ -76,7 +76,7 @@ fn store_failure(error: StoreError) -> Failure {
     :stale => "others keep changing the scene. Run this again to finish"
     :unavailable(why) => "the store is unavailable: {why}. Run this again to finish"
     :refused(why) => "the store refused a request: {why}"
-    :damaged(why) => "the store's scene is damaged: {why}"
+    :damaged(why) => "the store sent something unusable: {why}"
   }
 
   Failure { exit: :unfinished, message }

@@ -1,7 +1,8 @@
 // These tests run the real main against a fake store, which checks the rules at every write.
 import tasks
 import server/scenarios {
-  CommandResult, Peers, peer_address, run_command, set_peer, start_command, wait_for, write_file,
+  CommandResult, Peers, peer_address, run_command, set_peer, set_peer_behavior, wait, Behavior,
+  start_command, wait_for, write_file,
 }
 import ./fake_store { FakeStore, gray_file, gray_id }
 
@@ -162,6 +163,32 @@ test "a card that joins the tree during the run keeps its pixels too" {
     Peers.add_platform("gtx1060", "nvidia")
     expect process.wait_for_exit(1m) == 0
     expect Peers.level("gtx1060") == 10 and nvidia_levels() == [200, 10, 200]
+  })
+}
+
+test "a colleague may delete an image that the run is about to download" {
+  with_store(() => {
+    Peers.set("mac", 30)
+    set_peer_behavior("store", Behavior {
+      path: "/scenes/water/images/{gray_id(30)}",
+      response: :status(404),
+    })
+
+    process = start_command(busy_approval())
+    wait(1s)
+    expect process.exit_code() is none and Peers.contents.revision == 3
+
+    Peers.replace_image("mac", 31)
+    expect process.wait_for_exit(1m) == 0
+    expect Peers.level("mac") == 31 and nvidia_levels() == [200, 10, 200]
+  })
+}
+
+test "a parent doesn't move if one of its cards can't be pinned" {
+  with_store(() => {
+    Peers.add_platform("..", "nvidia")
+    run = run_command(busy_approval())
+    expect run.exit_code == 3 and run.stderr.contains("unusable") and Peers.level("nvidia") == 10
   })
 }
 

@@ -129,6 +129,7 @@ fn Store.write(self, revision: Revision, path: Url, call: web.Request) -> Revisi
 }
 
 fn successful(take sent: web.SendResult) -> web.Response {
+  if sent is :invalid(_) { fail StoreError.damaged(sent.describe()) }  // a name such as ".."
   :response(response) = sent else fail StoreError.unavailable(sent.describe())
   match response.status {
     200..=299 => response
