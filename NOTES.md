@@ -14,3 +14,15 @@
 4. If a colleague changes one of my platforms while I'm approving it, I'm told, and their reference isn't overwritten.
 5. If my run is cut short, each of my platforms has its old reference or its new one, and running it again finishes the job.
 6. A dry run changes nothing.
+
+## Other rules
+- An approved platform takes the first of these that's within tolerance: its parent's reference, its own, the closest image that the scene already has, or the approved picture that suits the most platforms that still need one.
+- Pictures of different widths or heights never match.
+- Images are shared within a scene, and not between scenes.
+- Only the overrides of approved platforms and their children are changed. One of those is removed if inheriting gives the same reference.
+- A finished run deletes every unused image of its scene, including any that an interrupted run left.
+- A colleague's change competes if it gives an approved platform a reference that this run didn't plan. Without `--revision`, changes from before the run began don't count.
+- A run that stops isn't rolled back. Its own writes raise the revision, so the next run needs a new `--revision`.
+- A run gives up after ten plans, which takes about a minute if the store answers promptly.
+- A referenced image that's missing or corrupt stops the approval.
+- The report compares the scene as the run first read it with the scene as the run left it.
