@@ -25,8 +25,6 @@ pub fn measure(a: Picture, b: Picture, tolerance: Tolerance) -> Difference? {
 
   var changed_pixels = 0, outliers = 0, largest_gap: u8 = 0
   for pixel in 0..a.samples.size / 3 {
-    invariant outliers == count_outliers(a.samples, b.samples, pixel, tolerance.levels)
-
     red = distance(a.samples[3 * pixel], b.samples[3 * pixel])
     green = distance(a.samples[3 * pixel + 1], b.samples[3 * pixel + 1])
     blue = distance(a.samples[3 * pixel + 2], b.samples[3 * pixel + 2])

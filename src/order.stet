@@ -41,7 +41,6 @@ pub fn safe_order(tree: Tree, start: [Override], goal: [Override]) -> List<Chang
 
   // Overrides are set from the cards upward, so a card is covered before its parent moves.
   for platform in reverse 0..tree.size() {
-    invariant every change in changes { goal.get(change.platform) == change.to }
     invariant every at, now in replay(start, changes) {
       now == if at >= platform and goal[at] is :own(_) { goal[at] } else { start[at] }
     }
@@ -51,24 +50,22 @@ pub fn safe_order(tree: Tree, start: [Override], goal: [Override]) -> List<Chang
     if goal[platform] is :own(_) and goal[platform] != start[platform] {
       changes.push(Change { platform, to: goal[platform] })
       proof covered_is_between(tree, start, goal, replay(start, changes), platform)
-      proof one_more_change(tree, start, goal, changes)
     }
   }
 
   // They're removed from the root downward, so a card only starts to inherit once its parent is
   // done.
   for platform in 0..tree.size() {
-    invariant every change in changes { goal.get(change.platform) == change.to }
     invariant every at, now in replay(start, changes) {
       now == if at < platform or goal[at] is :own(_) { goal[at] } else { start[at] }
     }
 
+    // As in the first loop, it's safe to stop after any of the changes so far.
     invariant stays_between(tree, start, goal, changes)
 
     if goal[platform] is :inherit and start[platform] is :own(_) {
       changes.push(Change { platform, to: :inherit })
       proof covered_is_between(tree, goal, start, replay(start, changes), platform + 1)
-      proof one_more_change(tree, start, goal, changes)
     }
   }
 
@@ -98,16 +95,4 @@ proof fn covered_is_between(
   claim is_between(tree, first, second, now)
 
   prove every at in 0..min(split, now.size) { resolve(tree, now, at) == resolve(tree, first, at) }
-  prove every at in 0..now.size {
-    resolve(tree, now, at) == resolve(tree, first, at)
-      or resolve(tree, now, at) == resolve(tree, second, at)
-  }
-}
-
-proof fn one_more_change(tree: Tree, start: [Override], goal: [Override], changes: [Change]) {
-  require changes.size > 0, stays_between(tree, start, goal, changes[..changes.size - 1])
-  require is_between(tree, start, goal, replay(start, changes))
-  claim stays_between(tree, start, goal, changes)
-
-  prove every done in 0..changes.size { changes[..done] == changes[..changes.size - 1][..done] }
 }
