@@ -16,7 +16,7 @@ Each picture is a PPM file (P3 or P6, with 8 bits a channel) named `PLATFORM.ppm
 This starts a store that keeps everything in memory, and approves three platforms and then two cards:
 
     stet build
-    python3 demo/store.py 8700 &
+    python3 demo/store.py 8700 & sleep 1
     export REFERENCE_STORE_URL=http://127.0.0.1:8700
     tmp/main water demo/all.ppm demo/mac.ppm demo/windows.ppm
     tmp/main --tolerance 2 water demo/rtx-3080.ppm demo/rtx-4090.ppm
