@@ -18,7 +18,12 @@ pub const platforms: List<(Text, Text?)> = [
 // A picture of one gray pixel.
 pub fn gray_file(level: u8) -> List<u8> { concat(["P6\n1 1\n255\n", [level, level, level]]) }
 
-pub fn gray_id(level: u8) -> Text { codec.hex(sha256.sha256(gray_file(level))) }
+pub fn id_of(file: [u8]) -> Text { codec.hex(sha256.sha256(file)) }
+
+pub fn gray_id(level: u8) -> Text { id_of(gray_file(level)) }
+
+// What a colleague does to a platform's override.
+pub type Edit = remove | blank | picture(List<u8>)
 
 pub data Contents {
   revision: Int = 0,
@@ -39,6 +44,21 @@ fn Contents.set(edit self, platform: Str, level: u8) {
   @revision += 1
 }
 
+// Each write raises the revision, as it would through the API.
+fn Contents.apply(edit self, platform: Str, change: Edit) {
+  match change {
+    :remove => _ = @overrides.swap_remove(platform)
+    :blank => @overrides[platform] = none
+    :picture(file) => {
+      if not @images.has(id_of(file)) { @revision += 1 }
+      @images[id_of(file)] = file
+      @overrides[platform] = id_of(file)
+    }
+  }
+
+  @revision += 1
+}
+
 fn Contents.to_json(self) -> Text {
   json.object()
     .put("revision", @revision)
@@ -52,7 +72,7 @@ fn Contents.write(edit self, request: PeerRequest) {
   match request.route {
     ["PUT", "scenes", "water", "images", id] => {
       file = request.binary_body else copy request.body.bytes
-      expect codec.hex(sha256.sha256(file)) == id
+      expect id_of(file) == id
       @images[id] = file
     }
     ["DELETE", "scenes", "water", "images", id] => _ = @images.swap_remove(id)
@@ -71,6 +91,8 @@ pub shared data FakeStore {
   contents: Contents = Contents {},
   approved: Set<Text> = Set(),  // the platforms that the program may change
   interruptions: Map<Int, (Text, u8)> = Map(),
+  requests: Int = 0,
+  edits: List<(Int, Text, Edit)> = [],
 }
 
 // Changes the store directly, as a colleague would.
@@ -82,9 +104,11 @@ pub fn FakeStore.replace_image(edit self, platform: Str, level: u8) {
   @set(platform, level)
 }
 
-pub fn FakeStore.set_blank(edit self, platform: Str) {
-  @contents.overrides[platform] = none
-  @contents.revision += 1
+pub fn FakeStore.apply(edit self, platform: Str, change: Edit) { @contents.apply(platform, change) }
+
+// Has a colleague get in just ahead of a request. The first is number 1, and reads count too.
+pub fn FakeStore.apply_before(edit self, request: Int, platform: Str, change: Edit) {
+  @edits.push((request, platform, change))
 }
 
 pub fn FakeStore.add_platform(edit self, name: Str, parent: Text?) {
@@ -103,6 +127,11 @@ pub fn FakeStore.level(self, platform: Str) -> u8? { @contents.level(platform) }
 
 pub FakeStore is Peers {
   fn respond(edit self, request: PeerRequest) -> FakeResponse {
+    @requests += 1
+    for (number, platform, change) in @edits {
+      if number == @requests { @contents.apply(platform, change) }
+    }
+
     if request.route is ["GET", "scenes", "water"] {
       return FakeResponse { body: @contents.to_json() }
     }

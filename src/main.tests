@@ -235,6 +235,38 @@ test "of two people who approve one platform at once, one wins and the other is 
   })
 }
 
+// ## Races that no rejected write gives away
+
+fn square_file(level: u8) -> List<u8> { concat(["P6\n2 2\n255\n", List.filled(12, level)]) }
+
+// Sets up an approval of a card that inherits gray 10, at revision 3. Request 1 reads the scene,
+// and 2 downloads that image. If the card needs a new one, 3 uploads it and 4 sets the override.
+fn card_approval(level: u8) -> Text {
+  Peers.add_platform("card", "all")
+  Peers.apply("all", :picture(square_file(10)))
+  Peers.allow("card")
+  write_file("card.ppm", square_file(level))
+  "--tolerance 1 water card.ppm"
+}
+
+test "an approval that needs no write still notices a competing one" {
+  with_store(() => {
+    Peers.apply_before(2, "card", :picture(square_file(99)))
+    expect run_command(card_approval(11))
+      == failure(1, "a colleague changed card, so this approval stopped")
+    expect Peers.level("card") == 99 and Peers.contents.revision == 5
+  })
+}
+
+test "an approval that needs no write reports the revision that another card's approval made" {
+  with_store(() => {
+    Peers.apply_before(2, "mac", :picture(square_file(99)))
+    run = run_command(card_approval(11))
+    expect run.exit_code == 0 and run.stdout.starts_with("kept  card")
+    expect run.stdout.ends_with("The scene is at revision 5.\n") and Peers.contents.revision == 5
+  })
+}
+
 // ## Generated scenes
 
 // There are few grays, so that pictures are often equal or close.
@@ -252,7 +284,7 @@ test "the rules hold for any tree" (platforms: SamplePlatforms, tolerance: Gray)
       Peers.add_platform(name, if parent < 0 { none } else { "card{parent}" })
       match platform.override {
         :inherits => {}
-        :blank => Peers.set_blank(name)
+        :blank => Peers.apply(name, :blank)
         :gray(level) => Peers.set(name, level)
       }
 

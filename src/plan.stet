@@ -14,6 +14,10 @@ pub data Plan {
   deletions: List<ImageId>,
 }
 
+pub fn Plan.is_empty(self) -> Bool {
+  @uploads.is_empty() and @changes.is_empty() and @deletions.is_empty()
+}
+
 // What has to be true of a plan before any of it is sent.
 pub spec fn is_sound(plan: Plan, scene: Scene, approved: Approved) -> Bool {
   replay(scene.overrides, plan.changes) == plan.overrides

@@ -66,6 +66,9 @@ fn attempt(store: Store, edit scene: Scene, edit approval: Approval, edit attemp
   }
 
   carry_out(store, edit scene, approval, approved, plan)
+
+  // Without a write for the store to reject, a change during the downloads would go unnoticed.
+  if plan.is_empty() { store.confirm(scene) }
 }
 
 fn measure_references(store: Store, scene: Scene, edit approval: Approval) {

@@ -48,6 +48,11 @@ pub fn Store.read_scene(self) -> Scene {
   parse_scene(successful(@api.send("/scenes/{@scene_name}", call)).body)
 }
 
+// Fails unless the store still holds exactly `scene`.
+pub fn Store.confirm(self, scene: Scene) {
+  if @read_scene().revision != scene.revision { fail StoreError.stale }
+}
+
 fn parse_scene(text: [u8]) -> Scene {
   body = json.decode<SceneBody>(text) catch e { fail StoreError.damaged("{e}") }
   platforms = tree.from_parents(body.platforms)
