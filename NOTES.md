@@ -2,6 +2,7 @@
 
 ## Open questions about the spec
 - **What is the store's API?** The spec gives none, so STORE.md defines one. Overrides are written one at a time, and every write names the revision of the scene that it was planned for.
+- **Was a write that got no clear reply lost, or made and then undone by a colleague?** The API has no history, so the two can look the same. If the revision has risen enough for an undo, beyond the changes that can be seen, we stop as for a competing approval, and say that it's uncertain.
 - **Is a parent, such as `windows`, a platform in its own right?** We say yes. Approving all of its cards doesn't change it, and approving it doesn't change its cards.
 - **May a platform with no reference gain one when its parent is approved?** We say no, since it's outside the approval. It gets an override that says "no reference".
 - **What is the tolerance?** The user gives it, since it has to agree with their tests. By default, pictures have to be equal.

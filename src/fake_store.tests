@@ -25,6 +25,9 @@ pub fn gray_id(level: u8) -> Text { id_of(gray_file(level)) }
 // What a colleague does to a platform's override.
 pub type Edit = remove | blank | picture(List<u8>)
 
+// Each of these responds with its status, where 0 drops the connection.
+pub type Fault = request_lost(Int) | reply_lost(Int)
+
 pub data Contents {
   revision: Int = 0,
   parents: Map<Text, Text?> = Map.of_pairs(platforms),
@@ -93,6 +96,7 @@ pub shared data FakeStore {
   interruptions: Map<Int, (Text, u8)> = Map(),
   requests: Int = 0,
   edits: List<(Int, Text, Edit)> = [],
+  faults: Map<Int, Fault> = Map(),
 }
 
 // Changes the store directly, as a colleague would.
@@ -121,6 +125,8 @@ pub fn FakeStore.interrupt(edit self, revision: Int, platform: Str, level: u8) {
   @interruptions[revision] = (platform, level)
 }
 
+pub fn FakeStore.fail_at(edit self, request: Int, fault: Fault) { @faults[request] = fault }
+
 pub fn FakeStore.allow(edit self, platform: Str) { @approved.add(platform) }
 
 pub fn FakeStore.level(self, platform: Str) -> u8? { @contents.level(platform) }
@@ -132,33 +138,44 @@ pub FakeStore is Peers {
       if number == @requests { @contents.apply(platform, change) }
     }
 
-    if request.route is ["GET", "scenes", "water"] {
-      return FakeResponse { body: @contents.to_json() }
+    fault = @faults.get(@requests) else return @serve(request)
+    match fault {
+      :request_lost(status) => FakeResponse { status }
+      :reply_lost(status) => {
+        _ = @serve(request)
+        FakeResponse { status }
+      }
     }
-
-    if request.route is ["GET", "scenes", "water", "images", id] {
-      file = @contents.images.get(id) else return FakeResponse { status: 404 }
-      return FakeResponse { binary_body: file }
-    }
-
-    if @interruptions.swap_remove(@contents.revision) is some((platform, level)) {
-      @set(platform, level)
-    }
-
-    if request.header("if-match") != "\"{@contents.revision}\"" {
-      return FakeResponse { status: 412 }
-    }
-
-    before = copy @contents
-    @contents.write(request)
-    for _, image in @contents.overrides {
-      if image is some(id) { expect @contents.images.has(id) }
-    }
-
-    for platform, _ in before.parents {
-      expect @approved.has(platform) or @contents.level(platform) == before.level(platform)
-    }
-
-    FakeResponse { body: json.object().put("revision", @contents.revision).finish() }
   }
+}
+
+fn FakeStore.serve(edit self, request: PeerRequest) -> FakeResponse {
+  if request.route is ["GET", "scenes", "water"] {
+    return FakeResponse { body: @contents.to_json() }
+  }
+
+  if request.route is ["GET", "scenes", "water", "images", id] {
+    file = @contents.images.get(id) else return FakeResponse { status: 404 }
+    return FakeResponse { binary_body: file }
+  }
+
+  if @interruptions.swap_remove(@contents.revision) is some((platform, level)) {
+    @set(platform, level)
+  }
+
+  if request.header("if-match") != "\"{@contents.revision}\"" {
+    return FakeResponse { status: 412 }
+  }
+
+  before = copy @contents
+  @contents.write(request)
+  for _, image in @contents.overrides {
+    if image is some(id) { expect @contents.images.has(id) }
+  }
+
+  for platform, _ in before.parents {
+    expect @approved.has(platform) or @contents.level(platform) == before.level(platform)
+  }
+
+  FakeResponse { body: json.object().put("revision", @contents.revision).finish() }
 }

@@ -68,6 +68,10 @@ fn conflict_failure(conflict: Conflict) -> Failure {
     message.add(" after it had promoted {conflict.promoted.join(", ")}")
   }
 
+  if not conflict.is_certain {
+    message.add(". Or else the store lost a write, which looks the same as one that was undone")
+  }
+
   Failure { exit: :conflict, message }
 }
 

@@ -4,7 +4,7 @@ import server/scenarios {
   CommandResult, Peers, peer_address, run_command, set_peer, set_peer_behavior, wait, Behavior,
   start_command, wait_for, write_file,
 }
-import ./fake_store { FakeStore, gray_file, gray_id }
+import ./fake_store { Edit, FakeStore, Fault, gray_file, gray_id }
 
 with scenarios
 with Peers = FakeStore {}
@@ -237,6 +237,9 @@ test "of two people who approve one platform at once, one wins and the other is 
 
 // ## Races that no rejected write gives away
 
+const perhaps_undone = "a colleague changed card, so this approval stopped. "
+  + "Or else the store lost a write, which looks the same as one that was undone"
+
 fn square_file(level: u8) -> List<u8> { concat(["P6\n2 2\n255\n", List.filled(12, level)]) }
 
 // Sets up an approval of a card that inherits gray 10, at revision 3. Request 1 reads the scene,
@@ -264,6 +267,52 @@ test "an approval that needs no write reports the revision that another card's a
     run = run_command(card_approval(11))
     expect run.exit_code == 0 and run.stdout.starts_with("kept  card")
     expect run.stdout.ends_with("The scene is at revision 5.\n") and Peers.contents.revision == 5
+  })
+}
+
+test "a write that a colleague undoes isn't made again, even if its reply was lost" {
+  status = each(502, 500, 408, 200, 0)  // That 200 has no revision.
+  undo = each(Edit.remove, :picture(square_file(10)))
+  with_store(() => {
+    Peers.fail_at(4, :reply_lost(status))
+    Peers.apply_before(5, "card", undo)
+    run = run_command(card_approval(70))
+
+    // The HTTP client logs a line of its own for a dropped connection.
+    expect run.stderr.lines()[if status == 0 { 1 } else { 0 }..] == ["refapprove: {perhaps_undone}"]
+    expect run.exit_code == 1 and run.stdout == ""
+    expect Peers.level("card") == 10 and Peers.contents.revision == 6
+  })
+}
+
+test "another card's approval doesn't hide an undone write" {
+  with_store(() => {
+    Peers.fail_at(4, :reply_lost(502))
+    Peers.apply_before(5, "card", :remove)
+    Peers.apply_before(5, "mac", :picture(square_file(99)))
+    expect run_command(card_approval(70)) == failure(1, perhaps_undone)
+    expect Peers.level("card") == 10
+  })
+}
+
+test "another card's approval isn't taken for an undone write" {
+  fault = each(Fault.request_lost(502), :reply_lost(502))
+  with_store(() => {
+    Peers.fail_at(4, fault)
+    Peers.apply_before(5, "mac", :picture(square_file(99)))
+    expect run_command(card_approval(70)).exit_code == 0
+    expect Peers.level("card") == 70 and Peers.level("mac") == 99
+  })
+}
+
+test "writes that cancel out only stop a run whose own write is in doubt" {
+  is_in_doubt = each(true, false)
+  with_store(() => {
+    if is_in_doubt { Peers.fail_at(4, :request_lost(502)) }
+    Peers.apply_before(4, "mac", :blank)
+    Peers.apply_before(4, "mac", :remove)
+    run = run_command(card_approval(70))
+    expect if is_in_doubt { run == failure(1, perhaps_undone) } else { run.exit_code == 0 }
   })
 }
 

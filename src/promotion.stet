@@ -1,7 +1,7 @@
 // Takes an approval to the store: reads the scene, measures it, plans, and makes the writes.
 import backoff
 import ./approval { Approval }
-import ./conflicts { Intended }
+import ./conflicts { Watch }
 import ./order { replay }
 import ./picture { ImageId }
 import ./plan as plans { Plan, is_sound, satisfies, spares_others }
@@ -13,10 +13,11 @@ import ./store { Store, StoreError }
 pub data Conflict {
   contested: List<Text>,  // the approved platforms that a colleague changed during the run
   promoted: List<Text>,   // those that have their new references already
+  is_certain: Bool,       // false if a write that the store lost could explain one of the contested
 }
 
 // What all of a run's plans have set out to do.
-type Attempts { intended: Intended = Set(), deletions: Set<ImageId> = Set() }
+type Attempts { watch: Watch, deletions: Set<ImageId> = Set() }
 
 // Returns the report that `promote` would, if nobody else changed the scene.
 pub fn preview(store: Store, start: Scene, edit approval: Approval) -> Text {
@@ -29,20 +30,21 @@ pub fn preview(store: Store, start: Scene, edit approval: Approval) -> Text {
 // Returns the report. If a write is overtaken or in doubt, this reads the scene again and makes a
 // new plan, since the old one is only safe for the revision that it was made for.
 pub fn promote(store: Store, start: Scene, edit approval: Approval) -> Text {
-  var scene = copy start, attempts = Attempts {}
+  var scene = copy start, attempts = Attempts { watch: Watch(approval.platforms()) }
   var retries = backoff.Backoff.new(max_attempts: 10, first_delay: 250ms, max_delay: 15s)
   loop {
     attempt(store, edit scene, edit approval, edit attempts) catch StoreError(problem) {
       if problem is :refused(_) | :damaged(_) or not retries.wait() { fail problem }
 
       latest = store.read_scene()
-      contested = conflicts.contested(approval.platforms(), scene, latest, attempts.intended)
+      contested = attempts.watch.contested(scene, latest)
       if not contested.is_empty() {
         promoted = approval.platforms().filter(name => {
           not contested.has(name) and latest.reference_of(name) != start.reference_of(name)
         })
 
-        fail Conflict { contested, promoted }
+        is_certain = contested.all(name => latest.reference_of(name) != scene.reference_of(name))
+        fail Conflict { contested, promoted, is_certain }
       }
 
       scene = latest
@@ -62,10 +64,10 @@ fn attempt(store: Store, edit scene: Scene, edit approval: Approval, edit attemp
 
   attempts.deletions.extend(plan.deletions)
   for platform, _ in approved {
-    attempts.intended.add((scene.tree.nodes[platform].name, plan.references[platform]))
+    attempts.watch.intend(scene.tree.nodes[platform].name, plan.references[platform])
   }
 
-  carry_out(store, edit scene, approval, approved, plan)
+  carry_out(store, edit scene, approval, approved, plan, edit attempts.watch)
 
   // Without a write for the store to reject, a change during the downloads would go unnoticed.
   if plan.is_empty() { store.confirm(scene) }
@@ -79,7 +81,14 @@ fn measure_references(store: Store, scene: Scene, edit approval: Approval) {
   }
 }
 
-fn carry_out(store: Store, edit scene: Scene, approval: Approval, approved: Approved, plan: Plan) {
+fn carry_out(
+  store: Store,
+  edit scene: Scene,
+  approval: Approval,
+  approved: Approved,
+  plan: Plan,
+  edit watch: Watch,
+) {
   proved require is_sound(plan, scene, approved)
 
   // No write disturbs a platform outside the approval.
@@ -120,7 +129,15 @@ fn carry_out(store: Store, edit scene: Scene, approval: Approval, approved: Appr
     prove next == replay(start.overrides, plan.changes[..done + 1])
     prove order.is_between(start.tree, start.overrides, plan.overrides, next)
     prove spares_others(start, next, approved)
-    store.change_override(edit scene, change)
+    store.change_override(edit scene, change) catch problem {
+      if problem is not :stale {
+        var outcome = copy scene
+        outcome.set_override(change.platform, change.to, scene.revision)
+        watch.add_unconfirmed(outcome)
+      }
+
+      fail problem
+    }
   }
 
   for id in plan.deletions {
