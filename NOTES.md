@@ -22,7 +22,7 @@
 - Images are shared within a scene, and not between scenes.
 - Only the overrides of approved platforms and their children are changed. One of those is removed if inheriting gives the same reference.
 - A finished run deletes every unused image of its scene, including any that an interrupted run left.
-- A colleague's change competes if it gives an approved platform a reference that this run didn't plan. Without `--revision`, changes from before the run began don't count.
+- A colleague's change competes if it gives an approved platform a reference that this run didn't plan, or one that a later plan would replace. Without `--revision`, changes from before the run began don't count.
 - A run that stops isn't rolled back. Its own writes raise the revision, so the next run needs a new `--revision`.
 - A run gives up after ten plans, which takes about a minute if the store answers promptly.
 - A referenced image that's missing or corrupt stops the approval.

@@ -1,30 +1,47 @@
 import ./samples { a, b, c, family }
 
+fn contested(watch: Watch, known: Scene, latest: Scene) -> List<Text> {
+  var trial = copy watch, scene = copy known
+  trial.catch_up(edit scene, latest) catch conflict { return conflict.contested }
+  []
+}
+
 test "an inherited change counts, and a pin doesn't" {
   known = family([:own(a), :inherit, :inherit])
-  expect Watch(["p1", "p2"]).contested(known, family([:own(b), :inherit, :own(a)])) == ["p1"]
+  latest = family([:own(b), :inherit, :own(a)])
+  expect contested(Watch(["p1", "p2"], known), known, latest) == ["p1"]
 }
 
 test "this run's own write doesn't count, and undoing it does" {
-  var watch = Watch(["p0"])
-  watch.intend("p0", b)
-  expect watch.contested(family([:own(a)]), family([:own(b)])).is_empty()
-  expect watch.contested(family([:own(a)]), family([:own(c)])) == ["p0"]
-  expect watch.contested(family([:own(b)]), family([:own(a)])) == ["p0"]
+  var watch = Watch(["p0"], family([:own(a)]))
+  watch.intend(family([:own(a)]), [b])
+  expect contested(watch, family([:own(a)]), family([:own(b)])).is_empty()
+  expect contested(watch, family([:own(a)]), family([:own(c)])) == ["p0"]
+  expect contested(watch, family([:own(b)]), family([:own(a)])) == ["p0"]
 }
 
 test "an unconfirmed write counts as undone once the revision has room for both writes" {
-  var watch = Watch(["p1"])
-  watch.add_unconfirmed(family([:own(a), :own(b), :own(b)], revision: 7))
   (from, to, is_contested) = each((7, 7, false), (7, 8, false), (7, 9, true), (8, 20, false))
   known = family([:own(a), :inherit, :own(b)], revision: from)
   latest = family([:own(a), :inherit, :own(b)], revision: to)
-  expect watch.contested(known, latest).has("p1") == is_contested
+  var watch = Watch(["p1"], known)
+  watch.add_unconfirmed(family([:own(a), :own(b), :own(b)], revision: 7))
+  expect contested(watch, known, latest).has("p1") == is_contested
 }
 
 test "pinning a card to its old reference undoes an unconfirmed write to its parent" {
-  var watch = Watch(["p0", "p1"])
-  watch.add_unconfirmed(family([:own(b), :inherit, :own(a), :own(b)]))
   known = family([:own(a), :inherit, :own(a), :own(b)])
-  expect watch.contested(known, family([:own(b), :own(a), :own(a), :own(b)], revision: 2)) == ["p1"]
+  latest = family([:own(b), :own(a), :own(a), :own(b)], revision: 2)
+  var watch = Watch(["p0", "p1"], known)
+  watch.add_unconfirmed(family([:own(b), :inherit, :own(a), :own(b)]))
+  expect contested(watch, known, latest) == ["p1"]
+}
+
+test "going back to what an earlier plan intended still undoes a later one" {
+  var scene = family([:own(a)]), watch = Watch(["p0"], scene)
+  watch.intend(scene, [a])
+  watch.intend(scene, [b])
+  scene = family([:own(b)])
+  watch.catch_up(edit scene, family([:own(a)]))
+  expect watch.intend(scene, [b]) fails Conflict { contested: ["p0"], .. }
 }

@@ -6,9 +6,10 @@ import io
 import system
 import web
 import ./approval { Approval, UnknownPlatform }
+import ./conflicts { Conflict }
 import ./difference { Tolerance }
 import ./picture { Picture }
-import ./promotion { Conflict }
+import ./promotion
 import ./scene { Revision }
 import ./store as stores { Store, StoreError }
 

@@ -200,6 +200,32 @@ test "a run that's always overtaken gives up" {
   })
 }
 
+test "a competing approval that gets ahead of the last plan is still reported" {
+  with_store(() => {
+    for revision in 2..11 { Peers.interrupt(revision, "mac", 99) }
+    Peers.interrupt(11, "rtx4090", 99)
+    expect run_command(busy_approval())
+      == failure(1, "a colleague changed rtx4090, so this approval stopped")
+  })
+}
+
+test "a colleague who approves the same picture doesn't compete" {
+  with_store(() => {
+    Peers.apply_before(4, "card", :picture(square_file(70)))
+    expect run_command(card_approval(70)).exit_code == 0 and Peers.level("card") == 70
+  })
+}
+
+test "a later plan doesn't replace a colleague's reference that the first one agreed with" {
+  with_store(() => {
+    Peers.apply_before(4, "card", :picture(square_file(70)))
+    Peers.apply_before(4, "all", :picture(square_file(71)))  // The card could inherit this.
+    expect run_command(card_approval(70))
+      == failure(1, "a colleague changed card, so this approval stopped")
+    expect Peers.level("card") == 70
+  })
+}
+
 test "whatever fails, each platform has its old or its new reference, and a second run finishes" {
   with_store(() => {
     arguments = busy_approval()

@@ -10,12 +10,6 @@ import ./scene { Scene }
 import ./sharing { Approved }
 import ./store { Store, StoreError }
 
-pub data Conflict {
-  contested: List<Text>,  // the approved platforms that a colleague changed during the run
-  promoted: List<Text>,   // those that have their new references already
-  is_certain: Bool,       // false if a write that the store lost could explain one of the contested
-}
-
 // What all of a run's plans have set out to do.
 type Attempts { watch: Watch, deletions: Set<ImageId> = Set() }
 
@@ -30,24 +24,16 @@ pub fn preview(store: Store, start: Scene, edit approval: Approval) -> Text {
 // Returns the report. If a write is overtaken or in doubt, this reads the scene again and makes a
 // new plan, since the old one is only safe for the revision that it was made for.
 pub fn promote(store: Store, start: Scene, edit approval: Approval) -> Text {
-  var scene = copy start, attempts = Attempts { watch: Watch(approval.platforms()) }
+  var scene = copy start, attempts = Attempts { watch: Watch(approval.platforms(), start) }
   var retries = backoff.Backoff.new(max_attempts: 10, first_delay: 250ms, max_delay: 15s)
   loop {
     attempt(store, edit scene, edit approval, edit attempts) catch StoreError(problem) {
-      if problem is :refused(_) | :damaged(_) or not retries.wait() { fail problem }
+      if problem is :refused(_) | :damaged(_) { fail problem }
 
-      latest = store.read_scene()
-      contested = attempts.watch.contested(scene, latest)
-      if not contested.is_empty() {
-        promoted = approval.platforms().filter(name => {
-          not contested.has(name) and latest.reference_of(name) != start.reference_of(name)
-        })
-
-        is_certain = contested.all(name => latest.reference_of(name) != scene.reference_of(name))
-        fail Conflict { contested, promoted, is_certain }
-      }
-
-      scene = latest
+      // It looks for a conflict even as it gives up, since running again would overrule one.
+      may_retry = retries.wait()
+      attempts.watch.catch_up(edit scene, store.read_scene())
+      if not may_retry { fail problem }
       continue
     }
 
@@ -63,10 +49,7 @@ fn attempt(store: Store, edit scene: Scene, edit approval: Approval, edit attemp
   plan = plans.make(scene, approved)
 
   attempts.deletions.extend(plan.deletions)
-  for platform, _ in approved {
-    attempts.watch.intend(scene.tree.nodes[platform].name, plan.references[platform])
-  }
-
+  attempts.watch.intend(scene, plan.references)
   carry_out(store, edit scene, approval, approved, plan, edit attempts.watch)
 
   // Without a write for the store to reject, a change during the downloads would go unnoticed.
