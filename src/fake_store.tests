@@ -35,10 +35,10 @@ pub data Contents {
   images: Map<Text, List<u8>> = Map(),
 }
 
-// The gray that a platform resolves to.
-pub fn Contents.level(self, platform: Str) -> u8? {
-  if not @overrides.has(platform) { return @level(try @parents[platform]) }
-  @images[try @overrides[platform]].last()
+// The image that a platform resolves to.
+pub fn Contents.file(self, platform: Str) -> List<u8>? {
+  if not @overrides.has(platform) { return @file(try @parents[platform]) }
+  @images[try @overrides[platform]]
 }
 
 fn Contents.set(edit self, platform: Str, level: u8) {
@@ -129,7 +129,13 @@ pub fn FakeStore.fail_at(edit self, request: Int, fault: Fault) { @faults[reques
 
 pub fn FakeStore.allow(edit self, platform: Str) { @approved.add(platform) }
 
-pub fn FakeStore.level(self, platform: Str) -> u8? { @contents.level(platform) }
+// The gray that a platform resolves to.
+pub fn FakeStore.level(self, platform: Str) -> u8? { @contents.file(platform)?.last() }
+
+// Prepares for another run, with no faults or colleagues to come.
+pub fn FakeStore.restart(edit self, contents: Contents) {
+  self = FakeStore { contents, approved: @approved }
+}
 
 pub FakeStore is Peers {
   fn respond(edit self, request: PeerRequest) -> FakeResponse {
@@ -174,7 +180,7 @@ fn FakeStore.serve(edit self, request: PeerRequest) -> FakeResponse {
   }
 
   for platform, _ in before.parents {
-    expect @approved.has(platform) or @contents.level(platform) == before.level(platform)
+    expect @approved.has(platform) or @contents.file(platform) == before.file(platform)
   }
 
   FakeResponse { body: json.object().put("revision", @contents.revision).finish() }

@@ -5,6 +5,7 @@ import server/scenarios {
   start_command, wait_for, write_file,
 }
 import ./fake_store { Edit, FakeStore, Fault, gray_file, gray_id }
+import ./generated { Limits, SamplePicture, SamplePlatform, SamplePlatforms }
 
 with scenarios
 with Peers = FakeStore {}
@@ -344,39 +345,107 @@ test "writes that cancel out only stop a run whose own write is in doubt" {
 
 // ## Generated scenes
 
-// There are few grays, so that pictures are often equal or close.
-type Gray = u8 where it <= 5
-type SampleOverride = inherits | blank | gray(Gray)
-data SamplePlatform { parent: u8, override: SampleOverride, approved: Gray? }
-type SamplePlatforms = List<SamplePlatform> where it.size <= 12
+// A command, and the picture that it approves for each platform.
+data SampleApproval { arguments: Text, limits: Limits, files: Map<Text, List<u8>> }
 
-test "the rules hold for any tree" (platforms: SamplePlatforms, tolerance: Gray) {
+// Puts the tree in the store. Returns none if none of its platforms is approved.
+fn sample_approval(platforms: SamplePlatforms, limits: Limits) -> SampleApproval? {
+  var arguments = "--tolerance {limits.levels} --outliers {limits.outliers} water"
+  var files = Map<Text, List<u8>>()
+  for at, platform in platforms {
+    name = "card{at}"
+    parent = at - 1 - Int(platform.parent) % (at + 1)
+    Peers.add_platform(name, if parent < 0 { none } else { "card{parent}" })
+    Peers.apply(name, platform.override.to_edit())
+
+    sample = platform.approved else continue
+    Peers.allow(name)
+    write_file("{name}.ppm", sample.file())
+    arguments.add(" {name}.ppm")
+    files[name] = sample.file()
+  }
+
+  if files.is_empty() { none } else { SampleApproval { arguments, limits, files } }
+}
+
+// The store itself checks the platforms outside the approval, at each write.
+fn SampleApproval.expect_finished(self) {
+  now = Peers.contents
+  for name, file in @files { expect @limits.accept(now.file(name), file) }
+  expect now.images.all((id, _) => now.overrides.values().has(id))
+}
+
+test "the rules hold for any tree" (platforms: SamplePlatforms, limits: Limits) {
   with_store(() => {
-    var arguments = "--tolerance {tolerance} water"
-    for at, platform in platforms {
-      name = "card{at}"
-      parent = at - 1 - Int(platform.parent) % (at + 1)
-      Peers.add_platform(name, if parent < 0 { none } else { "card{parent}" })
-      match platform.override {
-        :inherits => {}
-        :blank => Peers.apply(name, :blank)
-        :gray(level) => Peers.set(name, level)
-      }
+    sample = sample_approval(platforms, limits) else return
+    start = Peers.contents
+    preview = run_command("--dry-run {sample.arguments}")
+    expect preview.exit_code == 0 and Peers.contents == start
 
-      if platform.approved is some(level) { arguments.add(" {save_picture(name, level)}") }
-    }
-
-    if Peers.approved.is_empty() { return }
-
-    // The store checks the platforms outside the approval, at each write.
-    expect run_command(arguments).exit_code == 0
-    for at, platform in platforms {
-      wanted = platform.approved else continue
-      expect Peers.level("card{at}") is some(level) and (Int(level) - wanted).abs() <= tolerance
-    }
+    run = run_command(sample.arguments)
+    expect run.exit_code == 0
+    expect run.stdout.cut_text("The scene is").0 == preview.stdout.cut_text("This was a dry run").0
+    sample.expect_finished()
 
     finished = Peers.contents
-    expect finished.images.all((id, _) => finished.overrides.values().has(id))
-    expect run_command(arguments).exit_code == 0 and Peers.contents == finished
+    expect run_command(sample.arguments).exit_code == 0 and Peers.contents == finished
+  })
+}
+
+test "a reference is kept just if it's within tolerance" (
+  reference: SamplePicture,
+  approved: SamplePicture,
+  limits: Limits,
+) {
+  with_store(() => {
+    card = SamplePlatform { parent: 0, override: :picture(reference), approved }
+    sample = sample_approval([card], limits) else panic("the card is approved")
+    is_kept = limits.accept(reference.file(), approved.file())
+    expect run_command(sample.arguments).stdout.starts_with(if is_kept { "kept" } else { "added" })
+    expect Peers.contents.file("card0") == if is_kept { reference.file() } else { approved.file() }
+  })
+}
+
+test "on any tree, a second run finishes one that was cut short at any request" (
+  platforms: SamplePlatforms,
+  limits: Limits,
+) {
+  set_time_limit(120s)
+  with_store(() => {
+    sample = sample_approval(platforms, limits) else return
+    start = Peers.contents
+    _ = run_command(sample.arguments)
+    (goal, requests) = (Peers.contents, Peers.requests)
+    for request in 1..=requests {
+      Peers.restart(start)
+      Peers.fail_at(request, :request_lost(403))
+      expect run_command(sample.arguments) == failure(3, "the store refused a request: status 403")
+      for name, _ in sample.files {
+        expect [start.file(name), goal.file(name)].has(Peers.contents.file(name))
+      }
+
+      expect run_command(sample.arguments).exit_code == 0
+      sample.expect_finished()
+    }
+  })
+}
+
+test "on any tree, a run survives a lost request or reply, and blames no colleague" (
+  platforms: SamplePlatforms,
+  limits: Limits,
+  is_made: Bool,
+) {
+  set_time_limit(120s)
+  with_store(() => {
+    sample = sample_approval(platforms, limits) else return
+    start = Peers.contents
+    _ = run_command(sample.arguments)
+    requests = Peers.requests
+    for request in 1..=requests {
+      Peers.restart(start)
+      Peers.fail_at(request, if is_made { :reply_lost(502) } else { :request_lost(502) })
+      expect run_command(sample.arguments).exit_code == 0
+      sample.expect_finished()
+    }
   })
 }

@@ -1,0 +1,51 @@
+// Generated trees and pictures for main's tests, and a plain version of the tolerance. Like the
+// fake store, this shares no code with the program.
+import ./fake_store { Edit }
+
+// There are few values, so that pictures are often equal or close.
+type Small = u8 where it <= 3
+type Spots = List<(u8, Small)> where it.size <= 3
+
+// A gray picture, in which a few samples are brighter.
+pub data SamplePicture { shape: u8, gray: Small, spots: Spots }
+
+pub type SampleOverride = inherits | blank | picture(SamplePicture)
+pub data SamplePlatform { parent: u8, override: SampleOverride, approved: SamplePicture? }
+pub type SamplePlatforms = List<SamplePlatform> where it.size <= 12
+pub data Limits { levels: u8, outliers: Small } where levels <= 5
+
+table dimensions(shape: Int) -> (Int, Int) {
+  5    => (4, 1)
+  6    => (1, 4)
+  7    => (1, 1)
+  else => (2, 2)
+}
+
+const header_size = "P6\n2 2\n255\n".size
+
+pub fn SamplePicture.file(self) -> List<u8> {
+  (width, height) = dimensions(@shape % 8)
+  var samples = List.filled(3 * width * height, u8(@gray))
+  for (at, rise) in @spots { samples[Int(at) % samples.size] += 2 * rise + 1 }
+  concat(["P6\n{width} {height}\n255\n", samples])
+}
+
+pub fn SampleOverride.to_edit(self) -> Edit {
+  match self {
+    :inherits => :remove
+    :blank => :blank
+    :picture(sample) => :picture(sample.file())
+  }
+}
+
+pub fn Limits.accept(self, reference: List<u8>?, picture: [u8]) -> Bool {
+  file = reference else return false
+  if file[..header_size] != picture[..header_size] { return false }
+
+  var outliers = Set<Int>()
+  for at in header_size..file.size {
+    if (Int(file[at]) - picture[at]).abs() > @levels { outliers.add((at - header_size) / 3) }
+  }
+
+  outliers.size <= @outliers
+}
