@@ -26,7 +26,10 @@ pub fn gray_id(level: u8) -> Text { id_of(gray_file(level)) }
 pub type Edit = remove | blank | picture(List<u8>)
 
 // Each of these responds with its status, where 0 drops the connection.
-pub type Fault = request_lost(Int) | reply_lost(Int)
+pub type Fault =
+  | request_lost(Int)
+  | reply_lost(Int)
+  | late(Int, until: Int)  // It's carried out just ahead of the request with that number.
 
 pub data Contents {
   revision: Int = 0,
@@ -61,6 +64,8 @@ fn Contents.apply(edit self, platform: Str, change: Edit) {
 
   @revision += 1
 }
+
+fn Contents.tag(self) -> Text { "\"{@revision}\"" }
 
 fn Contents.to_json(self) -> Text {
   json.object()
@@ -97,6 +102,12 @@ pub shared data FakeStore {
   requests: Int = 0,
   edits: List<(Int, Text, Edit)> = [],
   faults: Map<Int, Fault> = Map(),
+  versions: Map<Text, Contents> = Map(),  // those that the program has been told of, by their tags
+  delayed: List<(Int, PeerRequest)> = [],
+  // The approved platforms that a colleague has changed during the run, with what each had before.
+  taken: Map<Text, List<u8>?> = Map(),
+  ever_taken: Set<Text> = Set(),
+  lost_writes: List<(Text, List<u8>?)> = [],  // the references that they would have changed
 }
 
 // Changes the store directly, as a colleague would.
@@ -140,13 +151,21 @@ pub fn FakeStore.restart(edit self, contents: Contents) {
 pub FakeStore is Peers {
   fn respond(edit self, request: PeerRequest) -> FakeResponse {
     @requests += 1
-    for (number, platform, change) in @edits {
-      if number == @requests { @contents.apply(platform, change) }
+    for (number, earlier) in copy @delayed {
+      if number == @requests { _ = @serve(earlier) }
+    }
+
+    for (number, platform, change) in copy @edits {
+      if number == @requests { @compete(platform, change) }
     }
 
     fault = @faults.get(@requests) else return @serve(request)
     match fault {
-      :request_lost(status) => FakeResponse { status }
+      :request_lost(status) => @lose(request, status)
+      :late(status, until) => {
+        @delayed.push((until, request))
+        @lose(request, status)
+      }
       :reply_lost(status) => {
         _ = @serve(request)
         FakeResponse { status }
@@ -155,8 +174,34 @@ pub FakeStore is Peers {
   }
 }
 
+fn FakeStore.lose(edit self, request: PeerRequest, status: Int) -> FakeResponse {
+  if request.header("if-match") is some(tag) {
+    before = @versions[tag]
+    var outcome = copy before
+    outcome.write(request)
+    for name in @approved {
+      if outcome.file(name) != before.file(name) { @lost_writes.push((name, outcome.file(name))) }
+    }
+  }
+
+  FakeResponse { status }
+}
+
+fn FakeStore.compete(edit self, platform: Str, change: Edit) {
+  before = copy @contents
+  @contents.apply(platform, change)
+  for name in @approved {
+    now = @contents.file(name)
+    if now == before.file(name) { continue }
+
+    @ever_taken.add(name)
+    if @taken.get_or_insert(name, before.file(name)) == now { _ = @taken.swap_remove(name) }
+  }
+}
+
 fn FakeStore.serve(edit self, request: PeerRequest) -> FakeResponse {
   if request.route is ["GET", "scenes", "water"] {
+    @versions[@contents.tag()] = @contents
     return FakeResponse { body: @contents.to_json() }
   }
 
@@ -169,18 +214,24 @@ fn FakeStore.serve(edit self, request: PeerRequest) -> FakeResponse {
     @set(platform, level)
   }
 
-  if request.header("if-match") != "\"{@contents.revision}\"" {
-    return FakeResponse { status: 412 }
-  }
+  if request.header("if-match") != @contents.tag() { return FakeResponse { status: 412 } }
 
   before = copy @contents
   @contents.write(request)
+  @versions[@contents.tag()] = @contents
   for _, image in @contents.overrides {
     if image is some(id) { expect @contents.images.has(id) }
   }
 
   for platform, _ in before.parents {
     expect @approved.has(platform) or @contents.file(platform) == before.file(platform)
+  }
+
+  // A colleague's reference stays. If it's just what a lost write would have given, though, no
+  // program could tell whose it is.
+  for platform, _ in @taken {
+    theirs = before.file(platform)
+    expect @contents.file(platform) == theirs or @lost_writes.has((platform, theirs))
   }
 
   FakeResponse { body: json.object().put("revision", @contents.revision).finish() }

@@ -1,6 +1,6 @@
 // Generated trees and pictures for main's tests, and a plain version of the tolerance. Like the
 // fake store, this shares no code with the program.
-import ./fake_store { Edit }
+import ./fake_store { Edit, Fault }
 
 // There are few values, so that pictures are often equal or close.
 type Small = u8 where it <= 3
@@ -13,6 +13,12 @@ pub type SampleOverride = inherits | blank | picture(SamplePicture)
 pub data SamplePlatform { parent: u8, override: SampleOverride, approved: SamplePicture? }
 pub type SamplePlatforms = List<SamplePlatform> where it.size <= 12
 pub data Limits { levels: u8, outliers: Small } where levels <= 5
+
+// Without an override, the colleague puts back the one that the platform began with. A delay is a
+// number of requests.
+pub data SampleEdit { delay: Small, platform: u8, override: SampleOverride? }
+pub type SampleEdits = List<SampleEdit> where it.size <= 4
+pub type SampleFault = request_lost | reply_lost | late(delay: Small)
 
 table dimensions(shape: Int) -> (Int, Int) {
   5    => (4, 1)
@@ -35,6 +41,14 @@ pub fn SampleOverride.to_edit(self) -> Edit {
     :inherits => :remove
     :blank => :blank
     :picture(sample) => :picture(sample.file())
+  }
+}
+
+pub fn SampleFault.at(self, request: Int) -> Fault {
+  match self {
+    :request_lost => :request_lost(502)
+    :reply_lost => :reply_lost(502)
+    :late(delay) => :late(408, request + 1 + delay)
   }
 }
 

@@ -5,7 +5,9 @@ import server/scenarios {
   start_command, wait_for, write_file,
 }
 import ./fake_store { Edit, FakeStore, Fault, gray_file, gray_id }
-import ./generated { Limits, SamplePicture, SamplePlatform, SamplePlatforms }
+import ./generated {
+  Limits, SampleEdits, SampleFault, SamplePicture, SamplePlatform, SamplePlatforms,
+}
 
 with scenarios
 with Peers = FakeStore {}
@@ -112,6 +114,13 @@ test "a store that refuses or fails is reported" {
     set_peer("store", :status(503))
     expect run_command(arguments)
       == failure(3, "the store is unavailable: status 503. Run this again to finish")
+  })
+}
+
+test "a read of the scene that times out is tried again" {
+  with_store(() => {
+    Peers.fail_at(1, :request_lost(408))
+    expect run_command(pictures([("mac", 1)])).exit_code == 0
   })
 }
 
@@ -312,6 +321,33 @@ test "a write that a colleague undoes isn't made again, even if its reply was lo
   })
 }
 
+// The store itself checks that no colleague's reference is overwritten.
+test "whichever write's reply is lost, a colleague can put any platform back" {
+  request = each(4..=8)
+  (platform, level) = each(("nvidia", u8(10)), ("rtx3080", u8(10)), ("rtx4090", u8(20)))
+  with_store(() => {
+    Peers.fail_at(request, :reply_lost(502))
+    Peers.apply_before(request + 1, platform, :picture(gray_file(level)))
+    run = run_command(busy_approval())
+    if Peers.ever_taken.has(platform) {
+      expect run.exit_code == 1 and Peers.level(platform) == level
+    } else {
+      expect run.exit_code == 0 and nvidia_levels() == [200, 10, 200]
+    }
+  })
+}
+
+test "a write that lands after the scene was read again can still be undone" {
+  is_undone = each(true, false)
+  with_store(() => {
+    Peers.fail_at(4, :late(200, 6))
+    if is_undone { Peers.apply_before(6, "card", :remove) }
+    run = run_command(card_approval(70))
+    expect if is_undone { run == failure(1, perhaps_undone) } else { run.exit_code == 0 }
+    expect Peers.level("card") == if is_undone { 10 } else { 70 }
+  })
+}
+
 test "another card's approval doesn't hide an undone write" {
   with_store(() => {
     Peers.fail_at(4, :reply_lost(502))
@@ -430,10 +466,10 @@ test "on any tree, a second run finishes one that was cut short at any request" 
   })
 }
 
-test "on any tree, a run survives a lost request or reply, and blames no colleague" (
+test "on any tree, a run survives a lost or late request, and blames no colleague" (
   platforms: SamplePlatforms,
   limits: Limits,
-  is_made: Bool,
+  fault: SampleFault,
 ) {
   set_time_limit(120s)
   with_store(() => {
@@ -443,9 +479,44 @@ test "on any tree, a run survives a lost request or reply, and blames no colleag
     requests = Peers.requests
     for request in 1..=requests {
       Peers.restart(start)
-      Peers.fail_at(request, if is_made { :reply_lost(502) } else { :request_lost(502) })
+      Peers.fail_at(request, fault.at(request))
       expect run_command(sample.arguments).exit_code == 0
       sample.expect_finished()
+    }
+  })
+}
+
+// The store itself checks that no colleague's reference is overwritten.
+test "on any tree, a run either finishes or names what a colleague changed" (
+  platforms: SamplePlatforms,
+  limits: Limits,
+  edits: SampleEdits,
+  fault: SampleFault?,
+) {
+  set_time_limit(120s)
+  with_store(() => {
+    sample = sample_approval(platforms, limits) else return
+    start = Peers.contents
+    _ = run_command(sample.arguments)
+    requests = Peers.requests
+    for request in 2..=requests {
+      Peers.restart(start)
+      if fault is some(kind) { Peers.fail_at(request, kind.at(request)) }
+      for change in edits {
+        at = Int(change.platform) % platforms.size
+        override = change.override else platforms[at].override
+        Peers.apply_before(request + change.delay, "card{at}", override.to_edit())
+      }
+
+      run = run_command(sample.arguments)
+      if run.exit_code == 0 {
+        sample.expect_finished()
+      } else if run.stderr.contains("Or else the store lost a write") {
+        expect run.exit_code == 1 and fault is not none and not edits.is_empty()
+      } else {
+        names = run.stderr.trim_prefix("refapprove: a colleague changed ").cut_text(", so this").0
+        expect run.exit_code == 1 and names.split_text(", ").all(name => Peers.ever_taken.has(name))
+      }
     }
   })
 }

@@ -25,7 +25,7 @@ pub fn connect(scene_name: Str) -> Store {
     else fail error.bad_request("REFERENCE_STORE_URL isn't set")
 
   // Every write names its revision, so one that's sent twice is made at most once.
-  retry = web.Retry { statuses: [429, 500, 502, 503, 504] }
+  retry = web.Retry { statuses: [408, 429, 500, 502, 503, 504] }
   var api = web.Client { site: web.site(url), retry }
   if settings.has("REFERENCE_STORE_TOKEN") {
     api.auth = web.bearer_from_env("REFERENCE_STORE_TOKEN", url)
