@@ -1,6 +1,6 @@
 // The approved pictures, and how far each is from the images that it might share.
 import cores
-import ./difference { Difference, Tolerance }
+import ./difference { Difference, Tolerance, are_close, is_within }
 import ./picture { ImageId, Picture }
 import ./scene { Scene }
 import ./sharing { Approved, Matches }
@@ -11,13 +11,17 @@ pub data UnknownPlatform { name: Text }
 // Everything is kept by id, so equal pictures are measured once, and no measurement goes stale when
 // the scene changes.
 pub type Approval {
-  tolerance: Tolerance,
-  picture_ids: Map<Text, ImageId> = Map(),  // by platform
+  pub readonly tolerance: Tolerance,
+  pub readonly picture_ids: Map<Text, ImageId> = Map(),  // by platform
   pictures: Map<ImageId, Picture> = Map(),
   // From a picture to another image. An image of another shape has no entry.
   differences: Map<(ImageId, ImageId), Difference> = Map(),
   measured: Set<ImageId> = Set(),
 }
+  claim every id, picture in @pictures { picture.has_id(id) }
+  claim every (own, other), found in @differences {
+    if found.is_tolerated { are_close(own, other, @tolerance) }
+  }
 
 // Takes each approved platform's name and picture.
 pub fn Approval.new(take pictures: List<(Text, Picture)>, tolerance: Tolerance) -> Approval {
@@ -32,10 +36,12 @@ fn Approval.add(edit self, platform: Str, take picture: Picture) {
   if @pictures.has(id) { return }
 
   for (other, found) in @compare_with(picture) {
+    proof difference.within_both_ways(@pictures[other], picture, @tolerance)
     @differences[(id, other)] = found
     @differences[(other, id)] = found
   }
 
+  proof difference.within_itself(picture, @tolerance)
   @differences[(id, id)] = Difference {}
   @measured.add(id)
   @pictures[id] = picture
@@ -43,11 +49,17 @@ fn Approval.add(edit self, platform: Str, take picture: Picture) {
 
 // Measures a stored image against every picture. Its pixels aren't needed after that.
 pub fn Approval.measure(edit self, id: ImageId, image: Picture) {
+  proved require image.has_id(id)
+
   for (own, found) in @compare_with(image) { @differences[(own, id)] = found }
   @measured.add(id)
 }
 
 fn Approval.compare_with(self, image: Picture) -> List<(ImageId, Difference)> {
+  claim every (id, found) in result {
+    @pictures.get(id) is some(own) and found.is_tolerated == is_within(own, image, @tolerance)
+  }
+
   results =
     cores.map(@pictures.keys(), id => (id, difference.measure(@pictures[id], image, @tolerance)))
   results.filter_map(((id, found)) => (id, try found))

@@ -1,5 +1,5 @@
 // Measures how far apart two pictures are.
-import ./picture { Picture }
+import ./picture { ImageId, Picture }
 
 // A pixel is an outlier if one of its channels is off by more than `levels`.
 pub data Tolerance { levels: u8 = 0, max_outliers: Size = 0 }
@@ -12,14 +12,31 @@ spec fn count_outliers(a: [u8], b: [u8], pixels: Int, levels: Int) -> Int {
   count_outliers(a, b, pixels - 1, levels) + if is_outlier { 1 } else { 0 }
 }
 
+pub spec fn is_within(a: Picture, b: Picture, tolerance: Tolerance) -> Bool {
+  a.width == b.width
+    and a.height == b.height
+    and count_outliers(a.samples, b.samples, a.width * a.height, tolerance.levels)
+      <= tolerance.max_outliers
+}
+
+// These are the ids of two pictures that are within tolerance. That's as much as an id can say,
+// since no proof can rule out a collision of SHA-256.
+pub spec fn are_close(first: ImageId, second: ImageId, tolerance: Tolerance) -> Bool {
+  any a: Picture, b: Picture {
+    a.has_id(first) and b.has_id(second) and is_within(a, b, tolerance)
+  }
+}
+
+pub proof fn within_both_ways(a: Picture, b: Picture, tolerance: Tolerance) {
+  claim is_within(a, b, tolerance) == is_within(b, a, tolerance)
+}
+
+pub proof fn within_itself(a: Picture, tolerance: Tolerance) { claim is_within(a, a, tolerance) }
+
 // Returns none if the pictures have different shapes, which no tolerance makes up for.
 pub fn measure(a: Picture, b: Picture, tolerance: Tolerance) -> Difference? {
   claim (result is not none) == (a.width == b.width and a.height == b.height)
-  claim if result is some(found) {
-    found.is_tolerated
-      == (count_outliers(a.samples, b.samples, a.width * a.height, tolerance.levels)
-        <= tolerance.max_outliers)
-  }
+  claim if result is some(found) { found.is_tolerated == is_within(a, b, tolerance) }
 
   if a.width != b.width or a.height != b.height { return none }
 

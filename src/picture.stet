@@ -29,6 +29,8 @@ pub fn Picture.to_ppm(self) -> List<u8> { concat(["P6\n{@width} {@height}\n255\n
 
 pub fn Picture.id(self) -> ImageId { codec.hex(sha256.sha256(@to_ppm())) }
 
+pub spec fn Picture.has_id(self, id: ImageId) -> Bool { @id() returns _ and @id() == id }
+
 pub fn from_ppm(file: [u8]) -> Picture {
   is_text = file.starts_with("P3")
   if not is_text and not file.starts_with("P6") { fail PpmError.not_ppm }

@@ -72,7 +72,7 @@ fn parse_scene(text: [u8]) -> Scene {
 }
 
 pub fn Store.download(self, id: ImageId) -> Picture {
-  claim if succeeds { result.id() == id }
+  claim if succeeds { result.has_id(id) }
 
   call = web.Request { timeout: image_timeout, max_body: system.no_limit }
   sent = @api.send("/scenes/{@scene_name}/images/{id}", call)
@@ -95,6 +95,8 @@ OverrideBody is Json { writes_null = true }
 data Written is Json { revision: Revision }
 
 pub fn Store.upload(self, edit scene: Scene, id: ImageId, image: Picture) {
+  proved require image.has_id(id)
+
   file = image.to_ppm()
   body: web.Body = :bytes("image/x-portable-pixmap", file)
   call = web.Request { method: "PUT", body, timeout: image_timeout }
