@@ -4,7 +4,7 @@ import ./difference { Difference, Tolerance, are_close, is_within }
 import ./picture { ImageId, Picture }
 import ./scene { Scene }
 import ./sharing { Approved, Matches }
-import ./tree { Reference }
+import ./tree { Override, Reference, Tree, resolve }
 
 pub data UnknownPlatform { name: Text }
 
@@ -23,10 +23,46 @@ pub type Approval {
     if found.is_tolerated { are_close(own, other, @tolerance) }
   }
 
+pub spec fn Approval.has_picture(self, platform: Str, picture: Picture) -> Bool {
+  @picture_ids.get(platform) is some(id) and picture.has_id(id)
+}
+
+// With these overrides, each approved platform's reference is within tolerance of its own picture.
+pub spec fn Approval.is_met(self, tree: Tree, overrides: [Override]) -> Bool {
+  every name, own in @picture_ids {
+    tree.find(name) is some(platform)
+      and resolve(tree, overrides, platform) is some(id)
+      and are_close(own, id, @tolerance)
+  }
+}
+
+pub spec fn has_distinct_names(pictures: [(Text, Picture)]) -> Bool {
+  every later in 0..pictures.size, earlier in 0..later { pictures[earlier].0 != pictures[later].0 }
+}
+
 // Takes each approved platform's name and picture.
 pub fn Approval.new(take pictures: List<(Text, Picture)>, tolerance: Tolerance) -> Approval {
+  proved require has_distinct_names(pictures)
+  claim result.tolerance == tolerance
+  claim every (name, picture) in pictures { result.has_picture(name, picture) }
+  claim every name, _ in result.picture_ids {
+    any given in pictures { given.0 == name }
+  }
+
   var approval = Approval { tolerance }
-  for (platform, picture) in take pictures { approval.add(platform, picture) }
+  for done, (platform, picture) in take pictures {
+    invariant approval.tolerance == tolerance
+    invariant every at in 0..done {
+      approval.has_picture((old pictures)[at].0, (old pictures)[at].1)
+    }
+
+    invariant every name, _ in approval.picture_ids {
+      any given in old pictures { given.0 == name }
+    }
+
+    approval.add(platform, picture)
+  }
+
   approval
 }
 
@@ -80,10 +116,27 @@ pub fn Approval.difference(self, platform: Str, reference: Reference) -> Differe
 
 // Finds each approved platform's matches, among the pictures and the images that the scene has now.
 pub fn Approval.matches_in(self, scene: Scene) -> Approved {
+  claim if succeeds {
+    every name, _ in @picture_ids {
+      scene.tree.find(name) is some(platform) and result.has(platform)
+    }
+  }
+
+  claim if succeeds {
+    every platform, matches in result {
+      scene.tree.nodes.get(platform) is some(node) and @are_matches(node.name, matches)
+    }
+  }
+
   // Sorting settles ties, so the result doesn't depend on the order of the arguments.
   candidates = scene.images.union(Set.of(@pictures.keys())).keys().sorted()
   var approved: Approved = Map()
-  for name in @platforms() {
+  names = @platforms()
+  for done, name in names {
+    invariant every earlier in names[..done] {
+      scene.tree.find(earlier) is some(platform) and approved.has(platform)
+    }
+
     platform = scene.tree.find(name) else fail UnknownPlatform { name }
     approved[platform] = @matches_among(candidates, name)
   }
@@ -91,7 +144,13 @@ pub fn Approval.matches_in(self, scene: Scene) -> Approved {
   approved
 }
 
+spec fn Approval.are_matches(self, platform: Str, ids: [ImageId]) -> Bool {
+  @picture_ids.get(platform) is some(own) and every id in ids { are_close(own, id, @tolerance) }
+}
+
 fn Approval.matches_among(self, candidates: [ImageId], platform: Str) -> Matches {
+  claim @are_matches(platform, result)
+
   own = @picture_ids[platform]
   candidates.filter(id => @differences.get((own, id))?.is_tolerated == true).sorted_by(id => {
     found = @differences[(own, id)]

@@ -5,13 +5,14 @@ import cli
 import io
 import system
 import web
-import ./approval { Approval, UnknownPlatform }
+import ./approval { Approval, UnknownPlatform, has_distinct_names }
 import ./conflicts { Conflict }
-import ./difference { Tolerance }
+import ./difference { Tolerance, are_close }
 import ./picture { Picture }
 import ./promotion
 import ./scene { Revision }
 import ./store as stores { Store, StoreError }
+import ./tree { resolve }
 
 // Every write is made by `carry_out`, so its claims cover them all.
 claim never uses network except [Store.read_scene, Store.download, promotion.carry_out]
@@ -47,6 +48,8 @@ fn bad_input(message: Str) -> Failure { Failure { exit: :bad_input, message } }
 fn platform_named_by(path: Str) -> Str? { path.split('/').last()?.strip_suffix(".ppm") }
 
 fn read_pictures(files: [cli.File]) -> List<(Text, Picture)> {
+  claim if succeeds { has_distinct_names(result) }
+
   var pictures = List<(Text, Picture)>()
   for file in files {
     platform = platform_named_by(file.text())
@@ -88,6 +91,12 @@ fn store_failure(error: StoreError) -> Failure {
 }
 
 fn approve(store: Store, edit approval: Approval, options: Options) -> Text {
+  claim before web.Client.send(_, _, call) { not options.dry_run or call.method == "GET" }
+  claim if succeeds and not options.dry_run {
+    last promotion.attempt(_, final, _, _) returned _
+      and (old approval).is_met(final.tree, final.overrides)
+  }
+
   start = store.read_scene()
   if options.revision is some(reviewed) and reviewed != start.revision {
     message = "the scene is at revision {start.revision}, not {reviewed}, so nothing was changed"
@@ -101,6 +110,20 @@ fn approve(store: Store, edit approval: Approval, options: Options) -> Text {
 fn run(options: Options) -> Text {
   // A dry run only reads.
   claim before web.Client.send(_, _, call) { not options.dry_run or call.method == "GET" }
+
+  // Each platform ends within the user's tolerance of the picture that was read for it.
+  claim if succeeds and not options.dry_run {
+    last read_pictures returned pictures
+      and last promotion.attempt(_, final, _, _) returned _
+      and every (name, own) in pictures {
+        final.tree.find(name) is some(platform)
+          and resolve(final.tree, final.overrides, platform) is some(id)
+          and are_close(own.id(), id, Tolerance {
+            levels: options.tolerance,
+            max_outliers: options.outliers,
+          })
+      }
+  }
 
   store = stores.connect(options.scene) catch e { fail bad_input("{e}") }
   tolerance = Tolerance { levels: options.tolerance, max_outliers: options.outliers }

@@ -1,5 +1,6 @@
 // Takes an approval to the store: reads the scene, measures it, plans, and makes the writes.
 import backoff
+import web
 import ./approval { Approval }
 import ./conflicts { Watch }
 import ./order { replay }
@@ -15,6 +16,8 @@ type Attempts { watch: Watch, deletions: Set<ImageId> = Set() }
 
 // Returns the report that `promote` would, if nobody else changed the scene.
 pub fn preview(store: Store, start: Scene, edit approval: Approval) -> Text {
+  claim before web.Client.send(_, _, call) { call.method == "GET" }
+
   measure_references(store, start, edit approval)
   plan = plans.make(start, approval.matches_in(start))
   report.render(approval, start, start.tree, plan.overrides, plan.deletions)
@@ -24,6 +27,11 @@ pub fn preview(store: Store, start: Scene, edit approval: Approval) -> Text {
 // Returns the report. If a write is overtaken or in doubt, this reads the scene again and makes a
 // new plan, since the old one is only safe for the revision that it was made for.
 pub fn promote(store: Store, start: Scene, edit approval: Approval) -> Text {
+  // Each approved platform ends with a reference within tolerance of its own picture.
+  claim if succeeds {
+    last attempt(_, final, _, _) returned _ and (old approval).is_met(final.tree, final.overrides)
+  }
+
   var scene = copy start, attempts = Attempts { watch: Watch(approval.platforms(), start) }
   var retries = backoff.Backoff.new(max_attempts: 10, first_delay: 250ms, max_delay: 15s)
   loop {
@@ -44,6 +52,8 @@ pub fn promote(store: Store, start: Scene, edit approval: Approval) -> Text {
 }
 
 fn attempt(store: Store, edit scene: Scene, edit approval: Approval, edit attempts: Attempts) {
+  claim if succeeds { approval.is_met(scene.tree, scene.overrides) }
+
   measure_references(store, scene, edit approval)
   approved = approval.matches_in(scene)
   plan = plans.make(scene, approved)
@@ -89,6 +99,7 @@ fn carry_out(
     )
   }
 
+  claim before web.Client.send(_, _, call) { call.headers is [("if-match", _)] }
   claim if succeeds { satisfies(scene, scene.overrides, approved) }
 
   spec start = scene

@@ -94,8 +94,15 @@ OverrideBody is Json { writes_null = true }
 
 data Written is Json { revision: Revision }
 
+fn tag_for(revision: Revision) -> Text { "\"{revision}\"" }
+
+spec fn names_revision(call: web.Request, revision: Revision) -> Bool {
+  call.headers is [("if-match", tag)] and tag == tag_for(revision)
+}
+
 pub fn Store.upload(self, edit scene: Scene, id: ImageId, image: Picture) {
   proved require image.has_id(id)
+  claim before web.Client.send(_, _, sent) { names_revision(sent, old scene.revision) }
 
   file = image.to_ppm()
   body: web.Body = :bytes("image/x-portable-pixmap", file)
@@ -105,6 +112,7 @@ pub fn Store.upload(self, edit scene: Scene, id: ImageId, image: Picture) {
 
 pub fn Store.change_override(self, edit scene: Scene, change: Change) {
   proved require if change.to is :own(some(id)) { scene.images.has(id) }
+  claim before web.Client.send(_, _, sent) { names_revision(sent, old scene.revision) }
 
   path: Url = "/scenes/{@scene_name}/overrides/{scene.tree.nodes[change.platform].name}"
   revision = match change.to {
@@ -120,13 +128,14 @@ pub fn Store.change_override(self, edit scene: Scene, change: Change) {
 
 pub fn Store.delete_image(self, edit scene: Scene, id: ImageId) {
   proved require not scene.overrides.has(:own(id))
+  claim before web.Client.send(_, _, sent) { names_revision(sent, old scene.revision) }
 
   call = web.Request { method: "DELETE" }
   scene.remove_image(id, @write(scene.revision, "/scenes/{@scene_name}/images/{id}", call))
 }
 
 fn Store.write(self, revision: Revision, path: Url, call: web.Request) -> Revision {
-  tag = "\"{revision}\""
+  tag = tag_for(revision)
   response = successful(@api.send(path, web.Request { ..call, headers: [("if-match", tag)] }))
   written = json.decode<Written>(response.body) catch _ {
     fail StoreError.unavailable("its reply to a write has no revision")
