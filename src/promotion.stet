@@ -3,16 +3,23 @@ import backoff
 import web
 import ./approval { Approval }
 import ./conflicts { Watch }
-import ./order { replay }
+import ./order { Change, replay }
 import ./picture { ImageId }
 import ./plan as plans { Plan, is_sound, satisfies, spares_others }
 import ./report
 import ./scene { Scene }
 import ./sharing { Approved }
 import ./store { Store, StoreError }
+import ./tree { resolve }
 
 // What all of a run's plans have set out to do.
 type Attempts { watch: Watch, deletions: Set<ImageId> = Set() }
+
+spec fn leaves_alone(change: Change, scene: Scene, platform: Int) -> Bool {
+  change.platform < scene.overrides.size
+    and resolve(scene.tree, scene.overrides.with_item_at(change.platform, change.to), platform)
+      == resolve(scene.tree, scene.overrides, platform)
+}
 
 // Returns the report that `promote` would, if nobody else changed the scene.
 pub fn preview(store: Store, start: Scene, edit approval: Approval) -> Text {
@@ -27,6 +34,13 @@ pub fn preview(store: Store, start: Scene, edit approval: Approval) -> Text {
 // Returns the report. If a write is overtaken or in doubt, this reads the scene again and makes a
 // new plan, since the old one is only safe for the revision that it was made for.
 pub fn promote(store: Store, start: Scene, edit approval: Approval) -> Text {
+  // No write disturbs a platform that the user didn't name.
+  claim before Store.change_override(_, known, change) {
+    every platform, node in known.tree.nodes {
+      (old approval).covers(node.name) or leaves_alone(change, known, platform)
+    }
+  }
+
   // Each approved platform ends with a reference within tolerance of its own picture.
   claim if succeeds {
     last attempt(_, final, _, _) returned _ and (old approval).is_met(final.tree, final.overrides)
@@ -52,6 +66,12 @@ pub fn promote(store: Store, start: Scene, edit approval: Approval) -> Text {
 }
 
 fn attempt(store: Store, edit scene: Scene, edit approval: Approval, edit attempts: Attempts) {
+  claim before Store.change_override(_, known, change) {
+    every platform, node in known.tree.nodes {
+      (old approval).covers(node.name) or leaves_alone(change, known, platform)
+    }
+  }
+
   claim if succeeds { approval.is_met(scene.tree, scene.overrides) }
 
   measure_references(store, scene, edit approval)
@@ -97,6 +117,16 @@ fn carry_out(
       plan.overrides,
       known.overrides.with_item_at(change.platform, change.to),
     )
+  }
+
+  // A platform that's to end as it began isn't changed on the way.
+  claim before Store.change_override(_, known, change) {
+    known.tree == old scene.tree and every platform in 0..known.tree.nodes.size {
+      if resolve(known.tree, plan.overrides, platform)
+          == resolve(known.tree, old scene.overrides, platform) {
+        leaves_alone(change, known, platform)
+      }
+    }
   }
 
   claim before web.Client.send(_, _, call) { call.headers is [("if-match", _)] }

@@ -1,7 +1,9 @@
 // The reference store's HTTP API, for one scene. STORE.md describes it.
+import codec
 import error
 import json { Json }
 import settings
+import sha256
 import system
 import web
 import ./order { Change }
@@ -33,6 +35,8 @@ pub fn connect(scene_name: Str) -> Store {
 
   Store { api, scene_name }
 }
+
+fn Store.image_path(self, id: ImageId) -> Url { "/scenes/{@scene_name}/images/{id}" }
 
 // ## Reading
 
@@ -75,7 +79,7 @@ pub fn Store.download(self, id: ImageId) -> Picture {
   claim if succeeds { result.has_id(id) }
 
   call = web.Request { timeout: image_timeout, max_body: system.no_limit }
-  sent = @api.send("/scenes/{@scene_name}/images/{id}", call)
+  sent = @api.send(@image_path(id), call)
 
   // A colleague may have deleted it since the scene was read.
   if sent.status() == 404 { fail StoreError.unavailable("image {id} is missing") }
@@ -104,10 +108,18 @@ pub fn Store.upload(self, edit scene: Scene, id: ImageId, image: Picture) {
   proved require image.has_id(id)
   claim before web.Client.send(_, _, sent) { names_revision(sent, old scene.revision) }
 
+  // The bytes that are sent have the hash that they're stored under.
+  claim before web.Client.send(_, path, sent) {
+    sent.method == "PUT"
+      and identical(path, @image_path(id))
+      and sent.body is :bytes(_, bytes)
+      and codec.hex(sha256.sha256(bytes)) == id
+  }
+
   file = image.to_ppm()
   body: web.Body = :bytes("image/x-portable-pixmap", file)
   call = web.Request { method: "PUT", body, timeout: image_timeout }
-  scene.add_image(id, @write(scene.revision, "/scenes/{@scene_name}/images/{id}", call))
+  scene.add_image(id, @write(scene.revision, @image_path(id), call))
 }
 
 pub fn Store.change_override(self, edit scene: Scene, change: Change) {
@@ -129,9 +141,12 @@ pub fn Store.change_override(self, edit scene: Scene, change: Change) {
 pub fn Store.delete_image(self, edit scene: Scene, id: ImageId) {
   proved require not scene.overrides.has(:own(id))
   claim before web.Client.send(_, _, sent) { names_revision(sent, old scene.revision) }
+  claim before web.Client.send(_, path, sent) {
+    sent.method == "DELETE" and identical(path, @image_path(id))
+  }
 
   call = web.Request { method: "DELETE" }
-  scene.remove_image(id, @write(scene.revision, "/scenes/{@scene_name}/images/{id}", call))
+  scene.remove_image(id, @write(scene.revision, @image_path(id), call))
 }
 
 fn Store.write(self, revision: Revision, path: Url, call: web.Request) -> Revision {

@@ -18,16 +18,47 @@ pub type Tree { pub readonly nodes: List<Node> }
     if node.parent is some(parent) { parent < platform }
   }
 
+// Each node has the parent that `parents` names.
+pub spec fn follows(nodes: [Node], parents: Map<Text, Text?>) -> Bool {
+  every node in nodes {
+    parents.has(node.name)
+      and if node.parent is some(parent) {
+        parent < nodes.size and parents[node.name] == nodes[parent].name
+      } else {
+        parents[node.name] is none
+      }
+  }
+}
+
 // Takes each platform's name and its parent's. Returns none if a parent is unknown, or if a
 // platform is its own ancestor.
 pub fn from_parents(parents: Map<Text, Text?>) -> Tree? {
+  claim if result is some(tree) { follows(tree.nodes, parents) }
+
   children = parents.keys().sorted().group_by(name => parents[name])
+  prove every above, names in children {
+    every name in names { parents.has(name) and parents[name] == above }
+  }
+
   var nodes = List<Node>()
-  for name in children.get(none) else [] { nodes.push(Node { name, parent: none }) }
+  for name in children.get(none) else [] {
+    invariant follows(nodes, parents)
+
+    nodes.push(Node { name, parent: none })
+  }
 
   var parent: Platform = 0
   while parent < nodes.size {
-    for name in children.get(nodes[parent].name) else [] { nodes.push(Node { name, parent }) }
+    invariant follows(nodes, parents)
+
+    spec parent_name = nodes[parent].name
+    for name in children.get(nodes[parent].name) else [] {
+      invariant follows(nodes, parents)
+      invariant parent < nodes.size and nodes[parent].name == parent_name
+
+      nodes.push(Node { name, parent })
+    }
+
     parent += 1
   }
 
