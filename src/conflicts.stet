@@ -1,6 +1,7 @@
 // Tells a colleague's competing approval from any other change to a scene.
+import ./order { Change, replay }
 import ./scene { Scene }
-import ./tree { Reference }
+import ./tree { Override, Reference, resolve }
 
 pub data Conflict {
   contested: List<Text>,  // the approved platforms that a colleague changed during the run
@@ -10,15 +11,22 @@ pub data Conflict {
 
 // What a run remembers of its own work, so that it can recognize someone else's.
 pub type Watch {
-  platforms: List<Text>,
+  pub readonly platforms: List<Text>,
   start: Scene,
   intended: Set<(Text, Reference)> = Set(),  // what any of its plans gave each platform
   // For each write that got no clear reply, the scene as it would leave it. Each has the revision
   // that the write named.
-  unconfirmed: List<Scene> = [],
+  pub readonly unconfirmed: List<Scene> = [],
   // The platforms to which a colleague has given a reference that this run intended too.
-  settled: Set<Text> = Set(),
+  pub readonly settled: Set<Text> = Set(),
 }
+  // Nothing is forgotten.
+  claim every method {
+    @platforms == old @platforms
+      and (every name in old @settled { @settled.has(name) })
+      and @unconfirmed.size >= old @unconfirmed.size
+      and every at, outcome in old @unconfirmed { identical(@unconfirmed[at], outcome) }
+  }
 
 // Takes the names of the approved platforms, and the scene as the run first read it.
 pub fn Watch.new(platforms: [Text], start: Scene) -> Watch { Watch { platforms, start } }
@@ -27,6 +35,26 @@ pub fn Watch.add_unconfirmed(edit self, take outcome: Scene) { @unconfirmed.push
 
 // Replaces `scene` with a later read of it, or fails if that shows a competing approval.
 pub fn Watch.catch_up(edit self, edit scene: Scene, latest: Scene) {
+  claim if succeeds { identical(scene, latest) }
+
+  // Each platform that a colleague changed is reported, or else has what this run wanted for it.
+  claim every name in @platforms {
+    if is_changed_by_others(name, old scene, latest, @unconfirmed) {
+      if @intended.has((name, latest.reference_of(name))) {
+        fails or @settled.has(name)
+      } else {
+        fails Conflict(conflict) and conflict.contested.has(name)
+      }
+    }
+  }
+
+  // No other is blamed.
+  claim if fails Conflict(conflict) {
+    not conflict.contested.is_empty() and every name in conflict.contested {
+      @platforms.has(name) and is_changed_by_others(name, old scene, latest, @unconfirmed)
+    }
+  }
+
   changed = @platforms.filter(name => is_changed_by_others(name, scene, latest, @unconfirmed))
   contested = changed.filter(name => not @intended.has((name, latest.reference_of(name))))
   if not contested.is_empty() {
@@ -41,6 +69,11 @@ pub fn Watch.catch_up(edit self, edit scene: Scene, latest: Scene) {
 // Records the references that a plan ends with, or fails if it would replace a colleague's.
 pub fn Watch.intend(edit self, scene: Scene, references: [Reference]) {
   require references.size == scene.tree.size()
+  claim succeeds == every platform, node in scene.tree.nodes {
+    if @settled.has(node.name) {
+      references[platform] == resolve(scene.tree, scene.overrides, platform)
+    }
+  }
 
   var contested = List<Text>()
   for platform, current in scene.references() {
@@ -61,6 +94,13 @@ fn Watch.conflict(self, latest: Scene, contested: [Text], is_certain: Bool) -> C
 }
 
 fn is_changed_by_others(name: Str, known: Scene, latest: Scene, unconfirmed: [Scene]) -> Bool {
+  // A new reference is someone else's, unless one of this run's writes would have given it.
+  claim if latest.reference_of(name) != known.reference_of(name) {
+    result or any outcome in unconfirmed { outcome.reference_of(name) == latest.reference_of(name) }
+  }
+
+  claim if identical(latest, known) { not result }
+
   possible = unconfirmed.filter(outcome => may_have_been_made(outcome, known, latest))
   now = latest.reference_of(name)
   if now == known.reference_of(name) {
@@ -80,13 +120,89 @@ fn may_have_been_made(outcome: Scene, known: Scene, latest: Scene) -> Bool {
 
 // It takes at least this many writes to turn one scene into the other.
 fn fewest_writes(from: Scene, to: Scene) -> Int {
+  claim result >= 0
+  claim result
+    <= if from.tree != to.tree {
+      1
+    } else {
+      images_differing(from, to)
+        + overrides_differing(from.overrides, to.overrides, from.overrides.size)
+    }
+
   if from.tree != to.tree { return 1 }
 
   var writes =
     from.images.count(id => not to.images.has(id)) + to.images.count(id => not from.images.has(id))
   for platform, override in from.overrides {
+    invariant writes
+      == images_differing(from, to) + overrides_differing(from.overrides, to.overrides, platform)
+
     if override != to.overrides[platform] { writes += 1 }
   }
 
   writes
+}
+
+// ## Proofs
+
+// Say that an unconfirmed write was made, and that colleagues then made any others, with a revision
+// for each. If a platform no longer has what that write left it, the run notices.
+pub proof fn undoing_is_noticed(
+  name: Str,
+  known: Scene,
+  outcome: Scene,
+  later: [Change],
+  latest: Scene,
+) {
+  require outcome.revision == known.revision
+  require latest.tree == outcome.tree, latest.overrides == replay(outcome.overrides, later)
+  require latest.revision >= known.revision + 1 + later.size + images_differing(outcome, latest)
+  claim if latest.reference_of(name) != outcome.reference_of(name) {
+    is_changed_by_others(name, known, latest, [outcome])
+  }
+
+  one_override_per_change(outcome.overrides, later)
+}
+
+spec fn images_differing(a: Scene, b: Scene) -> Int {
+  a.images.count(id => not b.images.has(id)) + b.images.count(id => not a.images.has(id))
+}
+
+spec fn overrides_differing(a: [Override], b: [Override], end: Int) -> Int {
+  if end <= 0 { return 0 }
+  overrides_differing(a, b, end - 1) + if a.get(end - 1) == b.get(end - 1) { 0 } else { 1 }
+}
+
+proof fn one_override_per_change(start: [Override], changes: [Change]) {
+  claim overrides_differing(start, replay(start, changes), start.size) <= changes.size
+
+  if changes.last() is some(last) {
+    earlier = changes[..changes.size - 1]
+    one_override_per_change(start, earlier)
+    one_more_differs(
+      start,
+      replay(start, earlier),
+      replay(start, changes),
+      last.platform,
+      start.size,
+    )
+  } else {
+    none_differs(start, start.size)
+  }
+}
+
+proof fn none_differs(overrides: [Override], end: Int) {
+  claim overrides_differing(overrides, overrides, end) == 0
+}
+
+proof fn one_more_differs(
+  start: [Override],
+  before: [Override],
+  after: [Override],
+  changed: Int,
+  end: Int,
+) {
+  require every at in 0..end { at == changed or after.get(at) == before.get(at) }
+  claim overrides_differing(start, after, end)
+    <= overrides_differing(start, before, end) + if changed < end { 1 } else { 0 }
 }

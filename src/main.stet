@@ -14,8 +14,11 @@ import ./scene { Revision }
 import ./store as stores { Store, StoreError }
 import ./tree { resolve }
 
-// Every write is made by `carry_out`, so its claims cover them all.
+// Every write is made by `carry_out`, for an `attempt` of `promote`, so their claims cover them
+// all.
 claim never uses network except [Store.read_scene, Store.download, promotion.carry_out]
+claim never uses promotion.carry_out except [promotion.attempt]
+claim never uses promotion.attempt except [promotion.promote]
 
 // Makes each PICTURE, a file named PLATFORM.ppm, that platform's reference for SCENE, or shares one
 // that's within tolerance of it. REFERENCE_STORE_URL says where the store is.

@@ -21,6 +21,8 @@ spec fn leaves_alone(change: Change, scene: Scene, platform: Int) -> Bool {
       == resolve(scene.tree, scene.overrides, platform)
 }
 
+spec fn is_last_written(scene: Scene) -> Bool { last Store.write returned scene.revision }
+
 // Returns the report that `promote` would, if nobody else changed the scene.
 pub fn preview(store: Store, start: Scene, edit approval: Approval) -> Text {
   claim before web.Client.send(_, _, call) { call.method == "GET" }
@@ -38,6 +40,21 @@ pub fn promote(store: Store, start: Scene, edit approval: Approval) -> Text {
   claim before Store.change_override(_, known, change) {
     every platform, node in known.tree.nodes {
       (old approval).covers(node.name) or leaves_alone(change, known, platform)
+    }
+  }
+
+  // It watches every approved platform, and only plans again from a scene that has been checked.
+  claim before attempt(_, _, _, so_far) {
+    every name, _ in (old approval).picture_ids { so_far.watch.platforms.has(name) }
+  }
+
+  claim before attempt(_, planned_from, _, so_far) {
+    if attempt called {
+      last Watch.catch_up(watch, checked, _) returned _
+        and identical(planned_from, checked)
+        and identical(so_far.watch, watch)
+    } else {
+      identical(planned_from, start)
     }
   }
 
@@ -70,6 +87,19 @@ fn attempt(store: Store, edit scene: Scene, edit approval: Approval, edit attemp
     every platform, node in known.tree.nodes {
       (old approval).covers(node.name) or leaves_alone(change, known, platform)
     }
+  }
+
+  // No write replaces a reference that's known to be a colleague's.
+  claim before Store.change_override(_, known, change) {
+    every platform, node in known.tree.nodes {
+      if (old attempts).watch.settled.has(node.name) { leaves_alone(change, known, platform) }
+    }
+  }
+
+  // It only succeeds on the store's word that the scene has reached this revision.
+  claim if succeeds {
+    is_last_written(scene)
+      or (last Store.read_scene returned latest and latest.revision == scene.revision)
   }
 
   claim if succeeds { approval.is_met(scene.tree, scene.overrides) }
@@ -129,6 +159,17 @@ fn carry_out(
     }
   }
 
+  // A write that may have been made is remembered.
+  claim every Store.change_override(_, known, change) failed problem {
+    problem is :stale
+      or (watch.unconfirmed.last() is some(outcome)
+        and outcome.revision == known.revision
+        and outcome.tree == known.tree
+        and change.platform < known.overrides.size
+        and outcome.overrides == known.overrides.with_item_at(change.platform, change.to))
+  }
+
+  claim if succeeds and not plan.is_empty() { is_last_written(scene) }
   claim before web.Client.send(_, _, call) { call.headers is [("if-match", _)] }
   claim if succeeds { satisfies(scene, scene.overrides, approved) }
 
@@ -137,6 +178,7 @@ fn carry_out(
     invariant scene.tree == start.tree and scene.overrides == start.overrides
     invariant every kept in start.images { scene.images.has(kept) }
     invariant every sent in plan.uploads[..done] { scene.images.has(sent) }
+    invariant if done > 0 { is_last_written(scene) }
 
     store.upload(edit scene, id, approval.picture(id))
   }
@@ -144,6 +186,7 @@ fn carry_out(
   for done, change in plan.changes {
     invariant scene.tree == start.tree
     invariant scene.overrides == replay(start.overrides, plan.changes[..done])
+    invariant if plan.uploads.size + done > 0 { is_last_written(scene) }
     invariant every override in plan.overrides {
       if override is :own(some(id)) { scene.images.has(id) }
     }
@@ -164,8 +207,9 @@ fn carry_out(
     }
   }
 
-  for id in plan.deletions {
+  for done, id in plan.deletions {
     invariant scene.tree == start.tree and scene.overrides == plan.overrides
+    invariant if plan.uploads.size + plan.changes.size + done > 0 { is_last_written(scene) }
 
     store.delete_image(edit scene, id)
   }
