@@ -29,6 +29,15 @@ test "an unconfirmed write counts as undone once the revision has room for both 
   expect contested(watch, known, latest).has("p1") == is_contested
 }
 
+test "a change to the tree accounts for just one revision" {
+  revision = each(1, 2)
+  known = family([:own(a), :inherit, :own(b)])
+  latest = family([:own(a), :inherit, :own(b), :inherit], revision)
+  var watch = Watch(["p1"], known)
+  watch.add_unconfirmed(family([:own(a), :own(b), :own(b)]))
+  expect contested(watch, known, latest).has("p1") == (revision == 2)
+}
+
 test "pinning a card to its old reference undoes an unconfirmed write to its parent" {
   known = family([:own(a), :inherit, :own(a), :own(b)])
   latest = family([:own(b), :own(a), :own(a), :own(b)], revision: 2)
