@@ -159,16 +159,7 @@ fn carry_out(
     }
   }
 
-  // A write that may have been made is remembered.
-  claim every Store.change_override(_, known, change) failed problem {
-    problem is :stale
-      or (watch.unconfirmed.last() is some(outcome)
-        and outcome.revision == known.revision
-        and outcome.tree == known.tree
-        and change.platform < known.overrides.size
-        and outcome.overrides == known.overrides.with_item_at(change.platform, change.to))
-  }
-
+  claim never uses Store.change_override except [make_change]
   claim if succeeds and not plan.is_empty() { is_last_written(scene) }
   claim before web.Client.send(_, _, call) { call.headers is [("if-match", _)] }
   claim if succeeds { satisfies(scene, scene.overrides, approved) }
@@ -193,24 +184,51 @@ fn carry_out(
 
     spec next = scene.overrides.with_item_at(change.platform, change.to)
     prove plan.overrides.get(change.platform) == change.to
+
+    // The proof needs this said, so that it applies the invariant above to this change.
+    prove if change.to is :own(some(id)) { scene.images.has(id) }
     prove next == replay(start.overrides, plan.changes[..done + 1])
     prove order.is_between(start.tree, start.overrides, plan.overrides, next)
     prove spares_others(start, next, approved)
-    store.change_override(edit scene, change) catch problem {
-      if problem is not :stale {
-        var outcome = copy scene
-        outcome.set_override(change.platform, change.to, scene.revision)
-        watch.add_unconfirmed(outcome)
-      }
-
-      fail problem
-    }
+    make_change(store, edit scene, change, edit watch)
   }
 
   for done, id in plan.deletions {
     invariant scene.tree == start.tree and scene.overrides == plan.overrides
+    invariant satisfies(scene, scene.overrides, approved)
+    invariant every unused in plan.deletions { not scene.overrides.has(:own(unused)) }
     invariant if plan.uploads.size + plan.changes.size + done > 0 { is_last_written(scene) }
 
     store.delete_image(edit scene, id)
+  }
+}
+
+fn make_change(store: Store, edit scene: Scene, change: Change, edit watch: Watch) {
+  proved require if change.to is :own(some(id)) { scene.images.has(id) }
+  claim scene.tree == old scene.tree, identical(scene.images, old scene.images)
+  claim if succeeds {
+    change.platform < scene.overrides.size
+      and scene.overrides == (old scene.overrides).with_item_at(change.platform, change.to)
+      and is_last_written(scene)
+  }
+
+  // A write that may have been made is remembered.
+  claim every Store.change_override(_, known, _) failed problem {
+    problem is :stale
+      or (watch.unconfirmed.last() is some(outcome)
+        and outcome.revision == known.revision
+        and outcome.tree == known.tree
+        and change.platform < known.overrides.size
+        and outcome.overrides == known.overrides.with_item_at(change.platform, change.to))
+  }
+
+  store.change_override(edit scene, change) catch problem {
+    if problem is not :stale {
+      var outcome = copy scene
+      outcome.set_override(change.platform, change.to, scene.revision)
+      watch.add_unconfirmed(outcome)
+    }
+
+    fail problem
   }
 }
