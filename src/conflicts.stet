@@ -179,30 +179,5 @@ proof fn one_override_per_change(start: [Override], changes: [Change]) {
   if changes.last() is some(last) {
     earlier = changes[..changes.size - 1]
     one_override_per_change(start, earlier)
-    one_more_differs(
-      start,
-      replay(start, earlier),
-      replay(start, changes),
-      last.platform,
-      start.size,
-    )
-  } else {
-    none_differs(start, start.size)
   }
-}
-
-proof fn none_differs(overrides: [Override], end: Int) {
-  claim overrides_differing(overrides, overrides, end) == 0
-}
-
-proof fn one_more_differs(
-  start: [Override],
-  before: [Override],
-  after: [Override],
-  changed: Int,
-  end: Int,
-) {
-  require every at in 0..end { at == changed or after.get(at) == before.get(at) }
-  claim overrides_differing(start, after, end)
-    <= overrides_differing(start, before, end) + if changed < end { 1 } else { 0 }
 }

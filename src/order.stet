@@ -45,6 +45,7 @@ pub fn safe_order(tree: Tree, start: [Override], goal: [Override]) -> List<Chang
       now == if at >= platform and goal[at] is :own(_) { goal[at] } else { start[at] }
     }
 
+    // It's safe to stop after any of the changes so far.
     invariant stays_between(tree, start, goal, changes)
 
     if goal[platform] is :own(_) and goal[platform] != start[platform] {

@@ -178,24 +178,26 @@ fn carry_out(
     invariant scene.tree == start.tree
     invariant scene.overrides == replay(start.overrides, plan.changes[..done])
     invariant if plan.uploads.size + done > 0 { is_last_written(scene) }
+
+    // Every image that the plan refers to is there by now.
     invariant every override in plan.overrides {
       if override is :own(some(id)) { scene.images.has(id) }
     }
 
     spec next = scene.overrides.with_item_at(change.platform, change.to)
-    prove plan.overrides.get(change.platform) == change.to
 
     // The proof needs this said, so that it applies the invariant above to this change.
     prove if change.to is :own(some(id)) { scene.images.has(id) }
     prove next == replay(start.overrides, plan.changes[..done + 1])
     prove order.is_between(start.tree, start.overrides, plan.overrides, next)
-    prove spares_others(start, next, approved)
     make_change(store, edit scene, change, edit watch)
   }
 
   for done, id in plan.deletions {
-    invariant scene.tree == start.tree and scene.overrides == plan.overrides
-    invariant satisfies(scene, scene.overrides, approved)
+    // The overrides are finished.
+    invariant scene.tree == start.tree and satisfies(scene, scene.overrides, approved)
+
+    // None of them refers to an image that's to be deleted.
     invariant every unused in plan.deletions { not scene.overrides.has(:own(unused)) }
     invariant if plan.uploads.size + plan.changes.size + done > 0 { is_last_written(scene) }
 

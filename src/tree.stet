@@ -41,23 +41,13 @@ pub fn from_parents(parents: Map<Text, Text?>) -> Tree? {
   }
 
   var nodes = List<Node>()
-  for name in children.get(none) else [] {
-    invariant follows(nodes, parents)
-
-    nodes.push(Node { name, parent: none })
-  }
+  for name in children.get(none) else [] { nodes.push(Node { name, parent: none }) }
 
   var parent: Platform = 0
   while parent < nodes.size {
     invariant follows(nodes, parents)
 
-    spec parent_name = nodes[parent].name
-    for name in children.get(nodes[parent].name) else [] {
-      invariant follows(nodes, parents)
-      invariant parent < nodes.size and nodes[parent].name == parent_name
-
-      nodes.push(Node { name, parent })
-    }
+    for name in children.get(nodes[parent].name) else [] { nodes.push(Node { name, parent }) }
 
     parent += 1
   }
