@@ -23,6 +23,8 @@
 - Only the overrides of approved platforms and their children are changed. One of those is removed if inheriting gives the same reference.
 - A finished run deletes every unused image of its scene, including any that an interrupted run left.
 - A colleague's change competes if it gives an approved platform a reference that this run didn't plan, or one that a later plan would replace. Without `--revision`, changes from before the run began don't count.
+- A colleague's change doesn't count if it's taken back before the run looks, or comes after the run's last request. One that's just what a write with no clear reply would have made is taken for that write.
+- A dry run reports on the scene as it first read it, and gives that revision.
 - A run that stops isn't rolled back. Its own writes raise the revision, so the next run needs a new `--revision`.
 - A run gives up after ten plans, which takes about a minute if the store answers promptly.
 - A referenced image that's missing or corrupt stops the approval.

@@ -38,22 +38,33 @@ The last command prints:
 | Exit code | Meaning |
 |-|-|
 | 0 | Done. |
-| 1 | A colleague's approval competes with yours. Running again, without `--revision`, overrules them. |
+| 1 | A colleague's approval competes with yours, or may have undone one of your writes. Running again, without `--revision`, overrules them. |
 | 2 | An argument, a picture or a setting is wrong. |
 | 3 | The store failed, refused or stayed busy. The approval may be partly done, and it's safe to run again. |
 
 ## How it works
-It measures the pictures against each other and the scene's references, and chooses a reference for each approved platform. It then uploads the new images, sets overrides from the cards upward, removes overrides from the root downward, and deletes unused images. Every write names the revision that it was planned for. If a colleague gets in first, it reads the scene again, and stops if they changed one of your platforms. Otherwise it makes a new plan.
+It measures the pictures against each other and the scene's references, and chooses a reference for each approved platform. It then uploads the new images, sets overrides from the cards upward, removes overrides from the root downward, and deletes unused images. Every write names the revision that it was planned for. If a colleague gets in first, it reads the scene again, and stops if they changed one of your platforms. Otherwise it makes a new plan. A run with nothing to write reads the scene again before it reports.
 
 The pictures are held in memory, and every pair is compared. On four cores, 24 pictures of 4K take about 5 s and 700 MB, and 64 take 30 s and 1.6 GB.
 
 ## What's proved
-These hold for any tree, of the program's copy of the scene. That's the same as the store's if the store keeps the guarantees in STORE.md.
-- After every write, each platform outside the approval resolves to the same image as before, and each approved one to its old reference or its planned one.
-- An image is never deleted while an override refers to it, and no override is set before its image is there.
-- When a plan has been carried out, each approved platform resolves to an image that was listed as a match for its picture. The comparison of two pictures applies the tolerance exactly. Making the lists from those comparisons is only tested.
-- A dry run sends only GET requests.
+These hold for any tree, of the program's copy of the scene. That's the same as the store's if the store keeps the guarantees in STORE.md. The proofs know images by their ids, so they say the same of pixels unless SHA-256 has a collision. The numbers are those of the rules in [NOTES.md](NOTES.md).
 
+1. No write changes the image that a platform outside the approval resolves to.
+2. When a run succeeds, each approved platform resolves to an image of the same size as its own picture, and within your `--tolerance` and `--outliers` of it. The bytes of each upload have the hash that they're stored under. The proof starts from the pictures as they were read, so reading a PPM file and its name is only tested.
+3. An image is never deleted while an override refers to it, and no override is set before its image is there.
+4. The rule about colleagues is proved in parts:
+   - Each write names the revision that it was planned for, and a run only succeeds once the store has confirmed its last revision.
+   - A run only plans again from a scene that it has checked. If an approved platform has a new reference there, the run stops and names it, unless it had planned that reference or one of its own writes would have given it.
+   - No write replaces a reference that the check found to be a colleague's.
+   - An override's write that got no clear reply is remembered, and the check notices if it was made and then undone. That's proved for one such write, on a tree that doesn't change.
+5. After every write, each approved platform has the reference that the current plan began with, or the one that it ends with. That a second run finishes the job is only tested.
+6. A dry run sends only GET requests.
+
+### Checked at run time
 Each download is checked against its id as it arrives, and each scene is checked for a broken tree or a missing image.
 
-The rest is only tested: reading PPM, turning writes into HTTP requests, detecting competing approvals, finishing after a failure, and the report. Sharing is greedy, so it may use more images than the fewest possible.
+### Only tested
+These are only tested too: reading a scene's JSON, the path and body of an override's request, telling a rejected write from one that's in doubt, the report and the exit codes. Nothing proves that a run succeeds, or that it finds an image to share. Sharing is greedy, so it may use more images than the fewest possible.
+
+The tests run the whole command on generated trees, with pictures of several sizes and outliers. At each request in turn they cut it short, lose or delay the request, lose the reply, or have colleagues change overrides. The fake store checks rules 1, 3 and 4 at every write.
