@@ -195,7 +195,10 @@ fn carry_out(
 
   for done, id in plan.deletions {
     // The overrides are finished.
-    invariant scene.tree == start.tree and satisfies(scene, scene.overrides, approved)
+    invariant scene.tree == start.tree and scene.overrides == plan.overrides
+
+    // They give each approved platform one of its matches.
+    invariant satisfies(scene, scene.overrides, approved)
 
     // None of them refers to an image that's to be deleted.
     invariant every unused in plan.deletions { not scene.overrides.has(:own(unused)) }
