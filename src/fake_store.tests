@@ -119,6 +119,9 @@ pub fn FakeStore.replace_image(edit self, platform: Str, level: u8) {
   @set(platform, level)
 }
 
+// Has the scene list this image, but hold only the start of a file for it.
+pub fn FakeStore.corrupt(edit self, id: Str) { @contents.images[id] = copy "P6\n".bytes }
+
 pub fn FakeStore.apply(edit self, platform: Str, change: Edit) { @contents.apply(platform, change) }
 
 // Has a colleague get in just ahead of a request. The first is number 1, and reads count too.

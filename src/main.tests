@@ -117,6 +117,17 @@ test "a store that refuses or fails is reported" {
   })
 }
 
+test "a corrupt copy of the approved picture isn't taken for a good one" {
+  is_referenced = each(true, false)
+  with_store(() => {
+    Peers.set("mac", if is_referenced { 70 } else { 20 })
+    Peers.corrupt(gray_id(70))
+    run = run_command(pictures([("mac", 70)]))
+    expect run.exit_code == 3 and run.stderr.contains("image {gray_id(70)}")
+    expect Peers.contents.revision == 1
+  })
+}
+
 test "a read of the scene that times out is tried again" {
   with_store(() => {
     Peers.fail_at(1, :request_lost(408))
