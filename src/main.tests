@@ -4,7 +4,7 @@ import server/scenarios {
   CommandResult, Peers, peer_address, run_command, set_peer, set_peer_behavior, wait, Behavior,
   start_command, wait_for, write_file,
 }
-import ./fake_store { Edit, FakeStore, Fault, gray_file, gray_id }
+import ./fake_store { Edit, FakeStore, Fault, gray_file, gray_id, id_of }
 import ./generated {
   Limits, SampleEdits, SampleFault, SamplePicture, SamplePlatform, SamplePlatforms,
 }
@@ -450,6 +450,30 @@ test "a reference is kept just if it's within tolerance" (
     is_kept = limits.accept(reference.file(), approved.file())
     expect run_command(sample.arguments).stdout.starts_with(if is_kept { "kept" } else { "added" })
     expect Peers.contents.file("card0") == if is_kept { reference.file() } else { approved.file() }
+  })
+}
+
+test "on any tree, a corrupt image stops the run if anything could come to depend on it" (
+  platforms: SamplePlatforms,
+  limits: Limits,
+) {
+  set_time_limit(120s)
+  with_store(() => {
+    sample = sample_approval(platforms, limits) else return
+    start = Peers.contents
+    for id in start.images.keys() + sample.files.map((_, file) => id_of(file)) {
+      Peers.restart(start)
+      Peers.corrupt(id)
+      run = run_command(sample.arguments)
+      expect run.exit_code == 3 and run.stderr.contains("image {id}")
+      expect Peers.contents.revision == start.revision
+    }
+
+    // Any other is just deleted.
+    Peers.restart(start)
+    Peers.corrupt(gray_id(99))
+    expect run_command(sample.arguments).exit_code == 0
+    sample.expect_finished()
   })
 }
 
