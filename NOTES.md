@@ -27,5 +27,5 @@
 - A dry run reports on the scene as it first read it, and gives that revision.
 - A run that stops isn't rolled back. Its own writes raise the revision, so the next run needs a new `--revision`.
 - A run gives up after ten plans, which takes about a minute if the store answers promptly.
-- A referenced image that's missing or corrupt stops the approval.
+- A missing or corrupt image stops the approval if an override refers to it, or if it's listed under the id of an approved picture.
 - The report compares the scene as the run first read it with the scene as the run left it.

@@ -16,7 +16,8 @@ pub type Approval {
   pictures: Map<ImageId, Picture> = Map(),
   // From a picture to another image. An image of another shape has no entry.
   differences: Map<(ImageId, ImageId), Difference> = Map(),
-  measured: Set<ImageId> = Set(),
+  // The images that have been downloaded or uploaded, so the store's copy is known to be good.
+  verified: Set<ImageId> = Set(),
 }
   claim every id, picture in @pictures { picture.has_id(id) }
   claim every (own, other), found in @differences {
@@ -79,7 +80,6 @@ fn Approval.add(edit self, platform: Str, take picture: Picture) {
 
   proof difference.within_itself(picture, @tolerance)
   @differences[(id, id)] = Difference {}
-  @measured.add(id)
   @pictures[id] = picture
 }
 
@@ -87,9 +87,12 @@ fn Approval.add(edit self, platform: Str, take picture: Picture) {
 pub fn Approval.measure(edit self, id: ImageId, image: Picture) {
   proved require image.has_id(id)
 
+  @verified.add(id)
+  if @is_picture(id) { return }  // It was measured when it was added.
   for (own, found) in @compare_with(image) { @differences[(own, id)] = found }
-  @measured.add(id)
 }
+
+pub fn Approval.record_uploads(edit self, ids: [ImageId]) { @verified.extend(ids) }
 
 fn Approval.compare_with(self, image: Picture) -> List<(ImageId, Difference)> {
   claim every (id, found) in result {
@@ -101,7 +104,9 @@ fn Approval.compare_with(self, image: Picture) -> List<(ImageId, Difference)> {
   results.filter_map(((id, found)) => (id, try found))
 }
 
-pub fn Approval.has_measured(self, id: ImageId) -> Bool { @measured.has(id) }
+pub fn Approval.has_verified(self, id: ImageId) -> Bool { @verified.has(id) }
+
+pub fn Approval.is_picture(self, id: ImageId) -> Bool { @pictures.has(id) }
 
 pub fn Approval.platforms(self) -> List<Text> { @picture_ids.keys().sorted() }
 

@@ -110,15 +110,21 @@ fn attempt(store: Store, edit scene: Scene, edit approval: Approval, edit attemp
 
   attempts.deletions.extend(plan.deletions)
   attempts.watch.intend(scene, plan.references)
-  carry_out(store, edit scene, approval, approved, plan, edit attempts.watch)
+  carry_out(store, edit scene, approval, approved, plan, edit attempts.watch) catch problem {
+    // The next plan needn't download these.
+    approval.record_uploads(plan.uploads.filter(id => scene.images.has(id)))
+    fail problem
+  }
 
   // Without a write for the store to reject, a change during the downloads would go unnoticed.
   if plan.is_empty() { store.confirm(scene) }
 }
 
+// Having an image's pixels already doesn't show that the store's copy is good, so this downloads
+// those of the approved pictures too.
 fn measure_references(store: Store, scene: Scene, edit approval: Approval) {
   for id in scene.images {
-    if scene.refers_to(id) and not approval.has_measured(id) {
+    if (scene.refers_to(id) or approval.is_picture(id)) and not approval.has_verified(id) {
       approval.measure(id, store.download(id))
     }
   }
