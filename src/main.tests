@@ -230,6 +230,15 @@ test "a competing approval that gets ahead of the last plan is still reported" {
   })
 }
 
+test "a competing approval is reported even if the store is down for a moment after it" {
+  with_store(() => {
+    Peers.apply_before(4, "card", :picture(square_file(99)))
+    for request in 5..=8 { Peers.fail_at(request, :request_lost(503)) }
+    expect run_command(card_approval(70))
+      == failure(1, "a colleague changed card, so this approval stopped")
+  })
+}
+
 test "a colleague who approves the same picture doesn't compete" {
   with_store(() => {
     Peers.apply_before(4, "card", :picture(square_file(70)))
