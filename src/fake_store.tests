@@ -102,6 +102,7 @@ pub shared data FakeStore {
   requests: Int = 0,
   edits: List<(Int, Text, Edit)> = [],
   faults: Map<Int, Fault> = Map(),
+  outage: (Int, Int)? = none,  // the first request that fails, and the status of all from then on
   versions: Map<Text, Contents> = Map(),  // those that the program has been told of, by their tags
   delayed: List<(Int, PeerRequest)> = [],
   // The approved platforms that a colleague has changed during the run, with what each had before.
@@ -141,6 +142,10 @@ pub fn FakeStore.interrupt(edit self, revision: Int, platform: Str, level: u8) {
 
 pub fn FakeStore.fail_at(edit self, request: Int, fault: Fault) { @faults[request] = fault }
 
+pub fn FakeStore.fail_from(edit self, request: Int, status: Int) { @outage = (request, status) }
+
+pub fn FakeStore.end_outage(edit self) { @outage = none }
+
 pub fn FakeStore.allow(edit self, platform: Str) { @approved.add(platform) }
 
 // The gray that a platform resolves to.
@@ -161,6 +166,8 @@ pub FakeStore is Peers {
     for (number, platform, change) in copy @edits {
       if number == @requests { @compete(platform, change) }
     }
+
+    if @outage is some((first, status)) and @requests >= first { return @lose(request, status) }
 
     fault = @faults.get(@requests) else return @serve(request)
     match fault {

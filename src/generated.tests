@@ -19,6 +19,7 @@ pub data Limits { levels: u8, outliers: Small } where levels <= 5
 pub data SampleEdit { delay: Small, platform: u8, override: SampleOverride? }
 pub type SampleEdits = List<SampleEdit> where it.size <= 4
 pub type SampleFault = request_lost | reply_lost | late(delay: Small)
+pub data SampleOutage { delay: Small, is_refusal: Bool }
 
 table dimensions(shape: Int) -> (Int, Int) {
   5    => (4, 1)

@@ -6,7 +6,7 @@ import server/scenarios {
 }
 import ./fake_store { Edit, FakeStore, Fault, gray_file, gray_id, id_of }
 import ./generated {
-  Limits, SampleEdits, SampleFault, SamplePicture, SamplePlatform, SamplePlatforms,
+  Limits, SampleEdits, SampleFault, SampleOutage, SamplePicture, SamplePlatform, SamplePlatforms,
 }
 
 with scenarios
@@ -424,6 +424,15 @@ fn sample_approval(platforms: SamplePlatforms, limits: Limits) -> SampleApproval
   if files.is_empty() { none } else { SampleApproval { arguments, limits, files } }
 }
 
+// Has colleagues make these edits, from this request on.
+fn schedule_edits(platforms: SamplePlatforms, edits: SampleEdits, request: Int) {
+  for change in edits {
+    at = Int(change.platform) % platforms.size
+    override = change.override else platforms[at].override
+    Peers.apply_before(request + change.delay, "card{at}", override.to_edit())
+  }
+}
+
 // The store itself checks the platforms outside the approval, at each write.
 fn SampleApproval.expect_finished(self) {
   now = Peers.contents
@@ -546,11 +555,7 @@ test "on any tree, a run either finishes or names what a colleague changed" (
     for request in 2..=requests {
       Peers.restart(start)
       if fault is some(kind) { Peers.fail_at(request, kind.at(request)) }
-      for change in edits {
-        at = Int(change.platform) % platforms.size
-        override = change.override else platforms[at].override
-        Peers.apply_before(request + change.delay, "card{at}", override.to_edit())
-      }
+      schedule_edits(platforms, edits, request)
 
       run = run_command(sample.arguments)
       if run.exit_code == 0 {
@@ -560,6 +565,38 @@ test "on any tree, a run either finishes or names what a colleague changed" (
       } else {
         names = run.stderr.trim_prefix("refapprove: a colleague changed ").cut_text(", so this").0
         expect run.exit_code == 1 and names.split_text(", ").all(name => Peers.ever_taken.has(name))
+      }
+    }
+  })
+}
+
+// The store remembers what colleagues changed during the first run, and checks the second's writes.
+test "on any tree, running again as a failed run says to overwrites no colleague" (
+  platforms: SamplePlatforms,
+  limits: Limits,
+  edits: SampleEdits,
+  outage: SampleOutage,
+) {
+  set_time_limit(120s)
+  with_store(() => {
+    sample = sample_approval(platforms, limits) else return
+    start = Peers.contents
+    _ = run_command(sample.arguments)
+    requests = Peers.requests
+    for request in 2..=requests {
+      Peers.restart(start)
+      schedule_edits(platforms, edits, request)
+      Peers.fail_from(request + outage.delay, if outage.is_refusal { 403 } else { 503 })
+      first = run_command(sample.arguments)
+      if first.exit_code != 3 { continue }
+
+      Peers.end_outage()
+      options = first.stderr.trim_end().cut_text("run this again with ").1 else ""
+      second = run_command("{options} {sample.arguments}")
+      if second.exit_code == 0 {
+        sample.expect_finished()
+      } else {
+        expect second.exit_code == 1 and not edits.is_empty()
       }
     }
   })
