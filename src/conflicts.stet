@@ -85,6 +85,12 @@ pub fn Watch.intend(edit self, scene: Scene, references: [Reference]) {
   if not contested.is_empty() { fail @conflict(scene, contested.sorted(), true) }
 }
 
+// Fails if a colleague has changed an approved platform at all. This run would have left their
+// reference alone, but the next won't know whose it is.
+pub fn Watch.give_up(self, scene: Scene) {
+  if not @settled.is_empty() { fail @conflict(scene, @settled.keys().sorted(), true) }
+}
+
 fn Watch.conflict(self, latest: Scene, contested: [Text], is_certain: Bool) -> Conflict {
   promoted = @platforms.filter(name => {
     not contested.has(name) and latest.reference_of(name) != @start.reference_of(name)

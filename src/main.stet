@@ -9,7 +9,7 @@ import ./approval { Approval, UnknownPlatform, has_distinct_names }
 import ./conflicts { Conflict }
 import ./difference { Tolerance, are_close }
 import ./picture { Picture }
-import ./promotion
+import ./promotion { Unfinished }
 import ./scene { Revision }
 import ./store as stores { Store, StoreError }
 import ./tree { resolve }
@@ -82,14 +82,18 @@ fn conflict_failure(conflict: Conflict) -> Failure {
   Failure { exit: :conflict, message }
 }
 
-fn store_failure(error: StoreError) -> Failure {
-  message: Text = match error {
-    :stale => "others keep changing the scene. Run this again to finish"
-    :unavailable(why) => "the store is unavailable: {why}. Run this again to finish"
+fn describe(error: StoreError) -> Text {
+  match error {
+    :stale => "others keep changing the scene"
+    :unavailable(why) => "the store is unavailable: {why}"
     :refused(why) => "the store refused a request: {why}"
     :damaged(why) => "the store sent something unusable: {why}"
   }
+}
 
+// Without the revision, the next run would overrule an approval that this one didn't get to see.
+fn unfinished_failure(run: Unfinished) -> Failure {
+  message = "{describe(run.problem)}. To finish, run this again with --revision {run.revision}"
   Failure { exit: :unfinished, message }
 }
 
@@ -136,7 +140,8 @@ fn run(options: Options) -> Text {
       Failure(failure) => failure
       UnknownPlatform(unknown) => bad_input("the store has no platform named {unknown.name}")
       Conflict(conflict) => conflict_failure(conflict)
-      StoreError(error) => store_failure(error)
+      Unfinished(unfinished) => unfinished_failure(unfinished)
+      StoreError(error) => Failure { exit: :unfinished, message: describe(error) }
     }
   }
 }

@@ -112,8 +112,7 @@ test "a store that refuses or fails is reported" {
     set_peer("store", :status(401))
     expect run_command(arguments) == failure(3, "the store refused a request: status 401")
     set_peer("store", :status(503))
-    expect run_command(arguments)
-      == failure(3, "the store is unavailable: status 503. Run this again to finish")
+    expect run_command(arguments) == failure(3, "the store is unavailable: status 503")
   })
 }
 
@@ -217,7 +216,7 @@ test "a run that's always overtaken gives up" {
   with_store(() => {
     for revision in 2..100 { Peers.interrupt(revision, "mac", 99) }
     expect run_command(busy_approval())
-      == failure(3, "others keep changing the scene. Run this again to finish")
+      == failure(3, "others keep changing the scene. To finish, run this again with --revision 12")
   })
 }
 
@@ -253,6 +252,29 @@ test "a later plan doesn't replace a colleague's reference that the first one ag
     expect run_command(card_approval(70))
       == failure(1, "a colleague changed card, so this approval stopped")
     expect Peers.level("card") == 70
+  })
+}
+
+test "a run that can't finish names a colleague's reference that it had agreed with" {
+  with_store(() => {
+    Peers.apply_before(4, "card", :picture(square_file(70)))
+    Peers.fail_from(6, 403)
+    expect run_command(card_approval(70))
+      == failure(1, "a colleague changed card, so this approval stopped")
+  })
+}
+
+test "a run that was given a revision says which one finishes the job" {
+  with_store(() => {
+    arguments = card_approval(70)
+    Peers.fail_from(4, 503)
+    expect run_command("--revision 3 {arguments}") == failure(
+      3,
+      "the store is unavailable: status 503. To finish, run this again with --revision 4",
+    )
+
+    Peers.end_outage()
+    expect run_command("--revision 4 {arguments}").exit_code == 0 and Peers.level("card") == 70
   })
 }
 
@@ -508,12 +530,15 @@ test "on any tree, a second run finishes one that was cut short at any request" 
     for request in 1..=requests {
       Peers.restart(start)
       Peers.fail_at(request, :request_lost(403))
-      expect run_command(sample.arguments) == failure(3, "the store refused a request: status 403")
+      run = run_command(sample.arguments)
+      option = "--revision {Peers.contents.revision}"
+      advice = if request == 1 { "" } else { ". To finish, run this again with {option}" }
+      expect run == failure(3, "the store refused a request: status 403{advice}")
       for name, _ in sample.files {
         expect [start.file(name), goal.file(name)].has(Peers.contents.file(name))
       }
 
-      expect run_command(sample.arguments).exit_code == 0
+      expect run_command("{option} {sample.arguments}").exit_code == 0
       sample.expect_finished()
     }
   })

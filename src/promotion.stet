@@ -7,10 +7,14 @@ import ./order { Change, replay }
 import ./picture { ImageId }
 import ./plan as plans { Plan, is_sound, satisfies, spares_others }
 import ./report
-import ./scene { Scene }
+import ./scene { Revision, Scene }
 import ./sharing { Approved }
 import ./store { Store, StoreError }
 import ./tree { resolve }
+
+// A run that the store didn't let finish. It knows of no competing approval up to `revision`, and
+// can't speak for any later one.
+pub data Unfinished { problem: StoreError, revision: Revision }
 
 // What all of a run's plans have set out to do.
 type Attempts { watch: Watch, deletions: Set<ImageId> = Set() }
@@ -67,18 +71,47 @@ pub fn promote(store: Store, start: Scene, edit approval: Approval) -> Text {
   var retries = backoff.Backoff.new(max_attempts: 10, first_delay: 250ms, max_delay: 15s)
   loop {
     attempt(store, edit scene, edit approval, edit attempts) catch StoreError(problem) {
-      if problem is :refused(_) | :damaged(_) { fail problem }
+      recover(
+        store,
+        problem,
+        edit scene,
+        edit attempts.watch,
+        edit retries,
+      ) catch StoreError(final) {
+        attempts.watch.give_up(scene)
+        fail Unfinished { problem: final, revision: scene.revision }
+      }
 
-      // It looks for a conflict even as it gives up, since running again would overrule one.
-      may_retry = retries.wait()
-      attempts.watch.catch_up(edit scene, store.read_scene())
-      if not may_retry { fail problem }
       continue
     }
 
     deleted = attempts.deletions.difference(scene.images).keys()
     return report.render(approval, start, scene.tree, scene.overrides, deleted)
       + "The scene is at revision {scene.revision}."
+  }
+}
+
+// Brings `scene` up to date for another attempt, or fails if there's to be none.
+fn recover(
+  store: Store,
+  problem: StoreError,
+  edit scene: Scene,
+  edit watch: Watch,
+  edit retries: backoff.Backoff,
+) {
+  if problem is :refused(_) | :damaged(_) { fail problem }
+
+  loop {
+    may_retry = retries.wait()
+    latest = store.read_scene() catch failure {
+      if failure is :unavailable(_) and may_retry { continue }
+      fail failure
+    }
+
+    // It looks for a conflict even as it gives up, so that it can name the platform.
+    watch.catch_up(edit scene, latest)
+    if may_retry { return }
+    fail problem
   }
 }
 
