@@ -421,6 +421,18 @@ test "writes that cancel out only stop a run whose own write is in doubt" {
   })
 }
 
+test "a doubt isn't reported as a fact because an earlier plan kept the reference" {
+  with_store(() => {
+    arguments = card_approval(70)
+    Peers.apply("card", :picture(square_file(70)))
+    Peers.apply_before(4, "all", :picture(square_file(71)))  // Now the card should inherit.
+    Peers.fail_at(7, :request_lost(502))
+    Peers.apply_before(7, "mac", :blank)
+    Peers.apply_before(7, "mac", :remove)
+    expect run_command(arguments) == failure(1, perhaps_undone)
+  })
+}
+
 // ## Generated scenes
 
 // A command, and the picture that it approves for each platform.
