@@ -54,3 +54,21 @@ test "going back to what an earlier plan intended still undoes a later one" {
   watch.catch_up(edit scene, family([:own(a)]))
   expect watch.intend(scene, [b]) fails Conflict { contested: ["p0"], .. }
 }
+
+test "no conflict is certain if every read shows the same references" (plans: List<(Bool, u8)>) {
+  var scene = family([:own(a), :own(b)]), watch = Watch(["p0"], scene)
+  {
+    for (is_write_lost, rise) in plans {
+      watch.intend(scene, [if is_write_lost { b } else { a }, b])
+      if is_write_lost {
+        watch.add_unconfirmed(family([:own(b), :own(b)], scene.revision))
+      }
+
+      watch.catch_up(edit scene, family([:own(a), :own(b)], scene.revision + rise))
+    }
+
+    watch.give_up(scene)
+  } catch conflict {
+    expect not conflict.is_certain
+  }
+}
