@@ -19,6 +19,8 @@ pub type Watch {
   pub readonly unconfirmed: List<Scene> = [],
   // The platforms to which a colleague has given a reference that this run intended too.
   pub readonly settled: Set<Text> = Set(),
+  // The platforms for which a read has shown a colleague's change, and not just left room for one.
+  seen_changed: Set<Text> = Set(),
 }
   // Nothing is forgotten.
   claim every method {
@@ -56,11 +58,12 @@ pub fn Watch.catch_up(edit self, edit scene: Scene, latest: Scene) {
   }
 
   changed = @platforms.filter(name => is_changed_by_others(name, scene, latest, @unconfirmed))
+  @seen_changed.extend(
+    changed.filter(name => latest.reference_of(name) != scene.reference_of(name))
+  )
+
   contested = changed.filter(name => not @intended.has((name, latest.reference_of(name))))
-  if not contested.is_empty() {
-    is_certain = contested.all(name => latest.reference_of(name) != scene.reference_of(name))
-    fail @conflict(latest, contested, is_certain)
-  }
+  if not contested.is_empty() { fail @conflict(latest, contested) }
 
   @settled.extend(changed)
   scene = latest
@@ -82,21 +85,21 @@ pub fn Watch.intend(edit self, scene: Scene, references: [Reference]) {
     @intended.add((name, references[platform]))
   }
 
-  if not contested.is_empty() { fail @conflict(scene, contested.sorted(), true) }
+  if not contested.is_empty() { fail @conflict(scene, contested.sorted()) }
 }
 
 // Fails if a colleague has changed an approved platform at all. This run would have left their
 // reference alone, but the next won't know whose it is.
 pub fn Watch.give_up(self, scene: Scene) {
-  if not @settled.is_empty() { fail @conflict(scene, @settled.keys().sorted(), true) }
+  if not @settled.is_empty() { fail @conflict(scene, @settled.keys().sorted()) }
 }
 
-fn Watch.conflict(self, latest: Scene, contested: [Text], is_certain: Bool) -> Conflict {
+fn Watch.conflict(self, latest: Scene, contested: [Text]) -> Conflict {
   promoted = @platforms.filter(name => {
     not contested.has(name) and latest.reference_of(name) != @start.reference_of(name)
   })
 
-  Conflict { contested, promoted, is_certain }
+  Conflict { contested, promoted, is_certain: contested.all(name => @seen_changed.has(name)) }
 }
 
 fn is_changed_by_others(name: Str, known: Scene, latest: Scene, unconfirmed: [Scene]) -> Bool {
