@@ -348,6 +348,25 @@ test "an approval that needs no write reports the revision that another card's a
   })
 }
 
+test "a dry run doesn't report on a scene that has changed since" {
+  is_image_deleted = each(false, true)
+  with_store(() => {
+    Peers.apply_before(2, "all", :picture(square_file(99)))
+    if is_image_deleted { Peers.fail_at(2, :request_lost(404)) }
+    run = run_command("--dry-run {card_approval(70)}")
+    expect run.stdout.ends_with("The scene is still at revision 5.\n")
+    expect run.exit_code == 0 and run.stdout.contains("off by up to 29")
+  })
+}
+
+test "a dry run stops if the scene leaves the reviewed revision" {
+  with_store(() => {
+    Peers.apply_before(2, "card", :picture(square_file(99)))
+    expect run_command("--dry-run --revision 3 {card_approval(70)}")
+      == failure(1, "the scene is at revision 5, not 3, so nothing was changed")
+  })
+}
+
 test "a write that a colleague undoes isn't made again, even if its reply was lost" {
   status = each(502, 500, 408, 200, 0)  // That 200 has no revision.
   undo = each(Edit.remove, :picture(square_file(10)))
