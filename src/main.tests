@@ -657,3 +657,25 @@ test "on any tree, running again as a failed run says to overwrites no colleague
     }
   })
 }
+
+test "on any tree, a dry run among colleagues reports on the scene as it is at the end" (
+  platforms: SamplePlatforms,
+  limits: Limits,
+  edits: SampleEdits,
+) {
+  set_time_limit(120s)
+  with_store(() => {
+    sample = sample_approval(platforms, limits) else return
+    start = Peers.contents
+    arguments = "--dry-run {sample.arguments}"
+    _ = run_command(arguments)
+    requests = Peers.requests
+    for request in 1..=requests {
+      Peers.restart(start)
+      schedule_edits(platforms, edits, request)
+      run = run_command(arguments)
+      Peers.restart(Peers.contents)
+      expect run.exit_code == 0 and run == run_command(arguments)
+    }
+  })
+}
