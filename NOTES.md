@@ -24,7 +24,7 @@
 - A finished run deletes every unused image of its scene, including any that an interrupted run left.
 - A colleague's change competes if it gives an approved platform a reference that this run didn't plan, or one that a later plan would replace. If the run can't finish, any change to an approved platform competes. Without `--revision`, changes from before the run began don't count.
 - A colleague's change doesn't count if it's taken back before the run looks, or comes after the run's last request. One that's just what a write with no clear reply would have made is taken for that write.
-- A dry run reports on the scene as it first read it, and gives that revision.
+- A dry run starts again if the scene changes while it's measuring.
 - A run that stops isn't rolled back. If the store stopped it, it gives the last revision that it checked. Running again with that stops if anything has changed since, even by a write of its own whose reply was lost.
 - A run gives up after ten tries, which takes about a minute if the store answers promptly. Each plan is a try, and so is each failure to read the scene again.
 - A missing or corrupt image stops the approval if an override refers to it, or if it's listed under the id of an approved picture.

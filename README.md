@@ -43,7 +43,7 @@ The last command prints:
 | 3 | The store failed, refused or stayed busy. The approval may be partly done. To finish it, run again with the `--revision` that the message gives, if it gives one. Without that, you'd overrule any approval that this run didn't get to see. |
 
 ## How it works
-It measures the pictures against each other and the scene's references, and chooses a reference for each approved platform. It then uploads the new images, sets overrides from the cards upward, removes overrides from the root downward, and deletes unused images. Every write names the revision that it was planned for. If a colleague gets in first, it reads the scene again, and stops if they changed one of your platforms. Otherwise it makes a new plan. A run with nothing to write reads the scene again before it reports.
+It measures the pictures against each other and the scene's references, and chooses a reference for each approved platform. It then uploads the new images, sets overrides from the cards upward, removes overrides from the root downward, and deletes unused images. Every write names the revision that it was planned for. If a colleague gets in first, it reads the scene again, and stops if they changed one of your platforms. Otherwise it makes a new plan. A dry run, or a run with nothing to write, reads the scene again before it reports.
 
 The pictures are held in memory, and every pair is compared. On four cores, 24 pictures of 4K take about 5 s and 700 MB, and 64 take 30 s and 1.6 GB.
 

@@ -10,7 +10,7 @@ import ./conflicts { Conflict }
 import ./difference { Tolerance, are_close }
 import ./picture { Picture }
 import ./promotion { Unfinished }
-import ./scene { Revision }
+import ./scene { Revision, Scene }
 import ./store as stores { Store, StoreError }
 import ./tree { resolve }
 
@@ -97,6 +97,28 @@ fn unfinished_failure(run: Unfinished) -> Failure {
   Failure { exit: :unfinished, message }
 }
 
+fn read_reviewed(store: Store, revision: Revision?) -> Scene {
+  scene = store.read_scene()
+  if revision is some(reviewed) and reviewed != scene.revision {
+    message = "the scene is at revision {scene.revision}, not {reviewed}, so nothing was changed"
+    fail Failure { exit: :conflict, message }
+  }
+
+  scene
+}
+
+// If the scene changes meanwhile, it starts again.
+fn dry_run(store: Store, edit approval: Approval, revision: Revision?) -> Text {
+  var retries = promotion.new_retries()
+  loop {
+    start = read_reviewed(store, revision)
+    return promotion.preview(store, start, edit approval) catch StoreError(problem) {
+      if problem.is_temporary() and retries.wait() { continue }
+      fail problem
+    }
+  }
+}
+
 fn approve(store: Store, edit approval: Approval, options: Options) -> Text {
   claim before web.Client.send(_, _, call) { not options.dry_run or call.method == "GET" }
   claim if succeeds and not options.dry_run {
@@ -104,14 +126,8 @@ fn approve(store: Store, edit approval: Approval, options: Options) -> Text {
       and (old approval).is_met(final.tree, final.overrides)
   }
 
-  start = store.read_scene()
-  if options.revision is some(reviewed) and reviewed != start.revision {
-    message = "the scene is at revision {start.revision}, not {reviewed}, so nothing was changed"
-    fail Failure { exit: :conflict, message }
-  }
-
-  if options.dry_run { return promotion.preview(store, start, edit approval) }
-  promotion.promote(store, start, edit approval)
+  if options.dry_run { return dry_run(store, edit approval, options.revision) }
+  promotion.promote(store, read_reviewed(store, options.revision), edit approval)
 }
 
 fn run(options: Options) -> Text {

@@ -1,5 +1,5 @@
 // Takes an approval to the store: reads the scene, measures it, plans, and makes the writes.
-import backoff
+import backoff { Backoff }
 import web
 import ./approval { Approval }
 import ./conflicts { Watch }
@@ -27,12 +27,17 @@ spec fn leaves_alone(change: Change, scene: Scene, platform: Int) -> Bool {
 
 spec fn is_last_written(scene: Scene) -> Bool { last Store.write returned scene.revision }
 
-// Returns the report that `promote` would, if nobody else changed the scene.
+pub fn new_retries() -> Backoff {
+  Backoff(max_attempts: 10, first_delay: 250ms, max_delay: 15s)
+}
+
+// Returns the report that `promote` would. It fails if the scene has changed since `start`.
 pub fn preview(store: Store, start: Scene, edit approval: Approval) -> Text {
   claim before web.Client.send(_, _, call) { call.method == "GET" }
 
   measure_references(store, start, edit approval)
   plan = plans.make(start, approval.matches_in(start))
+  store.confirm(start)
   report.render(approval, start, start.tree, plan.overrides, plan.deletions)
     + "This was a dry run. The scene is still at revision {start.revision}."
 }
@@ -68,7 +73,7 @@ pub fn promote(store: Store, start: Scene, edit approval: Approval) -> Text {
   }
 
   var scene = copy start, attempts = Attempts { watch: Watch(approval.platforms(), start) }
-  var retries = backoff.Backoff.new(max_attempts: 10, first_delay: 250ms, max_delay: 15s)
+  var retries = new_retries()
   loop {
     attempt(store, edit scene, edit approval, edit attempts) catch StoreError(problem) {
       recover(
@@ -97,14 +102,14 @@ fn recover(
   problem: StoreError,
   edit scene: Scene,
   edit watch: Watch,
-  edit retries: backoff.Backoff,
+  edit retries: Backoff,
 ) {
-  if problem is :refused(_) | :damaged(_) { fail problem }
+  if not problem.is_temporary() { fail problem }
 
   loop {
     may_retry = retries.wait()
     latest = store.read_scene() catch failure {
-      if failure is :unavailable(_) and may_retry { continue }
+      if failure.is_temporary() and may_retry { continue }
       fail failure
     }
 

@@ -19,6 +19,8 @@ pub type StoreError =
   | refused(Text)
   | damaged(Text)
 
+pub fn StoreError.is_temporary(self) -> Bool { self is :stale | :unavailable(_) }
+
 // An image may be a hundred megabytes.
 const image_timeout = 3m
 
