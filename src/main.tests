@@ -186,6 +186,25 @@ test "a card that joins the tree during the run keeps its pixels too" {
   })
 }
 
+test "a pin is reported even if a colleague changed that card during the run" {
+  with_store(() => {
+    Peers.set("all", 10)
+    Peers.set("rtx3080", 20)
+    Peers.apply_before(4, "rtx3080", :remove)
+    expect run_command(pictures([("nvidia", 200)])).stdout.contains("pinned  rtx3080  {short(10)}")
+  })
+}
+
+test "the removal of an override that a colleague has just made is reported" {
+  with_store(() => {
+    Peers.set("all", 10)
+    Peers.apply_before(3, "rtx3080", :picture(gray_file(200)))
+    run = run_command(pictures([("nvidia", 200)]))
+    expect not Peers.contents.overrides.has("rtx3080")
+    expect run.stdout.contains("removed  override of rtx3080")
+  })
+}
+
 test "a colleague may delete an image that the run is about to download" {
   with_store(() => {
     Peers.set("mac", 30)
