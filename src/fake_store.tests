@@ -31,6 +31,8 @@ pub type Fault =
   | reply_lost(Int)
   | late(Int, until: Int)  // It's carried out just ahead of the request with that number.
 
+pub type Writer = program | colleague
+
 pub data Contents {
   revision: Int = 0,
   parents: Map<Text, Text?> = Map.of_pairs(platforms),
@@ -108,6 +110,7 @@ pub shared data FakeStore {
   // The approved platforms that a colleague has changed during the run, with what each had before.
   taken: Map<Text, List<u8>?> = Map(),
   ever_taken: Set<Text> = Set(),
+  last_writers: Map<Text, Writer> = Map(),    // of each override that was written during the run
   lost_writes: List<(Text, List<u8>?)> = [],  // the references that they would have changed
 }
 
@@ -200,6 +203,7 @@ fn FakeStore.lose(edit self, request: PeerRequest, status: Int) -> FakeResponse 
 fn FakeStore.compete(edit self, platform: Str, change: Edit) {
   before = copy @contents
   @contents.apply(platform, change)
+  @last_writers[platform] = :colleague
   for name in @approved {
     now = @contents.file(name)
     if now == before.file(name) { continue }
@@ -228,6 +232,7 @@ fn FakeStore.serve(edit self, request: PeerRequest) -> FakeResponse {
 
   before = copy @contents
   @contents.write(request)
+  if request.route is [_, _, _, "overrides", platform] { @last_writers[platform] = :program }
   @versions[@contents.tag()] = @contents
   for _, image in @contents.overrides {
     if image is some(id) { expect @contents.images.has(id) }

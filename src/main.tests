@@ -4,7 +4,7 @@ import server/scenarios {
   CommandResult, Peers, peer_address, run_command, set_peer, set_peer_behavior, wait, Behavior,
   start_command, wait_for, write_file,
 }
-import ./fake_store { Edit, FakeStore, Fault, gray_file, gray_id, id_of }
+import ./fake_store { Contents, Edit, FakeStore, Fault, gray_file, gray_id, id_of }
 import ./generated {
   Limits, SampleEdits, SampleFault, SampleOutage, SamplePicture, SamplePlatform, SamplePlatforms,
 }
@@ -512,6 +512,40 @@ fn SampleApproval.expect_finished(self) {
   expect now.images.all((id, _) => now.overrides.values().has(id))
 }
 
+// Checks a report against the writes that the store saw, and README.md's meaning of each line.
+fn SampleApproval.expect_report(self, start: Contents, report: Str) {
+  (now, writers) = (Peers.contents, Peers.last_writers)
+  lines = report.lines().map(line => line.words().list().first_items(3).join(" "))
+  for name, _ in now.parents {
+    file = now.file(name)
+    label: Text = if file is some(image) { id_of(image).first_bytes(12) } else { "no" }
+    if @files.has(name) {
+      is_new = start.parents.all((other, _) => start.file(other) != file)
+      is_common = now.parents.any((other, _) => other != name and now.file(other) == file)
+      expect if file == start.file(name) {
+        lines.has("kept {name} {label}")
+      } else {
+        (is_new and lines.has("added {name} {label}"))
+          or ((is_common or not is_new) and lines.has("shared {name} {label}"))
+      }
+    }
+
+    is_pinned = now.overrides.has(name) and not @files.has(name)
+    is_removed = not now.overrides.has(name)
+    said = (lines.has("pinned {name} {label}"), report.contains("removed  override of {name}\n"))
+    expect match writers.get(name) {
+      some(:program) => said == (is_pinned, is_removed)
+      // They may have made just the write that the run had planned.
+      some(:colleague) => said == (is_pinned, is_removed) or said == (false, false)
+      none => said == (false, false)
+    }
+  }
+
+  for id, _ in start.images {
+    expect lines.has("removed image {id.first_bytes(12)}") != now.images.has(id)
+  }
+}
+
 test "the rules hold for any tree" (platforms: SamplePlatforms, limits: Limits) {
   with_store(() => {
     sample = sample_approval(platforms, limits) else return
@@ -523,6 +557,7 @@ test "the rules hold for any tree" (platforms: SamplePlatforms, limits: Limits) 
     expect run.exit_code == 0
     expect run.stdout.cut_text("The scene is").0 == preview.stdout.cut_text("This was a dry run").0
     sample.expect_finished()
+    sample.expect_report(start, run.stdout)
 
     finished = Peers.contents
     expect run_command(sample.arguments).exit_code == 0 and Peers.contents == finished
@@ -608,8 +643,10 @@ test "on any tree, a run survives a lost or late request, and blames no colleagu
     for request in 1..=requests {
       Peers.restart(start)
       Peers.fail_at(request, fault.at(request))
-      expect run_command(sample.arguments).exit_code == 0
+      run = run_command(sample.arguments)
+      expect run.exit_code == 0
       sample.expect_finished()
+      sample.expect_report(start, run.stdout)
     }
   })
 }
@@ -635,6 +672,7 @@ test "on any tree, a run either finishes or names what a colleague changed" (
       run = run_command(sample.arguments)
       if run.exit_code == 0 {
         sample.expect_finished()
+        sample.expect_report(start, run.stdout)
       } else if run.stderr.contains("Or else the store lost a write") {
         expect run.exit_code == 1 and fault is not none and not edits.is_empty()
       } else {
