@@ -28,4 +28,4 @@
 - A run that stops isn't rolled back. If the store stopped it, it gives the last revision that it checked. Running again with that stops if anything has changed since, even by a write of its own whose reply was lost.
 - A run gives up after ten tries, which takes about a minute if the store answers promptly. Each plan is a try, and so is each failure to read the scene again.
 - A missing or corrupt image stops the approval if an override refers to it, or if it's listed under the id of an approved picture.
-- The report compares the scene as the run first read it with the scene as the run left it.
+- The report compares each approved platform's reference as the run first read it with the one that it left. Its `pinned` and `removed` lines are the changes that the run planned, and that are in place at its end.

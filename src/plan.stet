@@ -3,7 +3,7 @@ import ./order { Change, replay, stays_between }
 import ./picture { ImageId }
 import ./scene { Scene }
 import ./sharing { Approved }
-import ./tree { Override, Reference, resolve }
+import ./tree { Override, Reference, Tree, resolve }
 
 // The uploads come first, then the changes in their order, and the deletions last.
 pub data Plan {
@@ -16,6 +16,11 @@ pub data Plan {
 
 pub fn Plan.is_empty(self) -> Bool {
   @uploads.is_empty() and @changes.is_empty() and @deletions.is_empty()
+}
+
+// Gives each change's platform by name, which still means the same if the tree changes.
+pub fn Plan.named_changes(self, tree: Tree) -> Set<(Text, Override)> {
+  Set.of(@changes.map(change => (tree.nodes[change.platform].name, change.to)))
 }
 
 // What has to be true of a plan before any of it is sent.

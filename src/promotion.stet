@@ -10,14 +10,18 @@ import ./report
 import ./scene { Revision, Scene }
 import ./sharing { Approved }
 import ./store { Store, StoreError }
-import ./tree { resolve }
+import ./tree { Override, resolve }
 
 // A run that the store didn't let finish. It knows of no competing approval up to `revision`, and
 // can't speak for any later one.
 pub data Unfinished { problem: StoreError, revision: Revision }
 
 // What all of a run's plans have set out to do.
-type Attempts { watch: Watch, deletions: Set<ImageId> = Set() }
+type Attempts {
+  watch: Watch,
+  changes: Set<(Text, Override)> = Set(),
+  deletions: Set<ImageId> = Set(),
+}
 
 spec fn leaves_alone(change: Change, scene: Scene, platform: Int) -> Bool {
   change.platform < scene.overrides.size
@@ -38,7 +42,8 @@ pub fn preview(store: Store, start: Scene, edit approval: Approval) -> Text {
   measure_references(store, start, edit approval)
   plan = plans.make(start, approval.matches_in(start))
   store.confirm(start)
-  report.render(approval, start, start.tree, plan.overrides, plan.deletions)
+  changes = plan.named_changes(start.tree)
+  report.render(approval, start, start.tree, plan.overrides, changes, plan.deletions)
     + "This was a dry run. The scene is still at revision {start.revision}."
 }
 
@@ -91,7 +96,7 @@ pub fn promote(store: Store, start: Scene, edit approval: Approval) -> Text {
     }
 
     deleted = attempts.deletions.difference(scene.images).keys()
-    return report.render(approval, start, scene.tree, scene.overrides, deleted)
+    return report.render(approval, start, scene.tree, scene.overrides, attempts.changes, deleted)
       + "The scene is at revision {scene.revision}."
   }
 }
@@ -146,6 +151,7 @@ fn attempt(store: Store, edit scene: Scene, edit approval: Approval, edit attemp
   approved = approval.matches_in(scene)
   plan = plans.make(scene, approved)
 
+  attempts.changes.add_all(plan.named_changes(scene.tree))
   attempts.deletions.extend(plan.deletions)
   attempts.watch.intend(scene, plan.references)
   carry_out(store, edit scene, approval, approved, plan, edit attempts.watch) catch problem {

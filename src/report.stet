@@ -6,35 +6,29 @@ import ./scene { Scene }
 import ./tree { Override, Reference, Tree }
 
 // One platform, before and after the approval.
-type Entry {
-  name: Text,
-  has_approved_parent: Bool,
-  old_reference: Reference,
-  reference: Reference,
-  had_override: Bool,
-  has_override: Bool,
-}
+type Entry { name: Text, old_reference: Reference, reference: Reference, override: Override }
 
-// `tree` and `overrides` are those that the approval ends with.
+// `tree` and `overrides` are those that the approval ends with. `changes` are those of all its
+// plans, so any other difference from `start` is a colleague's.
 pub fn render(
   approval: Approval,
   start: Scene,
   tree: Tree,
   overrides: [Override],
+  changes: Set<(Text, Override)>,
   deleted: [ImageId],
 ) -> Text {
-  entries = compare(approval, start, tree, overrides)
+  entries = compare(start, tree, overrides)
   var rows = List<List<Text>>(), removals = List<List<Text>>()
   for entry in entries {
+    is_written = changes.has((entry.name, entry.override))
     if approval.covers(entry.name) {
       rows.push(approved_row(approval, entries, entry))
-    } else if not entry.has_approved_parent or entry.reference != entry.old_reference {
-      continue  // Any change here was a colleague's.
-    } else if entry.has_override and not entry.had_override {
+    } else if is_written and entry.override is :own(_) {
       rows.push(["pinned", entry.name, label(entry.reference)])
     }
 
-    if entry.had_override and not entry.has_override {
+    if is_written and entry.override is :inherit {
       removals.push(["removed", "override of {entry.name}"])
     }
   }
@@ -44,19 +38,16 @@ pub fn render(
   unicode.format_table(rows, []) + unicode.format_table(removals, [])
 }
 
-fn compare(approval: Approval, start: Scene, tree: Tree, overrides: [Override]) -> List<Entry> {
+fn compare(start: Scene, tree: Tree, overrides: [Override]) -> List<Entry> {
   old_references = start.references()
   references = tree.references(overrides)
   List.filled_by(tree.size(), platform => {
-    node = tree.nodes[platform]
-    old_position = start.tree.find(node.name)
+    name = tree.nodes[platform].name
     Entry {
-      name: node.name,
-      has_approved_parent: node.parent is some(parent) and approval.covers(tree.nodes[parent].name),
-      old_reference: if old_position is some(at) { old_references[at] } else { none },
+      name,
+      old_reference: if start.tree.find(name) is some(at) { old_references[at] } else { none },
       reference: references[platform],
-      had_override: old_position is some(at) and start.overrides[at] is :own(_),
-      has_override: overrides[platform] is :own(_),
+      override: overrides[platform],
     }
   })
 }
