@@ -378,6 +378,17 @@ test "a dry run doesn't report on a scene that has changed since" {
   })
 }
 
+test "a dry run that started again still shows what the real run does" {
+  with_store(() => {
+    arguments = card_approval(70)
+    Peers.apply("mac", :picture(square_file(71)))
+    Peers.apply_before(3, "mac", :remove)  // That leaves its image unused, but already measured.
+    preview = run_command("--dry-run {arguments}").stdout
+    run = run_command("--revision 6 {arguments}").stdout
+    expect run.cut_text("The scene is").0 == preview.cut_text("This was a dry run").0
+  })
+}
+
 test "a dry run stops if the scene leaves the reviewed revision" {
   with_store(() => {
     Peers.apply_before(2, "card", :picture(square_file(99)))
