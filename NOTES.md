@@ -17,7 +17,7 @@
 6. A dry run changes nothing.
 
 ## Other rules
-- An approved platform takes the first of these that's within tolerance: its parent's reference, its own, the closest image that the scene already has, or the approved picture that suits the most platforms that still need one.
+- An approved platform takes the first of these that's within tolerance: its parent's reference, its own, the closest image that the scene already uses, or the approved picture that suits the most platforms that still need one.
 - Pictures of different widths or heights never match.
 - Images are shared within a scene, and not between scenes.
 - Only the overrides of approved platforms and their children are changed. One of those is removed if inheriting gives the same reference.

@@ -119,7 +119,8 @@ pub fn Approval.difference(self, platform: Str, reference: Reference) -> Differe
   @differences.get((@picture_ids[platform], try reference))
 }
 
-// Finds each approved platform's matches, among the pictures and the images that the scene has now.
+// Finds each approved platform's matches, among the pictures and the images that the scene uses.
+// An unused image is left out even if it has been measured, since a fresh run wouldn't measure it.
 pub fn Approval.matches_in(self, scene: Scene) -> Approved {
   claim if succeeds {
     every name, _ in @picture_ids {
@@ -133,8 +134,10 @@ pub fn Approval.matches_in(self, scene: Scene) -> Approved {
     }
   }
 
+  in_use = scene.images.keys().filter(id => scene.refers_to(id))
+
   // Sorting settles ties, so the result doesn't depend on the order of the arguments.
-  candidates = scene.images.union(Set.of(@pictures.keys())).keys().sorted()
+  candidates = Set.of(in_use + @pictures.keys()).keys().sorted()
   var approved: Approved = Map()
   names = @platforms()
   for done, name in names {
