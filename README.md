@@ -50,14 +50,16 @@ The pictures are held in memory, and every pair is compared. On four cores, 24 p
 ## What's proved
 These hold for any tree, of the program's copy of the scene. That's the same as the store's if the store keeps the guarantees in STORE.md. The proofs know images by their ids, so they say the same of pixels unless SHA-256 has a collision. The numbers are those of the rules in [NOTES.md](NOTES.md).
 
-1. No write changes the image that a platform outside the approval resolves to.
+1. No write changes the image that a platform outside the approval resolves to. Each request for an override names the platform and the image that were planned.
 2. When a run succeeds, each approved platform resolves to an image of the same size as its own picture, and within your `--tolerance` and `--outliers` of it. The bytes of each upload have the hash that they're stored under. The proof starts from the pictures as they were read, so reading a PPM file and its name is only tested.
 3. An image is never deleted while an override refers to it, and no override is set before its image is there.
 4. The rule about colleagues is proved in parts:
+   - With `--revision`, an approval only begins from a read of the scene at that revision.
    - Each write names the revision that it was planned for, and a run only succeeds once the store has confirmed its last revision.
-   - A run only plans again from a scene that it has checked. If an approved platform has a new reference there, the run stops and names it, unless it had planned that reference or one of its own writes would have given it.
+   - A run only plans again from a new read of the scene, which it has checked against the scene as it left it. If an approved platform has a new reference there, the run stops and names it, unless it had planned that reference or one of its own writes would have given it.
    - No write replaces a reference that the check found to be a colleague's.
    - An override's write that got no clear reply is remembered, and the check notices if it was made and then undone. That's proved for one such write, on a tree that doesn't change.
+   - The revision that an unfinished run gives is one that it began from, checked or made itself. That running again with it overwrites no colleague is only tested.
 5. After every write, each approved platform has the reference that the current plan began with, or the one that it ends with. That a second run finishes the job is only tested.
 6. A dry run sends only GET requests.
 
@@ -65,6 +67,6 @@ These hold for any tree, of the program's copy of the scene. That's the same as 
 Each download is checked against its id as it arrives, and each scene is checked for a broken tree or a missing image.
 
 ### Only tested
-These are only tested too: reading a scene's JSON, the path and body of an override's request, telling a rejected write from one that's in doubt, the report and the exit codes. Nothing proves that a run succeeds, or that it finds an image to share. Sharing is greedy, so it may use more images than the fewest possible.
+These are only tested too: reading a scene's JSON, which images are downloaded, telling a rejected write from one that's in doubt, the report and the exit codes. Nothing proves that a run succeeds, or that it finds an image to share. Sharing is greedy, so it may use more images than the fewest possible.
 
-The tests run the whole command on generated trees, with pictures of several sizes and outliers. At each request in turn they cut it short, lose or delay the request, lose the reply, or have colleagues change overrides. The fake store checks rules 1, 3 and 4 at every write.
+The tests run the whole command on generated trees, with pictures of several sizes and outliers. At each request in turn they cut it short, lose or delay the request, lose the reply, take the store down, or have colleagues change overrides. They also corrupt each image in turn, and check reports against the store's writes. The fake store checks rules 1, 3 and 4 at every write.

@@ -97,6 +97,10 @@ fn unfinished_failure(run: Unfinished) -> Failure {
   Failure { exit: :unfinished, message }
 }
 
+spec fn is_reviewed(scene: Scene, options: Options) -> Bool {
+  promotion.is_last_read(scene) and (options.revision is none or options.revision == scene.revision)
+}
+
 fn read_reviewed(store: Store, revision: Revision?) -> Scene {
   scene = store.read_scene()
   if revision is some(reviewed) and reviewed != scene.revision {
@@ -121,6 +125,7 @@ fn dry_run(store: Store, edit approval: Approval, revision: Revision?) -> Text {
 
 fn approve(store: Store, edit approval: Approval, options: Options) -> Text {
   claim before web.Client.send(_, _, call) { not options.dry_run or call.method == "GET" }
+  claim before promotion.promote(_, start, _) { is_reviewed(start, options) }
   claim if succeeds and not options.dry_run {
     last promotion.attempt(_, final, _, _) returned _
       and (old approval).is_met(final.tree, final.overrides)
@@ -133,6 +138,9 @@ fn approve(store: Store, edit approval: Approval, options: Options) -> Text {
 fn run(options: Options) -> Text {
   // A dry run only reads.
   claim before web.Client.send(_, _, call) { not options.dry_run or call.method == "GET" }
+
+  // An approval only begins at the revision that the user asked for.
+  claim before promotion.promote(_, start, _) { is_reviewed(start, options) }
 
   // Each platform ends within the user's tolerance of the picture that was read for it.
   claim if succeeds and not options.dry_run {

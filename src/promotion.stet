@@ -31,6 +31,10 @@ spec fn leaves_alone(change: Change, scene: Scene, platform: Int) -> Bool {
 
 spec fn is_last_written(scene: Scene) -> Bool { last Store.write returned scene.revision }
 
+pub spec fn is_last_read(scene: Scene) -> Bool {
+  last Store.read_scene returned latest and identical(scene, latest)
+}
+
 pub fn new_retries() -> Backoff {
   Backoff(max_attempts: 10, first_delay: 250ms, max_delay: 15s)
 }
@@ -70,6 +74,21 @@ pub fn promote(store: Store, start: Scene, edit approval: Approval) -> Text {
     } else {
       identical(planned_from, start)
     }
+  }
+
+  // That check compares the scene as the latest attempt left it with a new read of the store.
+  claim before Watch.catch_up(watch, known, _) {
+    after attempt(_, left, _, so_far) failed _ {
+      attempt called or (identical(known, left) and identical(watch, so_far.watch))
+    }
+  }
+
+  claim before Watch.catch_up(_, _, latest) { is_last_read(latest) }
+
+  // The revision that the user is told to go on from has been checked too.
+  claim if fails Unfinished(unfinished) {
+    (any attempt(_, left, _, _) failed _ { unfinished.revision == left.revision })
+      or (last Watch.catch_up(_, checked, _) returned _ and unfinished.revision == checked.revision)
   }
 
   // Each approved platform ends with a reference within tolerance of its own picture.
@@ -138,6 +157,9 @@ fn attempt(store: Store, edit scene: Scene, edit approval: Approval, edit attemp
       if (old attempts).watch.settled.has(node.name) { leaves_alone(change, known, platform) }
     }
   }
+
+  // It plans for the scene that was checked, and not for a later read.
+  claim before plans.make(planned_for, _) { identical(planned_for, old scene) }
 
   // It only succeeds on the store's word that the scene has reached this revision.
   claim if succeeds {

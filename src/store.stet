@@ -40,6 +40,8 @@ pub fn connect(scene_name: Str) -> Store {
 
 fn Store.image_path(self, id: ImageId) -> Url { "/scenes/{@scene_name}/images/{id}" }
 
+fn Store.override_path(self, platform: Str) -> Url { "/scenes/{@scene_name}/overrides/{platform}" }
+
 // ## Reading
 
 data SceneBody is Json {
@@ -128,7 +130,19 @@ pub fn Store.change_override(self, edit scene: Scene, change: Change) {
   proved require if change.to is :own(some(id)) { scene.images.has(id) }
   claim before web.Client.send(_, _, sent) { names_revision(sent, old scene.revision) }
 
-  path: Url = "/scenes/{@scene_name}/overrides/{scene.tree.nodes[change.platform].name}"
+  // The store is asked for just the change that the plan was proved safe with.
+  claim before web.Client.send(_, url, sent) {
+    (old scene).tree.nodes.get(change.platform) is some(node)
+      and identical(url, @override_path(node.name))
+      and match change.to {
+        :inherit => sent.method == "DELETE"
+        :own(image) => sent.method == "PUT"
+          and sent.body is :json(text)
+          and text == json.encode(OverrideBody { image })
+      }
+  }
+
+  path = @override_path(scene.tree.nodes[change.platform].name)
   revision = match change.to {
     :inherit => @write(scene.revision, path, web.Request { method: "DELETE" })
     :own(image) => {
