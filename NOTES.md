@@ -2,11 +2,13 @@
 
 ## Open questions about the spec
 - **What is the store's API?** The spec gives none, so STORE.md defines one. Overrides are written one at a time, and every write names the revision of the scene that it was planned for.
-- **Was a write that got no clear reply lost, or made and then undone by a colleague?** The API has no history, so the two can look the same. If the revision has risen enough for an undo, beyond the changes that can be seen, we stop as for a competing approval, and say that it's uncertain.
+- **Was a write that got no clear reply lost, or made and then undone by a colleague?** The API has no history, so the two can look the same. If the revision has risen enough for an undo, beyond the changes that can be seen, we stop as for a competing approval, and say that it's uncertain. That can be a false alarm, above all if the tree changed too, since we then count just one visible change. A store that kept a history would settle it.
 - **Is a parent, such as `windows`, a platform in its own right?** We say yes. Approving all of its cards doesn't change it, and approving it doesn't change its cards.
 - **May a platform with no reference gain one when its parent is approved?** We say no, since it's outside the approval. It gets an override that says "no reference".
 - **What is the tolerance?** The user gives it, since it has to agree with their tests. By default, pictures have to be equal.
-- **What is a plain grid of pixels?** We read PPM files with 8 bits a channel, and no alpha.
+- **What is a plain grid of pixels?** We read PPM files with 8 bits a channel, and no alpha. A P3 file needn't end with whitespace, so one that's cut off inside its last number is read as it stands.
+- **Should an approval repair a missing or corrupt image?** We stop, even if it's another platform's or we have the right pixels, so someone has to mend the store. We could instead upload it again, or go on without sharing it.
+- **How large can a scene or an image be?** We set no limit, so a store that announces a huge body can make the run end for lack of memory. A limit would make that an ordinary failure, and refuse anything larger.
 
 ## Rules that must always hold
 1. If my platform isn't in the approval, it resolves to exactly the same pixels after every write.

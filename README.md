@@ -41,6 +41,7 @@ The last command prints:
 | 1 | A colleague's approval competes with yours or may have undone one of your writes, or the scene isn't at your `--revision`. Running again, without `--revision`, overrules them. |
 | 2 | An argument, a picture or a setting is wrong. |
 | 3 | The store failed, refused or stayed busy. The approval may be partly done. To finish it, run again with the `--revision` that the message gives, if it gives one. Without that, you'd overrule any approval that this run didn't get to see. |
+| 101, 102, 141 | The program crashed, ran out of memory, or couldn't print. The approval may be partly or wholly done, and `--dry-run` shows what's left. |
 
 ## How it works
 It measures the pictures against each other and the scene's references, and chooses a reference for each approved platform. It then uploads the new images, sets overrides from the cards upward, removes overrides from the root downward, and deletes unused images. Every write names the revision that it was planned for. If a colleague gets in first, it reads the scene again, and stops if they changed one of your platforms. Otherwise it makes a new plan. A dry run, or a run with nothing to write, reads the scene again before it reports.
