@@ -58,9 +58,8 @@ pub fn Watch.catch_up(edit self, edit scene: Scene, latest: Scene) {
   }
 
   changed = @platforms.filter(name => is_changed_by_others(name, scene, latest, @unconfirmed))
-  @seen_changed.extend(
-    changed.filter(name => latest.reference_of(name) != scene.reference_of(name))
-  )
+  visible = changed.filter(name => latest.reference_of(name) != scene.reference_of(name))
+  @seen_changed.extend(visible)
 
   contested = changed.filter(name => not @intended.has((name, latest.reference_of(name))))
   if not contested.is_empty() { fail @conflict(latest, contested) }

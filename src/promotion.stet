@@ -100,15 +100,9 @@ pub fn promote(store: Store, start: Scene, edit approval: Approval) -> Text {
   var retries = new_retries()
   loop {
     attempt(store, edit scene, edit approval, edit attempts) catch StoreError(problem) {
-      recover(
-        store,
-        problem,
-        edit scene,
-        edit attempts.watch,
-        edit retries,
-      ) catch StoreError(final) {
+      recover(store, problem, edit scene, edit attempts.watch, edit retries) catch StoreError(e) {
         attempts.watch.give_up(scene)
-        fail Unfinished { problem: final, revision: scene.revision }
+        fail Unfinished { problem: e, revision: scene.revision }
       }
 
       continue
