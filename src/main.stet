@@ -93,7 +93,8 @@ fn describe(error: StoreError) -> Text {
 
 // Without the revision, the next run would overrule an approval that this one didn't get to see.
 fn unfinished_failure(run: Unfinished) -> Failure {
-  message = "{describe(run.problem)}. To finish, run this again with --revision {run.revision}"
+  when = if run.problem.is_temporary() { "To finish" } else { "Once that's mended" }
+  message = "{describe(run.problem)}. {when}, run this again with --revision {run.revision}"
   Failure { exit: :unfinished, message }
 }
 

@@ -628,7 +628,7 @@ test "on any tree, a second run finishes one that was cut short at any request" 
       Peers.fail_at(request, :request_lost(403))
       run = run_command(sample.arguments)
       option = "--revision {Peers.contents.revision}"
-      advice = if request == 1 { "" } else { ". To finish, run this again with {option}" }
+      advice = if request == 1 { "" } else { ". Once that's mended, run this again with {option}" }
       expect run == failure(3, "the store refused a request: status 403{advice}")
       for name, _ in sample.files {
         expect [start.file(name), goal.file(name)].has(Peers.contents.file(name))
