@@ -1,4 +1,5 @@
 // These tests run the real main against a fake store, which checks the rules at every write.
+import sim
 import tasks
 import server/scenarios {
   CommandResult, Peers, peer_address, run_command, set_peer, set_peer_behavior, wait, Behavior,
@@ -325,7 +326,11 @@ test "three people can approve neighboring platforms at once" {
 test "of two people who approve one platform at once, one wins and the other is told" {
   with_store(() => {
     commands = [pictures([("nvidia", 1)]), pictures([("nvidia", 2)])]
-    set_peer("store", :slow(1s))  // Both read the scene before either has written.
+
+    // Both read the scene before either has written.
+    set_peer("store", :slow(1s))
+    sim.set_max_delay(100ms)
+
     runs = simulate(only: [], () => tasks.map(commands, command => run_command(command)))
     outcome = (runs[0].exit_code, runs[1].exit_code, Peers.level("nvidia"))
     expect outcome is (0, 1, some(1)) | (1, 0, some(2))
