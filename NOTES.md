@@ -1,24 +1,20 @@
 # Notes
 
 ## Open questions about the spec
-- **What is the store's API?** The spec gives none, so STORE.md defines one. Overrides are written one at a time, and every write names the revision of the scene that it was planned for.
-- **Was a write that got no clear reply lost, or made and then undone by a colleague?** The API has no history, so the two can look the same. If the revision has risen enough for an undo, beyond the changes that can be seen, we stop as for a competing approval, and say that it's uncertain. That can be a false alarm, above all if the tree changed too, since we then count just one visible change. A store that kept a history would settle it.
-- **Is a parent, such as `windows`, a platform in its own right?** We say yes. Approving all of its cards doesn't change it, and approving it doesn't change its cards.
-- **May a platform with no reference gain one when its parent is approved?** We say no, since it's outside the approval. It gets an override that says "no reference".
-- **What is the tolerance?** The user gives it, since it has to agree with their tests. By default, pictures have to be equal.
-- **What is a plain grid of pixels?** We read PPM files with 8 bits a channel, and no alpha. A P3 file needn't end with whitespace, so one that's cut off inside its last number is read as it stands.
-- **Should an approval repair a missing or corrupt image?** We stop, even if it's another platform's or we have the right pixels, so someone has to mend the store. We could instead upload it again, or go on without sharing it.
-- **How large can a scene or an image be?** We set no limit, so a store that announces a huge body can make the run end for lack of memory. A limit would make that an ordinary failure, and refuse anything larger.
+- **Is an old reference reported as `(damaged)` if it has the id of an approved picture?** We say yes. References are chosen as if it were sound, but the platform's tests couldn't use it.
+- **Is a download damaged if it has the right pixels, but another header than STORE.md gives?** We say yes, since an image is that exact file, and this one doesn't have its hash.
 
 ## Rules that must always hold
-1. If my platform isn't in the approval, it resolves to exactly the same pixels after every write.
-2. Each platform that I approve ends with a reference within tolerance of its own picture.
-3. An image is never deleted while anything refers to it, and nothing refers to an image that isn't there yet.
+1. If my platform isn't in the approval, it resolves to exactly the same image after every write, even if that's damaged. A repair only gives that image its own pixels back.
+2. Each platform that I approve ends with a reference within tolerance of its own picture. It's an image that my run downloaded intact or uploaded itself.
+3. An image is never deleted while anything refers to it, even if it's damaged, and nothing refers to an image that the scene doesn't list yet.
 4. If a colleague changes one of my platforms while I'm approving it, I'm told, and their reference isn't overwritten.
 5. If my run is cut short, each of my platforms has its old reference or its new one, and running it again finishes the job.
 6. A dry run changes nothing.
 
 ## Other rules
+- A parent, such as `windows`, is a platform in its own right. Approving all of its cards doesn't change it, and approving it doesn't change its cards.
+- A platform with no reference doesn't gain one when its parent is approved. It's pinned to "no reference".
 - An approved platform takes the first of these that's within tolerance: its parent's reference, its own, the closest image that the scene already uses, or the approved picture that suits the most platforms that still need one.
 - Pictures of different widths or heights never match.
 - Images are shared within a scene, and not between scenes.
@@ -26,8 +22,14 @@
 - A finished run deletes every unused image of its scene, including any that an interrupted run left.
 - A colleague's change competes if it gives an approved platform a reference that this run didn't plan, or one that a later plan would replace. If the run can't finish, any change to an approved platform competes. Without `--revision`, changes from before the run began don't count.
 - A colleague's change doesn't count if it's taken back before the run looks, or comes after the run's last request. One that's just what a write with no clear reply would have made is taken for that write.
+- A write that got no clear reply may have been lost, or made and then undone. If the revision has risen enough for an undo, beyond the changes that can be seen, the run exits 1 and says that it's uncertain. That can be a false alarm, above all if the tree changed too, which counts as just one visible change. A colleague's repair can't be seen at all.
 - A dry run starts again if the scene changes while it's measuring.
 - A run that stops isn't rolled back. If the store stopped it, it gives the last revision that it checked. Running again with that stops if anything has changed since, even by a write of its own whose reply was lost.
 - A run gives up after ten tries, which takes about a minute if the store answers promptly. Each plan is a try, and so is each failure to read the scene again.
-- A missing or corrupt image stops the approval if an override refers to it, or if it's listed under the id of an approved picture.
-- The report compares each approved platform's reference as the run first read it with the one that it left. Its `pinned` and `removed` lines are the changes that the run planned, and that are in place at its end.
+- The store's replies have no size limit, so one that's huge can make the run end for lack of memory.
+- An image is damaged if the scene lists it, its download gives 404 or anything but that image, and the scene hasn't changed since it was read. An outage, a refusal or a colleague's deletion isn't damage. Each new plan downloads it again, since a colleague may have repaired it.
+- Damage doesn't stop an approval or make it wait. A damaged image is within tolerance of nothing, and is deleted like any other once it's unused.
+- If a damaged image has the id of an approved picture, references are chosen as if it were sound. If the scene will still use it, it's uploaded again before any override changes.
+- A scene whose override names an image that it doesn't list stops the run with exit 3.
+- The pictures are checked before the store's settings, and before any request is sent.
+- The report compares each approved platform's reference as the run first read it with the one that it left. Its `pinned`, `removed` and `repaired` lines are the changes that the run planned, and that are in place at its end. The `repaired` and `damaged` lines come just before the revision's, sorted by id.
