@@ -157,9 +157,13 @@ fn run(options: Options) -> Text {
       }
   }
 
+  // A bad file is named even if no store is set, and before any request is sent.
+  claim before stores.connect(_) { read_pictures returned _ }
+
+  approved = read_pictures(options.pictures)
   store = stores.connect(options.scene) catch e { fail bad_input("{e}") }
   tolerance = Tolerance { levels: options.tolerance, max_outliers: options.outliers }
-  var approval = Approval(read_pictures(options.pictures), tolerance)
+  var approval = Approval(approved, tolerance)
   approve(store, edit approval, options) catch e {
     fail match e {
       Failure(failure) => failure

@@ -18,6 +18,8 @@ fn with_store(story: fn()) {
   scenarios.run(main, autostart: false, settings: settings, story)
 }
 
+fn without_store(story: fn()) { scenarios.run(main, autostart: false, story) }
+
 // Saves a gray picture to be approved, and returns its path.
 fn save_picture(platform: Str, level: u8) -> Text {
   path = "{level}/{platform}.ppm"
@@ -135,9 +137,14 @@ test "a read of the scene that times out is tried again" {
   })
 }
 
-test "the store's address has to be set" {
-  scenarios.run(main, autostart: false, () => {
-    expect run_command("water mac.ppm") == failure(2, "REFERENCE_STORE_URL isn't set")
+test "the store's address has to be set, but the pictures are checked first" {
+  without_store(() => {
+    write_file("mac.ppm", "P3# from the test rig\n1 1\n255\n10 20 255 # frame 7")
+    arguments = "water mac.ppm windows.ppm"
+    expect run_command(arguments) == failure(2, "windows.ppm: no such file or folder")
+
+    write_file("windows.ppm", "P6\n1 1\n255\n123")
+    expect run_command(arguments) == failure(2, "REFERENCE_STORE_URL isn't set")
   })
 }
 
