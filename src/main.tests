@@ -109,6 +109,29 @@ test "bad input is refused before anything is written" {
   })
 }
 
+const cut_off = "it may be cut off inside its last sample, and needs a final newline"
+
+test "a picture that may be cut off isn't promoted" {
+  with_store(() => {
+    Peers.allow("mac")
+    write_file("mac.ppm", "P3\n1 1\n255\n10 20 2")
+    expect run_command("water mac.ppm") == failure(2, "mac.ppm: {cut_off}")
+    expect Peers.requests == 0
+  })
+}
+
+test "a picture that may be cut off is named even if no store is set" {
+  without_store(() => {
+    write_file("mac.ppm", "P3\n1 1\n255\n10 20 2")
+    expect run_command("water mac.ppm") == failure(2, "mac.ppm: {cut_off}")
+
+    write_file("mac.ppm", "P3\n1 1\n255\n10 20 255\n")
+    write_file("windows.ppm", "P3\n1 1\n255\n10 20 255")
+    expect run_command("--dry-run water mac.ppm windows.ppm")
+      == failure(2, "windows.ppm: {cut_off}")
+  })
+}
+
 test "a store that refuses or fails is reported" {
   with_store(() => {
     arguments = pictures([("mac", 1)])
