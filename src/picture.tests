@@ -41,3 +41,44 @@ test "a damaged file is read or refused, and never panics" (position: u8, new_by
   picture = from_ppm(file) catch _ { return }
   expect from_ppm(picture.to_ppm()) == picture
 }
+
+// ## Generated files
+
+type Pixels = List<[u8; 3]> where 1 <= it.size <= 4
+
+// What may follow each word of a file.
+table Gap | text: Str {
+  space   | " "
+  newline | "\n"
+  tab     | "\t"
+  crlf    | "\r\n"
+  comment | "#7\n"
+  remark  | " # frame 7\r"
+}
+
+data SampleFile { is_text: Bool, pixels: Pixels, gaps: [Gap; 5] }
+
+fn SampleFile.picture(self) -> Picture {
+  var samples = List<u8>()
+  for pixel in @pixels { samples.extend(pixel) }
+  Picture { width: @pixels.size, height: 1, samples }
+}
+
+fn SampleFile.bytes(self) -> List<u8> {
+  samples = @picture().samples
+  var words: List<Text> = [if @is_text { "P3" } else { "P6" }, "{@pixels.size}", "1"]
+  if @is_text { words.append(["255"] + samples.map(sample => "{sample}")) }
+
+  var text = ""
+  for at, word in words { text.add("{word}{@gaps[at % @gaps.size].text}") }
+  if @is_text { text.into_bytes() } else { concat([text, "255\n", samples]) }
+}
+
+test "wherever a file is cut off, it's never read as another picture" (sample: SampleFile) {
+  file = sample.bytes()
+  expect from_ppm(file) == sample.picture()
+  for end in 0..file.size {
+    picture = from_ppm(file[..end]) catch _ { continue }
+    expect picture == sample.picture()
+  }
+}
