@@ -23,6 +23,7 @@ pub table PpmError | message: Str {
   wrong_depth      | "its maximum value isn't 255"
   bad_sample       | "a sample isn't a number from 0 to 255"
   wrong_size       | "it doesn't have the number of pixels that its header gives"
+  cut_off          | "it may be cut off inside its last sample, and needs a final newline"
 }
 
 pub fn Picture.to_ppm(self) -> List<u8> { concat(["P6\n{@width} {@height}\n255\n", @samples]) }
@@ -72,6 +73,7 @@ fn Reader.text_samples(edit self) -> List<u8> {
     if @rest.is_empty() { return samples }
     number = @number() else fail PpmError.bad_sample
     samples.push(u8.of(number) else fail PpmError.bad_sample)
+    if @rest.is_empty() { fail PpmError.cut_off }  // More digits may have been meant to follow.
   }
 }
 

@@ -22,6 +22,9 @@ expect from_ppm("P6 0 1 255\n") fails :no_pixels
 expect from_ppm("P6 1 1 65535\naabbcc") fails :wrong_depth
 expect from_ppm("P3 1 1 255 1 2 256") fails :bad_sample
 expect from_ppm("P3 1 1 255 1 2 x") fails :bad_sample
+expect from_ppm("P3 1 1 255 1 2 255") fails :cut_off
+expect from_ppm("P3 1 1 255 1 2") fails :cut_off
+expect from_ppm("P3 1 1 255 1 2 3#4").samples == [1, 2, 3]
 expect from_ppm("P6 1 1 255\nab") fails :wrong_size
 expect from_ppm("P6 1 1 255\nabcd") fails :wrong_size
 expect from_ppm("P6 4294967296 4294967296 255\n") fails :wrong_size
@@ -35,7 +38,7 @@ test "a picture reads back" (pixels: List<[u8; 3]>) {
 }
 
 test "a damaged file is read or refused, and never panics" (position: u8, new_byte: u8?) {
-  var file = copy each("P3 #c\n2 1 255 1 2 3 4 5 6", "P6 #c\n2 1 255\nabcdef").bytes
+  var file = copy each("P3 #c\n2 1 255 1 2 3 4 5 6\n", "P6 #c\n2 1 255\nabcdef").bytes
   at = Int(position) % file.size
   if new_byte is some(byte) { file[at] = byte } else { file.truncate(at) }
   picture = from_ppm(file) catch _ { return }
