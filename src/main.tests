@@ -132,6 +132,18 @@ test "a picture that may be cut off is named even if no store is set" {
   })
 }
 
+test "a file whose P6 runs into its width isn't a picture" {
+  url = "REFERENCE_STORE_URL={peer_address("store")}"
+  var settings = List<Str>()
+  if each(true, false) { settings.push(url) }
+  scenarios.run(main, autostart: false, settings: settings, () => {
+    Peers.allow("mac")
+    write_file("mac.ppm", "P61 1 255 abc")
+    expect run_command("water mac.ppm") == failure(2, "mac.ppm: it isn't a PPM picture (P3 or P6)")
+    expect Peers.requests == 0
+  })
+}
+
 test "a store that refuses or fails is reported" {
   with_store(() => {
     arguments = pictures([("mac", 1)])
