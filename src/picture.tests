@@ -85,3 +85,42 @@ test "wherever a file is cut off, it's never read as another picture" (sample: S
     expect picture == sample.picture()
   }
 }
+
+// A word only counts once whitespace or a comment has ended it.
+fn complete_words(file: [u8]) -> List<List<u8>> {
+  var words = List<List<u8>>(), word = List<u8>(), is_in_comment = false
+  for byte in file {
+    is_in_comment = byte == '#' or (is_in_comment and byte is not '\r' | '\n')
+    if not is_in_comment and byte is not ' ' | 9..=13 {
+      word.push(byte)
+    } else if not word.is_empty() {
+      words.push(replace(edit word, []))
+    }
+  }
+
+  words
+}
+
+fn is_spelled_by(picture: Picture, file: [u8]) -> Bool {
+  words = complete_words(file)
+  [kind, ..] = words else return false
+  numbers = words[1..].map(word => word.parse_digits(10) else -1)
+  header: List<Int> = [picture.width, picture.height, 255]
+  if kind == "P3".bytes {
+    return numbers == header + picture.samples.map(sample => Int(sample))
+  }
+
+  kind == "P6".bytes and numbers.first_items(3) == header and file.ends_with(picture.samples)
+}
+
+test "whichever byte is lost or changed, a file is only read as what its words say" (
+  sample: SampleFile,
+  new_byte: u8?,
+) {
+  for at in 0..sample.bytes().size {
+    var file = sample.bytes()
+    if new_byte is some(byte) { file[at] = byte } else { _ = file.remove(at) }
+    picture = from_ppm(file) catch _ { continue }
+    expect is_spelled_by(picture, file)
+  }
+}
