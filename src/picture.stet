@@ -36,6 +36,9 @@ pub fn from_ppm(file: [u8]) -> Picture {
   is_text = file.starts_with("P3")
   if not is_text and not file.starts_with("P6") { fail PpmError.not_ppm }
 
+  separator = file.get(2) else fail PpmError.not_ppm
+  if not whitespace.has(separator) and separator != '#' { fail PpmError.not_ppm }
+
   var reader = Reader { rest: file[2..] }
   width = reader.number() else fail PpmError.bad_header
   height = reader.number() else fail PpmError.bad_header

@@ -15,6 +15,8 @@ test "binary samples may look like whitespace or a comment" {
 
 expect from_ppm("") fails :not_ppm
 expect from_ppm("P5 1 1 255\na") fails :not_ppm
+expect from_ppm("P3") fails :not_ppm
+expect from_ppm("P31 1 255 1 2 3\n") fails :not_ppm
 expect from_ppm("P6 1 -1 255\nabc") fails :bad_header
 expect from_ppm("P6 1 1 255abcd") fails :bad_header
 expect from_ppm("P6 99999999999999999999 1 255\nabc") fails :bad_header
