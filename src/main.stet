@@ -87,7 +87,7 @@ fn describe(error: StoreError) -> Text {
     :stale => "others keep changing the scene"
     :unavailable(why) => "the store is unavailable: {why}"
     :refused(why) => "the store refused a request: {why}"
-    :damaged(why) => "the store sent something unusable: {why}"
+    :unusable(why) => "the store sent something unusable: {why}"
   }
 }
 

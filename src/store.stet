@@ -17,7 +17,7 @@ pub type StoreError =
   | stale              // The scene has moved on, so the write wasn't made.
   | unavailable(Text)  // It may work later. A write may have been made, or may be yet.
   | refused(Text)
-  | damaged(Text)
+  | unusable(Text)
 
 pub fn StoreError.is_temporary(self) -> Bool { self is :stale | :unavailable(_) }
 
@@ -62,13 +62,13 @@ pub fn Store.confirm(self, scene: Scene) {
 }
 
 fn parse_scene(text: [u8]) -> Scene {
-  body = json.decode<SceneBody>(text) catch e { fail StoreError.damaged("{e}") }
+  body = json.decode<SceneBody>(text) catch e { fail StoreError.unusable("{e}") }
   platforms = tree.from_parents(body.platforms)
-    else fail StoreError.damaged("its platforms don't form a tree")
+    else fail StoreError.unusable("its platforms don't form a tree")
 
   // If such an override were ignored, its image would look unused, and be deleted.
   if body.overrides.keys().first_where(name => not body.platforms.has(name)) is some(name) {
-    fail StoreError.damaged("it has an override for {name}, which isn't a platform")
+    fail StoreError.unusable("it has an override for {name}, which isn't a platform")
   }
 
   overrides: List<Override> = platforms.nodes.map(node => {
@@ -76,7 +76,7 @@ fn parse_scene(text: [u8]) -> Scene {
   })
 
   scenes.checked(body.revision, platforms, overrides, Set.of(body.images))
-    else fail StoreError.damaged("an override refers to an image that it doesn't have")
+    else fail StoreError.unusable("an override refers to an image that it doesn't have")
 }
 
 pub fn Store.download(self, id: ImageId) -> Picture {
@@ -89,8 +89,8 @@ pub fn Store.download(self, id: ImageId) -> Picture {
   if sent.status() == 404 { fail StoreError.unavailable("image {id} is missing") }
 
   file = successful(sent).body
-  image = picture.from_ppm(file) catch e { fail StoreError.damaged("image {id}: {e.message}") }
-  if image.id() != id { fail StoreError.damaged("image {id} has the wrong pixels") }
+  image = picture.from_ppm(file) catch e { fail StoreError.unusable("image {id}: {e.message}") }
+  if image.id() != id { fail StoreError.unusable("image {id} has the wrong pixels") }
   image
 }
 
@@ -176,7 +176,7 @@ fn Store.write(self, revision: Revision, path: Url, call: web.Request) -> Revisi
 }
 
 fn successful(take sent: web.SendResult) -> web.Response {
-  if sent is :invalid(_) { fail StoreError.damaged(sent.describe()) }  // a name such as ".."
+  if sent is :invalid(_) { fail StoreError.unusable(sent.describe()) }  // a name such as ".."
   :response(response) = sent else fail StoreError.unavailable(sent.describe())
   match response.status {
     200..=299 => response

@@ -26,7 +26,7 @@ test "a scene that makes no sense is refused" {
     scene_text(`"all": null`, `"all": "../x"`),
     scene_text(`"all": null`, "\"all\": \"{gray(1).id()}\""),
   )
-  expect parse_scene(text) fails :damaged(_)
+  expect parse_scene(text) fails :unusable(_)
 }
 
 test "each write names the revision that the one before it made" {
@@ -43,6 +43,6 @@ test "each write names the revision that the one before it made" {
 
 test "an image with the wrong pixels is refused" {
   with Http = web.FakeHttp { replies: [web.reply(200, each("P6\n1 1\n255\nabc", "P6\n1 1"))] } {
-    expect sample_store().download(gray(1).id()) fails :damaged(_)
+    expect sample_store().download(gray(1).id()) fails :unusable(_)
   }
 }
