@@ -38,7 +38,10 @@ pub data Contents {
   parents: Map<Text, Text?> = Map.of_pairs(platforms),
   overrides: Map<Text, Text?> = Map(),
   images: Map<Text, List<u8>> = Map(),
+  damage: Map<Text, List<u8>?> = Map(),  // what a download gives instead, where none is a 404
 }
+
+pub fn Contents.is_intact(self, id: Str) -> Bool { @images.has(id) and not @damage.has(id) }
 
 // The image that a platform resolves to.
 pub fn Contents.file(self, platform: Str) -> List<u8>? {
@@ -58,7 +61,8 @@ fn Contents.apply(edit self, platform: Str, change: Edit) {
     :remove => _ = @overrides.swap_remove(platform)
     :blank => @overrides[platform] = none
     :picture(file) => {
-      if not @images.has(id_of(file)) { @revision += 1 }
+      if not @is_intact(id_of(file)) { @revision += 1 }
+      _ = @damage.swap_remove(id_of(file))
       @images[id_of(file)] = file
       @overrides[platform] = id_of(file)
     }
@@ -84,8 +88,12 @@ fn Contents.write(edit self, request: PeerRequest) {
       file = request.binary_body else copy request.body.bytes
       expect id_of(file) == id
       @images[id] = file
+      _ = @damage.swap_remove(id)
     }
-    ["DELETE", "scenes", "water", "images", id] => _ = @images.swap_remove(id)
+    ["DELETE", "scenes", "water", "images", id] => {
+      _ = @images.swap_remove(id)
+      _ = @damage.swap_remove(id)
+    }
     ["PUT", "scenes", "water", "overrides", platform] => {
       body = json.try_decode<Map<Text, Text?>>(request.body) else panic("it isn't an override")
       @overrides[platform] = body["image"]
@@ -125,6 +133,12 @@ pub fn FakeStore.replace_image(edit self, platform: Str, level: u8) {
 
 // Has the scene list this image, but hold only the start of a file for it.
 pub fn FakeStore.corrupt(edit self, id: Str) { @contents.images[id] = copy "P6\n".bytes }
+
+// Has the scene list this image, but give other bytes for it, or a 404.
+pub fn FakeStore.damage(edit self, file: [u8], instead: List<u8>?) {
+  @contents.images[id_of(file)] = file
+  @contents.damage[id_of(file)] = instead
+}
 
 pub fn FakeStore.apply(edit self, platform: Str, change: Edit) { @contents.apply(platform, change) }
 
@@ -220,7 +234,8 @@ fn FakeStore.serve(edit self, request: PeerRequest) -> FakeResponse {
   }
 
   if request.route is ["GET", "scenes", "water", "images", id] {
-    file = @contents.images.get(id) else return FakeResponse { status: 404 }
+    held = if @contents.damage.has(id) { @contents.damage[id] } else { @contents.images.get(id) }
+    file = held else return FakeResponse { status: 404 }
     return FakeResponse { binary_body: file }
   }
 

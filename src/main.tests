@@ -529,6 +529,118 @@ test "a doubt isn't reported as a fact because an earlier plan kept the referenc
   })
 }
 
+// ## Damaged images
+
+fn square_id(level: u8) -> Text { id_of(square_file(level)) }
+
+fn square(level: u8) -> Text { square_id(level).first_bytes(12) }
+
+// Sets up a scene at revision 0, in which `all` has gray 10 and `mac` has a damaged gray 50.
+// Request 1 reads it, 2 and 3 download those, and 4 reads it again. Returns the arguments.
+fn damaged_approval(instead: List<u8>?, grays: [(Str, u8)]) -> Text {
+  Peers.restart(Contents {
+    parents: Map.of_pairs([
+      ("all", none),
+      ("mac", "all"),
+      ("windows", "all"),
+      ("m1", "mac"),
+      ("a", "windows"),
+    ]),
+    overrides: Map.of_pairs([("all", square_id(10)), ("mac", square_id(50))]),
+    images: Map.of_pairs([(square_id(10), square_file(10))]),
+  })
+
+  Peers.damage(square_file(50), instead)
+  var arguments = "water"
+  for (platform, level) in grays {
+    Peers.allow(platform)
+    write_file("{platform}.ppm", square_file(level))
+    arguments.add(" {platform}.ppm")
+  }
+
+  arguments
+}
+
+const kinds_of_damage: List<List<u8>?> = [square_file(51), none]
+
+test "another platform's damaged image is reported, and doesn't stop or delay an approval" {
+  instead = each(kinds_of_damage)
+  with_store(() => {
+    arguments = damaged_approval(instead, [("a", 20)])
+    began = Clock.monotonic()
+    expect run_command(arguments) == CommandResult {
+      stdout: """
+        added  a  {square(20)} (exact)  was {square(10)} (4 pixels off by up to 10)
+        damaged  image {square(50)}  m1, mac
+        The scene is at revision 2.
+
+        """,
+    }
+
+    expect Clock.monotonic() - began < 100ms  // That's less than any wait for another try.
+    expect Peers.contents.images.has(square_id(50)) and Peers.contents.revision == 2
+  })
+}
+
+test "approving a damaged image's own picture repairs it" {
+  instead = each(kinds_of_damage)
+  with_store(() => {
+    arguments = damaged_approval(instead, [("m1", 50)])
+    start = Peers.contents
+    kept = "kept  m1  {square(50)} (exact)\n"
+    revision = "The scene is at revision 1.\n"
+    expect run_command(arguments)
+      == CommandResult { stdout: "{kept}repaired  image {square(50)}\n{revision}" }
+    expect Peers.contents.is_intact(square_id(50)) and Peers.contents.overrides == start.overrides
+
+    expect run_command(arguments) == CommandResult { stdout: kept + revision }
+    expect Peers.contents.revision == 1
+  })
+}
+
+test "a damaged image is within tolerance of nothing, and is deleted once it's unused" {
+  instead = each(kinds_of_damage)
+  with_store(() => {
+    arguments = damaged_approval(instead, [("mac", 51), ("m1", 51)])
+    expect run_command("--tolerance 5 {arguments}") == CommandResult {
+      stdout: """
+        added   mac  {square(51)} (exact)  was {square(50)} (damaged)
+        shared  m1   {square(51)} (exact)  was {square(50)} (damaged)
+        removed  image {square(50)}
+        The scene is at revision 3.
+
+        """,
+    }
+
+    now = Peers.contents
+    expect now.overrides["mac"] == square_id(51) and not now.overrides.has("m1")
+    expect not now.images.has(square_id(50)) and now.revision == 3
+  })
+}
+
+test "a card outside the approval is pinned to its damaged image, as a dry run shows" {
+  instead = each(kinds_of_damage)
+  with_store(() => {
+    arguments = damaged_approval(instead, [("mac", 60)])
+    lines = """
+      added   mac  {square(60)} (exact)  was {square(50)} (damaged)
+      pinned  m1   {square(50)}
+      damaged  image {square(50)}  m1
+      """
+    expect run_command("--dry-run {arguments}") == CommandResult {
+      stdout: "{lines}\nThis was a dry run. The scene is still at revision 0.\n",
+    }
+
+    expect Peers.contents.revision == 0
+    expect run_command(arguments)
+      == CommandResult { stdout: "{lines}\nThe scene is at revision 3.\n" }
+
+    now = Peers.contents
+    expect now.overrides["m1"] == square_id(50) and now.images.has(square_id(50))
+    expect now.revision == 3
+  })
+}
+
 // ## Generated scenes
 
 // A command, and the picture that it approves for each platform.
