@@ -120,6 +120,7 @@ pub shared data FakeStore {
   ever_taken: Set<Text> = Set(),
   last_writers: Map<Text, Writer> = Map(),    // of each override that was written during the run
   lost_writes: List<(Text, List<u8>?)> = [],  // the references that they would have changed
+  repaired: Set<Text> = Set(),                // the damaged images that the program uploaded
 }
 
 // Changes the store directly, as a colleague would.
@@ -130,9 +131,6 @@ pub fn FakeStore.replace_image(edit self, platform: Str, level: u8) {
   if @level(platform) is some(old_level) { _ = @contents.images.swap_remove(gray_id(old_level)) }
   @set(platform, level)
 }
-
-// Has the scene list this image, but hold only the start of a file for it.
-pub fn FakeStore.corrupt(edit self, id: Str) { @contents.images[id] = copy "P6\n".bytes }
 
 // Has the scene list this image, but give other bytes for it, or a 404.
 pub fn FakeStore.damage(edit self, file: [u8], instead: List<u8>?) {
@@ -248,6 +246,13 @@ fn FakeStore.serve(edit self, request: PeerRequest) -> FakeResponse {
   before = copy @contents
   @contents.write(request)
   if request.route is [_, _, _, "overrides", platform] { @last_writers[platform] = :program }
+  if request.route is ["PUT", _, _, "images", id] and before.images.has(id) {
+    // Only damage calls for a second upload. It precedes the overrides, unless plans have changed.
+    expect before.damage.has(id)
+    expect @last_writers.is_empty() or not @edits.is_empty()
+    @repaired.add(id)
+  }
+
   @versions[@contents.tag()] = @contents
   for _, image in @contents.overrides {
     if image is some(id) { expect @contents.images.has(id) }

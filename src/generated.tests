@@ -21,6 +21,11 @@ pub type SampleEdits = List<SampleEdit> where it.size <= 4
 pub type SampleFault = request_lost | reply_lost | late(delay: Small)
 pub data SampleOutage { delay: Small, is_refusal: Bool }
 
+// What a download gives in place of an image.
+pub type Harm = missing | cut_short | other_pixels | other_header
+pub data SampleDamage { image: u8, harm: Harm }
+pub type SampleDamages = List<SampleDamage> where it.size <= 2
+
 table dimensions(shape: Int) -> (Int, Int) {
   5    => (4, 1)
   6    => (1, 4)
@@ -50,6 +55,16 @@ pub fn SampleFault.at(self, request: Int) -> Fault {
     :request_lost => :request_lost(502)
     :reply_lost => :reply_lost(502)
     :late(delay) => :late(408, request + 1 + delay)
+  }
+}
+
+pub fn Harm.done_to(self, file: [u8]) -> List<u8>? {
+  last = file.size - 1
+  match self {
+    :missing => none
+    :cut_short => copy file[..last]
+    :other_pixels => concat([file[..last], [file[last] ^ 1]])
+    :other_header => concat(["P6 ", file[3..]])
   }
 }
 

@@ -7,7 +7,8 @@ import server/scenarios {
 }
 import ./fake_store { Contents, Edit, FakeStore, Fault, gray_file, gray_id, id_of }
 import ./generated {
-  Limits, SampleEdits, SampleFault, SampleOutage, SamplePicture, SamplePlatform, SamplePlatforms,
+  Harm, Limits, SampleDamages, SampleEdits, SampleFault, SampleOutage, SamplePicture,
+  SamplePlatform, SamplePlatforms,
 }
 
 with scenarios
@@ -158,10 +159,10 @@ test "a corrupt copy of the approved picture isn't taken for a good one" {
   is_referenced = each(true, false)
   with_store(() => {
     Peers.set("mac", if is_referenced { 70 } else { 20 })
-    Peers.corrupt(gray_id(70))
+    Peers.damage(gray_file(70), copy "P6\n".bytes)
     run = run_command(pictures([("mac", 70)]))
-    expect run.exit_code == 3 and run.stderr.contains("image {gray_id(70)}")
-    expect Peers.contents.revision == 1
+    expect run.exit_code == 0 and run.stdout.contains("repaired  image {short(70)}")
+    expect Peers.level("mac") == 70 and Peers.contents.is_intact(gray_id(70))
   })
 }
 
@@ -647,7 +648,11 @@ test "a card outside the approval is pinned to its damaged image, as a dry run s
 data SampleApproval { arguments: Text, limits: Limits, files: Map<Text, List<u8>> }
 
 // Puts the tree in the store. Returns none if none of its platforms is approved.
-fn sample_approval(platforms: SamplePlatforms, limits: Limits) -> SampleApproval? {
+fn sample_approval(
+  platforms: SamplePlatforms,
+  limits: Limits,
+  damages: SampleDamages = [],
+) -> SampleApproval? {
   var arguments = "--tolerance {limits.levels} --outliers {limits.outliers} water"
   var files = Map<Text, List<u8>>()
   for at, platform in platforms {
@@ -663,7 +668,15 @@ fn sample_approval(platforms: SamplePlatforms, limits: Limits) -> SampleApproval
     files[name] = sample.file()
   }
 
-  if files.is_empty() { none } else { SampleApproval { arguments, limits, files } }
+  if files.is_empty() { return none }
+
+  images = Peers.contents.images.values() + files.values()
+  for damage in damages {
+    file = images[Int(damage.image) % images.size]
+    Peers.damage(file, damage.harm.done_to(file))
+  }
+
+  SampleApproval { arguments, limits, files }
 }
 
 // Has colleagues make these edits, from this request on.
@@ -678,7 +691,12 @@ fn schedule_edits(platforms: SamplePlatforms, edits: SampleEdits, request: Int) 
 // The store itself checks the platforms outside the approval, at each write.
 fn SampleApproval.expect_finished(self) {
   now = Peers.contents
-  for name, file in @files { expect @limits.accept(now.file(name), file) }
+  for name, file in @files {
+    expect @limits.accept(now.file(name), file)
+    expect now.file(name) is some(image) and now.is_intact(id_of(image))
+    expect not now.damage.has(id_of(file))
+  }
+
   expect now.images.all((id, _) => now.overrides.values().has(id))
 }
 
@@ -714,11 +732,47 @@ fn SampleApproval.expect_report(self, start: Contents, report: Str) {
   for id, _ in start.images {
     expect lines.has("removed image {id.first_bytes(12)}") != now.images.has(id)
   }
+
+  @expect_damage_report(start, report)
 }
 
-test "the rules hold for any tree" (platforms: SamplePlatforms, limits: Limits) {
+// If a colleague repaired an image, the run may or may not have seen the damage first.
+fn SampleApproval.expect_damage_report(self, start: Contents, report: Str) {
+  (now, lines) = (Peers.contents, report.lines())
+  var expected = List<Text>()
+  for id in start.damage.keys().sorted() {
+    label = id.first_bytes(12)
+    users = now.parents.keys().filter(name => now.file(name) == start.images[id]).sorted()
+    repaired = "repaired  image {label}"
+    if now.damage.has(id) {
+      expected.push("damaged  image {label}  {users.join(", ")}")
+    } else if not users.is_empty() and (Peers.repaired.has(id) or lines.has(repaired)) {
+      expected.push(repaired)
+    }
+  }
+
+  expect lines.count(line => line.starts_with("damaged") or line.starts_with("repaired"))
+    == expected.size
+  expect lines[..lines.size - 1].last_items(expected.size).join("\n") == expected.join("\n")
+
+  for name, _ in @files {
+    line = lines.first_where(line => line.words().get(1) == name) else panic("it has a line")
+    if start.file(name) is some(file) and start.damage.has(id_of(file)) and now.file(name) != file {
+      is_said = line.ends_with("was {id_of(file).first_bytes(12)} (damaged)")
+      expect is_said or not Peers.edits.is_empty()
+    } else {
+      expect not line.contains("(damaged)")
+    }
+  }
+}
+
+test "the rules hold for any tree" (
+  platforms: SamplePlatforms,
+  limits: Limits,
+  damages: SampleDamages,
+) {
   with_store(() => {
-    sample = sample_approval(platforms, limits) else return
+    sample = sample_approval(platforms, limits, damages) else return
     start = Peers.contents
     preview = run_command("--dry-run {sample.arguments}")
     expect preview.exit_code == 0 and Peers.contents == start
@@ -748,37 +802,41 @@ test "a reference is kept just if it's within tolerance" (
   })
 }
 
-test "on any tree, a corrupt image stops the run if anything could come to depend on it" (
+test "on any tree, a run gets past damage to any image" (
   platforms: SamplePlatforms,
   limits: Limits,
+  harm: Harm,
 ) {
   set_time_limit(120s)
   with_store(() => {
     sample = sample_approval(platforms, limits) else return
     start = Peers.contents
-    for id in start.images.keys() + sample.files.map((_, file) => id_of(file)) {
+    for file in start.images.values() + sample.files.values() + [gray_file(99)] {
       Peers.restart(start)
-      Peers.corrupt(id)
+      Peers.damage(file, harm.done_to(file))
+      damaged = Peers.contents
       run = run_command(sample.arguments)
-      expect run.exit_code == 3 and run.stderr.contains("image {id}")
-      expect Peers.contents.revision == start.revision
-    }
+      expect run.exit_code == 0
+      sample.expect_finished()
+      sample.expect_report(damaged, run.stdout)
+      if not sample.files.values().has(file) { continue }
 
-    // Any other is just deleted.
-    Peers.restart(start)
-    Peers.corrupt(gray_id(99))
-    expect run_command(sample.arguments).exit_code == 0
-    sample.expect_finished()
+      // An approved picture is chosen as if it were sound.
+      overrides = Peers.contents.overrides
+      Peers.restart(Contents { ..damaged, damage: Map() })
+      expect run_command(sample.arguments).exit_code == 0 and Peers.contents.overrides == overrides
+    }
   })
 }
 
 test "on any tree, a second run finishes one that was cut short at any request" (
   platforms: SamplePlatforms,
   limits: Limits,
+  damages: SampleDamages,
 ) {
   set_time_limit(120s)
   with_store(() => {
-    sample = sample_approval(platforms, limits) else return
+    sample = sample_approval(platforms, limits, damages) else return
     start = Peers.contents
     _ = run_command(sample.arguments)
     (goal, requests) = (Peers.contents, Peers.requests)
@@ -802,11 +860,12 @@ test "on any tree, a second run finishes one that was cut short at any request" 
 test "on any tree, a run survives a lost or late request, and blames no colleague" (
   platforms: SamplePlatforms,
   limits: Limits,
+  damages: SampleDamages,
   fault: SampleFault,
 ) {
   set_time_limit(120s)
   with_store(() => {
-    sample = sample_approval(platforms, limits) else return
+    sample = sample_approval(platforms, limits, damages) else return
     start = Peers.contents
     _ = run_command(sample.arguments)
     requests = Peers.requests
@@ -825,12 +884,13 @@ test "on any tree, a run survives a lost or late request, and blames no colleagu
 test "on any tree, a run either finishes or names what a colleague changed" (
   platforms: SamplePlatforms,
   limits: Limits,
+  damages: SampleDamages,
   edits: SampleEdits,
   fault: SampleFault?,
 ) {
   set_time_limit(120s)
   with_store(() => {
-    sample = sample_approval(platforms, limits) else return
+    sample = sample_approval(platforms, limits, damages) else return
     start = Peers.contents
     _ = run_command(sample.arguments)
     requests = Peers.requests
@@ -857,12 +917,13 @@ test "on any tree, a run either finishes or names what a colleague changed" (
 test "on any tree, running again as a failed run says to overwrites no colleague" (
   platforms: SamplePlatforms,
   limits: Limits,
+  damages: SampleDamages,
   edits: SampleEdits,
   outage: SampleOutage,
 ) {
   set_time_limit(120s)
   with_store(() => {
-    sample = sample_approval(platforms, limits) else return
+    sample = sample_approval(platforms, limits, damages) else return
     start = Peers.contents
     _ = run_command(sample.arguments)
     requests = Peers.requests
@@ -888,11 +949,12 @@ test "on any tree, running again as a failed run says to overwrites no colleague
 test "on any tree, a dry run among colleagues reports on the scene as it is at the end" (
   platforms: SamplePlatforms,
   limits: Limits,
+  damages: SampleDamages,
   edits: SampleEdits,
 ) {
   set_time_limit(120s)
   with_store(() => {
-    sample = sample_approval(platforms, limits) else return
+    sample = sample_approval(platforms, limits, damages) else return
     start = Peers.contents
     arguments = "--dry-run {sample.arguments}"
     _ = run_command(arguments)
