@@ -27,7 +27,8 @@ A store has one tree of platforms. Each test scene has its own overrides, its ow
 - Every write has a header such as `If-Match: "7"`. If the scene's revision is any other, the store changes nothing and responds with 412. The test and the write are one atomic step.
 - A write's response gives the revision that this very write made. A later one would hide a colleague's change, which the next write could then overwrite.
 - A write is made whole or not at all, and a 4xx status other than 408 means that it wasn't made.
+- The upload or deletion of any image that the scene lists is accepted, even if the store's copy is corrupt or missing. An upload replaces that copy.
 - Every write raises the scene's revision, and a change to the tree raises every scene's. A revision is never used again.
 - Overrides and images change one at a time, so the revision rises by at least one for each. The program counts on that to tell whether a write that got no reply may have been made and undone.
 
-The store needn't know about inheritance, or which images are in use. A reader that gets a 404 for an image should read the scene again, since an approval may have replaced it.
+The store needn't know about inheritance, or which images are in use. A reader that gets a 404 for an image should read the scene again, since an approval may have replaced it. If the scene hasn't changed, the image is damaged.

@@ -92,7 +92,7 @@ pub fn Approval.measure(edit self, id: ImageId, image: Picture) {
   for (own, found) in @compare_with(image) { @differences[(own, id)] = found }
 }
 
-pub fn Approval.record_uploads(edit self, ids: [ImageId]) { @verified.extend(ids) }
+pub fn Approval.record_upload(edit self, id: ImageId) { @verified.add(id) }
 
 fn Approval.compare_with(self, image: Picture) -> List<(ImageId, Difference)> {
   claim every (id, found) in result {
@@ -108,6 +108,10 @@ pub fn Approval.has_verified(self, id: ImageId) -> Bool { @verified.has(id) }
 
 pub fn Approval.is_picture(self, id: ImageId) -> Bool { @pictures.has(id) }
 
+pub fn Approval.unverified_pictures(self) -> Set<ImageId> {
+  Set.of(@pictures.keys()).difference(@verified)
+}
+
 pub fn Approval.platforms(self) -> List<Text> { @picture_ids.keys().sorted() }
 
 pub fn Approval.covers(self, platform: Str) -> Bool { @picture_ids.has(platform) }
@@ -121,6 +125,7 @@ pub fn Approval.difference(self, platform: Str, reference: Reference) -> Differe
 
 // Finds each approved platform's matches, among the pictures and the images that the scene uses.
 // An unused image is left out even if it has been measured, since a fresh run wouldn't measure it.
+// A damaged image can't be measured, so it's only a match if it's one of the pictures.
 pub fn Approval.matches_in(self, scene: Scene) -> Approved {
   claim if succeeds {
     every name, _ in @picture_ids {

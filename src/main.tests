@@ -2,8 +2,7 @@
 import sim
 import tasks
 import server/scenarios {
-  CommandResult, Peers, peer_address, run_command, set_peer, set_peer_behavior, wait, Behavior,
-  start_command, wait_for, write_file,
+  CommandResult, Peers, peer_address, run_command, set_peer, start_command, wait_for, write_file,
 }
 import ./fake_store { Contents, Edit, FakeStore, Fault, gray_file, gray_id, id_of }
 import ./generated {
@@ -252,14 +251,9 @@ test "the removal of an override that a colleague has just made is reported" {
 test "a colleague may delete an image that the run is about to download" {
   with_store(() => {
     Peers.set("mac", 30)
-    set_peer_behavior("store", Behavior {
-      path: "/scenes/water/images/{gray_id(30)}",
-      response: :status(404),
-    })
-
+    set_peer("store", :slow(1s))
     process = start_command(busy_approval())
-    wait(1s)
-    expect process.exit_code() is none and Peers.contents.revision == 3
+    wait_for(1m, () => Peers.requests == 1)  // It has read the scene.
 
     Peers.replace_image("mac", 31)
     expect process.wait_for_exit(1m) == 0

@@ -26,7 +26,9 @@ pub table PpmError | message: Str {
   cut_off          | "it may be cut off inside its last sample, and needs a final newline"
 }
 
-pub fn Picture.to_ppm(self) -> List<u8> { concat(["P6\n{@width} {@height}\n255\n", @samples]) }
+pub fn Picture.header(self) -> Text { "P6\n{@width} {@height}\n255\n" }
+
+pub fn Picture.to_ppm(self) -> List<u8> { concat([@header(), @samples]) }
 
 pub fn Picture.id(self) -> ImageId { codec.hex(sha256.sha256(@to_ppm())) }
 

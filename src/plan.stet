@@ -18,6 +18,11 @@ pub fn Plan.is_empty(self) -> Bool {
   @uploads.is_empty() and @changes.is_empty() and @deletions.is_empty()
 }
 
+// The uploads of images that the scene lists already.
+pub fn Plan.repairs(self, scene: Scene) -> Set<ImageId> {
+  Set.of(@uploads).intersection(scene.images)
+}
+
 // Gives each change's platform by name, which still means the same if the tree changes.
 pub fn Plan.named_changes(self, tree: Tree) -> Set<(Text, Override)> {
   Set.of(@changes.map(change => (tree.nodes[change.platform].name, change.to)))
@@ -53,7 +58,9 @@ pub spec fn satisfies(scene: Scene, overrides: [Override], approved: Approved) -
   }
 }
 
-pub fn make(scene: Scene, approved: Approved) -> Plan {
+// `unverified` has the approved pictures of which the store has shown no good copy. One of those is
+// uploaded if it's needed, even if the scene lists it.
+pub fn make(scene: Scene, approved: Approved, unverified: Set<ImageId>) -> Plan {
   claim is_sound(result, scene, approved)
 
   references = sharing.choose_references(scene, approved)
@@ -62,7 +69,7 @@ pub fn make(scene: Scene, approved: Approved) -> Plan {
   Plan {
     references,
     overrides,
-    uploads: needed.keys().filter(id => not scene.images.has(id)),
+    uploads: needed.keys().filter(id => not scene.images.has(id) or unverified.has(id)),
     changes: order.safe_order(scene.tree, scene.overrides, overrides),
     // This includes whatever an interrupted run left behind.
     deletions: scene.images.keys().filter(id => not needed.has(id)),

@@ -3,7 +3,7 @@ import ./sharing { Matches }
 import ./tree { Platform }
 
 fn plan_for(overrides: [Override], approved: [(Platform, Matches)]) -> Plan {
-  make(family(overrides), Map.of_pairs(approved))
+  make(family(overrides), Map.of_pairs(approved), Set())
 }
 
 test "approving a parent pins the children that inherit from it" {

@@ -6,7 +6,7 @@ import ./conflicts { Watch }
 import ./order { Change, replay }
 import ./picture { ImageId }
 import ./plan as plans { Plan, is_sound, satisfies, spares_others }
-import ./report
+import ./report { Damage }
 import ./scene { Revision, Scene }
 import ./sharing { Approved }
 import ./store { Store, StoreError }
@@ -21,6 +21,7 @@ type Attempts {
   watch: Watch,
   changes: Set<(Text, Override)> = Set(),
   deletions: Set<ImageId> = Set(),
+  damage: Damage = Damage {},
 }
 
 spec fn leaves_alone(change: Change, scene: Scene, platform: Int) -> Bool {
@@ -43,11 +44,12 @@ pub fn new_retries() -> Backoff {
 pub fn preview(store: Store, start: Scene, edit approval: Approval) -> Text {
   claim before web.Client.send(_, _, call) { call.method == "GET" }
 
-  measure_references(store, start, edit approval)
-  plan = plans.make(start, approval.matches_in(start))
+  damaged = measure_references(store, start, edit approval)
+  plan = plans.make(start, approval.matches_in(start), approval.unverified_pictures())
   store.confirm(start)
   changes = plan.named_changes(start.tree)
-  report.render(approval, start, start.tree, plan.overrides, changes, plan.deletions)
+  damage = Damage { found: damaged, repairs: plan.repairs(start) }
+  report.render(approval, start, start.tree, plan.overrides, changes, plan.deletions, damage)
     + "This was a dry run. The scene is still at revision {start.revision}."
 }
 
@@ -108,8 +110,9 @@ pub fn promote(store: Store, start: Scene, edit approval: Approval) -> Text {
       continue
     }
 
-    deleted = attempts.deletions.difference(scene.images).keys()
-    return report.render(approval, start, scene.tree, scene.overrides, attempts.changes, deleted)
+    Attempts { changes, deletions, damage, .. } = attempts
+    deleted = deletions.difference(scene.images).keys()
+    return report.render(approval, start, scene.tree, scene.overrides, changes, deleted, damage)
       + "The scene is at revision {scene.revision}."
   }
 }
@@ -153,7 +156,7 @@ fn attempt(store: Store, edit scene: Scene, edit approval: Approval, edit attemp
   }
 
   // It plans for the scene that was checked, and not for a later read.
-  claim before plans.make(planned_for, _) { identical(planned_for, old scene) }
+  claim before plans.make(planned_for, _, _) { identical(planned_for, old scene) }
 
   // It only succeeds on the store's word that the scene has reached this revision.
   claim if succeeds {
@@ -163,37 +166,40 @@ fn attempt(store: Store, edit scene: Scene, edit approval: Approval, edit attemp
 
   claim if succeeds { approval.is_met(scene.tree, scene.overrides) }
 
-  measure_references(store, scene, edit approval)
+  damaged = measure_references(store, scene, edit approval)
   approved = approval.matches_in(scene)
-  plan = plans.make(scene, approved)
+  plan = plans.make(scene, approved, approval.unverified_pictures())
 
+  attempts.damage.found.add_all(damaged)
+  attempts.damage.repairs.add_all(plan.repairs(scene))
   attempts.changes.add_all(plan.named_changes(scene.tree))
   attempts.deletions.extend(plan.deletions)
   attempts.watch.intend(scene, plan.references)
-  carry_out(store, edit scene, approval, approved, plan, edit attempts.watch) catch problem {
-    // The next plan needn't download these.
-    approval.record_uploads(plan.uploads.filter(id => scene.images.has(id)))
-    fail problem
-  }
+  carry_out(store, edit scene, edit approval, approved, plan, edit attempts.watch)
 
   // Without a write for the store to reject, a change during the downloads would go unnoticed.
   if plan.is_empty() { store.confirm(scene) }
 }
 
 // Having an image's pixels already doesn't show that the store's copy is good, so this downloads
-// those of the approved pictures too.
-fn measure_references(store: Store, scene: Scene, edit approval: Approval) {
+// those of the approved pictures too. Returns the images that are damaged.
+fn measure_references(store: Store, scene: Scene, edit approval: Approval) -> Set<ImageId> {
+  var damaged = Set<ImageId>()
   for id in scene.images {
     if (scene.refers_to(id) or approval.is_picture(id)) and not approval.has_verified(id) {
-      approval.measure(id, store.download(id))
+      if store.download(id) is some(image) { approval.measure(id, image) } else { damaged.add(id) }
     }
   }
+
+  // If the scene has changed, a colleague may just have deleted them.
+  if not damaged.is_empty() { store.confirm(scene) }
+  damaged
 }
 
 fn carry_out(
   store: Store,
   edit scene: Scene,
-  approval: Approval,
+  edit approval: Approval,
   approved: Approved,
   plan: Plan,
   edit watch: Watch,
@@ -238,6 +244,7 @@ fn carry_out(
     invariant if done > 0 { is_last_written(scene) }
 
     store.upload(edit scene, id, approval.picture(id))
+    approval.record_upload(id)
   }
 
   for done, change in plan.changes {

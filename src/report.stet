@@ -1,4 +1,4 @@
-// Tells the user which references were added, shared or removed.
+// Tells the user which references were added, shared or removed, and which images are damaged.
 import unicode
 import ./approval { Approval }
 import ./picture { ImageId }
@@ -7,6 +7,9 @@ import ./tree { Override, Reference, Tree }
 
 // One platform, before and after the approval.
 type Entry { name: Text, old_reference: Reference, reference: Reference, override: Override }
+
+// The images that any of a run's plans found to be damaged, and those that one set out to repair.
+pub data Damage { found: Set<ImageId> = Set(), repairs: Set<ImageId> = Set() }
 
 // `tree` and `overrides` are those that the approval ends with. `changes` are those of all its
 // plans, so any other difference from `start` is a colleague's.
@@ -17,13 +20,14 @@ pub fn render(
   overrides: [Override],
   changes: Set<(Text, Override)>,
   deleted: [ImageId],
+  damage: Damage,
 ) -> Text {
   entries = compare(start, tree, overrides)
   var rows = List<List<Text>>(), removals = List<List<Text>>()
   for entry in entries {
     is_written = changes.has((entry.name, entry.override))
     if approval.covers(entry.name) {
-      rows.push(approved_row(approval, entries, entry))
+      rows.push(approved_row(approval, damage, entries, entry))
     } else if is_written and entry.override is :own(_) {
       rows.push(["pinned", entry.name, label(entry.reference)])
     }
@@ -35,7 +39,26 @@ pub fn render(
 
   for id in deleted { removals.push(["removed", "image {label(id)}"]) }
 
-  unicode.format_table(rows, []) + unicode.format_table(removals, [])
+  unicode.format_table(rows, [])
+    + unicode.format_table(removals, [])
+    + damage_lines(approval, damage, entries)
+}
+
+// An image that's no longer used gets no line here, and nor does one that a colleague has repaired.
+fn damage_lines(approval: Approval, damage: Damage, entries: [Entry]) -> Text {
+  var lines = ""
+  for id in damage.found.keys().sorted() {
+    users = entries.filter(entry => entry.reference == id).map(entry => entry.name)
+    if users.is_empty() { continue }
+
+    if damage.repairs.has(id) {
+      lines.add("repaired  image {label(id)}\n")
+    } else if not approval.has_verified(id) {
+      lines.add("damaged  image {label(id)}  {users.sorted().join(", ")}\n")
+    }
+  }
+
+  lines
 }
 
 fn compare(start: Scene, tree: Tree, overrides: [Override]) -> List<Entry> {
@@ -52,12 +75,18 @@ fn compare(start: Scene, tree: Tree, overrides: [Override]) -> List<Entry> {
   })
 }
 
-fn approved_row(approval: Approval, entries: [Entry], entry: Entry) -> List<Text> {
+fn approved_row(approval: Approval, damage: Damage, entries: [Entry], entry: Entry) -> List<Text> {
   now = describe(approval, entry.name, entry.reference)
   if entry.reference == entry.old_reference { return ["kept", entry.name, now] }
 
   verb = if is_added_for(approval, entries, entry) { "added" } else { "shared" }
-  [verb, entry.name, now, "was {describe(approval, entry.name, entry.old_reference)}"]
+  before = if entry.old_reference is some(id) and damage.found.has(id) {
+    "{label(id)} (damaged)"
+  } else {
+    describe(approval, entry.name, entry.old_reference)
+  }
+
+  [verb, entry.name, now, "was {before}"]
 }
 
 // A new image counts as added for the platform that it's closest to, and as shared for the rest.

@@ -79,19 +79,17 @@ fn parse_scene(text: [u8]) -> Scene {
     else fail StoreError.unusable("an override refers to an image that it doesn't have")
 }
 
-pub fn Store.download(self, id: ImageId) -> Picture {
-  claim if succeeds { result.has_id(id) }
+// Returns none if the store gives a 404, or anything but that image's exact file.
+pub fn Store.download(self, id: ImageId) -> Picture? {
+  claim if succeeds and result is some(image) { image.has_id(id) }
 
   call = web.Request { timeout: image_timeout, max_body: system.no_limit }
   sent = @api.send(@image_path(id), call)
-
-  // A colleague may have deleted it since the scene was read.
-  if sent.status() == 404 { fail StoreError.unavailable("image {id} is missing") }
+  if sent.status() == 404 { return none }
 
   file = successful(sent).body
-  image = picture.from_ppm(file) catch e { fail StoreError.unusable("image {id}: {e.message}") }
-  if image.id() != id { fail StoreError.unusable("image {id} has the wrong pixels") }
-  image
+  image = picture.from_ppm(file) catch _ { return none }
+  if file.starts_with(image.header()) and image.id() == id { image } else { none }
 }
 
 // ## Writing

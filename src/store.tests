@@ -41,8 +41,15 @@ test "each write names the revision that the one before it made" {
   expect scene.overrides == [:own(none)] and scene.images.has(a)
 }
 
-test "an image with the wrong pixels is refused" {
-  with Http = web.FakeHttp { replies: [web.reply(200, each("P6\n1 1\n255\nabc", "P6\n1 1"))] } {
-    expect sample_store().download(gray(1).id()) fails :unusable(_)
+test "a download that isn't exactly the image gives nothing" {
+  reply = each(
+    web.reply(200, "P6\n1 1\n255\nabc"),
+    web.reply(200, "P6\n1 1"),
+    web.reply(200, "P3\n1 1\n255\n1 1 1\n"),
+    web.reply(204),
+    web.reply(404),
+  )
+  with Http = web.FakeHttp { replies: [reply] } {
+    expect sample_store().download(gray(1).id()) is none
   }
 }
