@@ -121,6 +121,7 @@ pub shared data FakeStore {
   last_writers: Map<Text, Writer> = Map(),    // of each override that was written during the run
   lost_writes: List<(Text, List<u8>?)> = [],  // the references that they would have changed
   repaired: Set<Text> = Set(),                // the damaged images that the program uploaded
+  has_late_repair: Bool = false,              // whether one came after a write to an override
 }
 
 // Changes the store directly, as a colleague would.
@@ -247,9 +248,8 @@ fn FakeStore.serve(edit self, request: PeerRequest) -> FakeResponse {
   @contents.write(request)
   if request.route is [_, _, _, "overrides", platform] { @last_writers[platform] = :program }
   if request.route is ["PUT", _, _, "images", id] and before.images.has(id) {
-    // Only damage calls for a second upload. It precedes the overrides, unless plans have changed.
-    expect before.damage.has(id)
-    expect @last_writers.is_empty() or not @edits.is_empty()
+    expect before.damage.has(id)  // Only damage calls for a second upload.
+    if not @last_writers.is_empty() { @has_late_repair = true }
     @repaired.add(id)
   }
 

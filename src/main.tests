@@ -2,7 +2,8 @@
 import sim
 import tasks
 import server/scenarios {
-  CommandResult, Peers, peer_address, run_command, set_peer, start_command, wait_for, write_file,
+  CommandResult, Peers, peer_address, run_command, set_peer, set_peer_behavior, Behavior,
+  start_command, wait_for, write_file,
 }
 import ./fake_store { Contents, Edit, FakeStore, Fault, gray_file, gray_id, id_of }
 import ./generated {
@@ -636,6 +637,93 @@ test "a card outside the approval is pinned to its damaged image, as a dry run s
   })
 }
 
+test "an outage or a refusal of a download isn't damage" {
+  (status, problem) = each((503, "is unavailable"), (403, "refused a request"))
+  with_store(() => {
+    arguments = damaged_approval(none, [("m1", 50)])
+    set_peer_behavior("store", Behavior {
+      path: "/scenes/water/images/{square_id(50)}",
+      response: :status(status),
+    })
+
+    run = run_command(arguments)
+    expect run.exit_code == 3 and run.stderr.contains("the store {problem}: status {status}")
+    expect Peers.contents.revision == 0
+  })
+}
+
+test "a bad download isn't damage if the scene has changed since it was read" {
+  instead = each(kinds_of_damage)
+  with_store(() => {
+    arguments = damaged_approval(instead, [("mac", 60)])
+    Peers.apply_before(4, "mac", :picture(square_file(50)))  // This puts a good copy there.
+    run = run_command(arguments)
+    expect run.exit_code == 0 and not run.stdout.contains("damaged")
+    expect run.stdout.contains("was {square(50)} (4 pixels off by up to 10)")
+  })
+}
+
+test "a later plan may keep an image that a colleague has repaired" {
+  with_store(() => {
+    arguments = damaged_approval(none, [("m1", 51)])
+    Peers.apply_before(5, "mac", :picture(square_file(50)))
+    expect run_command("--tolerance 1 {arguments}") == CommandResult {
+      stdout: "kept  m1  {square(50)} (4 pixels off by up to 1)\nThe scene is at revision 2.\n",
+    }
+  })
+}
+
+test "a repair that got no clear reply is made once, and reported" {
+  fault = each(Fault.request_lost(200), :reply_lost(200), :late(200, 7), :late(200, 9))
+  with_store(() => {
+    arguments = damaged_approval(none, [("m1", 50)])
+    Peers.fail_at(5, fault)
+    run = run_command(arguments)
+    expect run.stdout.ends_with("repaired  image {square(50)}\nThe scene is at revision 1.\n")
+    expect run.exit_code == 0 and Peers.contents.is_intact(square_id(50))
+  })
+}
+
+test "an image that's repaired for another platform was still damaged for its old one" {
+  with_store(() => {
+    arguments = damaged_approval(none, [("m1", 60), ("a", 50)])
+    Peers.damage(square_file(10), none)
+    expect run_command(arguments) == CommandResult {
+      stdout: """
+        added   m1  {square(60)} (exact)  was {square(50)} (damaged)
+        shared  a   {square(50)} (exact)  was {square(10)} (damaged)
+        damaged  image {square(10)}  all, windows
+        repaired  image {square(50)}
+        The scene is at revision 4.
+
+        """,
+    }
+  })
+}
+
+test "three people can repair an image, pin a card to it and work beside it at once" {
+  with_store(() => {
+    _ = damaged_approval(none, [("a", 50), ("mac", 60), ("all", 20)])
+    commands: List<Text> = ["water a.ppm", "water mac.ppm", "water all.ppm"]
+    runs = simulate(only: [], () => tasks.map(commands, command => run_command(command)))
+    expect runs.all(run => run.exit_code == 0)
+    expect ["all", "mac", "m1", "windows", "a"].map(name => Peers.level(name))
+      == [20, 60, 50, 10, 50]
+    expect Peers.contents.damage.is_empty()
+  })
+}
+
+test "an override that names an image that isn't listed stops the run" {
+  with_store(() => {
+    arguments = damaged_approval(none, [("m1", 50)])
+    Peers.restart(Contents { ..Peers.contents, images: Map() })
+    expect run_command(arguments) == failure(
+      3,
+      "the store sent something unusable: an override refers to an image that it doesn't have",
+    )
+  })
+}
+
 // ## Generated scenes
 
 // A command, and the picture that it approves for each platform.
@@ -813,6 +901,7 @@ test "on any tree, a run gets past damage to any image" (
       expect run.exit_code == 0
       sample.expect_finished()
       sample.expect_report(damaged, run.stdout)
+      expect not Peers.has_late_repair
       if not sample.files.values().has(file) { continue }
 
       // An approved picture is chosen as if it were sound.
@@ -867,7 +956,7 @@ test "on any tree, a run survives a lost or late request, and blames no colleagu
       Peers.restart(start)
       Peers.fail_at(request, fault.at(request))
       run = run_command(sample.arguments)
-      expect run.exit_code == 0
+      expect run.exit_code == 0 and not Peers.has_late_repair
       sample.expect_finished()
       sample.expect_report(start, run.stdout)
     }

@@ -50,3 +50,11 @@ assert [reference(card) for card in CARDS] == [picture(sample) for sample in (12
 assert approve({"pc": 200, "card 2": 11, "card 3": 202}) == 0
 assert [reference(card) for card in CARDS] == [picture(sample) for sample in (12, 12, 12, 200)]
 assert len(scene.images) == 2
+
+# Card 3 has the same image as pc, and the other cards share another. Damage both.
+new, old = scene.overrides["pc"], scene.overrides["card 0"]
+scene.images[new] = picture(201)
+scene.images[old] = picture(12)[:-1]
+assert approve({"card 0": 13, "card 3": 200}) == 0
+assert [reference(card) for card in ("card 0", "card 3")] == [picture(13), picture(200)]
+assert scene.overrides["card 1"] == old and old in scene.images
