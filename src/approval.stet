@@ -17,12 +17,13 @@ pub type Approval {
   // From a picture to another image. An image of another shape has no entry.
   differences: Map<(ImageId, ImageId), Difference> = Map(),
   // The images that have been downloaded or uploaded, so the store's copy is known to be good.
-  verified: Set<ImageId> = Set(),
+  pub readonly verified: Set<ImageId> = Set(),
 }
   claim every id, picture in @pictures { picture.has_id(id) }
   claim every (own, other), found in @differences {
     if found.is_tolerated { are_close(own, other, @tolerance) }
   }
+  claim every (_, other), _ in @differences { @pictures.has(other) or @verified.has(other) }
 
 pub spec fn Approval.has_picture(self, platform: Str, picture: Picture) -> Bool {
   @picture_ids.get(platform) is some(id) and picture.has_id(id)
@@ -37,6 +38,15 @@ pub spec fn Approval.is_met(self, tree: Tree, overrides: [Override]) -> Bool {
   }
 }
 
+// With these overrides, the store has a good copy of each approved platform's reference.
+pub spec fn Approval.is_verified(self, tree: Tree, overrides: [Override]) -> Bool {
+  every name, _ in @picture_ids {
+    tree.find(name) is some(platform)
+      and resolve(tree, overrides, platform) is some(id)
+      and @verified.has(id)
+  }
+}
+
 pub spec fn has_distinct_names(pictures: [(Text, Picture)]) -> Bool {
   every later in 0..pictures.size, earlier in 0..later { pictures[earlier].0 != pictures[later].0 }
 }
@@ -44,7 +54,7 @@ pub spec fn has_distinct_names(pictures: [(Text, Picture)]) -> Bool {
 // Takes each approved platform's name and picture.
 pub fn Approval.new(take pictures: List<(Text, Picture)>, tolerance: Tolerance) -> Approval {
   proved require has_distinct_names(pictures)
-  claim result.tolerance == tolerance
+  claim result.tolerance == tolerance and result.verified.is_empty()
   claim every (name, picture) in pictures { result.has_picture(name, picture) }
   claim every name, _ in result.picture_ids {
     any given in pictures { given.0 == name }
@@ -52,7 +62,7 @@ pub fn Approval.new(take pictures: List<(Text, Picture)>, tolerance: Tolerance) 
 
   var approval = Approval { tolerance }
   for done, (platform, picture) in take pictures {
-    invariant approval.tolerance == tolerance
+    invariant approval.tolerance == tolerance and approval.verified.is_empty()
     invariant every at in 0..done {
       approval.has_picture((old pictures)[at].0, (old pictures)[at].1)
     }
@@ -73,6 +83,10 @@ fn Approval.add(edit self, platform: Str, take picture: Picture) {
   if @pictures.has(id) { return }
 
   for (other, found) in @compare_with(picture) {
+    invariant every (_, image), _ in @differences {
+      image == id or @pictures.has(image) or @verified.has(image)
+    }
+
     proof difference.within_both_ways(@pictures[other], picture, @tolerance)
     @differences[(id, other)] = found
     @differences[(other, id)] = found
@@ -109,6 +123,10 @@ pub fn Approval.has_verified(self, id: ImageId) -> Bool { @verified.has(id) }
 pub fn Approval.is_picture(self, id: ImageId) -> Bool { @pictures.has(id) }
 
 pub fn Approval.unverified_pictures(self) -> Set<ImageId> {
+  claim every id: ImageId {
+    result.has(id) == (@pictures.has(id) and not @verified.has(id))
+  }
+
   Set.of(@pictures.keys()).difference(@verified)
 }
 
@@ -158,7 +176,9 @@ pub fn Approval.matches_in(self, scene: Scene) -> Approved {
 }
 
 spec fn Approval.are_matches(self, platform: Str, ids: [ImageId]) -> Bool {
-  @picture_ids.get(platform) is some(own) and every id in ids { are_close(own, id, @tolerance) }
+  @picture_ids.get(platform) is some(own) and every id in ids {
+    are_close(own, id, @tolerance) and (@pictures.has(id) or @verified.has(id))
+  }
 }
 
 fn Approval.matches_among(self, candidates: [ImageId], platform: Str) -> Matches {

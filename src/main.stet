@@ -130,6 +130,8 @@ fn approve(store: Store, edit approval: Approval, options: Options) -> Text {
   claim if succeeds and not options.dry_run {
     last promotion.attempt(_, final, _, _) returned _
       and (old approval).is_met(final.tree, final.overrides)
+      and approval.is_verified(final.tree, final.overrides)
+      and promotion.is_earned(approval.verified, old approval.verified)
   }
 
   if options.dry_run { return dry_run(store, edit approval, options.revision) }
@@ -154,6 +156,17 @@ fn run(options: Options) -> Text {
             levels: options.tolerance,
             max_outliers: options.outliers,
           })
+      }
+  }
+
+  // Its reference is an image that this run downloaded intact or uploaded.
+  claim if succeeds and not options.dry_run {
+    last read_pictures returned pictures
+      and last promotion.attempt(_, final, _, _) returned _
+      and every (name, _) in pictures {
+        final.tree.find(name) is some(platform)
+          and resolve(final.tree, final.overrides, platform) is some(id)
+          and promotion.was_sent_or_received(id)
       }
   }
 

@@ -62,10 +62,20 @@ pub spec fn satisfies(scene: Scene, overrides: [Override], approved: Approved) -
 // uploaded if it's needed, even if the scene lists it.
 pub fn make(scene: Scene, approved: Approved, unverified: Set<ImageId>) -> Plan {
   claim is_sound(result, scene, approved)
+  claim every platform in 0..scene.tree.nodes.size {
+    if resolve(scene.tree, result.overrides, platform) is some(id) and unverified.has(id) {
+      result.uploads.has(id)
+    }
+  }
 
   references = sharing.choose_references(scene, approved)
   overrides = overrides_for(scene, approved, references)
   needed = images_in(overrides)
+  proof tree.comes_from_an_override(scene.tree, overrides)
+  prove every platform in 0..scene.tree.nodes.size {
+    if resolve(scene.tree, overrides, platform) is some(id) { needed.has(id) }
+  }
+
   Plan {
     references,
     overrides,

@@ -36,6 +36,15 @@ pub spec fn is_last_read(scene: Scene) -> Bool {
   last Store.read_scene returned latest and identical(scene, latest)
 }
 
+pub spec fn was_sent_or_received(id: ImageId) -> Bool {
+  Store.download(_, id) returned some(_) or Store.upload(_, _, id, _) returned _
+}
+
+// An image only becomes verified by being downloaded intact, or uploaded.
+pub spec fn is_earned(verified: Set<ImageId>, earlier: Set<ImageId>) -> Bool {
+  every id in verified { earlier.has(id) or was_sent_or_received(id) }
+}
+
 pub fn new_retries() -> Backoff {
   Backoff(max_attempts: 10, first_delay: 250ms, max_delay: 15s)
 }
@@ -98,9 +107,17 @@ pub fn promote(store: Store, start: Scene, edit approval: Approval) -> Text {
     last attempt(_, final, _, _) returned _ and (old approval).is_met(final.tree, final.overrides)
   }
 
+  // That reference is an image that was downloaded intact, or uploaded.
+  claim is_earned(approval.verified, old approval.verified)
+  claim if succeeds {
+    last attempt(_, final, _, _) returned _ and approval.is_verified(final.tree, final.overrides)
+  }
+
   var scene = copy start, attempts = Attempts { watch: Watch(approval.platforms(), start) }
   var retries = new_retries()
   loop {
+    invariant is_earned(approval.verified, old approval.verified)
+
     attempt(store, edit scene, edit approval, edit attempts) catch StoreError(problem) {
       recover(store, problem, edit scene, edit attempts.watch, edit retries) catch StoreError(e) {
         attempts.watch.give_up(scene)
@@ -165,10 +182,18 @@ fn attempt(store: Store, edit scene: Scene, edit approval: Approval, edit attemp
   }
 
   claim if succeeds { approval.is_met(scene.tree, scene.overrides) }
+  claim if succeeds { approval.is_verified(scene.tree, scene.overrides) }
+  claim is_earned(approval.verified, old approval.verified)
 
   damaged = measure_references(store, scene, edit approval)
   approved = approval.matches_in(scene)
   plan = plans.make(scene, approved, approval.unverified_pictures())
+
+  prove every name, _ in approval.picture_ids {
+    scene.tree.find(name) is some(platform)
+      and resolve(scene.tree, plan.overrides, platform) is some(id)
+      and (approval.verified.has(id) or plan.uploads.has(id))
+  }
 
   attempts.damage.found.add_all(damaged)
   attempts.damage.repairs.add_all(plan.repairs(scene))
@@ -184,6 +209,8 @@ fn attempt(store: Store, edit scene: Scene, edit approval: Approval, edit attemp
 // Having an image's pixels already doesn't show that the store's copy is good, so this downloads
 // those of the approved pictures too. Returns the images that are damaged.
 fn measure_references(store: Store, scene: Scene, edit approval: Approval) -> Set<ImageId> {
+  claim is_earned(approval.verified, old approval.verified)
+
   var damaged = Set<ImageId>()
   for id in scene.images {
     if (scene.refers_to(id) or approval.is_picture(id)) and not approval.has_verified(id) {
@@ -235,6 +262,12 @@ fn carry_out(
   claim if succeeds and not plan.is_empty() { is_last_written(scene) }
   claim before web.Client.send(_, _, call) { call.headers is [("if-match", _)] }
   claim if succeeds { satisfies(scene, scene.overrides, approved) }
+  claim is_earned(approval.verified, old approval.verified)
+  claim if succeeds {
+    scene.overrides == plan.overrides
+      and (every id in old approval.verified { approval.verified.has(id) })
+      and every id in plan.uploads { approval.verified.has(id) }
+  }
 
   spec start = scene
   for done, id in plan.uploads {

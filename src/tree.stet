@@ -69,6 +69,12 @@ pub spec fn resolve(tree: Tree, overrides: [Override], platform: Int) -> Referen
   resolve(tree, overrides, parent)
 }
 
+pub proof fn comes_from_an_override(tree: Tree, overrides: [Override]) {
+  claim every platform in 0..tree.nodes.size {
+    if resolve(tree, overrides, platform) is some(id) { overrides.has(:own(id)) }
+  }
+}
+
 // Returns every platform's reference.
 pub fn Tree.references(self, overrides: [Override]) -> List<Reference> {
   require overrides.size == @size()
