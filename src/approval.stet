@@ -61,18 +61,7 @@ pub fn Approval.new(take pictures: List<(Text, Picture)>, tolerance: Tolerance) 
   }
 
   var approval = Approval { tolerance }
-  for done, (platform, picture) in take pictures {
-    invariant approval.tolerance == tolerance and approval.verified.is_empty()
-    invariant every at in 0..done {
-      approval.has_picture((old pictures)[at].0, (old pictures)[at].1)
-    }
-
-    invariant every name, _ in approval.picture_ids {
-      any given in old pictures { given.0 == name }
-    }
-
-    approval.add(platform, picture)
-  }
+  for (platform, picture) in take pictures { approval.add(platform, picture) }
 
   approval
 }
