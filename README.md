@@ -36,6 +36,10 @@ The last command prints:
 | `kept` | Its reference was within tolerance, and stays. |
 | `pinned` | It's outside the approval, and got an override so that it wouldn't follow its parent. |
 | `removed` | An override or an image is no longer needed. |
+| `repaired` | The store's copy of an approved picture was damaged, and has been uploaded again. |
+| `damaged` | The store's copy of this image is corrupt or missing, and the platforms that are named still resolve to it. |
+
+A damaged image doesn't stop an approval. It matches nothing, so an approved platform that had it gets a new reference, and its line ends with `was ID (damaged)`. Other platforms keep it. To mend it, approve its original picture, or a new one for each platform that's named.
 
 | Exit code | Meaning |
 |-|-|
@@ -46,16 +50,16 @@ The last command prints:
 | 101, 102, 141 | The program crashed, ran out of memory, or couldn't print. The approval may be partly or wholly done, and `--dry-run` shows what's left. |
 
 ## How it works
-It measures the pictures against each other and the scene's references, and chooses a reference for each approved platform. It then uploads the new images, sets overrides from the cards upward, removes overrides from the root downward, and deletes unused images. Every write names the revision that it was planned for. If a colleague gets in first, it reads the scene again, and stops if they changed one of your platforms. Otherwise it makes a new plan. A dry run, or a run with nothing to write, reads the scene again before it reports.
+It measures the pictures against each other and the scene's references, and chooses a reference for each approved platform. If a download isn't the image, it reads the scene again, to tell damage from a colleague's deletion. It then uploads the new images and the repairs, sets overrides from the cards upward, removes overrides from the root downward, and deletes unused images. Every write names the revision that it was planned for. If a colleague gets in first, it reads the scene again, and stops if they changed one of your platforms. Otherwise it makes a new plan. A dry run, or a run with nothing to write, reads the scene again before it reports.
 
 The pictures are held in memory, and every pair is compared. On four cores, 24 pictures of 4K take about 5 s and 700 MB, and 64 take 30 s and 1.6 GB.
 
 ## What's proved
 These hold for any tree, of the program's copy of the scene. That's the same as the store's if the store keeps the guarantees in STORE.md. The proofs know images by their ids, so they say the same of pixels unless SHA-256 has a collision. The numbers are those of the rules in [NOTES.md](NOTES.md).
 
-1. No write changes the image that a platform outside the approval resolves to. Each request for an override names the platform and the image that were planned.
-2. When a run succeeds, each approved platform resolves to an image of the same size as its own picture, and within your `--tolerance` and `--outliers` of it. The bytes of each upload have the hash that they're stored under. The proof starts from the pictures as they were read, so reading a PPM file and its name is only tested.
-3. An image is never deleted while an override refers to it, and no override is set before its image is there.
+1. No write changes the image that a platform outside the approval resolves to, damaged or not. Each request for an override names the platform and the image that were planned.
+2. When a run succeeds, each approved platform resolves to an image of the same size as its own picture, and within your `--tolerance` and `--outliers` of it. The run either uploaded that image, or downloaded pixels that have its id. The bytes of each upload have the hash that they're stored under. The proof starts from the pictures as they were read, so reading a PPM file and its name is only tested.
+3. An image is never deleted while an override refers to it, damaged or not, and no override is set before the scene lists its image.
 4. The rule about colleagues is proved in parts:
    - With `--revision`, an approval only begins from a read of the scene at that revision.
    - Each write names the revision that it was planned for, and a run only succeeds once the store has confirmed its last revision.
@@ -67,9 +71,9 @@ These hold for any tree, of the program's copy of the scene. That's the same as 
 6. A dry run sends only GET requests.
 
 ### Checked at run time
-Each download is checked against its id as it arrives, and each scene is checked for a broken tree or a missing image.
+Each download is checked against its id as it arrives, and each scene is checked for a broken tree, or an override whose image isn't listed.
 
 ### Only tested
-These are only tested too: reading a scene's JSON, which images are downloaded, telling a rejected write from one that's in doubt, the report and the exit codes. Nothing proves that a run succeeds, or that it finds an image to share. Sharing is greedy, so it may use more images than the fewest possible.
+These are only tested too: reading a scene's JSON, which images are downloaded, that a download has the exact header, telling damage from an outage or a deletion, that a repair comes before the overrides, telling a rejected write from one that's in doubt, the report and the exit codes. Nothing proves that a run succeeds, or that it finds an image to share. Sharing is greedy, so it may use more images than the fewest possible.
 
-The tests run the whole command on generated trees, with pictures of several sizes and outliers. At each request in turn they cut it short, lose or delay the request, lose the reply, take the store down, or have colleagues change overrides. They also corrupt each image in turn, and check reports against the store's writes. The fake store checks rules 1, 3 and 4 at every write.
+The tests run the whole command on generated trees, with pictures of several sizes and outliers. At each request in turn they cut it short, lose or delay the request, lose the reply, take the store down, or have colleagues change overrides. Those trees may have damaged images. They also damage each image in turn, and check reports against the store's writes. The fake store checks rules 1, 3 and 4 at every write. Generated PPM files are cut off and changed at every byte.
