@@ -120,6 +120,7 @@ pub shared data FakeStore {
   ever_taken: Set<Text> = Set(),
   last_writers: Map<Text, Writer> = Map(),    // of each override that was written during the run
   lost_writes: List<(Text, List<u8>?)> = [],  // the references that they would have changed
+  not_found: List<Text> = [],                 // the images whose downloads gave 404
   repaired: Set<Text> = Set(),                // the damaged images that the program uploaded
   has_late_repair: Bool = false,              // whether one came after a write to an override
 }
@@ -234,7 +235,11 @@ fn FakeStore.serve(edit self, request: PeerRequest) -> FakeResponse {
 
   if request.route is ["GET", "scenes", "water", "images", id] {
     held = if @contents.damage.has(id) { @contents.damage[id] } else { @contents.images.get(id) }
-    file = held else return FakeResponse { status: 404 }
+    file = held else {
+      @not_found.push(id)
+      return FakeResponse { status: 404 }
+    }
+
     return FakeResponse { binary_body: file }
   }
 

@@ -257,7 +257,7 @@ test "a colleague may delete an image that the run is about to download" {
     wait_for(1m, () => Peers.requests == 1)  // It has read the scene.
 
     Peers.replace_image("mac", 31)
-    expect process.wait_for_exit(1m) == 0
+    expect process.wait_for_exit(1m) == 0 and Peers.not_found == [gray_id(30)]
     expect Peers.level("mac") == 31 and nvidia_levels() == [200, 10, 200]
   })
 }
