@@ -1,35 +1,40 @@
 # Notes
 
 ## Open questions about the spec
-- **Is an old reference reported as `(damaged)` if it has the id of an approved picture?** We say yes. References are chosen as if it were sound, but the platform's tests couldn't use it.
-- **Is a download damaged if it has the right pixels, but another header than STORE.md gives?** We say yes, since an image is that exact file, and this one doesn't have its hash.
+- **With `--branch`, is it a conflict if a colleague gives a group just the reference that my run planned for it?** We say no, as for a platform with a picture, unless a later plan would replace it or the run can't finish.
+- **Which platforms are groups if the tree changes during a run?** We say that each plan goes by the tree that it reads, and that a platform counts as mine for colleagues from the first plan in which it's a group. If a colleague had changed its reference before that, the run stops rather than replace it.
 
 ## Rules that must always hold
+The approval is the platforms that I give pictures for and, with `--branch`, the groups: those in the branch that have children and no picture. All of these count as my platforms.
+
 1. If my platform isn't in the approval, it resolves to exactly the same image after every write, even if that's damaged. A repair only gives that image its own pixels back.
-2. Each platform that I approve ends with a reference within tolerance of its own picture. It's an image that my run downloaded intact or uploaded itself.
+2. Each platform that I give a picture for ends with a reference within tolerance of it. It's an image that my run downloaded intact or uploaded itself.
 3. An image is never deleted while anything refers to it, even if it's damaged, and nothing refers to an image that the scene doesn't list yet.
 4. If a colleague changes one of my platforms while I'm approving it, I'm told, and their reference isn't overwritten.
 5. If my run is cut short, each of my platforms has its old reference or its new one, and running it again finishes the job.
 6. A dry run changes nothing.
+7. A finished run with `--branch` leaves the fewest overrides that the rules for choosing allow, and running it again writes nothing. Each group ends with the reference of one of its children, and no override outside the branch is touched.
 
 ## Other rules
-- A parent, such as `windows`, is a platform in its own right. Approving all of its cards doesn't change it, and approving it doesn't change its cards.
-- A platform with no reference doesn't gain one when its parent is approved. It's pinned to "no reference".
-- An approved platform takes the first of these that's within tolerance: its parent's reference, its own, the closest image that the scene already uses, or the approved picture that suits the most platforms that still need one.
+- A parent, such as `windows`, is a platform in its own right. Approving all of its cards doesn't change it unless it's a group, and approving it doesn't change its cards.
+- A platform outside the approval that has no reference doesn't gain one when its parent is approved. It's pinned to "no reference".
+- Without `--branch`, an approved platform takes the first of these that's within tolerance: its parent's reference, its own, the closest image that the scene already uses, or the approved picture that suits the most platforms that still need one.
+- With `--branch`, the images to choose from are those that the scene uses, and those that the run would add without it. Ties are settled from the top down: a platform takes its parent's reference, or else its own. Failing both, one with a picture takes the closest, and a group takes the lowest id, with "no reference" last.
 - Pictures of different widths or heights never match.
 - Images are shared within a scene, and not between scenes.
-- Only the overrides of approved platforms and their children are changed. One of those is removed if inheriting gives the same reference.
+- Only the overrides of approved platforms and their children, or with `--branch` those in the branch, are changed. One of those is removed if inheriting gives the same reference.
 - A finished run deletes every unused image of its scene, including any that an interrupted run left.
 - A colleague's change competes if it gives an approved platform a reference that this run didn't plan, or one that a later plan would replace. If the run can't finish, any change to an approved platform competes. Without `--revision`, changes from before the run began don't count.
+- A colleague's change to a card with no picture doesn't compete. The run plans again around it, which may move a group a second time.
 - A colleague's change doesn't count if it's taken back before the run looks, or comes after the run's last request. One that's just what a write with no clear reply would have made is taken for that write.
 - A write that got no clear reply may have been lost, or made and then undone. If the revision has risen enough for an undo, beyond the changes that can be seen, the run exits 1 and says that it's uncertain. That can be a false alarm, above all if the tree changed too, which counts as just one visible change. A colleague's repair can't be seen at all.
 - A dry run starts again if the scene changes while it's measuring.
 - A run that stops isn't rolled back. If the store stopped it, it gives the last revision that it checked. Running again with that stops if anything has changed since, even by a write of its own whose reply was lost.
 - A run gives up after ten tries, which takes about a minute if the store answers promptly. Each plan is a try, and so is each failure to read the scene again.
 - The store's replies have no size limit, so one that's huge can make the run end for lack of memory.
-- An image is damaged if the scene lists it, its download gives 404 or anything but that image, and the scene hasn't changed since it was read. An outage, a refusal or a colleague's deletion isn't damage. Each new plan downloads it again, since a colleague may have repaired it.
+- An image is damaged if the scene lists it, its download gives 404 or anything but that image's exact file, even the right pixels under another header, and the scene hasn't changed since it was read. An outage, a refusal or a colleague's deletion isn't damage. Each new plan downloads it again, since a colleague may have repaired it.
 - Damage doesn't stop an approval or make it wait. A damaged image is within tolerance of nothing, and is deleted like any other once it's unused.
-- If a damaged image has the id of an approved picture, references are chosen as if it were sound. If the scene will still use it, it's uploaded again before any override changes.
+- If a damaged image has the id of an approved picture, references are chosen as if it were sound. If the scene will still use it, it's uploaded again before any override changes. As an old reference, it's still reported as `(damaged)`.
 - A scene whose override names an image that it doesn't list stops the run with exit 3.
 - The pictures are checked before the store's settings, and before any request is sent.
 - The report compares each approved platform's reference as the run first read it with the one that it left. Its `pinned`, `removed` and `repaired` lines are the changes that the run planned, and that are in place at its end. The `repaired` and `damaged` lines come just before the revision's, sorted by id.
