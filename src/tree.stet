@@ -59,6 +59,16 @@ pub fn Tree.size(self) -> Size { @nodes.size }
 
 pub fn Tree.find(self, name: Str) -> Platform? { @nodes.find_where(node => node.name == name) }
 
+// Returns every platform's children.
+pub fn Tree.children(self) -> List<List<Platform>> {
+  var children = List.filled(@size(), List<Platform>())
+  for platform, node in @nodes {
+    if node.parent is some(parent) { children[parent].push(platform) }
+  }
+
+  children
+}
+
 // The rule of inheritance: a platform has the reference of the nearest override at or above it.
 pub spec fn resolve(tree: Tree, overrides: [Override], platform: Int) -> Reference {
   decreases platform
