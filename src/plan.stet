@@ -1,9 +1,11 @@
 // All the writes that an approval needs, for one revision of a scene.
+import ./branch { Branch }
 import ./order { Change, replay, stays_between }
 import ./picture { ImageId }
 import ./scene { Scene }
 import ./sharing { Approved }
 import ./tree { Override, Reference, Tree, resolve }
+import ./fewest
 
 // The uploads come first, then the changes in their order, and the deletions last.
 pub data Plan {
@@ -29,10 +31,10 @@ pub fn Plan.named_changes(self, tree: Tree) -> Set<(Text, Override)> {
 }
 
 // What has to be true of a plan before any of it is sent.
-pub spec fn is_sound(plan: Plan, scene: Scene, approved: Approved) -> Bool {
+pub spec fn is_sound(plan: Plan, scene: Scene, approved: Approved, branch: Branch) -> Bool {
   replay(scene.overrides, plan.changes) == plan.overrides
     and stays_between(scene.tree, scene.overrides, plan.overrides, plan.changes)
-    and spares_others(scene, plan.overrides, approved)
+    and spares_others(scene, plan.overrides, approved, branch)
     and satisfies(scene, plan.overrides, approved)
     and (every change in plan.changes { plan.overrides.get(change.platform) == change.to })
     and (every override in plan.overrides {
@@ -42,9 +44,15 @@ pub spec fn is_sound(plan: Plan, scene: Scene, approved: Approved) -> Bool {
 }
 
 // With these overrides, each platform outside the approval resolves as it does in the scene.
-pub spec fn spares_others(scene: Scene, overrides: [Override], approved: Approved) -> Bool {
+pub spec fn spares_others(
+  scene: Scene,
+  overrides: [Override],
+  approved: Approved,
+  branch: Branch,
+) -> Bool {
   every platform in 0..scene.tree.nodes.size {
     approved.has(platform)
+      or branch.groups.has(platform)
       or resolve(scene.tree, overrides, platform) == resolve(scene.tree, scene.overrides, platform)
   }
 }
@@ -60,16 +68,21 @@ pub spec fn satisfies(scene: Scene, overrides: [Override], approved: Approved) -
 
 // `unverified` has the approved pictures of which the store has shown no good copy. One of those is
 // uploaded if it's needed, even if the scene lists it.
-pub fn make(scene: Scene, approved: Approved, unverified: Set<ImageId>) -> Plan {
-  claim is_sound(result, scene, approved)
+pub fn make(scene: Scene, approved: Approved, branch: Branch, unverified: Set<ImageId>) -> Plan {
+  claim is_sound(result, scene, approved, branch)
   claim every platform in 0..scene.tree.nodes.size {
     if resolve(scene.tree, result.overrides, platform) is some(id) and unverified.has(id) {
       result.uploads.has(id)
     }
   }
 
-  references = sharing.choose_references(scene, approved)
-  overrides = overrides_for(scene, approved, references)
+  references = if branch.platforms.is_empty() {
+    sharing.choose_references(scene, approved)
+  } else {
+    fewest.choose_references(scene, approved, branch.groups)
+  }
+
+  overrides = overrides_for(scene, approved, branch, references)
   needed = images_in(overrides)
   proof tree.comes_from_an_override(scene.tree, overrides)
   prove every platform in 0..scene.tree.nodes.size {
@@ -86,11 +99,19 @@ pub fn make(scene: Scene, approved: Approved, unverified: Set<ImageId>) -> Plan 
   }
 }
 
-// Approved platforms and their children get an override only if they need one. No other is touched.
-fn overrides_for(scene: Scene, approved: Approved, references: [Reference]) -> List<Override> {
+// Approved platforms, their children and all in the branch get an override only if they need one.
+// No other is touched.
+fn overrides_for(
+  scene: Scene,
+  approved: Approved,
+  branch: Branch,
+  references: [Reference],
+) -> List<Override> {
   require references.size == scene.tree.size()
   proved require every platform, reference in references {
-    approved.has(platform) or reference == resolve(scene.tree, scene.overrides, platform)
+    approved.has(platform)
+      or branch.groups.has(platform)
+      or reference == resolve(scene.tree, scene.overrides, platform)
   }
 
   claim result.size == references.size
@@ -100,7 +121,9 @@ fn overrides_for(scene: Scene, approved: Approved, references: [Reference]) -> L
 
   List.filled_by(references.size, platform => {
     parent = scene.tree.nodes[platform].parent
-    is_affected = approved.has(platform) or (parent is some(above) and approved.has(above))
+    is_affected = branch.platforms.has(platform)
+      or approved.has(platform)
+      or (parent is some(above) and approved.has(above))
     if not is_affected {
       scene.overrides[platform]
     } else if references[platform] == scene.tree.inherited(references, platform) {

@@ -3,7 +3,13 @@ import ./sharing { Matches }
 import ./tree { Platform }
 
 fn plan_for(overrides: [Override], approved: [(Platform, Matches)]) -> Plan {
-  make(family(overrides), Map.of_pairs(approved), Set())
+  make(family(overrides), Map.of_pairs(approved), Branch {}, Set())
+}
+
+fn branch_plan(top: Platform, overrides: [Override], approved: [(Platform, Matches)] = []) -> Plan {
+  start = family(overrides)
+  pictures = Set.of(approved.map(((platform, _)) => copy start.tree.nodes[platform].name))
+  make(start, Map.of_pairs(approved), Branch(start.tree, top, pictures), Set())
 }
 
 test "approving a parent pins the children that inherit from it" {
@@ -29,4 +35,18 @@ test "an image that another card uses stays" {
 // It may be a pin that a colleague's run has just made.
 test "a needless override elsewhere is left alone" {
   expect plan_for([:own(a), :own(a), :inherit], [(2, [a])]).changes.is_empty()
+}
+
+test "a group takes its cards' new image, and the card with no picture is pinned" {
+  plan = branch_plan(0, [:own(a), :inherit, :inherit, :inherit], [(1, [c, b]), (2, [b])])
+  expect plan.overrides == [:own(b), :inherit, :inherit, :own(a)]
+  expect plan.uploads == [b] and plan.deletions.is_empty()
+}
+
+test "a needless override is removed from a branch of one card, and not from its neighbor" {
+  expect branch_plan(1, [:own(a), :own(a), :own(a)]).overrides == [:own(a), :inherit, :own(a)]
+}
+
+test "a root needs no override to have no reference" {
+  expect branch_plan(0, [:own(none), :own(none)]).overrides == [:inherit, :inherit]
 }

@@ -2,6 +2,7 @@
 import backoff { Backoff }
 import web
 import ./approval { Approval }
+import ./branch { Branch }
 import ./conflicts { Watch }
 import ./order { Change, replay }
 import ./picture { ImageId }
@@ -54,7 +55,7 @@ pub fn preview(store: Store, start: Scene, edit approval: Approval) -> Text {
   claim before web.Client.send(_, _, call) { call.method == "GET" }
 
   damaged = measure_references(store, start, edit approval)
-  plan = plans.make(start, approval.matches_in(start), approval.unverified_pictures())
+  plan = plans.make(start, approval.matches_in(start), Branch {}, approval.unverified_pictures())
   store.confirm(start)
   changes = plan.named_changes(start.tree)
   damage = Damage { found: damaged, repairs: plan.repairs(start) }
@@ -173,7 +174,7 @@ fn attempt(store: Store, edit scene: Scene, edit approval: Approval, edit attemp
   }
 
   // It plans for the scene that was checked, and not for a later read.
-  claim before plans.make(planned_for, _, _) { identical(planned_for, old scene) }
+  claim before plans.make(planned_for, _, _, _) { identical(planned_for, old scene) }
 
   // It only succeeds on the store's word that the scene has reached this revision.
   claim if succeeds {
@@ -187,7 +188,7 @@ fn attempt(store: Store, edit scene: Scene, edit approval: Approval, edit attemp
 
   damaged = measure_references(store, scene, edit approval)
   approved = approval.matches_in(scene)
-  plan = plans.make(scene, approved, approval.unverified_pictures())
+  plan = plans.make(scene, approved, Branch {}, approval.unverified_pictures())
 
   prove every name, _ in approval.picture_ids {
     scene.tree.find(name) is some(platform)
@@ -200,7 +201,7 @@ fn attempt(store: Store, edit scene: Scene, edit approval: Approval, edit attemp
   attempts.changes.add_all(plan.named_changes(scene.tree))
   attempts.deletions.extend(plan.deletions)
   attempts.watch.intend(scene, plan.references)
-  carry_out(store, edit scene, edit approval, approved, plan, edit attempts.watch)
+  carry_out(store, edit scene, edit approval, approved, Branch {}, plan, edit attempts.watch)
 
   // Without a write for the store to reject, a change during the downloads would go unnoticed.
   if plan.is_empty() { store.confirm(scene) }
@@ -228,14 +229,20 @@ fn carry_out(
   edit scene: Scene,
   edit approval: Approval,
   approved: Approved,
+  branch: Branch,
   plan: Plan,
   edit watch: Watch,
 ) {
-  proved require is_sound(plan, scene, approved)
+  proved require is_sound(plan, scene, approved, branch)
 
   // No write disturbs a platform outside the approval.
   claim before Store.change_override(_, known, change) {
-    spares_others(old scene, known.overrides.with_item_at(change.platform, change.to), approved)
+    spares_others(
+      old scene,
+      known.overrides.with_item_at(change.platform, change.to),
+      approved,
+      branch,
+    )
   }
 
   // After each write, every platform has its old reference or its new one.

@@ -1,0 +1,37 @@
+// The part of a tree that `--branch` names.
+import ./tree { Platform, Tree }
+
+// Without `--branch`, it's empty.
+pub data Branch {
+  platforms: Set<Platform> = Set(),
+  groups: Set<Platform> = Set(),  // those that have children and no picture
+}
+
+// `pictures` has the names of the platforms that have one.
+pub fn Branch.new(tree: Tree, top: Platform, pictures: Set<Text>) -> Branch {
+  var platforms = Set<Platform>(), groups = Set<Platform>()
+  for platform, node in tree.nodes {
+    if platform == top { platforms.add(platform) }
+    if node.parent is some(parent) and platforms.has(parent) {
+      platforms.add(platform)
+      if not pictures.has(tree.nodes[parent].name) { groups.add(parent) }
+    }
+  }
+
+  Branch { platforms, groups }
+}
+
+test "a group is in the branch, and has children and no picture" {
+  platforms = tree.from_parents(Map.of_pairs([
+    ("all", none),
+    ("mac", "all"),
+    ("win", "all"),
+    ("m1", "mac"),
+    ("arc", "win"),
+    ("nvidia", "win"),
+    ("rtx", "nvidia"),
+  ])) else panic("it's a tree")
+  expect Branch(platforms, 2, Set.of(["nvidia"]))
+    == Branch { platforms: Set.of([2, 4, 5, 6]), groups: Set.of([2]) }
+  expect Branch(platforms, 3, Set()) == Branch { platforms: Set.of([3]) }
+}
