@@ -17,21 +17,35 @@ pub type Watch {
   // For each write that got no clear reply, the scene as it would leave it. Each has the revision
   // that the write named.
   pub readonly unconfirmed: List<Scene> = [],
-  // The platforms to which a colleague has given a reference that this run intended too.
+  // The platforms to which a colleague has given a reference that this run intended too, or one
+  // from before they were groups.
   pub readonly settled: Set<Text> = Set(),
   // The platforms for which a read has shown a colleague's change, and not just left room for one.
   seen_changed: Set<Text> = Set(),
 }
   // Nothing is forgotten.
   claim every method {
-    @platforms == old @platforms
+    (every name in old @platforms { @platforms.has(name) })
       and (every name in old @settled { @settled.has(name) })
       and @unconfirmed.size >= old @unconfirmed.size
       and every at, outcome in old @unconfirmed { identical(@unconfirmed[at], outcome) }
   }
 
-// Takes the names of the approved platforms, and the scene as the run first read it.
+// Takes the names of the platforms that have pictures, and the scene as the run first read it.
 pub fn Watch.new(platforms: [Text], start: Scene) -> Watch { Watch { platforms, start } }
+
+// Watches a group from now on. A change to the tree can make one of a platform whose reference a
+// colleague has already changed, and that reference mustn't be replaced either.
+pub fn Watch.add_group(edit self, name: Str, reference: Reference) {
+  claim @platforms.has(name)
+
+  if @platforms.has(name) { return }
+  @platforms.push(name)
+  if @differs_from_start(name, reference) {
+    @settled.add(name)
+    @seen_changed.add(name)
+  }
+}
 
 pub fn Watch.add_unconfirmed(edit self, take outcome: Scene) { @unconfirmed.push(outcome) }
 
@@ -84,21 +98,30 @@ pub fn Watch.intend(edit self, scene: Scene, references: [Reference]) {
     @intended.add((name, references[platform]))
   }
 
-  if not contested.is_empty() { fail @conflict(scene, contested.sorted()) }
+  if not contested.is_empty() { fail @conflict(scene, contested) }
 }
 
 // Fails if a colleague has changed an approved platform at all. This run would have left their
 // reference alone, but the next won't know whose it is.
 pub fn Watch.give_up(self, scene: Scene) {
-  if not @settled.is_empty() { fail @conflict(scene, @settled.keys().sorted()) }
+  if not @settled.is_empty() { fail @conflict(scene, @settled.keys()) }
 }
 
 fn Watch.conflict(self, latest: Scene, contested: [Text]) -> Conflict {
   promoted = @platforms.filter(name => {
-    not contested.has(name) and latest.reference_of(name) != @start.reference_of(name)
+    not contested.has(name) and @differs_from_start(name, latest.reference_of(name))
   })
 
-  Conflict { contested, promoted, is_certain: contested.all(name => @seen_changed.has(name)) }
+  Conflict {
+    contested: contested.sorted(),
+    promoted: promoted.sorted(),
+    is_certain: contested.all(name => @seen_changed.has(name)),
+  }
+}
+
+// A platform that has joined the tree since had no reference to change.
+fn Watch.differs_from_start(self, name: Str, reference: Reference) -> Bool {
+  @start.tree.find(name) is not none and reference != @start.reference_of(name)
 }
 
 fn is_changed_by_others(name: Str, known: Scene, latest: Scene, unconfirmed: [Scene]) -> Bool {

@@ -72,3 +72,24 @@ test "no conflict is certain if every read shows the same references" (plans: Li
     expect not conflict.is_certain
   }
 }
+
+test "a group is watched like a platform with a picture" {
+  known = family([:own(a), :inherit, :inherit])
+  var watch = Watch(["p1"], known)
+  watch.add_group("p0", a)
+  expect contested(watch, known, family([:own(b), :inherit, :inherit])) == ["p0", "p1"]
+  expect contested(watch, known, family([:own(a), :inherit, :own(b)])).is_empty()
+}
+
+test "what a colleague gave a platform before it was a group isn't replaced" {
+  later = family([:own(a), :own(b), :own(c)])
+  var watch = Watch([], family([:own(a), :inherit]))
+  watch.add_group("p1", b)
+  watch.add_group("p2", c)  // It has only just joined the tree.
+  watch.intend(later, [a, b, a])
+  expect watch.intend(later, [a, a, a]) fails Conflict {
+    contested: ["p1"],
+    promoted: [],
+    is_certain: true,
+  }
+}
