@@ -1,17 +1,20 @@
 // The approved pictures, and how far each is from the images that it might share.
 import cores
+import ./branch { Branch }
 import ./difference { Difference, Tolerance, are_close, is_within }
 import ./picture { ImageId, Picture }
 import ./scene { Scene }
 import ./sharing { Approved, Matches }
-import ./tree { Override, Reference, Tree, resolve }
+import ./tree { Override, Platform, Reference, Tree, resolve }
 
 pub data UnknownPlatform { name: Text }
+pub data OutsideBranch { name: Text, branch: Text }
 
 // Everything is kept by id, so equal pictures are measured once, and no measurement goes stale when
 // the scene changes.
 pub type Approval {
   pub readonly tolerance: Tolerance,
+  pub readonly branch_name: Text?,
   pub readonly picture_ids: Map<Text, ImageId> = Map(),  // by platform
   pictures: Map<ImageId, Picture> = Map(),
   // From a picture to another image. An image of another shape has no entry.
@@ -51,8 +54,12 @@ pub spec fn has_distinct_names(pictures: [(Text, Picture)]) -> Bool {
   every later in 0..pictures.size, earlier in 0..later { pictures[earlier].0 != pictures[later].0 }
 }
 
-// Takes each approved platform's name and picture.
-pub fn Approval.new(take pictures: List<(Text, Picture)>, tolerance: Tolerance) -> Approval {
+// Takes each approved platform's name and picture, and the platform that `--branch` names.
+pub fn Approval.new(
+  take pictures: List<(Text, Picture)>,
+  tolerance: Tolerance,
+  take branch_name: Text? = none,
+) -> Approval {
   proved require has_distinct_names(pictures)
   claim result.tolerance == tolerance and result.verified.is_empty()
   claim every (name, picture) in pictures { result.has_picture(name, picture) }
@@ -60,7 +67,7 @@ pub fn Approval.new(take pictures: List<(Text, Picture)>, tolerance: Tolerance) 
     any given in pictures { given.0 == name }
   }
 
-  var approval = Approval { tolerance }
+  var approval = Approval { tolerance, branch_name }
   for (platform, picture) in take pictures { approval.add(platform, picture) }
 
   approval
@@ -130,7 +137,21 @@ pub fn Approval.difference(self, platform: Str, reference: Reference) -> Differe
   @differences.get((@picture_ids[platform], try reference))
 }
 
-// Finds each approved platform's matches, among the pictures and the images that the scene uses.
+// Fails unless the tree has the branch, and every picture is for a platform in it.
+pub fn Approval.branch_in(self, tree: Tree) -> Branch {
+  top = @branch_name else return Branch {}
+  branch = Branch(tree, find(tree, top), Set.of(@picture_ids.keys()))
+  for name in @platforms() {
+    if not branch.platforms.has(find(tree, name)) { fail OutsideBranch { name, branch: top } }
+  }
+
+  branch
+}
+
+fn find(tree: Tree, name: Str) -> Platform { tree.find(name) else fail UnknownPlatform { name } }
+
+// Finds each approved platform's matches, among the images that the scene uses and the pictures.
+// For a branch, those are just the pictures that the run would add without one.
 // An unused image is left out even if it has been measured, since a fresh run wouldn't measure it.
 // A damaged image can't be measured, so it's only a match if it's one of the pictures.
 pub fn Approval.matches_in(self, scene: Scene) -> Approved {
@@ -147,18 +168,24 @@ pub fn Approval.matches_in(self, scene: Scene) -> Approved {
   }
 
   in_use = scene.images.keys().filter(id => scene.refers_to(id))
+  approved = @all_matches_among(in_use + @pictures.keys(), scene.tree)
+  if @branch_name is none { return approved }
 
+  chosen = sharing.choose_references(scene, approved).filter_map(reference => reference)
+  @all_matches_among(in_use + chosen, scene.tree)
+}
+
+fn Approval.all_matches_among(self, images: [ImageId], tree: Tree) -> Approved {
   // Sorting settles ties, so the result doesn't depend on the order of the arguments.
-  candidates = Set.of(in_use + @pictures.keys()).keys().sorted()
+  candidates = Set.of(images).keys().sorted()
   var approved: Approved = Map()
   names = @platforms()
   for done, name in names {
     invariant every earlier in names[..done] {
-      scene.tree.find(earlier) is some(platform) and approved.has(platform)
+      tree.find(earlier) is some(platform) and approved.has(platform)
     }
 
-    platform = scene.tree.find(name) else fail UnknownPlatform { name }
-    approved[platform] = @matches_among(candidates, name)
+    approved[find(tree, name)] = @matches_among(candidates, name)
   }
 
   approved

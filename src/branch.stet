@@ -1,5 +1,6 @@
 // The part of a tree that `--branch` names.
-import ./tree { Platform, Tree }
+import ./scene { Scene }
+import ./tree { Platform, Reference, Tree }
 
 // Without `--branch`, it's empty.
 pub data Branch {
@@ -19,6 +20,16 @@ pub fn Branch.new(tree: Tree, top: Platform, pictures: Set<Text>) -> Branch {
   }
 
   Branch { platforms, groups }
+}
+
+// Returns each group's reference by name, which still means the same if the tree changes.
+pub fn Branch.group_references(self, scene: Scene) -> Map<Text, Reference> {
+  var groups = Map<Text, Reference>()
+  for platform, reference in scene.references() {
+    if @groups.has(platform) { groups[scene.tree.nodes[platform].name] = reference }
+  }
+
+  groups
 }
 
 test "a group is in the branch, and has children and no picture" {

@@ -49,6 +49,15 @@ pub fn Contents.file(self, platform: Str) -> List<u8>? {
   @images[try @overrides[platform]]
 }
 
+pub fn Contents.is_in_branch(self, platform: Str, top: Str) -> Bool {
+  platform == top or (@parents[platform] is some(parent) and @is_in_branch(parent, top))
+}
+
+// The platforms at or below `top` that have children.
+pub fn Contents.groups_from(self, top: Str) -> List<Text> {
+  @parents.keys().filter(name => @is_in_branch(name, top) and @parents.values().has(name))
+}
+
 fn Contents.set(edit self, platform: Str, level: u8) {
   @images[gray_id(level)] = gray_file(level)
   @overrides[platform] = gray_id(level)

@@ -1,11 +1,12 @@
 // refapprove [OPTIONS] SCENE PICTURE...
+// refapprove --branch PLATFORM [OPTIONS] SCENE [PICTURE...]
 //
 // Promotes approved pictures of a test scene to the reference store at REFERENCE_STORE_URL.
 import cli
 import io
 import system
 import web
-import ./approval { Approval, UnknownPlatform, has_distinct_names }
+import ./approval { Approval, OutsideBranch, UnknownPlatform, has_distinct_names }
 import ./conflicts { Conflict }
 import ./difference { Tolerance, are_close }
 import ./picture { Picture }
@@ -24,19 +25,22 @@ claim never uses promotion.attempt except [promotion.promote]
 // that's within tolerance of it. REFERENCE_STORE_URL says where the store is.
 data Options {
   scene: SceneName,
-  pictures: Files,
-  tolerance: u8 = 0,    // how many levels a pixel's red, green or blue may be off
-  outliers: Size = 0,   // how many pixels may be off by more than that
+  pictures: List<cli.File>,
+  branch: Text?,  // let the parents from PLATFORM down follow their cards. PICTURE is optional
+  tolerance: u8 = 0,  // how many levels a pixel's red, green or blue may be off
+  outliers: Size = 0,  // how many pixels may be off by more than that
   revision: Revision?,  // stop unless the scene is still at this revision
-  dry_run: Bool,        // report what would happen, and change nothing
+  dry_run: Bool,  // report what would happen, and change nothing
 }
+  where branch is not none or pictures.size > 0,
+    "too few arguments for SCENE PICTURE...: expected at least 2"
 
 type SceneName = Text
   where it.split('/').all(part => part is not "" | "." | ".."), "isn't a scene's name"
 
-type Files = List<cli.File> where it.size > 0
-
-Options is cli.Cli { scene as "SCENE", pictures as "PICTURE" }
+Options is cli.Cli {
+  scene as "SCENE", pictures as "PICTURE", branch as "--branch PLATFORM"
+}
 
 table Exit   | code: u8 {
   conflict   | 1
@@ -176,11 +180,12 @@ fn run(options: Options) -> Text {
   approved = read_pictures(options.pictures)
   store = stores.connect(options.scene) catch e { fail bad_input("{e}") }
   tolerance = Tolerance { levels: options.tolerance, max_outliers: options.outliers }
-  var approval = Approval(approved, tolerance)
+  var approval = Approval(approved, tolerance, options.branch)
   approve(store, edit approval, options) catch e {
     fail match e {
       Failure(failure) => failure
       UnknownPlatform(unknown) => bad_input("the store has no platform named {unknown.name}")
+      OutsideBranch(outside) => bad_input("{outside.name} isn't in the branch {outside.branch}")
       Conflict(conflict) => conflict_failure(conflict)
       Unfinished(unfinished) => unfinished_failure(unfinished)
       StoreError(error) => Failure { exit: :unfinished, message: describe(error) }

@@ -724,6 +724,207 @@ test "an override that names an image that isn't listed stops the run" {
   })
 }
 
+// ## Branches
+
+const cards: List<Text> = ["m1", "m2", "a", "b", "c", "d"]
+
+// Sets up a scene at revision 0, in which `all` has gray 10 and these platforms have overrides too.
+fn branch_scene(overrides: [(Str, u8)] = []) {
+  var contents = Contents { parents: Map.of_pairs([("all", none)]) }
+  for name in ["mac", "windows"] { contents.parents[name] = "all" }
+  for card in cards {
+    contents.parents[card] = if card.starts_with("m") { "mac" } else { "windows" }
+  }
+
+  Peers.restart(contents)
+  Peers.apply("all", :picture(square_file(10)))
+  for (platform, level) in overrides { Peers.apply(platform, :picture(square_file(level))) }
+
+  Peers.restart(Contents { ..Peers.contents, revision: 0 })
+}
+
+// Returns the arguments that approve a branch, with one gray picture for all of these platforms.
+fn branch_approval(top: Str, platforms: [Text] = [], level: u8 = 20) -> Text {
+  for group in Peers.contents.groups_from(top) { Peers.allow(group) }
+
+  var arguments = "--branch {top} water"
+  for platform in platforms {
+    Peers.allow(platform)
+    write_file("{platform}.ppm", square_file(level))
+    arguments.add(" {platform}.ppm")
+  }
+
+  arguments
+}
+
+// Lists the overrides with their grays, as in "all=10 d=20".
+fn override_levels() -> Text {
+  names = Peers.contents.overrides.keys().sorted()
+  names
+    .map(name => if Peers.level(name) is some(level) { "{name}={level}" } else { "{name}=none" })
+    .join(" ")
+}
+
+test "parents follow their cards, and a second run writes nothing" {
+  with_store(() => {
+    branch_scene()
+    arguments = branch_approval("all", cards)
+    (old_id, new_id) = (square(10), square(20))
+    measured = "{new_id} (exact)  was {old_id} (4 pixels off by up to 10)"
+    expect run_command(arguments) == CommandResult {
+      stdout: """
+        moved   all      {new_id}          was {old_id}
+        moved   mac      {new_id}          was {old_id}
+        moved   windows  {new_id}          was {old_id}
+        added   m1       {measured}
+        shared  m2       {measured}
+        shared  a        {measured}
+        shared  b        {measured}
+        shared  c        {measured}
+        shared  d        {measured}
+        removed  image {old_id}
+        The scene is at revision 3.
+
+        """,
+    }
+
+    expect override_levels() == "all=20" and Peers.contents.images.size == 1
+    again = run_command(arguments)
+    expect again.exit_code == 0 and Peers.contents.revision == 3
+    expect again.stdout.lines().size == 7 and again.stdout.count("kept") == 6
+  })
+}
+
+test "an unknown branch, or a picture outside the branch, is refused" {
+  option = each("", "--dry-run ")
+  with_store(() => {
+    branch_scene()
+    expect run_command(option + branch_approval("windows", cards))
+      == failure(2, "m1 isn't in the branch windows")
+    expect run_command(option + branch_approval("windows", ["all"]))
+      == failure(2, "all isn't in the branch windows")
+    expect run_command(option + branch_approval("windows", ["amiga"]))
+      == failure(2, "the store has no platform named amiga")
+    expect run_command(option + branch_approval("linux"))
+      == failure(2, "the store has no platform named linux")
+    expect Peers.contents.revision == 0
+  })
+}
+
+test "pictures are optional just with a branch, and are still checked first" {
+  without_store(() => {
+    expect run_command("--branch all water") == failure(2, "REFERENCE_STORE_URL isn't set")
+    expect run_command("--dry-run water")
+      == failure(2, "too few arguments for SCENE PICTURE...: expected at least 2 (see --help)")
+
+    write_file("m1.ppm", "P3\n1 1\n255\n10 20 2")
+    expect run_command("--branch mac water m1.ppm") == failure(2, "m1.ppm: {cut_off}")
+
+    write_file("m1.ppm", "P3\n1 1\n255\n10 20 255\n")
+    run = run_command("water m1.ppm --branch")
+    expect run.exit_code == 2 and run.stdout == "" and run.stderr.contains("--branch")
+  })
+}
+
+test "a card with no picture is pinned when its group moves" {
+  with_store(() => {
+    branch_scene()
+    measured = "{square(20)} (exact)  was {square(10)} (4 pixels off by up to 10)"
+    expect run_command(branch_approval("windows", ["a", "b", "c"])) == CommandResult {
+      stdout: """
+        moved   windows  {square(20)}          was {square(10)}
+        added   a        {measured}
+        shared  b        {measured}
+        shared  c        {measured}
+        pinned  d        {square(10)}
+        The scene is at revision 3.
+
+        """,
+    }
+
+    expect override_levels() == "all=10 d=10 windows=20"
+  })
+}
+
+test "a colleague's change to a group stops the run" {
+  with_store(() => {
+    branch_scene()
+    for card in ["a", "b", "c", "d"] { Peers.apply_before(3, card, :picture(square_file(10))) }
+    Peers.apply_before(3, "windows", :picture(square_file(30)))
+    expect run_command(branch_approval("windows", ["a", "b", "c"]))
+      == failure(1, "a colleague changed windows, so this approval stopped")
+    expect override_levels() == "a=10 all=10 b=10 c=10 d=10 windows=30"
+  })
+}
+
+// Sets up a scene that takes nine writes to tidy, from request 5 on.
+fn worn_approval() -> Text {
+  branch_scene([("m1", 20), ("m2", 20), ("a", 30), ("b", 30), ("c", 30), ("d", 30)])
+  branch_approval("all")
+}
+
+test "a branch with no pictures is tidied, as a dry run shows" {
+  with_store(() => {
+    arguments = worn_approval()
+    lines = """
+      moved  all      {square(20)}  was {square(10)}
+      moved  mac      {square(20)}  was {square(10)}
+      moved  windows  {square(30)}  was {square(10)}
+      removed  override of m1
+      removed  override of m2
+      removed  override of a
+      removed  override of b
+      removed  override of c
+      removed  override of d
+      removed  image {square(10)}
+      """
+    expect run_command("--dry-run {arguments}") == CommandResult {
+      stdout: "{lines}\nThis was a dry run. The scene is still at revision 0.\n",
+    }
+
+    expect run_command("--revision 1 {arguments}").exit_code == 1 and Peers.contents.revision == 0
+    expect run_command("--revision 0 {arguments}")
+      == CommandResult { stdout: "{lines}\nThe scene is at revision 9.\n" }
+    expect override_levels() == "all=20 windows=30"
+  })
+}
+
+test "tidying that's cut short at any write ends the same when it's run again" {
+  writes = each(0..9)
+  with_store(() => {
+    arguments = worn_approval()
+    Peers.fail_at(5 + writes, :request_lost(403))
+    expect run_command(arguments).exit_code == 3 and Peers.contents.revision == writes
+    expect run_command(arguments).exit_code == 0 and Peers.contents.revision == 9
+    expect override_levels() == "all=20 windows=30"
+  })
+}
+
+test "a card gives up a reference that matches, to share its neighbors'" {
+  with_store(() => {
+    branch_scene([("a", 22), ("b", 22), ("c", 22), ("d", 20)])
+    arguments = branch_approval("windows", ["d"], 21)
+    off = "(4 pixels off by up to 1)"
+    expect run_command("--tolerance 2 water d.ppm")
+      == CommandResult { stdout: "kept  d  {square(20)} {off}\nThe scene is at revision 0.\n" }
+    expect run_command("--tolerance 2 {arguments}") == CommandResult {
+      stdout: """
+        moved   windows  {square(22)}                            was {square(10)}
+        shared  d        {square(22)} {off}  was {square(20)} {off}
+        removed  override of a
+        removed  override of b
+        removed  override of c
+        removed  override of d
+        removed  image {square(20)}
+        The scene is at revision 6.
+
+        """,
+    }
+
+    expect override_levels() == "all=10 windows=22"
+  })
+}
+
 // ## Generated scenes
 
 // A command, and the picture that it approves for each platform.

@@ -11,7 +11,7 @@ import ./report { Damage }
 import ./scene { Revision, Scene }
 import ./sharing { Approved }
 import ./store { Store, StoreError }
-import ./tree { Override, resolve }
+import ./tree { Override, Reference, resolve }
 
 // A run that the store didn't let finish. It knows of no competing approval up to `revision`, and
 // can't speak for any later one.
@@ -20,6 +20,7 @@ pub data Unfinished { problem: StoreError, revision: Revision }
 // What all of a run's plans have set out to do.
 type Attempts {
   watch: Watch,
+  groups: Map<Text, Reference> = Map(),  // with what each had when a plan first took it for one
   changes: Set<(Text, Override)> = Set(),
   deletions: Set<ImageId> = Set(),
   damage: Damage = Damage {},
@@ -54,13 +55,16 @@ pub fn new_retries() -> Backoff {
 pub fn preview(store: Store, start: Scene, edit approval: Approval) -> Text {
   claim before web.Client.send(_, _, call) { call.method == "GET" }
 
+  branch = approval.branch_in(start.tree)
   damaged = measure_references(store, start, edit approval)
-  plan = plans.make(start, approval.matches_in(start), Branch {}, approval.unverified_pictures())
+  plan = plans.make(start, approval.matches_in(start), branch, approval.unverified_pictures())
   store.confirm(start)
   changes = plan.named_changes(start.tree)
   damage = Damage { found: damaged, repairs: plan.repairs(start) }
-  report.render(approval, start, start.tree, plan.overrides, changes, plan.deletions, damage)
-    + "This was a dry run. The scene is still at revision {start.revision}."
+  groups = branch.group_references(start)
+  report.render(
+    approval, groups, start, start.tree, plan.overrides, changes, plan.deletions, damage,
+  ) + "This was a dry run. The scene is still at revision {start.revision}."
 }
 
 // Returns the report. If a write is overtaken or in doubt, this reads the scene again and makes a
@@ -128,10 +132,11 @@ pub fn promote(store: Store, start: Scene, edit approval: Approval) -> Text {
       continue
     }
 
-    Attempts { changes, deletions, damage, .. } = attempts
+    Attempts { groups, changes, deletions, damage, .. } = attempts
     deleted = deletions.difference(scene.images).keys()
-    return report.render(approval, start, scene.tree, scene.overrides, changes, deleted, damage)
-      + "The scene is at revision {scene.revision}."
+    return report.render(
+      approval, groups, start, scene.tree, scene.overrides, changes, deleted, damage,
+    ) + "The scene is at revision {scene.revision}."
   }
 }
 
@@ -186,9 +191,15 @@ fn attempt(store: Store, edit scene: Scene, edit approval: Approval, edit attemp
   claim if succeeds { approval.is_verified(scene.tree, scene.overrides) }
   claim is_earned(approval.verified, old approval.verified)
 
+  branch = approval.branch_in(scene.tree)
+  for name, reference in branch.group_references(scene) {
+    attempts.watch.add_group(name, reference)
+    if not attempts.groups.has(name) { attempts.groups[name] = reference }
+  }
+
   damaged = measure_references(store, scene, edit approval)
   approved = approval.matches_in(scene)
-  plan = plans.make(scene, approved, Branch {}, approval.unverified_pictures())
+  plan = plans.make(scene, approved, branch, approval.unverified_pictures())
 
   prove every name, _ in approval.picture_ids {
     scene.tree.find(name) is some(platform)
@@ -201,7 +212,7 @@ fn attempt(store: Store, edit scene: Scene, edit approval: Approval, edit attemp
   attempts.changes.add_all(plan.named_changes(scene.tree))
   attempts.deletions.extend(plan.deletions)
   attempts.watch.intend(scene, plan.references)
-  carry_out(store, edit scene, edit approval, approved, Branch {}, plan, edit attempts.watch)
+  carry_out(store, edit scene, edit approval, approved, branch, plan, edit attempts.watch)
 
   // Without a write for the store to reject, a change during the downloads would go unnoticed.
   if plan.is_empty() { store.confirm(scene) }

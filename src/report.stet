@@ -1,4 +1,5 @@
-// Tells the user which references were added, shared or removed, and which images are damaged.
+// Tells the user which references were added, shared, moved or removed, and which images are
+// damaged.
 import unicode
 import ./approval { Approval }
 import ./picture { ImageId }
@@ -6,15 +7,23 @@ import ./scene { Scene }
 import ./tree { Override, Reference, Tree }
 
 // One platform, before and after the approval.
-type Entry { name: Text, old_reference: Reference, reference: Reference, override: Override }
+type Entry {
+  name: Text,
+  is_group: Bool,
+  old_reference: Reference,
+  reference: Reference,
+  override: Override,
+}
 
 // The images that any of a run's plans found to be damaged, and those that one set out to repair.
 pub data Damage { found: Set<ImageId> = Set(), repairs: Set<ImageId> = Set() }
 
-// `tree` and `overrides` are those that the approval ends with. `changes` are those of all its
-// plans, so any other difference from `start` is a colleague's.
+// `groups` has each group's old reference. `tree` and `overrides` are those that the approval ends
+// with. `changes` are those of all its plans, so any other difference from `start` is a
+// colleague's.
 pub fn render(
   approval: Approval,
+  groups: Map<Text, Reference>,
   start: Scene,
   tree: Tree,
   overrides: [Override],
@@ -22,12 +31,15 @@ pub fn render(
   deleted: [ImageId],
   damage: Damage,
 ) -> Text {
-  entries = compare(start, tree, overrides)
+  entries = compare(groups, start, tree, overrides)
   var rows = List<List<Text>>(), removals = List<List<Text>>()
   for entry in entries {
     is_written = changes.has((entry.name, entry.override))
     if approval.covers(entry.name) {
       rows.push(approved_row(approval, damage, entries, entry))
+    } else if entry.is_group and entry.reference != entry.old_reference {
+      before = damaged_label(damage, entry.old_reference) else label(entry.old_reference)
+      rows.push(["moved", entry.name, label(entry.reference), "was {before}"])
     } else if is_written and entry.override is :own(_) {
       rows.push(["pinned", entry.name, label(entry.reference)])
     }
@@ -61,14 +73,21 @@ fn damage_lines(approval: Approval, damage: Damage, entries: [Entry]) -> Text {
   lines
 }
 
-fn compare(start: Scene, tree: Tree, overrides: [Override]) -> List<Entry> {
+fn compare(
+  groups: Map<Text, Reference>,
+  start: Scene,
+  tree: Tree,
+  overrides: [Override],
+) -> List<Entry> {
   old_references = start.references()
   references = tree.references(overrides)
   List.filled_by(tree.size(), platform => {
     name = tree.nodes[platform].name
+    at_start = if start.tree.find(name) is some(at) { old_references[at] } else { none }
     Entry {
       name,
-      old_reference: if start.tree.find(name) is some(at) { old_references[at] } else { none },
+      is_group: groups.has(name),
+      old_reference: if groups.has(name) { groups[name] } else { at_start },
       reference: references[platform],
       override: overrides[platform],
     }
@@ -80,20 +99,16 @@ fn approved_row(approval: Approval, damage: Damage, entries: [Entry], entry: Ent
   if entry.reference == entry.old_reference { return ["kept", entry.name, now] }
 
   verb = if is_added_for(approval, entries, entry) { "added" } else { "shared" }
-  before = if entry.old_reference is some(id) and damage.found.has(id) {
-    "{label(id)} (damaged)"
-  } else {
-    describe(approval, entry.name, entry.old_reference)
-  }
-
+  before = damaged_label(damage, entry.old_reference)
+    else describe(approval, entry.name, entry.old_reference)
   [verb, entry.name, now, "was {before}"]
 }
 
-// A new image counts as added for the platform that it's closest to, and as shared for the rest.
+// A new image counts as added for the picture that it's closest to, and as shared for the rest.
 fn is_added_for(approval: Approval, entries: [Entry], entry: Entry) -> Bool {
   if entries.any(other => other.old_reference == entry.reference) { return false }
 
-  users = entries.filter(other => other.reference == entry.reference)
+  users = entries.filter(other => other.reference == entry.reference and not other.is_group)
   if users.any(user => not approval.covers(user.name)) { return false }
 
   closest = users.min_by(user => {
@@ -111,6 +126,10 @@ fn describe(approval: Approval, platform: Str, reference: Reference) -> Text {
 
   pixels = found.changed_pixels.with_noun("pixel", "pixels")
   "{label(reference)} ({pixels} off by up to {found.largest_gap})"
+}
+
+fn damaged_label(damage: Damage, reference: Reference) -> Text? {
+  if damage.found.has(try reference) { "{label(reference)} (damaged)" } else { none }
 }
 
 fn label(reference: Reference) -> Text { reference?.first_bytes(12) else "no reference" }
