@@ -12,6 +12,7 @@ pub data SamplePicture { shape: u8, gray: Small, spots: Spots }
 pub type SampleOverride = inherits | blank | picture(SamplePicture)
 pub data SamplePlatform { parent: u8, override: SampleOverride, approved: SamplePicture? }
 pub type SamplePlatforms = List<SamplePlatform> where it.size <= 12
+pub type FewPlatforms = List<SamplePlatform> where it.size <= 7  // for the model of a branch
 pub data Limits { levels: u8, outliers: Small } where levels <= 5
 
 // Without an override, the colleague puts back the one that the platform began with. A delay is a
@@ -78,4 +79,15 @@ pub fn Limits.accept(self, reference: List<u8>?, picture: [u8]) -> Bool {
   }
 
   outliers.size <= @outliers
+}
+
+// Returns the largest gap between two pictures of one shape, and how many of their pixels differ.
+pub fn distance(file: [u8], picture: [u8]) -> (Int, Int) {
+  var largest = 0, pixels = Set<Int>()
+  for at in header_size..file.size {
+    largest = max(largest, (Int(file[at]) - picture[at]).abs())
+    if file[at] != picture[at] { pixels.add((at - header_size) / 3) }
+  }
+
+  (largest, pixels.size)
 }

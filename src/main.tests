@@ -5,9 +5,10 @@ import server/scenarios {
   CommandResult, Peers, peer_address, run_command, set_peer, set_peer_behavior, Behavior,
   start_command, wait_for, write_file,
 }
+import ./branch_model { ModelPlatform, Role }
 import ./fake_store { Contents, Edit, FakeStore, Fault, gray_file, gray_id, id_of }
 import ./generated {
-  Harm, Limits, SampleDamages, SampleEdits, SampleFault, SampleOutage, SamplePicture,
+  FewPlatforms, Harm, Limits, SampleDamages, SampleEdits, SampleFault, SampleOutage, SamplePicture,
   SamplePlatform, SamplePlatforms,
 }
 
@@ -927,15 +928,25 @@ test "a card gives up a reference that matches, to share its neighbors'" {
 
 // ## Generated scenes
 
-// A command, and the picture that it approves for each platform.
-data SampleApproval { arguments: Text, limits: Limits, files: Map<Text, List<u8>> }
+// A command, the picture that it approves for each platform, and its branch and groups.
+data SampleApproval {
+  arguments: Text,
+  limits: Limits,
+  files: Map<Text, List<u8>>,
+  top: Text?,
+  groups: List<Text>,
+}
 
-// Puts the tree in the store. Returns none if none of its platforms is approved.
+// Puts the tree in the store. Returns none if there's nothing to approve.
 fn sample_approval(
   platforms: SamplePlatforms,
   limits: Limits,
   damages: SampleDamages = [],
+  branch: u8? = none,
 ) -> SampleApproval? {
+  if platforms.is_empty() { return none }
+
+  top: Text? = branch.map(at => "card{Int(at) % platforms.size}")
   var arguments = "--tolerance {limits.levels} --outliers {limits.outliers} water"
   var files = Map<Text, List<u8>>()
   for at, platform in platforms {
@@ -945,21 +956,30 @@ fn sample_approval(
     Peers.apply(name, platform.override.to_edit())
 
     sample = platform.approved else continue
+    if top is some(above) and not Peers.contents.is_in_branch(name, above) { continue }
     Peers.allow(name)
     write_file("{name}.ppm", sample.file())
     arguments.add(" {name}.ppm")
     files[name] = sample.file()
   }
 
-  if files.is_empty() { return none }
+  var groups = List<Text>()
+  if top is some(name) {
+    arguments.add(" --branch {name}")
+    groups = Peers.contents.groups_from(name).filter(group => not files.has(group))
+    for group in groups { Peers.allow(group) }
+  } else if files.is_empty() {
+    return none
+  }
 
   images = Peers.contents.images.values() + files.values()
   for damage in damages {
+    if images.is_empty() { break }
     file = images[Int(damage.image) % images.size]
     Peers.damage(file, damage.harm.done_to(file))
   }
 
-  SampleApproval { arguments, limits, files }
+  SampleApproval { arguments, limits, files, top, groups }
 }
 
 // Has colleagues make these edits, from this request on.
@@ -981,6 +1001,21 @@ fn SampleApproval.expect_finished(self) {
   }
 
   expect now.images.all((id, _) => now.overrides.values().has(id))
+  for group in @groups {
+    expect now.parents.any(
+      (child, parent) => parent == group and now.file(child) == now.file(group)
+    )
+  }
+
+  top = @top else return
+  for name, writer in Peers.last_writers {
+    expect writer is :colleague or now.is_in_branch(name, top)
+  }
+
+  for name, _ in now.overrides {
+    inherited = if now.parents[name] is some(parent) { now.file(parent) } else { none }
+    expect not now.is_in_branch(name, top) or now.file(name) != inherited
+  }
 }
 
 // Checks a report against the writes that the store saw, and README.md's meaning of each line.
@@ -1001,7 +1036,10 @@ fn SampleApproval.expect_report(self, start: Contents, report: Str) {
       }
     }
 
-    is_pinned = now.overrides.has(name) and not @files.has(name)
+    is_moved = @groups.has(name) and file != start.file(name)
+    expect lines.has("moved {name} {label}") == is_moved
+
+    is_pinned = now.overrides.has(name) and not @files.has(name) and not is_moved
     is_removed = not now.overrides.has(name)
     said = (lines.has("pinned {name} {label}"), report.contains("removed  override of {name}\n"))
     expect match writers.get(name) {
@@ -1009,6 +1047,13 @@ fn SampleApproval.expect_report(self, start: Contents, report: Str) {
       // They may have made just the write that the run had planned.
       some(:colleague) => said == (is_pinned, is_removed) or said == (false, false)
       none => said == (false, false)
+    }
+  }
+
+  // Each new image is added for just one platform, unless a colleague gave it to another too.
+  for id, _ in now.images {
+    if Peers.edits.is_empty() and not start.overrides.values().has(id) {
+      expect @files.count((name, _) => lines.has("added {name} {id.first_bytes(12)}")) == 1
     }
   }
 
@@ -1038,7 +1083,7 @@ fn SampleApproval.expect_damage_report(self, start: Contents, report: Str) {
     == expected.size
   expect lines[..lines.size - 1].last_items(expected.size).join("\n") == expected.join("\n")
 
-  for name, _ in @files {
+  for name in @files.keys() + @groups.filter(group => now.file(group) != start.file(group)) {
     line = lines.first_where(line => line.words().get(1) == name) else panic("it has a line")
     if start.file(name) is some(file) and start.damage.has(id_of(file)) and now.file(name) != file {
       is_said = line.ends_with("was {id_of(file).first_bytes(12)} (damaged)")
@@ -1053,9 +1098,10 @@ test "the rules hold for any tree" (
   platforms: SamplePlatforms,
   limits: Limits,
   damages: SampleDamages,
+  branch: u8?,
 ) {
   with_store(() => {
-    sample = sample_approval(platforms, limits, damages) else return
+    sample = sample_approval(platforms, limits, damages, branch) else return
     start = Peers.contents
     preview = run_command("--dry-run {sample.arguments}")
     expect preview.exit_code == 0 and Peers.contents == start
@@ -1068,6 +1114,60 @@ test "the rules hold for any tree" (
 
     finished = Peers.contents
     expect run_command(sample.arguments).exit_code == 0 and Peers.contents == finished
+  })
+}
+
+// Describes the scene as `start` has it, where `added` has the images of a run with no branch.
+fn SampleApproval.model(self, start: Contents, added: [List<u8>]) -> List<ModelPlatform> {
+  names = start.parents.keys()
+  images = (names.filter_map(name => start.file(name)) + added).filter(
+    file => not start.damage.has(id_of(file)) or @files.values().has(file)
+  )
+  names.map(name => {
+    role: Role = if @files.get(name) is some(own) {
+      matches = Set.of(images).keys().filter(file => @limits.accept(file, own))
+      :picture(matches.sorted_by(file => (generated.distance(file, own), id_of(file))).map(id_of))
+    } else if @groups.has(name) {
+      :group
+    } else {
+      :fixed
+    }
+
+    parent = if start.parents[name] is some(above) { names.find(above) } else { none }
+    ModelPlatform { parent, had: start.file(name).map(file => id_of(file)), role }
+  })
+}
+
+test "any branch ends as a model that tries every way says" (
+  platforms: FewPlatforms,
+  limits: Limits,
+  damages: SampleDamages,
+  branch: u8,
+) {
+  set_time_limit(120s)
+  with_store(() => {
+    sample = sample_approval(platforms, limits, damages, branch) else return
+    start = Peers.contents
+    _ = run_command(sample.arguments.cut_text(" --branch").0)
+    model = sample.model(start, Peers.contents.images.values()
+      .filter(file => { Peers.contents.overrides.values().has(id_of(file)) }))
+
+    Peers.restart(start)
+    expect run_command(sample.arguments).exit_code == 0
+    now = Peers.contents
+    expect now.parents.keys().map(name => now.file(name).map(file => id_of(file)))
+      == branch_model.best_way(model)
+    sample.expect_finished()
+
+    // There was a write for each difference, and no other.
+    new_images = now.images.count((id, _) => not start.images.has(id)) + Peers.repaired.size
+    old_images = start.images.count((id, _) => not now.images.has(id))
+    overrides = now.parents.count((name, _) => {
+      (now.overrides.has(name), now.overrides.get(name))
+        != (start.overrides.has(name), start.overrides.get(name))
+    })
+
+    expect now.revision - start.revision == new_images + old_images + overrides
   })
 }
 
@@ -1089,10 +1189,11 @@ test "on any tree, a run gets past damage to any image" (
   platforms: SamplePlatforms,
   limits: Limits,
   harm: Harm,
+  branch: u8?,
 ) {
   set_time_limit(120s)
   with_store(() => {
-    sample = sample_approval(platforms, limits) else return
+    sample = sample_approval(platforms, limits, [], branch) else return
     start = Peers.contents
     for file in start.images.values() + sample.files.values() + [gray_file(99)] {
       Peers.restart(start)
@@ -1117,10 +1218,11 @@ test "on any tree, a second run finishes one that was cut short at any request" 
   platforms: SamplePlatforms,
   limits: Limits,
   damages: SampleDamages,
+  branch: u8?,
 ) {
   set_time_limit(120s)
   with_store(() => {
-    sample = sample_approval(platforms, limits, damages) else return
+    sample = sample_approval(platforms, limits, damages, branch) else return
     start = Peers.contents
     _ = run_command(sample.arguments)
     (goal, requests) = (Peers.contents, Peers.requests)
@@ -1131,7 +1233,7 @@ test "on any tree, a second run finishes one that was cut short at any request" 
       option = "--revision {Peers.contents.revision}"
       advice = if request == 1 { "" } else { ". Once that's mended, run this again with {option}" }
       expect run == failure(3, "the store refused a request: status 403{advice}")
-      for name, _ in sample.files {
+      for name in sample.files.keys() + sample.groups {
         expect [start.file(name), goal.file(name)].has(Peers.contents.file(name))
       }
 
@@ -1146,10 +1248,11 @@ test "on any tree, a run survives a lost or late request, and blames no colleagu
   limits: Limits,
   damages: SampleDamages,
   fault: SampleFault,
+  branch: u8?,
 ) {
   set_time_limit(120s)
   with_store(() => {
-    sample = sample_approval(platforms, limits, damages) else return
+    sample = sample_approval(platforms, limits, damages, branch) else return
     start = Peers.contents
     _ = run_command(sample.arguments)
     requests = Peers.requests
@@ -1171,10 +1274,11 @@ test "on any tree, a run either finishes or names what a colleague changed" (
   damages: SampleDamages,
   edits: SampleEdits,
   fault: SampleFault?,
+  branch: u8?,
 ) {
   set_time_limit(120s)
   with_store(() => {
-    sample = sample_approval(platforms, limits, damages) else return
+    sample = sample_approval(platforms, limits, damages, branch) else return
     start = Peers.contents
     _ = run_command(sample.arguments)
     requests = Peers.requests
@@ -1204,10 +1308,11 @@ test "on any tree, running again as a failed run says to overwrites no colleague
   damages: SampleDamages,
   edits: SampleEdits,
   outage: SampleOutage,
+  branch: u8?,
 ) {
   set_time_limit(120s)
   with_store(() => {
-    sample = sample_approval(platforms, limits, damages) else return
+    sample = sample_approval(platforms, limits, damages, branch) else return
     start = Peers.contents
     _ = run_command(sample.arguments)
     requests = Peers.requests
@@ -1235,10 +1340,11 @@ test "on any tree, a dry run among colleagues reports on the scene as it is at t
   limits: Limits,
   damages: SampleDamages,
   edits: SampleEdits,
+  branch: u8?,
 ) {
   set_time_limit(120s)
   with_store(() => {
-    sample = sample_approval(platforms, limits, damages) else return
+    sample = sample_approval(platforms, limits, damages, branch) else return
     start = Peers.contents
     arguments = "--dry-run {sample.arguments}"
     _ = run_command(arguments)
