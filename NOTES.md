@@ -20,6 +20,7 @@ The approval is the platforms that I give pictures for and, with `--branch`, the
 - A platform outside the approval that has no reference doesn't gain one when its parent is approved. It's pinned to "no reference".
 - Without `--branch`, an approved platform takes the first of these that's within tolerance: its parent's reference, its own, the closest image that the scene already uses, or the approved picture that suits the most platforms that still need one.
 - With `--branch`, the images to choose from are those that the scene uses, and those that the run would add without it. Ties are settled from the top down: a platform takes its parent's reference, or else its own. Failing both, one with a picture takes the closest, and a group takes the lowest id, with "no reference" last.
+- If a run with `--branch` plans again and no colleague has changed anything that matters, it keeps to the references that it first chose. A second run after one that was cut short chooses from the scene as it finds it, so if there are pictures it may end with other images.
 - Pictures of different widths or heights never match.
 - Images are shared within a scene, and not between scenes.
 - Only the overrides of approved platforms and their children, or with `--branch` those in the branch, are changed. One of those is removed if inheriting gives the same reference.

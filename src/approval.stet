@@ -151,10 +151,12 @@ pub fn Approval.branch_in(self, tree: Tree) -> Branch {
 fn find(tree: Tree, name: Str) -> Platform { tree.find(name) else fail UnknownPlatform { name } }
 
 // Finds each approved platform's matches, among the images that the scene uses and the pictures.
-// For a branch, those are just the pictures that the run would add without one.
 // An unused image is left out even if it has been measured, since a fresh run wouldn't measure it.
 // A damaged image can't be measured, so it's only a match if it's one of the pictures.
-pub fn Approval.matches_in(self, scene: Scene) -> Approved {
+//
+// A branch only has the pictures that the run would add without it, or in their place the images
+// that an earlier plan chose.
+pub fn Approval.matches_in(self, scene: Scene, planned: List<ImageId>? = none) -> Approved {
   claim if succeeds {
     every name, _ in @picture_ids {
       scene.tree.find(name) is some(platform) and result.has(platform)
@@ -171,7 +173,8 @@ pub fn Approval.matches_in(self, scene: Scene) -> Approved {
   approved = @all_matches_among(in_use + @pictures.keys(), scene.tree)
   if @branch_name is none { return approved }
 
-  chosen = sharing.choose_references(scene, approved).filter_map(reference => reference)
+  chosen =
+    planned else sharing.choose_references(scene, approved).filter_map(reference => reference)
   @all_matches_among(in_use + chosen, scene.tree)
 }
 

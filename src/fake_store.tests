@@ -143,6 +143,12 @@ pub fn FakeStore.replace_image(edit self, platform: Str, level: u8) {
   @set(platform, level)
 }
 
+// Deletes an unused image, as a colleague's run would at its end.
+pub fn FakeStore.delete_image(edit self, id: Str) {
+  _ = @contents.images.swap_remove(id)
+  @contents.revision += 1
+}
+
 // Has the scene list this image, but give other bytes for it, or a 404.
 pub fn FakeStore.damage(edit self, file: [u8], instead: List<u8>?) {
   @contents.images[id_of(file)] = file

@@ -926,6 +926,34 @@ test "a card gives up a reference that matches, to share its neighbors'" {
   })
 }
 
+// Only d has gray 22, so nothing refers to that between d's write and windows'.
+test "a write with no clear reply doesn't cost a branch an image that it was to share" {
+  request = each(4..=6)
+  fault = each(Fault.request_lost(200), :reply_lost(200), :late(200, request + 2))
+  with_store(() => {
+    branch_scene([("d", 22)])
+    arguments = branch_approval("windows", ["a", "b", "c", "d"])
+    write_file("b.ppm", square_file(24))
+    write_file("d.ppm", square_file(50))
+    Peers.fail_at(request, fault)
+    expect run_command("--tolerance 2 {arguments}").exit_code == 0
+    expect override_levels() == "all=10 d=50 windows=22" and Peers.contents.revision == 3
+  })
+}
+
+test "a branch does without an image that a colleague deleted while it was unused" {
+  with_store(() => {
+    branch_scene([("d", 22)])
+    arguments = branch_approval("windows", ["a", "b", "c", "d"])
+    write_file("d.ppm", square_file(50))
+    set_peer("store", :slow(1s))
+    process = start_command("--tolerance 2 {arguments}")
+    wait_for(1m, () => Peers.level("d") == 50)
+    Peers.delete_image(square_id(22))
+    expect process.wait_for_exit(1m) == 0 and override_levels() == "all=10 d=50 windows=20"
+  })
+}
+
 // ## Generated scenes
 
 // A command, the picture that it approves for each platform, and its branch and groups.
@@ -1255,12 +1283,13 @@ test "on any tree, a run survives a lost or late request, and blames no colleagu
     sample = sample_approval(platforms, limits, damages, branch) else return
     start = Peers.contents
     _ = run_command(sample.arguments)
-    requests = Peers.requests
+    (goal, requests) = (Peers.contents, Peers.requests)
     for request in 1..=requests {
       Peers.restart(start)
       Peers.fail_at(request, fault.at(request))
       run = run_command(sample.arguments)
       expect run.exit_code == 0 and not Peers.has_late_repair
+      if branch is not none { expect Peers.contents == goal }
       sample.expect_finished()
       sample.expect_report(start, run.stdout)
     }

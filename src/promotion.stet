@@ -11,11 +11,14 @@ import ./report { Damage }
 import ./scene { Revision, Scene }
 import ./sharing { Approved }
 import ./store { Store, StoreError }
-import ./tree { Override, Reference, resolve }
+import ./tree { Override, Reference, Tree, resolve }
 
 // A run that the store didn't let finish. It knows of no competing approval up to `revision`, and
 // can't speak for any later one.
 pub data Unfinished { problem: StoreError, revision: Revision }
+
+// What each platform was to end with, by one plan.
+type Goal { tree: Tree, references: List<Reference> }
 
 // What all of a run's plans have set out to do.
 type Attempts {
@@ -24,6 +27,7 @@ type Attempts {
   changes: Set<(Text, Override)> = Set(),
   deletions: Set<ImageId> = Set(),
   damage: Damage = Damage {},
+  goal: Goal? = none,  // the latest
 }
 
 spec fn leaves_alone(change: Change, scene: Scene, platform: Int) -> Bool {
@@ -198,7 +202,8 @@ fn attempt(store: Store, edit scene: Scene, edit approval: Approval, edit attemp
   }
 
   damaged = measure_references(store, scene, edit approval)
-  approved = approval.matches_in(scene)
+  planned = attempts.goal?.images_if_current(scene, approval, branch)
+  approved = approval.matches_in(scene, planned)
   plan = plans.make(scene, approved, branch, approval.unverified_pictures())
 
   prove every name, _ in approval.picture_ids {
@@ -207,6 +212,7 @@ fn attempt(store: Store, edit scene: Scene, edit approval: Approval, edit attemp
       and (approval.verified.has(id) or plan.uploads.has(id))
   }
 
+  attempts.goal = Goal { tree: scene.tree, references: plan.references }
   attempts.damage.found.add_all(damaged)
   attempts.damage.repairs.add_all(plan.repairs(scene))
   attempts.changes.add_all(plan.named_changes(scene.tree))
@@ -216,6 +222,25 @@ fn attempt(store: Store, edit scene: Scene, edit approval: Approval, edit attemp
 
   // Without a write for the store to reject, a change during the downloads would go unnoticed.
   if plan.is_empty() { store.confirm(scene) }
+}
+
+// A run's own writes can leave an image unused for a moment, or change which pictures it would add.
+// So a branch keeps to its goal's images, and thereby to the same references, unless a colleague
+// has changed what it was planned around.
+fn Goal.images_if_current(
+  self,
+  scene: Scene,
+  approval: Approval,
+  branch: Branch,
+) -> List<ImageId>? {
+  if scene.tree != @tree { return none }
+  for platform, reference in scene.references() {
+    is_mine = branch.groups.has(platform) or approval.covers(@tree.nodes[platform].name)
+    if not is_mine and reference != @references[platform] { return none }
+  }
+
+  images = @references.filter_map(reference => reference)
+  if images.all(id => scene.images.has(id) or approval.is_picture(id)) { images } else { none }
 }
 
 // Having an image's pixels already doesn't show that the store's copy is good, so this downloads
