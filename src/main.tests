@@ -954,6 +954,125 @@ test "a branch does without an image that a colleague deleted while it was unuse
   })
 }
 
+test "a group that keeps its reference is pinned, and one may move to no reference" {
+  with_store(() => {
+    branch_scene([("a", 20), ("b", 20), ("c", 20), ("d", 20)])
+    for card in ["m1", "m2"] { Peers.apply(card, :blank) }
+    Peers.add_platform("linux", "all")
+    Peers.add_platform("mesa", "linux")
+    lines = run_command(branch_approval("all")).stdout.lines().map(line => copy line)
+    expect lines[..4] == [
+      "moved   all      no reference  was {square(10)}",
+      "pinned  linux    {square(10)}",
+      "moved   mac      no reference  was {square(10)}",
+      "moved   windows  {square(20)}  was {square(10)}",
+    ]
+    expect override_levels() == "linux=10 windows=20"
+  })
+}
+
+test "a group may leave a damaged image, or follow its cards to one" {
+  instead = each(kinds_of_damage)
+  with_store(() => {
+    branch_scene([("m1", 50), ("m2", 50)])
+    for level in [u8(10), 50] { Peers.damage(square_file(level), instead) }
+    expect run_command(branch_approval("mac")) == CommandResult {
+      stdout: """
+        moved  mac  {square(50)}  was {square(10)} (damaged)
+        removed  override of m1
+        removed  override of m2
+        damaged  image {square(10)}  a, all, b, c, d, windows
+        damaged  image {square(50)}  m1, m2, mac
+        The scene is at revision 3.
+
+        """,
+    }
+  })
+}
+
+test "a colleague's change to a group stops the run, whichever write it gets ahead of" {
+  revision = each(0..9)
+  with_store(() => {
+    arguments = worn_approval()
+    Peers.interrupt(revision, "mac", 99)
+    run = run_command(arguments)
+    expect run.exit_code == 1 and run.stderr.starts_with("refapprove: a colleague changed mac, so")
+    expect Peers.level("mac") == 99 and Peers.contents.revision == revision + 1
+  })
+}
+
+test "a run plans again around a colleague's change to cards with no picture" {
+  request = each(5..14)
+  with_store(() => {
+    arguments = worn_approval()
+    for card in ["m1", "m2"] { Peers.apply_before(request, card, :picture(square_file(30))) }
+    expect run_command(arguments).exit_code == 0 and override_levels() == "all=30"
+    expect Peers.contents.images.size == 1
+  })
+}
+
+// Tidies the worn scene, with a change just after the first write.
+fn during_tidying(change: fn()) -> CommandResult {
+  arguments = worn_approval()
+  set_peer("store", :slow(1s))
+  process = start_command(arguments)
+  wait_for(1m, () => Peers.contents.revision == 1)
+  change()
+  exit_code = process.wait_for_exit(1m) else panic("it ends")
+  CommandResult { exit_code, stdout: process.stdout(), stderr: process.stderr() }
+}
+
+test "a group that joins the tree during the run is pinned with its card" {
+  with_store(() => {
+    run = during_tidying(() => {
+      Peers.add_platform("intel", "mac")
+      Peers.add_platform("iris", "intel")
+    })
+
+    expect run.exit_code == 0 and run.stdout.contains("pinned  intel    {square(10)}\n")
+    expect Peers.level("iris") == 10 and override_levels() == "all=20 intel=10 windows=30"
+  })
+}
+
+test "a card that becomes a group during the run moves, unless a colleague changed it too" {
+  is_changed = each(false, true)
+  with_store(() => {
+    run = during_tidying(() => {
+      if is_changed { Peers.set("d", 99) }
+      Peers.add_platform("d2", "d")
+      Peers.apply("d2", :picture(square_file(40)))
+      Peers.allow("d")
+    })
+
+    if is_changed {
+      expect run == failure(
+        1,
+        "a colleague changed d, so this approval stopped after it had promoted windows",
+      )
+      expect Peers.level("d") == 99
+    } else {
+      expect run.exit_code == 0 and override_levels() == "all=20 d=40 windows=30"
+      expect run.stdout.contains("moved  d        {square(40)}  was {square(30)}\n")
+    }
+  })
+}
+
+test "three people can approve two branches and a card in one of them at once" {
+  with_store(() => {
+    branch_scene([("m1", 20), ("m2", 20)])
+    write_file("d.ppm", square_file(40))
+    Peers.allow("d")
+    commands = [
+      branch_approval("mac"),
+      branch_approval("windows", ["a", "b", "c"], 30),
+      "water d.ppm",
+    ]
+    runs = simulate(only: [], () => tasks.map(commands, command => run_command(command)))
+    expect runs.all(run => run.exit_code == 0)
+    expect override_levels() == "all=10 d=40 mac=20 windows=30"
+  })
+}
+
 // ## Generated scenes
 
 // A command, the picture that it approves for each platform, and its branch and groups.
@@ -1266,6 +1385,7 @@ test "on any tree, a second run finishes one that was cut short at any request" 
       }
 
       expect run_command("{option} {sample.arguments}").exit_code == 0
+      if sample.files.is_empty() { expect Peers.contents == goal }
       sample.expect_finished()
     }
   })
