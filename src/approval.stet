@@ -5,7 +5,7 @@ import ./difference { Difference, Tolerance, are_close, is_within }
 import ./picture { ImageId, Picture }
 import ./scene { Scene }
 import ./sharing { Approved, Matches }
-import ./tree { Override, Platform, Reference, Tree, resolve }
+import ./tree { Override, Platform, Reference, Tree, has_children, is_at_or_below, resolve }
 
 pub data UnknownPlatform { name: Text }
 pub data OutsideBranch { name: Text, branch: Text }
@@ -30,6 +30,18 @@ pub type Approval {
 
 pub spec fn Approval.has_picture(self, platform: Str, picture: Picture) -> Bool {
   @picture_ids.get(platform) is some(id) and picture.has_id(id)
+}
+
+pub spec fn Approval.is_in_branch(self, tree: Tree, platform: Int) -> Bool {
+  @branch_name is some(name)
+    and tree.find(name) is some(top)
+    and is_at_or_below(tree, top, platform)
+}
+
+pub spec fn Approval.is_group(self, tree: Tree, platform: Int) -> Bool {
+  @is_in_branch(tree, platform)
+    and has_children(tree, platform)
+    and not @picture_ids.has(tree.nodes[platform].name)
 }
 
 // With these overrides, each approved platform's reference is within tolerance of its own picture.
@@ -62,6 +74,7 @@ pub fn Approval.new(
 ) -> Approval {
   proved require has_distinct_names(pictures)
   claim result.tolerance == tolerance and result.verified.is_empty()
+  claim result.branch_name == branch_name
   claim every (name, picture) in pictures { result.has_picture(name, picture) }
   claim every name, _ in result.picture_ids {
     any given in pictures { given.0 == name }
@@ -139,6 +152,14 @@ pub fn Approval.difference(self, platform: Str, reference: Reference) -> Differe
 
 // Fails unless the tree has the branch, and every picture is for a platform in it.
 pub fn Approval.branch_in(self, tree: Tree) -> Branch {
+  claim if succeeds { result.is_whole(tree) }
+  claim if succeeds {
+    every platform: Platform {
+      result.platforms.has(platform) == @is_in_branch(tree, platform)
+        and result.groups.has(platform) == @is_group(tree, platform)
+    }
+  }
+
   top = @branch_name else return Branch {}
   branch = Branch(tree, find(tree, top), Set.of(@picture_ids.keys()))
   for name in @platforms() {
@@ -179,6 +200,16 @@ pub fn Approval.matches_in(self, scene: Scene, planned: List<ImageId>? = none) -
 }
 
 fn Approval.all_matches_among(self, images: [ImageId], tree: Tree) -> Approved {
+  claim if succeeds {
+    every name, _ in @picture_ids { tree.find(name) is some(platform) and result.has(platform) }
+  }
+
+  claim if succeeds {
+    every platform, matches in result {
+      tree.nodes.get(platform) is some(node) and @are_matches(node.name, matches)
+    }
+  }
+
   // Sorting settles ties, so the result doesn't depend on the order of the arguments.
   candidates = Set.of(images).keys().sorted()
   var approved: Approved = Map()

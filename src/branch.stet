@@ -1,6 +1,6 @@
 // The part of a tree that `--branch` names.
 import ./scene { Scene }
-import ./tree { Platform, Reference, Tree }
+import ./tree { Platform, Reference, Tree, has_children, is_at_or_below }
 
 // Without `--branch`, it's empty.
 pub data Branch {
@@ -8,10 +8,45 @@ pub data Branch {
   groups: Set<Platform> = Set(),  // those that have children and no picture
 }
 
+// It has its groups, and the children of each of its platforms.
+pub spec fn Branch.is_whole(self, tree: Tree) -> Bool {
+  (every group in @groups { @platforms.has(group) }) and every platform, node in tree.nodes {
+    if node.parent is some(parent) and @platforms.has(parent) { @platforms.has(platform) }
+  }
+}
+
 // `pictures` has the names of the platforms that have one.
 pub fn Branch.new(tree: Tree, top: Platform, pictures: Set<Text>) -> Branch {
+  claim result.is_whole(tree)
+  claim every platform: Platform {
+    result.platforms.has(platform) == is_at_or_below(tree, top, platform)
+  }
+
+  claim every platform: Platform {
+    result.groups.has(platform)
+      == (is_at_or_below(tree, top, platform)
+        and has_children(tree, platform)
+        and not pictures.has(tree.nodes[platform].name))
+  }
+
   var platforms = Set<Platform>(), groups = Set<Platform>()
   for platform, node in tree.nodes {
+    invariant every earlier: Platform {
+      platforms.has(earlier) == (earlier < platform and is_at_or_below(tree, top, earlier))
+    }
+
+    invariant every group in groups {
+      is_at_or_below(tree, top, group)
+        and has_children(tree, group)
+        and not pictures.has(tree.nodes[group].name)
+    }
+
+    invariant every child in tree.nodes[..platform] {
+      if child.parent is some(parent) and is_at_or_below(tree, top, parent) {
+        groups.has(parent) or pictures.has(tree.nodes[parent].name)
+      }
+    }
+
     if platform == top { platforms.add(platform) }
     if node.parent is some(parent) and platforms.has(parent) {
       platforms.add(platform)
@@ -24,6 +59,10 @@ pub fn Branch.new(tree: Tree, top: Platform, pictures: Set<Text>) -> Branch {
 
 // Returns each group's reference by name, which still means the same if the tree changes.
 pub fn Branch.group_references(self, scene: Scene) -> Map<Text, Reference> {
+  claim every platform, node in scene.tree.nodes {
+    if @groups.has(platform) { result.has(node.name) }
+  }
+
   var groups = Map<Text, Reference>()
   for platform, reference in scene.references() {
     if @groups.has(platform) { groups[scene.tree.nodes[platform].name] = reference }

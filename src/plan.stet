@@ -69,6 +69,7 @@ pub spec fn satisfies(scene: Scene, overrides: [Override], approved: Approved) -
 // `unverified` has the approved pictures of which the store has shown no good copy. One of those is
 // uploaded if it's needed, even if the scene lists it.
 pub fn make(scene: Scene, approved: Approved, branch: Branch, unverified: Set<ImageId>) -> Plan {
+  proved require branch.is_whole(scene.tree)
   claim is_sound(result, scene, approved, branch)
   claim every platform in 0..scene.tree.nodes.size {
     if resolve(scene.tree, result.overrides, platform) is some(id) and unverified.has(id) {
@@ -108,6 +109,7 @@ fn overrides_for(
   references: [Reference],
 ) -> List<Override> {
   require references.size == scene.tree.size()
+  proved require branch.is_whole(scene.tree)
   proved require every platform, reference in references {
     approved.has(platform)
       or branch.groups.has(platform)

@@ -74,10 +74,12 @@ pub fn preview(store: Store, start: Scene, edit approval: Approval) -> Text {
 // Returns the report. If a write is overtaken or in doubt, this reads the scene again and makes a
 // new plan, since the old one is only safe for the revision that it was made for.
 pub fn promote(store: Store, start: Scene, edit approval: Approval) -> Text {
-  // No write disturbs a platform that the user didn't name.
+  // No write disturbs a platform that has no picture and isn't a group.
   claim before Store.change_override(_, known, change) {
     every platform, node in known.tree.nodes {
-      (old approval).covers(node.name) or leaves_alone(change, known, platform)
+      (old approval).covers(node.name)
+        or (old approval).is_group(known.tree, platform)
+        or leaves_alone(change, known, platform)
     }
   }
 
@@ -171,7 +173,9 @@ fn recover(
 fn attempt(store: Store, edit scene: Scene, edit approval: Approval, edit attempts: Attempts) {
   claim before Store.change_override(_, known, change) {
     every platform, node in known.tree.nodes {
-      (old approval).covers(node.name) or leaves_alone(change, known, platform)
+      (old approval).covers(node.name)
+        or (old approval).is_group(known.tree, platform)
+        or leaves_alone(change, known, platform)
     }
   }
 

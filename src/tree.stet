@@ -69,6 +69,18 @@ pub fn Tree.children(self) -> List<List<Platform>> {
   children
 }
 
+pub spec fn is_at_or_below(tree: Tree, top: Int, platform: Int) -> Bool {
+  decreases platform
+
+  if not (0 <= platform < tree.nodes.size) { return false }
+  platform == top
+    or (tree.nodes[platform].parent is some(parent) and is_at_or_below(tree, top, parent))
+}
+
+pub spec fn has_children(tree: Tree, platform: Int) -> Bool {
+  any node in tree.nodes { node.parent is some(parent) and parent == platform }
+}
+
 // The rule of inheritance: a platform has the reference of the nearest override at or above it.
 pub spec fn resolve(tree: Tree, overrides: [Override], platform: Int) -> Reference {
   decreases platform
