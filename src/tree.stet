@@ -61,8 +61,14 @@ pub fn Tree.find(self, name: Str) -> Platform? { @nodes.find_where(node => node.
 
 // Returns every platform's children.
 pub fn Tree.children(self) -> List<List<Platform>> {
+  claim result.size == @size()
+  claim every parent, list in result { list == children_before(self, parent, @size()) }
+
   var children = List.filled(@size(), List<Platform>())
   for platform, node in @nodes {
+    invariant children.size == @size()
+    invariant every parent, list in children { list == children_before(self, parent, platform) }
+
     if node.parent is some(parent) { children[parent].push(platform) }
   }
 
@@ -77,8 +83,20 @@ pub spec fn is_at_or_below(tree: Tree, top: Int, platform: Int) -> Bool {
     or (tree.nodes[platform].parent is some(parent) and is_at_or_below(tree, top, parent))
 }
 
+pub spec fn is_child(tree: Tree, parent: Int, platform: Int) -> Bool {
+  0 <= platform < tree.nodes.size and tree.nodes[platform].parent is some(above) and above == parent
+}
+
 pub spec fn has_children(tree: Tree, platform: Int) -> Bool {
   any node in tree.nodes { node.parent is some(parent) and parent == platform }
+}
+
+pub spec fn children_before(tree: Tree, parent: Int, end: Int) -> [Platform] {
+  claim every child in result { is_child(tree, parent, child) }
+
+  if end <= 0 { return [] }
+  earlier = children_before(tree, parent, end - 1)
+  if is_child(tree, parent, end - 1) { earlier + [end - 1] } else { earlier }
 }
 
 // The rule of inheritance: a platform has the reference of the nearest override at or above it.
