@@ -153,6 +153,13 @@ pub fn Approval.difference(self, platform: Str, reference: Reference) -> Differe
 // Fails unless the tree has the branch, and every picture is for a platform in it.
 pub fn Approval.branch_in(self, tree: Tree) -> Branch {
   claim if succeeds { result.is_whole(tree) }
+  claim if succeeds { result.platforms.is_empty() == (@branch_name is none) }
+  claim if succeeds and @branch_name is not none {
+    every name, _ in @picture_ids {
+      tree.find(name) is some(platform) and result.platforms.has(platform)
+    }
+  }
+
   claim if succeeds {
     every platform: Platform {
       result.platforms.has(platform) == @is_in_branch(tree, platform)
@@ -186,7 +193,9 @@ pub fn Approval.matches_in(self, scene: Scene, planned: List<ImageId>? = none) -
 
   claim if succeeds {
     every platform, matches in result {
-      scene.tree.nodes.get(platform) is some(node) and @are_matches(node.name, matches)
+      scene.tree.nodes.get(platform) is some(node)
+        and scene.tree.find(node.name) == platform
+        and @are_matches(node.name, matches)
     }
   }
 
@@ -206,7 +215,9 @@ fn Approval.all_matches_among(self, images: [ImageId], tree: Tree) -> Approved {
 
   claim if succeeds {
     every platform, matches in result {
-      tree.nodes.get(platform) is some(node) and @are_matches(node.name, matches)
+      tree.nodes.get(platform) is some(node)
+        and tree.find(node.name) == platform
+        and @are_matches(node.name, matches)
     }
   }
 

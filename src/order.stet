@@ -36,6 +36,7 @@ pub fn safe_order(tree: Tree, start: [Override], goal: [Override]) -> List<Chang
   claim replay(start, result) == goal
   claim stays_between(tree, start, goal, result)
   claim every change in result { goal.get(change.platform) == change.to }
+  claim every change in result { start.get(change.platform) != change.to }
 
   var changes = List<Change>()
 

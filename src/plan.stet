@@ -4,7 +4,7 @@ import ./order { Change, replay, stays_between }
 import ./picture { ImageId }
 import ./scene { Scene }
 import ./sharing { Approved }
-import ./tree { Override, Reference, Tree, resolve }
+import ./tree { Override, Reference, Tree, is_child, resolve }
 import ./fewest
 
 // The uploads come first, then the changes in their order, and the deletions last.
@@ -37,6 +37,9 @@ pub spec fn is_sound(plan: Plan, scene: Scene, approved: Approved, branch: Branc
     and spares_others(scene, plan.overrides, approved, branch)
     and satisfies(scene, plan.overrides, approved)
     and (every change in plan.changes { plan.overrides.get(change.platform) == change.to })
+    and (every change in plan.changes {
+      branch.platforms.is_empty() or branch.platforms.has(change.platform)
+    })
     and (every override in plan.overrides {
       if override is :own(some(id)) { scene.images.has(id) or plan.uploads.has(id) }
     })
@@ -66,11 +69,58 @@ pub spec fn satisfies(scene: Scene, overrides: [Override], approved: Approved) -
   }
 }
 
+// With these overrides, each group resolves as one of its children does. No others that satisfy the
+// pictures and spare the rest have fewer in the branch.
+pub spec fn is_tidy(
+  scene: Scene,
+  overrides: [Override],
+  approved: Approved,
+  branch: Branch,
+) -> Bool {
+  opaque
+
+  size = scene.tree.nodes.size
+  (every group in 0..size {
+    if branch.groups.has(group) and not approved.has(group) {
+      any child in 0..size {
+        is_child(scene.tree, group, child)
+          and resolve(scene.tree, overrides, child) == resolve(scene.tree, overrides, group)
+      }
+    }
+  })
+    and every other: List<Override> {
+      if other.size == size
+          and satisfies(scene, other, approved)
+          and spares_others(scene, other, approved, branch) {
+        count_in(branch, overrides, size) <= count_in(branch, other, size)
+      }
+    }
+}
+
+// How many of the branch's platforms before `end` have an override.
+pub spec fn count_in(branch: Branch, overrides: [Override], end: Int) -> Int {
+  if end <= 0 { return 0 }
+  is_counted = end <= overrides.size
+    and overrides[end - 1] is :own(_)
+    and (any platform in branch.platforms { platform == end - 1 })
+  count_in(branch, overrides, end - 1) + if is_counted { 1 } else { 0 }
+}
+
 // `unverified` has the approved pictures of which the store has shown no good copy. One of those is
 // uploaded if it's needed, even if the scene lists it.
 pub fn make(scene: Scene, approved: Approved, branch: Branch, unverified: Set<ImageId>) -> Plan {
   proved require branch.is_whole(scene.tree)
+  proved require every platform, _ in approved {
+    branch.platforms.is_empty() or branch.platforms.has(platform)
+  }
+
   claim is_sound(result, scene, approved, branch)
+  claim result.references.size == scene.tree.size()
+  claim every platform, reference in result.references {
+    resolve(scene.tree, result.overrides, platform) == reference
+  }
+
+  claim branch.platforms.is_empty() or is_tidy(scene, result.overrides, approved, branch)
   claim every platform in 0..scene.tree.nodes.size {
     if resolve(scene.tree, result.overrides, platform) is some(id) and unverified.has(id) {
       result.uploads.has(id)
@@ -84,6 +134,20 @@ pub fn make(scene: Scene, approved: Approved, branch: Branch, unverified: Set<Im
   }
 
   overrides = overrides_for(scene, approved, branch, references)
+  prove if not branch.platforms.is_empty() { is_tidy(scene, overrides, approved, branch) } by {
+    prove every other: List<Override> {
+      if other.size == references.size
+          and satisfies(scene, other, approved)
+          and spares_others(scene, other, approved, branch) {
+        count_in(branch, overrides, other.size) <= count_in(branch, other, other.size)
+      }
+    } by {
+      spec theirs = range_list(0, other.size).map(platform => resolve(scene.tree, other, platform))
+      prove fewest.are_allowed(scene, approved, branch.groups, theirs)
+      needs_are_overrides(scene.tree, branch, overrides, references, other, theirs, other.size)
+    }
+  }
+
   needed = images_in(overrides)
   proof tree.comes_from_an_override(scene.tree, overrides)
   prove every platform in 0..scene.tree.nodes.size {
@@ -121,6 +185,15 @@ fn overrides_for(
     resolve(scene.tree, result, platform) == reference
   }
 
+  claim every platform, override in result {
+    if branch.platforms.has(platform) {
+      (override is :inherit)
+        == (references[platform] == fewest.from_parent(scene.tree, references, platform))
+    } else if every pictured, _ in approved { branch.platforms.has(pictured) } {
+      override == scene.overrides[platform]
+    }
+  }
+
   List.filled_by(references.size, platform => {
     parent = scene.tree.nodes[platform].parent
     is_affected = branch.platforms.has(platform)
@@ -147,4 +220,43 @@ fn images_in(overrides: [Override]) -> Set<ImageId> {
   }
 
   images
+}
+
+// ## Proofs
+
+// In the branch, `mine` has just the overrides that it needs, and `other` has at least those.
+// Outside it, both need the same.
+proof fn needs_are_overrides(
+  tree: Tree,
+  branch: Branch,
+  mine: [Override],
+  references: [Reference],
+  other: [Override],
+  theirs: [Reference],
+  end: Int,
+) {
+  spec size = tree.nodes.size
+
+  require 0 <= end <= size,
+    mine.size == size,
+    references.size == size,
+    other.size == size,
+    theirs.size == size
+  require branch.is_whole(tree)
+  require every platform in 0..size { theirs[platform] == resolve(tree, other, platform) }
+  require every platform in 0..size {
+    if branch.platforms.has(platform) {
+      (mine[platform] is :inherit)
+        == (references[platform] == fewest.from_parent(tree, references, platform))
+    } else {
+      references[platform] == theirs[platform]
+    }
+  }
+
+  claim count_in(branch, mine, end) - fewest.overrides_needed(tree, references, end)
+    <= count_in(branch, other, end) - fewest.overrides_needed(tree, theirs, end)
+
+  if end > 0 {
+    needs_are_overrides(tree, branch, mine, references, other, theirs, end - 1)
+  }
 }

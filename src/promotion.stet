@@ -6,7 +6,7 @@ import ./branch { Branch }
 import ./conflicts { Watch }
 import ./order { Change, replay }
 import ./picture { ImageId }
-import ./plan as plans { Plan, is_sound, satisfies, spares_others }
+import ./plan as plans { Plan, is_sound, is_tidy, satisfies, spares_others }
 import ./report { Damage }
 import ./scene { Revision, Scene }
 import ./sharing { Approved }
@@ -83,7 +83,13 @@ pub fn promote(store: Store, start: Scene, edit approval: Approval) -> Text {
     }
   }
 
-  // It watches every approved platform, and only plans again from a scene that has been checked.
+  // With a branch, no override outside it is written.
+  claim before Store.change_override(_, known, change) {
+    (old approval).branch_name is none or (old approval).is_in_branch(known.tree, change.platform)
+  }
+
+  // It watches every platform with a picture, and only plans again from a scene that has been
+  // checked.
   claim before attempt(_, _, _, so_far) {
     every name, _ in (old approval).picture_ids { so_far.watch.platforms.has(name) }
   }
@@ -179,6 +185,17 @@ fn attempt(store: Store, edit scene: Scene, edit approval: Approval, edit attemp
     }
   }
 
+  claim before Store.change_override(_, known, change) {
+    (old approval).branch_name is none or (old approval).is_in_branch(known.tree, change.platform)
+  }
+
+  // However it ends, the next check covers every group.
+  claim if Approval.branch_in returned _ {
+    every platform, node in scene.tree.nodes {
+      if approval.is_group(scene.tree, platform) { attempts.watch.platforms.has(node.name) }
+    }
+  }
+
   // No write replaces a reference that's known to be a colleague's.
   claim before Store.change_override(_, known, change) {
     every platform, node in known.tree.nodes {
@@ -195,16 +212,19 @@ fn attempt(store: Store, edit scene: Scene, edit approval: Approval, edit attemp
       or (last Store.read_scene returned latest and latest.revision == scene.revision)
   }
 
+  // A branch ends with the fewest overrides that the pictures' matches allow.
+  claim if succeeds and approval.branch_name is not none {
+    last Approval.matches_in returned matches
+      and last Approval.branch_in returned members
+      and is_tidy(old scene, scene.overrides, matches, members)
+  }
+
   claim if succeeds { approval.is_met(scene.tree, scene.overrides) }
   claim if succeeds { approval.is_verified(scene.tree, scene.overrides) }
   claim is_earned(approval.verified, old approval.verified)
 
   branch = approval.branch_in(scene.tree)
-  for name, reference in branch.group_references(scene) {
-    attempts.watch.add_group(name, reference)
-    if not attempts.groups.has(name) { attempts.groups[name] = reference }
-  }
-
+  attempts.add_groups(branch.group_references(scene))
   damaged = measure_references(store, scene, edit approval)
   planned = attempts.goal?.images_if_current(scene, approval, branch)
   approved = approval.matches_in(scene, planned)
@@ -222,10 +242,28 @@ fn attempt(store: Store, edit scene: Scene, edit approval: Approval, edit attemp
   attempts.changes.add_all(plan.named_changes(scene.tree))
   attempts.deletions.extend(plan.deletions)
   attempts.watch.intend(scene, plan.references)
+  prove every platform, node in scene.tree.nodes {
+    if (old attempts).watch.settled.has(node.name) {
+      resolve(scene.tree, plan.overrides, platform)
+        == resolve(scene.tree, scene.overrides, platform)
+    }
+  }
+
   carry_out(store, edit scene, edit approval, approved, branch, plan, edit attempts.watch)
 
   // Without a write for the store to reject, a change during the downloads would go unnoticed.
   if plan.is_empty() { store.confirm(scene) }
+}
+
+fn Attempts.add_groups(edit self, groups: Map<Text, Reference>) {
+  claim every name, _ in groups { @watch.platforms.has(name) }
+  claim every name in old @watch.platforms { @watch.platforms.has(name) }
+  claim every name in old @watch.settled { @watch.settled.has(name) }
+
+  for name, reference in groups {
+    @watch.add_group(name, reference)
+    if not @groups.has(name) { @groups[name] = reference }
+  }
 }
 
 // A run's own writes can leave an image unused for a moment, or change which pictures it would add.
@@ -303,6 +341,10 @@ fn carry_out(
         leaves_alone(change, known, platform)
       }
     }
+  }
+
+  claim before Store.change_override(_, _, change) {
+    branch.platforms.is_empty() or branch.platforms.has(change.platform)
   }
 
   claim never uses Store.change_override except [make_change]
