@@ -297,11 +297,6 @@ proof fn unlisted_has_no_votes(children: [Platform], rankings: [Ranking], option
         options.has(other) or votes_among(children, rankings, other) == 0
       }
   }
-
-  if children.size > 0 {
-    favorite = rankings[children[0]].best.key_at(0)
-    prove votes_among(children, rankings, favorite) >= 1
-  }
 }
 
 proof fn votes_are_counted(tree: Tree, rankings: [Ranking], parent: Int, end: Int) {

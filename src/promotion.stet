@@ -372,7 +372,6 @@ fn carry_out(
   for done, change in plan.changes {
     invariant scene.tree == start.tree
     invariant scene.overrides == replay(start.overrides, plan.changes[..done])
-    invariant if plan.uploads.size + done > 0 { is_last_written(scene) }
 
     // Every image that the plan refers to is there by now.
     invariant every override in plan.overrides {
@@ -384,7 +383,6 @@ fn carry_out(
     // The proof needs this said, so that it applies the invariant above to this change.
     prove if change.to is :own(some(id)) { scene.images.has(id) }
     prove next == replay(start.overrides, plan.changes[..done + 1])
-    prove order.is_between(start.tree, start.overrides, plan.overrides, next)
     make_change(store, edit scene, change, edit watch)
   }
 

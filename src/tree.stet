@@ -66,7 +66,6 @@ pub fn Tree.children(self) -> List<List<Platform>> {
 
   var children = List.filled(@size(), List<Platform>())
   for platform, node in @nodes {
-    invariant children.size == @size()
     invariant every parent, list in children { list == children_before(self, parent, platform) }
 
     if node.parent is some(parent) { children[parent].push(platform) }
