@@ -38,4 +38,4 @@ The approval is the platforms that I give pictures for and, with `--branch`, the
 - If a damaged image has the id of an approved picture, references are chosen as if it were sound. If the scene will still use it, it's uploaded again before any override changes. As an old reference, it's still reported as `(damaged)`.
 - A scene whose override names an image that it doesn't list stops the run with exit 3.
 - The pictures are checked before the store's settings, and before any request is sent.
-- The report compares each approved platform's reference as the run first read it with the one that it left. Its `pinned`, `removed` and `repaired` lines are the changes that the run planned, and that are in place at its end. The `repaired` and `damaged` lines come just before the revision's, sorted by id.
+- The report compares each approved platform's reference as the run first read it, or as it was when it became a group, with the one that it left. Its `pinned`, `removed` and `repaired` lines are the changes that the run planned, and that are in place at its end. The `repaired` and `damaged` lines come just before the revision's, sorted by id.

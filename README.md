@@ -2,6 +2,7 @@
 Promotes approved pictures of a rendering test to a shared reference store. Similar graphics cards share one image, and platforms outside the approval keep exactly the pixels that they had.
 
     refapprove [--tolerance N] [--outliers N] [--revision N] [--dry-run] SCENE PICTURE...
+    refapprove --branch PLATFORM [other options] SCENE [PICTURE...]
 
 Each picture is a PPM file (P3 or P6, with 8 bits a channel) named `PLATFORM.ppm`. A P3 file needs a final newline, or other whitespace or a comment, after its last sample. One that ends in a digit of a sample is refused even if it's whole, since it may have been cut off.
 
@@ -11,6 +12,7 @@ Each picture is a PPM file (P3 or P6, with 8 bits a channel) named `PLATFORM.ppm
 |-|-|
 | `--tolerance N` | A pixel's red, green or blue may be off by N levels. The default is 0. |
 | `--outliers N` | N pixels may be off by more than that. The default is 0. |
+| `--branch PLATFORM` | Let the parents from PLATFORM down follow their cards, [as below](#approving-a-branch). |
 | `--dry-run` | Print the report and the scene's revision, and change nothing. |
 | `--revision N` | Stop unless the scene is still at revision N, so that you don't replace an approval that you haven't seen. |
 
@@ -34,7 +36,8 @@ The last command prints:
 | `added` | The platform has an image that no platform had before. |
 | `shared` | It has an image that another platform has, or had. |
 | `kept` | Its reference was within tolerance, and stays. |
-| `pinned` | It's outside the approval, and got an override so that it wouldn't follow its parent. |
+| `moved` | It's a group in the branch, and has followed its cards to another reference. |
+| `pinned` | It has no picture, and got an override so that it wouldn't follow its parent. |
 | `removed` | An override or an image is no longer needed. |
 | `repaired` | The store's copy of an approved picture was damaged, and has been uploaded again. |
 | `damaged` | The store's copy of this image is corrupt or missing, and the platforms that are named still resolve to it. |
@@ -49,31 +52,55 @@ A damaged image doesn't stop an approval. It matches nothing, so an approved pla
 | 3 | The store failed, refused or stayed busy. The approval may be partly done. To finish it, run again with the `--revision` that the message gives, if it gives one. Without that, you'd overrule any approval that this run didn't get to see. |
 | 101, 102, 141 | The program crashed, ran out of memory, or couldn't print. The approval may be partly or wholly done, and `--dry-run` shows what's left. |
 
+## Approving a branch
+Only cards render pictures, so each card gains an override, and the outdated image stays on its parent. `--branch PLATFORM` lets the parents follow. The *branch* is PLATFORM and everything below it, and every picture has to be for a platform in it. A *group* is a platform in the branch that has children and no picture. The groups join the approval, and any other platform with no picture keeps its pixels.
+
+With no pictures, it tidies what's there. After the commands above, the two cards have overrides to the same image, so
+
+    tmp/main --branch windows water
+
+prints:
+
+    moved  windows  1a299ecdd902  was 808bc72aad0c
+    removed  override of rtx-3080
+    removed  override of rtx-4090
+    The scene is at revision 10.
+
+It chooses among the images that the scene uses, and those that the same run would add without `--branch`:
+
+- A platform with a picture takes one that's within tolerance of it.
+- A group ends with the same reference as at least one of its children. That may be no reference, or a damaged image.
+- Within those rules, the branch ends with the fewest overrides possible, counting any on PLATFORM. Overrides outside it aren't touched.
+- Ties are settled from the top down. A platform takes its parent's reference, or else the one that it had. Failing both, one with a picture takes the closest, and a group takes the lowest id, with no reference last.
+
+A colleague's change to a group during your run competes with it. One to a card with no picture doesn't.
+
 ## How it works
 It measures the pictures against each other and the scene's references, and chooses a reference for each approved platform. If a download isn't the image, it reads the scene again, to tell damage from a colleague's deletion. It then uploads the new images and the repairs, sets overrides from the cards upward, removes overrides from the root downward, and deletes unused images. Every write names the revision that it was planned for. If a colleague gets in first, it reads the scene again, and stops if they changed one of your platforms. Otherwise it makes a new plan. A dry run, or a run with nothing to write, reads the scene again before it reports.
 
-The pictures are held in memory, and every pair is compared. On four cores, 24 pictures of 4K take about 5 s and 700 MB, and 64 take 30 s and 1.6 GB.
+The pictures are held in memory, and every pair is compared. On four cores, 24 pictures of 4K take about 5 s and 700 MB, and 64 take 30 s and 1.6 GB. Choosing for a branch of 2,000 platforms and 200 small images takes about a second.
 
 ## What's proved
-These hold for any tree, of the program's copy of the scene. That's the same as the store's if the store keeps the guarantees in STORE.md. The proofs know images by their ids, so they say the same of pixels unless SHA-256 has a collision. The numbers are those of the rules in [NOTES.md](NOTES.md).
+These hold for any tree, of the program's copy of the scene. That's the same as the store's if the store keeps the guarantees in STORE.md. The proofs know images by their ids, so they say the same of pixels unless SHA-256 has a collision. The approval is the platforms with pictures, and with `--branch` the groups too. The numbers are those of the rules in [NOTES.md](NOTES.md).
 
 1. No write changes the image that a platform outside the approval resolves to, damaged or not. Each request for an override names the platform and the image that were planned.
-2. When a run succeeds, each approved platform resolves to an image of the same size as its own picture, and within your `--tolerance` and `--outliers` of it. The run either uploaded that image, or downloaded pixels that have its id. The bytes of each upload have the hash that they're stored under. The proof starts from the pictures as they were read, so reading a PPM file and its name is only tested.
+2. When a run succeeds, each platform with a picture resolves to an image of the same size as that picture, and within your `--tolerance` and `--outliers` of it. The run either uploaded that image, or downloaded pixels that have its id. The bytes of each upload have the hash that they're stored under. The proof starts from the pictures as they were read, so reading a PPM file and its name is only tested.
 3. An image is never deleted while an override refers to it, damaged or not, and no override is set before the scene lists its image.
 4. The rule about colleagues is proved in parts:
    - With `--revision`, an approval only begins from a read of the scene at that revision.
    - Each write names the revision that it was planned for, and a run only succeeds once the store has confirmed its last revision.
    - A run only plans again from a new read of the scene, which it has checked against the scene as it left it. If an approved platform has a new reference there, the run stops and names it, unless it had planned that reference or one of its own writes would have given it.
-   - No write replaces a reference that the check found to be a colleague's.
+   - No write replaces a reference that the check found to be a colleague's. If a platform only becomes a group during the run, keeping what a colleague gave it before that is only tested.
    - An override's write that got no clear reply is remembered, and the check notices if it was made and then undone. That's proved for one such write, on a tree that doesn't change.
    - The revision that an unfinished run gives is one that it began from, checked or made itself. That running again with it overwrites no colleague is only tested.
 5. After every write, each approved platform has the reference that the current plan began with, or the one that it ends with. That a second run finishes the job is only tested.
 6. A dry run sends only GET requests.
+7. With `--branch`, no override outside the branch is written. When a run succeeds, each group has the reference of one of its children. No other overrides would be fewer in the branch, if they gave each picture one of the matches that the last plan had, and left the platforms outside the approval as they were. That those matches are all that the rules allow, how ties are settled, and that a second run writes nothing are only tested.
 
 ### Checked at run time
 Each download is checked against its id as it arrives, and each scene is checked for a broken tree, or an override whose image isn't listed.
 
 ### Only tested
-These are only tested too: reading a scene's JSON, which images are downloaded, that a download has the exact header, telling damage from an outage or a deletion, that a repair comes before the overrides, telling a rejected write from one that's in doubt, the report and the exit codes. Nothing proves that a run succeeds, or that it finds an image to share. Sharing is greedy, so it may use more images than the fewest possible.
+These are only tested too: reading a scene's JSON, which images are downloaded, that a download has the exact header, telling damage from an outage or a deletion, that a repair comes before the overrides, telling a rejected write from one that's in doubt, the report and the exit codes. Nothing proves that a run succeeds, or that it finds an image to share. Choosing new images is greedy, so it may use more images than the fewest possible.
 
-The tests run the whole command on generated trees, with pictures of several sizes and outliers. At each request in turn they cut it short, lose or delay the request, lose the reply, take the store down, or have colleagues change overrides. Those trees may have damaged images. They also damage each image in turn, and check reports against the store's writes. The fake store checks rules 1, 3 and 4 at every write. Generated PPM files are cut off and changed at every byte.
+The tests run the whole command on generated trees, with pictures of several sizes and outliers. At each request in turn they cut it short, lose or delay the request, lose the reply, take the store down, or have colleagues change overrides. Those trees may have damaged images. They also damage each image in turn, and check reports against the store's writes. Each of these is run with and without `--branch`, and a branch's references are compared with a model that tries every way. The fake store checks rules 1, 3 and 4 at every write. Generated PPM files are cut off and changed at every byte.
