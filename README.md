@@ -95,7 +95,7 @@ These hold for any tree, of the program's copy of the scene. That's the same as 
    - The revision that an unfinished run gives is one that it began from, checked or made itself. That running again with it overwrites no colleague is only tested.
 5. After every write, each approved platform has the reference that the current plan began with, or the one that it ends with. That a second run finishes the job is only tested.
 6. A dry run sends only GET requests.
-7. With `--branch`, no override outside the branch is written. When a run succeeds, each group has the reference of one of its children. No other overrides would be fewer in the branch, if they gave each picture one of the matches that the last plan had, and left the platforms outside the approval as they were. That those matches are all that the rules allow, how ties are settled, and that a second run writes nothing are only tested.
+7. With `--branch`, no override outside the branch is written. When a run succeeds, each group has the reference of one of its children. No other overrides would be fewer in the branch, if they gave each picture one of the matches that the last plan had, and left the platforms outside the approval as they were. That those matches are just the ones that the rules allow, how ties are settled, and that a second run writes nothing are only tested.
 
 ### Checked at run time
 Each download is checked against its id as it arrives, and each scene is checked for a broken tree, or an override whose image isn't listed.
