@@ -1,24 +1,24 @@
 # Notes
 
 ## Open questions about the spec
-- **With `--branch`, is it a conflict if a colleague gives a group just the reference that my run planned for it?** We say no, as for a platform with a picture, unless a later plan would replace it or the run can't finish.
-- **Which platforms are groups if the tree changes during a run?** We say that each plan goes by the tree that it reads, and that a platform counts as mine for colleagues from the first plan in which it's a group. If a colleague had changed its reference before that, the run stops rather than replace it.
+- **With `--inherit`, is it a conflict if a colleague changes the parent of an heir that has no override, so that the heir's reference changes too?** We say no, if the parent isn't one of mine: the run plans again, and reports the heir as `moved`. If their approval pinned the heir instead, the run removes that pin. It can't tell a pin from an approval of the reference that the heir already had.
 
 ## Rules that must always hold
-The approval is the platforms that I give pictures for and, with `--branch`, the groups: those in the branch that have children and no picture. All of these count as my platforms.
+The approval is the platforms that I give pictures for, the heirs (those that `--inherit` names) and, with `--branch`, the groups (those in the branch that have children and no picture). All of these count as my platforms.
 
 1. If my platform isn't in the approval, it resolves to exactly the same image after every write, even if that's damaged. A repair only gives that image its own pixels back.
 2. Each platform that I give a picture for ends with a reference within tolerance of it. It's an image that my run downloaded intact or uploaded itself.
 3. An image is never deleted while anything refers to it, even if it's damaged, and nothing refers to an image that the scene doesn't list yet.
-4. If a colleague changes one of my platforms while I'm approving it, I'm told, and their reference isn't overwritten.
+4. If a colleague changes one of my platforms while I'm approving it, I'm told, and their reference isn't overwritten. An heir that only follows a parent outside the approval hasn't been changed.
 5. If my run is cut short, each of my platforms has its old reference or its new one, and running it again finishes the job.
 6. A dry run changes nothing.
 7. A finished run with `--branch` leaves the fewest overrides that the rules for choosing allow, and running it again writes nothing. Each group ends with the reference of one of its children, and no override outside the branch is touched.
+8. After a finished run, no heir has an override, and running it again writes nothing.
 
 ## Other rules
-- A parent, such as `windows`, is a platform in its own right. Approving all of its cards doesn't change it unless it's a group, and approving it doesn't change its cards.
+- A parent, such as `windows`, is a platform in its own right. Approving all of its cards doesn't change it unless it's a group, and approving it doesn't change its cards unless they're heirs. An heir's children keep their references too, unless they're in the approval.
 - A platform outside the approval that has no reference doesn't gain one when its parent is approved. It's pinned to "no reference".
-- Without `--branch`, an approved platform takes the first of these that's within tolerance: its parent's reference, its own, the closest image that the scene already uses, or the approved picture that suits the most platforms that still need one.
+- Without `--branch`, a platform with a picture takes the first of these that's within tolerance: the reference that its parent ends with, its own, the closest image that the scene already uses, or the approved picture that suits the most platforms that still need one.
 - With `--branch`, the images to choose from are those that the scene uses, and those that the run would add without it. Ties are settled from the top down: a platform takes its parent's reference, or else its own. Failing both, one with a picture takes the closest, and a group takes the lowest id, with "no reference" last.
 - If a run with `--branch` plans again and no colleague has changed anything that matters, it keeps to the references that it first chose. A second run after one that was cut short chooses from the scene as it finds it, so if there are pictures it may end with other images.
 - Pictures of different widths or heights never match.
@@ -26,7 +26,9 @@ The approval is the platforms that I give pictures for and, with `--branch`, the
 - Only the overrides of approved platforms and their children, or with `--branch` those in the branch, are changed. One of those is removed if inheriting gives the same reference.
 - A finished run deletes every unused image of its scene, including any that an interrupted run left.
 - A colleague's change competes if it gives an approved platform a reference that this run didn't plan, or one that a later plan would replace. If the run can't finish, any change to an approved platform competes. Without `--revision`, changes from before the run began don't count.
-- A colleague's change to a card with no picture doesn't compete. The run plans again around it, which may move a group a second time.
+- A colleague's change to a platform outside the approval doesn't compete. The run plans again around it, which may move a group or an heir a second time.
+- An heir follows a parent outside the approval if it has no override, and nor has any heir between them. If a colleague sets or removes one of those overrides and the heir has a new reference, that counts as a change to the heir, even if they changed the parent too.
+- If the tree changes during a run, each plan takes its groups from the tree that it reads. A platform counts as mine for colleagues from the first plan in which it's a group. If a colleague had changed its reference before that, the run stops rather than replace it.
 - A colleague's change doesn't count if it's taken back before the run looks, or comes after the run's last request. One that's just what a write with no clear reply would have made is taken for that write.
 - A write that got no clear reply may have been lost, or made and then undone. If the revision has risen enough for an undo, beyond the changes that can be seen, the run exits 1 and says that it's uncertain. That can be a false alarm, above all if the tree changed too, which counts as just one visible change. A colleague's repair can't be seen at all.
 - A dry run starts again if the scene changes while it's measuring.
