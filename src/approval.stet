@@ -203,8 +203,8 @@ pub fn Approval.matches_in(self, scene: Scene, planned: List<ImageId>? = none) -
   approved = @all_matches_among(in_use + @pictures.keys(), scene.tree)
   if @branch_name is none { return approved }
 
-  chosen =
-    planned else sharing.choose_references(scene, approved).filter_map(reference => reference)
+  chosen = planned
+    else sharing.choose_references(scene, approved, Set()).filter_map(reference => reference)
   @all_matches_among(in_use + chosen, scene.tree)
 }
 

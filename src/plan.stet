@@ -4,7 +4,7 @@ import ./order { Change, replay, stays_between }
 import ./picture { ImageId }
 import ./scene { Scene }
 import ./sharing { Approved }
-import ./tree { Override, Reference, Tree, is_child, resolve }
+import ./tree { Override, Platform, Reference, Tree, is_child, resolve }
 import ./fewest
 
 // The uploads come first, then the changes in their order, and the deletions last.
@@ -31,10 +31,16 @@ pub fn Plan.named_changes(self, tree: Tree) -> Set<(Text, Override)> {
 }
 
 // What has to be true of a plan before any of it is sent.
-pub spec fn is_sound(plan: Plan, scene: Scene, approved: Approved, branch: Branch) -> Bool {
+pub spec fn is_sound(
+  plan: Plan,
+  scene: Scene,
+  approved: Approved,
+  branch: Branch,
+  heirs: Set<Platform>,
+) -> Bool {
   replay(scene.overrides, plan.changes) == plan.overrides
     and stays_between(scene.tree, scene.overrides, plan.overrides, plan.changes)
-    and spares_others(scene, plan.overrides, approved, branch)
+    and spares_others(scene, plan.overrides, approved, branch, heirs)
     and satisfies(scene, plan.overrides, approved)
     and (every change in plan.changes { plan.overrides.get(change.platform) == change.to })
     and (every change in plan.changes {
@@ -52,10 +58,12 @@ pub spec fn spares_others(
   overrides: [Override],
   approved: Approved,
   branch: Branch,
+  heirs: Set<Platform>,
 ) -> Bool {
   every platform in 0..scene.tree.nodes.size {
     approved.has(platform)
       or branch.groups.has(platform)
+      or heirs.has(platform)
       or resolve(scene.tree, overrides, platform) == resolve(scene.tree, scene.overrides, platform)
   }
 }
@@ -91,7 +99,7 @@ pub spec fn is_tidy(
     and every other: List<Override> {
       if other.size == size
           and satisfies(scene, other, approved)
-          and spares_others(scene, other, approved, branch) {
+          and spares_others(scene, other, approved, branch, Set()) {
         count_in(branch, overrides, size) <= count_in(branch, other, size)
       }
     }
@@ -106,15 +114,28 @@ pub spec fn count_in(branch: Branch, overrides: [Override], end: Int) -> Int {
   count_in(branch, overrides, end - 1) + if is_counted { 1 } else { 0 }
 }
 
-// `unverified` has the approved pictures of which the store has shown no good copy. One of those is
-// uploaded if it's needed, even if the scene lists it.
-pub fn make(scene: Scene, approved: Approved, branch: Branch, unverified: Set<ImageId>) -> Plan {
+// `heirs` are the platforms that are to lose their overrides. `unverified` has the approved
+// pictures of which the store has shown no good copy. One of those is uploaded if it's needed, even
+// if the scene lists it.
+pub fn make(
+  scene: Scene,
+  approved: Approved,
+  branch: Branch,
+  heirs: Set<Platform>,
+  unverified: Set<ImageId>,
+) -> Plan {
   proved require branch.is_whole(scene.tree)
   proved require every platform, _ in approved {
     branch.platforms.is_empty() or branch.platforms.has(platform)
   }
 
-  claim is_sound(result, scene, approved, branch)
+  proved require every heir in heirs { branch.platforms.is_empty() and not approved.has(heir) }
+
+  claim is_sound(result, scene, approved, branch, heirs)
+  claim every platform, override in result.overrides {
+    if heirs.has(platform) { override is :inherit }
+  }
+
   claim result.references.size == scene.tree.size()
   claim every platform, reference in result.references {
     resolve(scene.tree, result.overrides, platform) == reference
@@ -128,17 +149,17 @@ pub fn make(scene: Scene, approved: Approved, branch: Branch, unverified: Set<Im
   }
 
   references = if branch.platforms.is_empty() {
-    sharing.choose_references(scene, approved)
+    sharing.choose_references(scene, approved, heirs)
   } else {
     fewest.choose_references(scene, approved, branch.groups)
   }
 
-  overrides = overrides_for(scene, approved, branch, references)
+  overrides = overrides_for(scene, approved, branch, heirs, references)
   prove if not branch.platforms.is_empty() { is_tidy(scene, overrides, approved, branch) } by {
     prove every other: List<Override> {
       if other.size == references.size
           and satisfies(scene, other, approved)
-          and spares_others(scene, other, approved, branch) {
+          and spares_others(scene, other, approved, branch, Set()) {
         count_in(branch, overrides, other.size) <= count_in(branch, other, other.size)
       }
     } by {
@@ -164,12 +185,13 @@ pub fn make(scene: Scene, approved: Approved, branch: Branch, unverified: Set<Im
   }
 }
 
-// Approved platforms, their children and all in the branch get an override only if they need one.
-// No other is touched.
+// Platforms with pictures, heirs, the children of both and all in the branch get an override only
+// if they need one. No other is touched.
 fn overrides_for(
   scene: Scene,
   approved: Approved,
   branch: Branch,
+  heirs: Set<Platform>,
   references: [Reference],
 ) -> List<Override> {
   require references.size == scene.tree.size()
@@ -177,6 +199,7 @@ fn overrides_for(
   proved require every platform, reference in references {
     approved.has(platform)
       or branch.groups.has(platform)
+      or heirs.has(platform)
       or reference == resolve(scene.tree, scene.overrides, platform)
   }
 
@@ -186,10 +209,11 @@ fn overrides_for(
   }
 
   claim every platform, override in result {
-    if branch.platforms.has(platform) {
+    if branch.platforms.has(platform) or heirs.has(platform) {
       (override is :inherit)
         == (references[platform] == fewest.from_parent(scene.tree, references, platform))
-    } else if every pictured, _ in approved { branch.platforms.has(pictured) } {
+    } else if heirs.is_empty()
+        and every pictured, _ in approved { branch.platforms.has(pictured) } {
       override == scene.overrides[platform]
     }
   }
@@ -198,7 +222,8 @@ fn overrides_for(
     parent = scene.tree.nodes[platform].parent
     is_affected = branch.platforms.has(platform)
       or approved.has(platform)
-      or (parent is some(above) and approved.has(above))
+      or heirs.has(platform)
+      or (parent is some(above) and (approved.has(above) or heirs.has(above)))
     if not is_affected {
       scene.overrides[platform]
     } else if references[platform] == scene.tree.inherited(references, platform) {

@@ -1,15 +1,18 @@
 import ./samples { a, b, c, family }
 import ./sharing { Matches }
-import ./tree { Platform }
 
-fn plan_for(overrides: [Override], approved: [(Platform, Matches)]) -> Plan {
-  make(family(overrides), Map.of_pairs(approved), Branch {}, Set())
+fn plan_for(
+  overrides: [Override],
+  approved: [(Platform, Matches)],
+  heirs: [Platform] = [],
+) -> Plan {
+  make(family(overrides), Map.of_pairs(approved), Branch {}, Set.of(heirs), Set())
 }
 
 fn branch_plan(top: Platform, overrides: [Override], approved: [(Platform, Matches)] = []) -> Plan {
   start = family(overrides)
   pictures = Set.of(approved.map(((platform, _)) => copy start.tree.nodes[platform].name))
-  make(start, Map.of_pairs(approved), Branch(start.tree, top, pictures), Set())
+  make(start, Map.of_pairs(approved), Branch(start.tree, top, pictures), Set(), Set())
 }
 
 test "approving a parent pins the children that inherit from it" {
@@ -49,4 +52,20 @@ test "a needless override is removed from a branch of one card, and not from its
 
 test "a root needs no override to have no reference" {
   expect branch_plan(0, [:own(none), :own(none)]).overrides == [:inherit, :inherit]
+}
+
+test "an heir loses its override, and its neighbor keeps a needless one" {
+  plan = plan_for([:own(a), :own(b), :own(a)], [], heirs: [1])
+  expect plan.overrides == [:own(a), :inherit, :own(a)] and plan.deletions == [b]
+}
+
+test "a root that inherits has no reference, and its children keep theirs" {
+  plan = plan_for([:own(a), :inherit, :own(b), :own(none)], [], heirs: [0])
+  expect plan.overrides == [:inherit, :own(a), :own(b), :inherit]
+  expect plan.references == [none, a, b, none]
+}
+
+test "an heir isn't pinned when its parent is approved" {
+  expect plan_for([:own(a), :inherit, :inherit], [(0, [b])], heirs: [1]).overrides
+    == [:own(b), :inherit, :own(a)]
 }

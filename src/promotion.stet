@@ -61,7 +61,8 @@ pub fn preview(store: Store, start: Scene, edit approval: Approval) -> Text {
 
   branch = approval.branch_in(start.tree)
   damaged = measure_references(store, start, edit approval)
-  plan = plans.make(start, approval.matches_in(start), branch, approval.unverified_pictures())
+  plan =
+    plans.make(start, approval.matches_in(start), branch, Set(), approval.unverified_pictures())
   store.confirm(start)
   changes = plan.named_changes(start.tree)
   damage = Damage { found: damaged, repairs: plan.repairs(start) }
@@ -204,7 +205,7 @@ fn attempt(store: Store, edit scene: Scene, edit approval: Approval, edit attemp
   }
 
   // It plans for the scene that was checked, and not for a later read.
-  claim before plans.make(planned_for, _, _, _) { identical(planned_for, old scene) }
+  claim before plans.make(planned_for, _, _, _, _) { identical(planned_for, old scene) }
 
   // It only succeeds on the store's word that the scene has reached this revision.
   claim if succeeds {
@@ -228,7 +229,7 @@ fn attempt(store: Store, edit scene: Scene, edit approval: Approval, edit attemp
   damaged = measure_references(store, scene, edit approval)
   planned = attempts.goal?.images_if_current(scene, approval, branch)
   approved = approval.matches_in(scene, planned)
-  plan = plans.make(scene, approved, branch, approval.unverified_pictures())
+  plan = plans.make(scene, approved, branch, Set(), approval.unverified_pictures())
 
   prove every name, _ in approval.picture_ids {
     scene.tree.find(name) is some(platform)
@@ -311,7 +312,7 @@ fn carry_out(
   plan: Plan,
   edit watch: Watch,
 ) {
-  proved require is_sound(plan, scene, approved, branch)
+  proved require is_sound(plan, scene, approved, branch, Set())
 
   // No write disturbs a platform outside the approval.
   claim before Store.change_override(_, known, change) {
@@ -320,6 +321,7 @@ fn carry_out(
       known.overrides.with_item_at(change.platform, change.to),
       approved,
       branch,
+      Set(),
     )
   }
 

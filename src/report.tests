@@ -8,7 +8,8 @@ fn short(level: u8) -> Text { gray(level).id().first_bytes(12) }
 
 // Returns the report's lines, without the padding between columns.
 fn report_lines(approval: Approval, scene: Scene) -> List<Text> {
-  made = plan.make(scene, approval.matches_in(scene), Branch {}, approval.unverified_pictures())
+  made =
+    plan.make(scene, approval.matches_in(scene), Branch {}, Set(), approval.unverified_pictures())
   changes = made.named_changes(scene.tree)
   text =
     render(approval, Map(), scene, scene.tree, made.overrides, changes, made.deletions, Damage {})

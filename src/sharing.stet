@@ -7,18 +7,25 @@ import ./tree { Platform, Reference, resolve }
 // always one, which is the picture itself.
 pub type Matches = List<ImageId> where it.size > 0
 
-// A platform that isn't a key is outside the approval.
+// A platform that isn't a key has no picture.
 pub type Approved = Map<Platform, Matches>
 
 fn is_match(matches: [ImageId], reference: Reference) -> Bool {
   reference is some(id) and matches.has(id)
 }
 
-pub fn choose_references(scene: Scene, approved: Approved) -> List<Reference> {
+// Each of the `heirs` takes whatever its parent ends with.
+pub fn choose_references(
+  scene: Scene,
+  approved: Approved,
+  heirs: Set<Platform>,
+) -> List<Reference> {
   claim result.size == scene.tree.size()
   claim every platform, reference in result {
     if approved.get(platform) is some(matches) {
       reference is some(id) and matches.has(id)
+    } else if heirs.has(platform) {
+      reference == scene.tree.inherited(result, platform)
     } else {
       reference == resolve(scene.tree, scene.overrides, platform)
     }
@@ -26,12 +33,12 @@ pub fn choose_references(scene: Scene, approved: Approved) -> List<Reference> {
 
   var chosen = List<Reference>(), at_hand = copy scene.images
   for platform, current in scene.references() {
+    inherited = scene.tree.inherited(chosen, platform)
     matches = approved.get(platform) else {
-      chosen.push(current)
+      chosen.push(if heirs.has(platform) { inherited } else { current })
       continue
     }
 
-    inherited = scene.tree.inherited(chosen, platform)
     id = reusable(matches, inherited, current, at_hand) else most_wanted(matches, approved, at_hand)
     at_hand.add(id)
     chosen.push(id)

@@ -1,8 +1,12 @@
 import ./samples { a, b, c, d, family }
 import ./tree { Override }
 
-fn choose(overrides: [Override], approved: [(Platform, Matches)]) -> List<Reference> {
-  choose_references(family(overrides), Map.of_pairs(approved))
+fn choose(
+  overrides: [Override],
+  approved: [(Platform, Matches)],
+  heirs: [Platform] = [],
+) -> List<Reference> {
+  choose_references(family(overrides), Map.of_pairs(approved), Set.of(heirs))
 }
 
 test "cards that are too far apart share the picture between them" {
@@ -25,4 +29,12 @@ test "a reference that still matches is kept, even if another is closer" {
 
 test "another card's image is shared before a new one is added" {
   expect choose([:own(a), :inherit, :own(c)], [(1, [d, c])]) == [a, c, c]
+}
+
+test "an heir takes the reference that its parent ends with" {
+  expect choose([:own(a), :own(c), :own(c)], [(0, [b])], heirs: [1]) == [b, b, c]
+}
+
+test "a card doesn't take the reference that its parent gives up" {
+  expect choose([:own(a), :inherit, :own(b)], [(2, [b, a])], heirs: [0]) == [none, a, b]
 }
