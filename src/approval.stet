@@ -15,6 +15,7 @@ pub data OutsideBranch { name: Text, branch: Text }
 pub type Approval {
   pub readonly tolerance: Tolerance,
   pub readonly branch_name: Text?,
+  pub readonly heir_names: Set<Text>,                    // the platforms that are to inherit again
   pub readonly picture_ids: Map<Text, ImageId> = Map(),  // by platform
   pictures: Map<ImageId, Picture> = Map(),
   // From a picture to another image. An image of another shape has no entry.
@@ -22,6 +23,7 @@ pub type Approval {
   // The images that have been downloaded or uploaded, so the store's copy is known to be good.
   pub readonly verified: Set<ImageId> = Set(),
 }
+  claim every name in @heir_names { @branch_name is none and not @picture_ids.has(name) }
   claim every id, picture in @pictures { picture.has_id(id) }
   claim every (own, other), found in @differences {
     if found.is_tolerated { are_close(own, other, @tolerance) }
@@ -66,27 +68,33 @@ pub spec fn has_distinct_names(pictures: [(Text, Picture)]) -> Bool {
   every later in 0..pictures.size, earlier in 0..later { pictures[earlier].0 != pictures[later].0 }
 }
 
-// Takes each approved platform's name and picture, and the platform that `--branch` names.
+// Takes each picture with its platform's name, and the platforms that `--branch` or `--inherit`
+// name.
 pub fn Approval.new(
   take pictures: List<(Text, Picture)>,
   tolerance: Tolerance,
   take branch_name: Text? = none,
+  take heir_names: Set<Text> = Set(),
 ) -> Approval {
   proved require has_distinct_names(pictures)
+  proved require branch_name is none or heir_names.is_empty()
+  proved require every (name, _) in pictures { not heir_names.has(name) }
   claim result.tolerance == tolerance and result.verified.is_empty()
-  claim result.branch_name == branch_name
+  claim result.branch_name == branch_name and identical(result.heir_names, heir_names)
   claim every (name, picture) in pictures { result.has_picture(name, picture) }
   claim every name, _ in result.picture_ids {
     any given in pictures { given.0 == name }
   }
 
-  var approval = Approval { tolerance, branch_name }
+  var approval = Approval { tolerance, branch_name, heir_names }
   for (platform, picture) in take pictures { approval.add(platform, picture) }
 
   approval
 }
 
 fn Approval.add(edit self, platform: Str, take picture: Picture) {
+  proved require not @heir_names.has(platform)
+
   id = picture.id()
   @picture_ids[platform] = id
   if @pictures.has(id) { return }
@@ -174,6 +182,11 @@ pub fn Approval.branch_in(self, tree: Tree) -> Branch {
   }
 
   branch
+}
+
+// Fails unless the tree has every heir.
+pub fn Approval.heirs_in(self, tree: Tree) -> Set<Platform> {
+  Set.of(@heir_names.keys().sorted().map(name => find(tree, name)))
 }
 
 fn find(tree: Tree, name: Str) -> Platform { tree.find(name) else fail UnknownPlatform { name } }

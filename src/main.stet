@@ -1,5 +1,6 @@
 // refapprove [OPTIONS] SCENE PICTURE...
 // refapprove --branch PLATFORM [OPTIONS] SCENE [PICTURE...]
+// refapprove --inherit PLATFORM [OPTIONS] SCENE [PICTURE...]
 //
 // Promotes approved pictures of a test scene to the reference store at REFERENCE_STORE_URL.
 import cli
@@ -27,19 +28,24 @@ data Options {
   scene: SceneName,
   pictures: List<cli.File>,
   branch: Text?,  // let the parents from PLATFORM down follow their cards. PICTURE is optional
+  inherit: List<Text>,  // let PLATFORM lose its override and inherit again. PICTURE is optional
   tolerance: u8 = 0,  // how many levels a pixel's red, green or blue may be off
   outliers: Size = 0,  // how many pixels may be off by more than that
   revision: Revision?,  // stop unless the scene is still at this revision
   dry_run: Bool,  // report what would happen, and change nothing
 }
-  where branch is not none or pictures.size > 0,
-    "too few arguments for SCENE PICTURE...: expected at least 2"
+  where branch is not none or inherit.size > 0 or pictures.size > 0,
+    "too few arguments for SCENE PICTURE...: expected at least 2",
+    branch is none or inherit.is_empty(), "--inherit can't be used with --branch"
 
 type SceneName = Text
   where it.split('/').all(part => part is not "" | "." | ".."), "isn't a scene's name"
 
 Options is cli.Cli {
-  scene as "SCENE", pictures as "PICTURE", branch as "--branch PLATFORM"
+  scene as "SCENE",
+  pictures as "PICTURE",
+  branch as "--branch PLATFORM",
+  inherit as "--inherit PLATFORM"
 }
 
 table Exit   | code: u8 {
@@ -54,8 +60,11 @@ fn bad_input(message: Str) -> Failure { Failure { exit: :bad_input, message } }
 
 fn platform_named_by(path: Str) -> Str? { path.split('/').last()?.strip_suffix(".ppm") }
 
-fn read_pictures(files: [cli.File]) -> List<(Text, Picture)> {
+fn read_pictures(files: [cli.File], heirs: Set<Text>) -> List<(Text, Picture)> {
   claim if succeeds { has_distinct_names(result) }
+  claim if succeeds {
+    every (name, _) in result { not heirs.has(name) }
+  }
 
   var pictures = List<(Text, Picture)>()
   for file in files {
@@ -63,6 +72,10 @@ fn read_pictures(files: [cli.File]) -> List<(Text, Picture)> {
       else fail bad_input("{file.text()}: its name has to be PLATFORM.ppm")
     if pictures.any(((name, _)) => name == platform) {
       fail bad_input("there are two pictures for {platform}")
+    }
+
+    if heirs.has(platform) {
+      fail bad_input("{platform} can't both inherit and have a picture")
     }
 
     contents = io.read(file.path()) catch e { fail bad_input("{e.unquoted()}") }
@@ -177,10 +190,11 @@ fn run(options: Options) -> Text {
   // A bad file is named even if no store is set, and before any request is sent.
   claim before stores.connect(_) { read_pictures returned _ }
 
-  approved = read_pictures(options.pictures)
+  heirs = Set.of(options.inherit)
+  approved = read_pictures(options.pictures, heirs)
   store = stores.connect(options.scene) catch e { fail bad_input("{e}") }
   tolerance = Tolerance { levels: options.tolerance, max_outliers: options.outliers }
-  var approval = Approval(approved, tolerance, options.branch)
+  var approval = Approval(approved, tolerance, options.branch, heirs)
   approve(store, edit approval, options) catch e {
     fail match e {
       Failure(failure) => failure

@@ -1073,6 +1073,183 @@ test "three people can approve two branches and a card in one of them at once" {
   })
 }
 
+// ## Heirs
+
+// Returns the arguments that let these platforms inherit, and approve these gray pictures.
+fn inherit_approval(heirs: [Str], grays: [(Str, u8)] = []) -> Text {
+  var arguments = ""
+  for heir in heirs {
+    Peers.allow(heir)
+    arguments.add("--inherit {heir} ")
+  }
+
+  arguments.add("water")
+  for (platform, level) in grays {
+    Peers.allow(platform)
+    write_file("{platform}.ppm", square_file(level))
+    arguments.add(" {platform}.ppm")
+  }
+
+  arguments
+}
+
+// Sets up the release of d from gray 20. Request 1 reads the scene, 2 and 3 download its images, 4
+// removes the override and 5 deletes gray 20.
+fn release_approval() -> Text {
+  branch_scene([("d", 20)])
+  inherit_approval(["d"])
+}
+
+fn released_lines(level: u8) -> Text {
+  """
+    moved  d  {square(level)}  was {square(20)}
+    removed  override of d
+    removed  image {square(20)}
+    """
+}
+
+test "an heir loses its override, as a dry run shows, and a second run writes nothing" {
+  with_store(() => {
+    arguments = release_approval()
+    expect run_command("--dry-run {arguments}") == CommandResult {
+      stdout: "{released_lines(10)}\nThis was a dry run. The scene is still at revision 0.\n",
+    }
+
+    expect run_command("--revision 1 {arguments}").exit_code == 1 and Peers.contents.revision == 0
+    expect run_command("--revision 0 {arguments}")
+      == CommandResult { stdout: "{released_lines(10)}\nThe scene is at revision 2.\n" }
+    expect run_command(arguments) == CommandResult { stdout: "The scene is at revision 2.\n" }
+    expect override_levels() == "all=10" and Peers.contents.revision == 2
+  })
+}
+
+test "an unknown heir is refused" {
+  option = each("", "--dry-run ")
+  with_store(() => {
+    expect run_command("{option}{release_approval()} --inherit nope")
+      == failure(2, "the store has no platform named nope")
+    expect Peers.contents.revision == 0
+  })
+}
+
+test "an heir needs no picture, can't have one and can't be in a branch, even if no store is set" {
+  without_store(() => {
+    for name in ["mac", "rtx-3080"] { write_file("{name}.ppm", "P3\n1 1\n255\n10 20 255\n") }
+    no_store = failure(2, "REFERENCE_STORE_URL isn't set")
+    expect run_command("--inherit rtx-3080 water") == no_store
+    expect run_command("--inherit m1 --inherit m2 --dry-run water mac.ppm") == no_store
+    expect run_command("--inherit rtx-3080 water rtx-3080.ppm")
+      == failure(2, "rtx-3080 can't both inherit and have a picture")
+    expect run_command("--inherit rtx-3080 --branch windows water")
+      == failure(2, "--inherit can't be used with --branch (see --help)")
+  })
+}
+
+test "an heir only moves if its reference changes, and may be named twice" {
+  with_store(() => {
+    branch_scene([("d", 10)])
+    Peers.apply("c", :blank)
+    Peers.restart(Contents { ..Peers.contents, revision: 0 })
+    expect run_command(inherit_approval(["c", "d", "c"])) == CommandResult {
+      stdout: """
+        moved  c  {square(10)}  was no reference
+        removed  override of c
+        removed  override of d
+        The scene is at revision 2.
+
+        """,
+    }
+
+    expect override_levels() == "all=10"
+  })
+}
+
+test "heirs follow their parent to its new picture" {
+  with_store(() => {
+    branch_scene()
+    expect run_command(inherit_approval(["m1", "m2"], [("mac", 20)])) == CommandResult {
+      stdout: """
+        added  mac  {square(20)} (exact)  was {square(10)} (4 pixels off by up to 10)
+        moved  m1   {square(20)}          was {square(10)}
+        moved  m2   {square(20)}          was {square(10)}
+        The scene is at revision 2.
+
+        """,
+    }
+
+    expect override_levels() == "all=10 mac=20"
+  })
+}
+
+test "an heir's children keep their pixels, unless they're in the approval" {
+  with_store(() => {
+    branch_scene([("windows", 20), ("b", 10)])
+    run = run_command("--tolerance 1 {inherit_approval(["windows", "a"], [("c", 11)])}")
+    expect run == CommandResult {
+      stdout: """
+        moved   windows  {square(10)}                            was {square(20)}
+        moved   a        {square(10)}                            was {square(20)}
+        shared  c        {square(10)} (4 pixels off by up to 1)  was {square(20)} (4 pixels off by up to 9)
+        pinned  d        {square(20)}
+        removed  override of windows
+        removed  override of b
+        The scene is at revision 3.
+
+        """,
+    }
+
+    expect override_levels() == "all=10 d=20"
+  })
+}
+
+test "a root that inherits has no reference" {
+  with_store(() => {
+    branch_scene()
+    run = run_command(inherit_approval(["all"]))
+    expect run.stdout.starts_with("moved   all      no reference  was {square(10)}\n")
+    expect run.exit_code == 0 and override_levels() == "mac=10 windows=10"
+  })
+}
+
+test "an heir may leave a damaged image, and inherit one" {
+  instead = each(kinds_of_damage)
+  with_store(() => {
+    arguments = release_approval()
+    for level in [u8(10), 20] { Peers.damage(square_file(level), instead) }
+    expect run_command(arguments) == CommandResult {
+      stdout: """
+        moved  d  {square(10)}  was {square(20)} (damaged)
+        removed  override of d
+        removed  image {square(20)}
+        damaged  image {square(10)}  a, all, b, c, d, m1, m2, mac, windows
+        The scene is at revision 2.
+
+        """,
+    }
+  })
+}
+
+test "a colleague's approval of an heir stops the run" {
+  request = each(4, 5)
+  with_store(() => {
+    arguments = release_approval()
+    Peers.apply_before(request, "d", :picture(square_file(30)))
+    expect run_command(arguments) == failure(1, "a colleague changed d, so this approval stopped")
+    expect override_levels() == "all=10 d=30"
+  })
+}
+
+test "a run plans again around a colleague's approval of an heir's parent" {
+  with_store(() => {
+    arguments = release_approval()
+    for card in ["a", "b", "c"] { Peers.apply_before(4, card, :picture(square_file(10))) }
+    Peers.apply_before(4, "windows", :picture(square_file(30)))
+    expect run_command(arguments)
+      == CommandResult { stdout: "{released_lines(30)}\nThe scene is at revision 7.\n" }
+    expect override_levels() == "a=10 all=10 b=10 c=10 windows=30"
+  })
+}
+
 // ## Generated scenes
 
 // A command, the picture that it approves for each platform, and its branch and groups.

@@ -11,7 +11,7 @@ import ./report { Damage }
 import ./scene { Revision, Scene }
 import ./sharing { Approved }
 import ./store { Store, StoreError }
-import ./tree { Override, Reference, Tree, resolve }
+import ./tree { Override, Platform, Reference, Tree, resolve }
 
 // A run that the store didn't let finish. It knows of no competing approval up to `revision`, and
 // can't speak for any later one.
@@ -60,9 +60,10 @@ pub fn preview(store: Store, start: Scene, edit approval: Approval) -> Text {
   claim before web.Client.send(_, _, call) { call.method == "GET" }
 
   branch = approval.branch_in(start.tree)
+  heirs = approval.heirs_in(start.tree)
   damaged = measure_references(store, start, edit approval)
   plan =
-    plans.make(start, approval.matches_in(start), branch, Set(), approval.unverified_pictures())
+    plans.make(start, approval.matches_in(start), branch, heirs, approval.unverified_pictures())
   store.confirm(start)
   changes = plan.named_changes(start.tree)
   damage = Damage { found: damaged, repairs: plan.repairs(start) }
@@ -75,11 +76,12 @@ pub fn preview(store: Store, start: Scene, edit approval: Approval) -> Text {
 // Returns the report. If a write is overtaken or in doubt, this reads the scene again and makes a
 // new plan, since the old one is only safe for the revision that it was made for.
 pub fn promote(store: Store, start: Scene, edit approval: Approval) -> Text {
-  // No write disturbs a platform that has no picture and isn't a group.
+  // No write disturbs a platform that has no picture, and is neither a group nor an heir.
   claim before Store.change_override(_, known, change) {
     every platform, node in known.tree.nodes {
       (old approval).covers(node.name)
         or (old approval).is_group(known.tree, platform)
+        or (old approval).heir_names.has(node.name)
         or leaves_alone(change, known, platform)
     }
   }
@@ -131,7 +133,8 @@ pub fn promote(store: Store, start: Scene, edit approval: Approval) -> Text {
     last attempt(_, final, _, _) returned _ and approval.is_verified(final.tree, final.overrides)
   }
 
-  var scene = copy start, attempts = Attempts { watch: Watch(approval.platforms(), start) }
+  var scene = copy start
+  var attempts = Attempts { watch: Watch(approval.platforms() + approval.heir_names.keys(), start) }
   var retries = new_retries()
   loop {
     invariant is_earned(approval.verified, old approval.verified)
@@ -182,6 +185,7 @@ fn attempt(store: Store, edit scene: Scene, edit approval: Approval, edit attemp
     every platform, node in known.tree.nodes {
       (old approval).covers(node.name)
         or (old approval).is_group(known.tree, platform)
+        or (old approval).heir_names.has(node.name)
         or leaves_alone(change, known, platform)
     }
   }
@@ -226,10 +230,11 @@ fn attempt(store: Store, edit scene: Scene, edit approval: Approval, edit attemp
 
   branch = approval.branch_in(scene.tree)
   attempts.add_groups(branch.group_references(scene))
+  heirs = approval.heirs_in(scene.tree)
   damaged = measure_references(store, scene, edit approval)
   planned = attempts.goal?.images_if_current(scene, approval, branch)
   approved = approval.matches_in(scene, planned)
-  plan = plans.make(scene, approved, branch, Set(), approval.unverified_pictures())
+  plan = plans.make(scene, approved, branch, heirs, approval.unverified_pictures())
 
   prove every name, _ in approval.picture_ids {
     scene.tree.find(name) is some(platform)
@@ -250,7 +255,7 @@ fn attempt(store: Store, edit scene: Scene, edit approval: Approval, edit attemp
     }
   }
 
-  carry_out(store, edit scene, edit approval, approved, branch, plan, edit attempts.watch)
+  carry_out(store, edit scene, edit approval, approved, branch, heirs, plan, edit attempts.watch)
 
   // Without a write for the store to reject, a change during the downloads would go unnoticed.
   if plan.is_empty() { store.confirm(scene) }
@@ -309,10 +314,11 @@ fn carry_out(
   edit approval: Approval,
   approved: Approved,
   branch: Branch,
+  heirs: Set<Platform>,
   plan: Plan,
   edit watch: Watch,
 ) {
-  proved require is_sound(plan, scene, approved, branch, Set())
+  proved require is_sound(plan, scene, approved, branch, heirs)
 
   // No write disturbs a platform outside the approval.
   claim before Store.change_override(_, known, change) {
@@ -321,7 +327,7 @@ fn carry_out(
       known.overrides.with_item_at(change.platform, change.to),
       approved,
       branch,
-      Set(),
+      heirs,
     )
   }
 

@@ -9,7 +9,7 @@ import ./tree { Override, Reference, Tree }
 // One platform, before and after the approval.
 type Entry {
   name: Text,
-  is_group: Bool,
+  is_follower: Bool,  // a group or an heir, which may move without a picture
   old_reference: Reference,
   reference: Reference,
   override: Override,
@@ -31,13 +31,13 @@ pub fn render(
   deleted: [ImageId],
   damage: Damage,
 ) -> Text {
-  entries = compare(groups, start, tree, overrides)
+  entries = compare(approval, groups, start, tree, overrides)
   var rows = List<List<Text>>(), removals = List<List<Text>>()
   for entry in entries {
     is_written = changes.has((entry.name, entry.override))
     if approval.covers(entry.name) {
       rows.push(approved_row(approval, damage, entries, entry))
-    } else if entry.is_group and entry.reference != entry.old_reference {
+    } else if entry.is_follower and entry.reference != entry.old_reference {
       before = damaged_label(damage, entry.old_reference) else label(entry.old_reference)
       rows.push(["moved", entry.name, label(entry.reference), "was {before}"])
     } else if is_written and entry.override is :own(_) {
@@ -74,6 +74,7 @@ fn damage_lines(approval: Approval, damage: Damage, entries: [Entry]) -> Text {
 }
 
 fn compare(
+  approval: Approval,
   groups: Map<Text, Reference>,
   start: Scene,
   tree: Tree,
@@ -86,7 +87,7 @@ fn compare(
     at_start = if start.tree.find(name) is some(at) { old_references[at] } else { none }
     Entry {
       name,
-      is_group: groups.has(name),
+      is_follower: groups.has(name) or approval.heir_names.has(name),
       old_reference: if groups.has(name) { groups[name] } else { at_start },
       reference: references[platform],
       override: overrides[platform],
@@ -108,7 +109,7 @@ fn approved_row(approval: Approval, damage: Damage, entries: [Entry], entry: Ent
 fn is_added_for(approval: Approval, entries: [Entry], entry: Entry) -> Bool {
   if entries.any(other => other.old_reference == entry.reference) { return false }
 
-  users = entries.filter(other => other.reference == entry.reference and not other.is_group)
+  users = entries.filter(other => other.reference == entry.reference and not other.is_follower)
   if users.any(user => not approval.covers(user.name)) { return false }
 
   closest = users.min_by(user => {
