@@ -12,6 +12,7 @@ pub data Conflict {
 // What a run remembers of its own work, so that it can recognize someone else's.
 pub type Watch {
   pub readonly platforms: List<Text>,
+  heirs: Set<Text>,  // those of them that are to inherit again
   start: Scene,
   intended: Set<(Text, Reference)> = Set(),  // what any of its plans gave each platform
   // For each write that got no clear reply, the scene as it would leave it. Each has the revision
@@ -31,8 +32,11 @@ pub type Watch {
       and every at, outcome in old @unconfirmed { identical(@unconfirmed[at], outcome) }
   }
 
-// Takes the names of the platforms that have pictures, and the scene as the run first read it.
-pub fn Watch.new(platforms: [Text], start: Scene) -> Watch { Watch { platforms, start } }
+// Takes the names of the platforms that have pictures, the scene as the run first read it, and the
+// names of the heirs.
+pub fn Watch.new(pictured: [Text], start: Scene, heirs: Set<Text> = Set()) -> Watch {
+  Watch { platforms: pictured + heirs.keys(), heirs, start }
+}
 
 // Watches a group from now on. A change to the tree can make one of a platform whose reference a
 // colleague has already changed, and that reference mustn't be replaced either.
@@ -55,7 +59,7 @@ pub fn Watch.catch_up(edit self, edit scene: Scene, latest: Scene) {
 
   // Each platform that a colleague changed is reported, or else has what this run wanted for it.
   claim every name in @platforms {
-    if is_changed_by_others(name, old scene, latest, @unconfirmed) {
+    if (old self).is_changed_by_others(name, old scene, latest) {
       if @intended.has((name, latest.reference_of(name))) {
         fails or @settled.has(name)
       } else {
@@ -67,12 +71,12 @@ pub fn Watch.catch_up(edit self, edit scene: Scene, latest: Scene) {
   // No other is blamed.
   claim if fails Conflict(conflict) {
     not conflict.contested.is_empty() and every name in conflict.contested {
-      @platforms.has(name) and is_changed_by_others(name, old scene, latest, @unconfirmed)
+      @platforms.has(name) and (old self).is_changed_by_others(name, old scene, latest)
     }
   }
 
-  changed = @platforms.filter(name => is_changed_by_others(name, scene, latest, @unconfirmed))
-  visible = changed.filter(name => latest.reference_of(name) != scene.reference_of(name))
+  changed = @platforms.filter(name => @is_changed_by_others(name, scene, latest))
+  visible = changed.filter(name => @differs(name, scene, latest))
   @seen_changed.extend(visible)
 
   contested = changed.filter(name => not @intended.has((name, latest.reference_of(name))))
@@ -109,7 +113,9 @@ pub fn Watch.give_up(self, scene: Scene) {
 
 fn Watch.conflict(self, latest: Scene, contested: [Text]) -> Conflict {
   promoted = @platforms.filter(name => {
-    not contested.has(name) and @differs_from_start(name, latest.reference_of(name))
+    not contested.has(name)
+      and @differs_from_start(name, latest.reference_of(name))
+      and @differs(name, @start, latest)
   })
 
   Conflict {
@@ -124,22 +130,49 @@ fn Watch.differs_from_start(self, name: Str, reference: Reference) -> Bool {
   @start.tree.find(name) is not none and reference != @start.reference_of(name)
 }
 
-fn is_changed_by_others(name: Str, known: Scene, latest: Scene, unconfirmed: [Scene]) -> Bool {
-  // A new reference is someone else's, unless one of this run's writes would have given it.
-  claim if latest.reference_of(name) != known.reference_of(name) {
-    result or any outcome in unconfirmed { outcome.reference_of(name) == latest.reference_of(name) }
+fn Watch.is_changed_by_others(self, name: Str, known: Scene, latest: Scene) -> Bool {
+  // A change is someone else's, unless one of this run's writes would have made it.
+  claim if @differs(name, known, latest) {
+    result or any outcome in @unconfirmed { not @differs(name, outcome, latest) }
   }
 
   claim if identical(latest, known) { not result }
 
-  possible = unconfirmed.filter(outcome => may_have_been_made(outcome, known, latest))
-  now = latest.reference_of(name)
-  if now == known.reference_of(name) {
+  possible = @unconfirmed.filter(outcome => may_have_been_made(outcome, known, latest))
+  if not @differs(name, known, latest) {
     // It looks untouched, but this run may have changed it, and a colleague changed it back.
-    possible.any(outcome => outcome.reference_of(name) != now)
+    possible.any(outcome => @differs(name, outcome, latest))
   } else {
-    possible.all(outcome => outcome.reference_of(name) != now)
+    possible.all(outcome => @differs(name, outcome, latest))
   }
+}
+
+// Whether a platform has another reference in `later`, and hasn't just followed an outsider to it.
+fn Watch.differs(self, name: Str, earlier: Scene, later: Scene) -> Bool {
+  // Only an heir that has no override in either scene can get a new reference unnoticed.
+  claim if earlier.reference_of(name) == later.reference_of(name) {
+    not result
+  } else {
+    result or (@heirs.has(name) and earlier.inherits(name) and later.inherits(name))
+  }
+
+  earlier.reference_of(name) != later.reference_of(name)
+    and not (@follows_outsider(name, earlier) and @follows_outsider(name, later))
+}
+
+// Whether this is an heir that inherits from outside the approval, perhaps through other heirs.
+fn Watch.follows_outsider(self, name: Str, scene: Scene) -> Bool {
+  claim if result { @heirs.has(name) and scene.inherits(name) }
+
+  if not @heirs.has(name) { return false }
+  var platform = scene.tree.find(name) else return false
+  while scene.overrides[platform] is :inherit {
+    platform = scene.tree.nodes[platform].parent else return true
+    above = scene.tree.nodes[platform].name
+    if not @heirs.has(above) { return not @platforms.has(above) }
+  }
+
+  false
 }
 
 // A write can only be made at the revision that it names. If it was, the revision has risen once
@@ -179,18 +212,18 @@ fn fewest_writes(from: Scene, to: Scene) -> Int {
 // Say that an unconfirmed write was made, and that colleagues then made any others, with a revision
 // for each. If a platform no longer has what that write left it, the run notices.
 pub proof fn undoing_is_noticed(
+  watch: Watch,
   name: Str,
   known: Scene,
   outcome: Scene,
   later: [Change],
   latest: Scene,
 ) {
+  require watch.unconfirmed is [only] and identical(only, outcome)
   require outcome.revision == known.revision
   require latest.tree == outcome.tree, latest.overrides == replay(outcome.overrides, later)
   require latest.revision >= known.revision + 1 + later.size + images_differing(outcome, latest)
-  claim if latest.reference_of(name) != outcome.reference_of(name) {
-    is_changed_by_others(name, known, latest, [outcome])
-  }
+  claim if watch.differs(name, outcome, latest) { watch.is_changed_by_others(name, known, latest) }
 
   one_override_per_change(outcome.overrides, later)
 }

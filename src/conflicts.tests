@@ -93,3 +93,24 @@ test "what a colleague gave a platform before it was a group isn't replaced" {
     is_certain: true,
   }
 }
+
+test "an heir may follow its parent, unless that has a picture" {
+  (known, latest) = (family([:own(a), :inherit]), family([:own(b), :inherit]))
+  expect contested(Watch([], known, Set.of(["p1"])), known, latest).is_empty()
+  expect contested(Watch(["p0"], known, Set.of(["p1"])), known, latest) == ["p0", "p1"]
+  expect contested(Watch([], known, Set.of(["p0", "p1"])), known, latest) == ["p0", "p1"]
+}
+
+test "an heir that gains or loses an override hasn't just followed its parent" {
+  (had, has) = each((Override.inherit, Override.own(b)), (Override.own(c), Override.inherit))
+  known = family([:own(a), had])
+  expect contested(Watch([], known, Set.of(["p1"])), known, family([:own(b), has])) == ["p1"]
+}
+
+test "an heir's unconfirmed release isn't undone by its parent's taking the heir's old reference" {
+  known = family([:own(a), :own(b), :own(a)])
+  var watch = Watch([], known, Set.of(["p1"]))
+  watch.add_unconfirmed(family([:own(a), :inherit, :own(a)]))
+  expect contested(watch, known, family([:own(b), :inherit, :own(a)], revision: 9)).is_empty()
+  expect contested(watch, known, family([:own(b), :own(b), :own(a)], revision: 9)) == ["p1"]
+}

@@ -117,6 +117,7 @@ fn Contents.write(edit self, request: PeerRequest) {
 pub shared data FakeStore {
   contents: Contents = Contents {},
   approved: Set<Text> = Set(),  // the platforms that the program may change
+  heirs: Set<Text> = Set(),     // those of them that are to inherit again
   interruptions: Map<Int, (Text, u8)> = Map(),
   requests: Int = 0,
   edits: List<(Int, Text, Edit)> = [],
@@ -180,12 +181,17 @@ pub fn FakeStore.end_outage(edit self) { @outage = none }
 
 pub fn FakeStore.allow(edit self, platform: Str) { @approved.add(platform) }
 
+pub fn FakeStore.allow_heir(edit self, platform: Str) {
+  @allow(platform)
+  @heirs.add(platform)
+}
+
 // The gray that a platform resolves to.
 pub fn FakeStore.level(self, platform: Str) -> u8? { @contents.file(platform)?.last() }
 
 // Prepares for another run, with no faults or colleagues to come.
 pub fn FakeStore.restart(edit self, contents: Contents) {
-  self = FakeStore { contents, approved: @approved }
+  self = FakeStore { contents, approved: @approved, heirs: @heirs }
 }
 
 pub FakeStore is Peers {
@@ -237,9 +243,21 @@ fn FakeStore.compete(edit self, platform: Str, change: Edit) {
     now = @contents.file(name)
     if now == before.file(name) { continue }
 
+    if not @approved.has(platform) and @is_heir_of_outsider(name) {
+      if @taken.has(name) and @taken[name] == now { _ = @taken.swap_remove(name) }
+      continue
+    }
+
     @ever_taken.add(name)
     if @taken.get_or_insert(name, before.file(name)) == now { _ = @taken.swap_remove(name) }
   }
+}
+
+// Whether the first platform from `name` upward that isn't an heir is outside the approval.
+fn FakeStore.is_heir_of_outsider(self, name: Str) -> Bool {
+  if not @heirs.has(name) { return false }
+  parent = @contents.parents[name] else return true
+  not @approved.has(parent) or @is_heir_of_outsider(parent)
 }
 
 fn FakeStore.serve(edit self, request: PeerRequest) -> FakeResponse {

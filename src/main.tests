@@ -1079,7 +1079,7 @@ test "three people can approve two branches and a card in one of them at once" {
 fn inherit_approval(heirs: [Str], grays: [(Str, u8)] = []) -> Text {
   var arguments = ""
   for heir in heirs {
-    Peers.allow(heir)
+    Peers.allow_heir(heir)
     arguments.add("--inherit {heir} ")
   }
 
@@ -1247,6 +1247,90 @@ test "a run plans again around a colleague's approval of an heir's parent" {
     expect run_command(arguments)
       == CommandResult { stdout: "{released_lines(30)}\nThe scene is at revision 7.\n" }
     expect override_levels() == "a=10 all=10 b=10 c=10 windows=30"
+  })
+}
+
+test "an heir follows a colleague's change to its parent, before or after its override goes" {
+  (request, fault) =
+    each((4, none), (5, none), (4, some(Fault.request_lost(200))), (5, some(Fault.reply_lost(200))))
+  platform = each("windows", "all")
+  with_store(() => {
+    arguments = release_approval()
+    if fault is some(kind) { Peers.fail_at(4, kind) }
+    Peers.apply_before(request, platform, :picture(square_file(30)))
+    run = run_command(arguments)
+    expect run.exit_code == 0 and run.stdout.starts_with(released_lines(30))
+    expect Peers.level("d") == 30 and not Peers.contents.overrides.has("d")
+  })
+}
+
+test "an heir loses the pin that a colleague's approval of its parent gave it" {
+  with_store(() => {
+    arguments = release_approval()
+    Peers.apply_before(5, "d", :picture(square_file(10)))
+    Peers.apply_before(5, "windows", :picture(square_file(30)))
+    expect run_command(arguments)
+      == CommandResult { stdout: "{released_lines(30)}\nThe scene is at revision 6.\n" }
+    expect override_levels() == "all=10 windows=30"
+  })
+}
+
+test "a run with nothing to write follows a colleague's change through a line of heirs" {
+  with_store(() => {
+    branch_scene()
+    Peers.apply_before(2, "all", :picture(square_file(30)))
+    expect run_command(inherit_approval(["windows", "d"])) == CommandResult {
+      stdout: """
+        moved  windows  {square(30)}  was {square(10)}
+        moved  d        {square(30)}  was {square(10)}
+        removed  image {square(10)}
+        The scene is at revision 3.
+
+        """,
+    }
+  })
+}
+
+test "a colleague's change to an heir's parent competes if that's mine too" {
+  with_store(() => {
+    branch_scene()
+    Peers.apply_before(3, "mac", :picture(square_file(30)))
+    expect run_command(inherit_approval(["m1"], [("mac", 20)]))
+      == failure(1, "a colleague changed m1, mac, so this approval stopped")
+    expect override_levels() == "all=10 mac=30"
+  })
+}
+
+test "an heir that only followed its parent isn't said to have been promoted" {
+  with_store(() => {
+    branch_scene()
+    for name in ["windows", "m1"] { Peers.apply_before(3, name, :picture(square_file(30))) }
+    expect run_command(inherit_approval(["d"], [("m1", 20)]))
+      == failure(1, "a colleague changed m1, so this approval stopped")
+  })
+}
+
+test "an heir doesn't leave a reference that a colleague gave it, even one that the run had planned" {
+  with_store(() => {
+    arguments = release_approval()
+    Peers.apply_before(4, "d", :picture(square_file(10)))
+    Peers.apply_before(4, "windows", :picture(square_file(30)))
+    expect run_command(arguments) == failure(1, "a colleague changed d, so this approval stopped")
+    expect override_levels() == "all=10 d=10 windows=30"
+  })
+}
+
+test "three people can release two cards and approve a third at once" {
+  with_store(() => {
+    branch_scene([("d", 20), ("m1", 30)])
+    commands = [
+      inherit_approval(["d"]),
+      inherit_approval(["m1"]),
+      inherit_approval([], [("a", 40)]),
+    ]
+    runs = simulate(only: [], () => tasks.map(commands, command => run_command(command)))
+    expect runs.all(run => run.exit_code == 0)
+    expect override_levels() == "a=40 all=10" and Peers.contents.images.size == 2
   })
 }
 

@@ -134,7 +134,7 @@ pub fn promote(store: Store, start: Scene, edit approval: Approval) -> Text {
   }
 
   var scene = copy start
-  var attempts = Attempts { watch: Watch(approval.platforms() + approval.heir_names.keys(), start) }
+  var attempts = Attempts { watch: Watch(approval.platforms(), start, approval.heir_names) }
   var retries = new_retries()
   loop {
     invariant is_earned(approval.verified, old approval.verified)

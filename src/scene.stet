@@ -35,6 +35,10 @@ pub fn Scene.references(self) -> List<Reference> { @tree.references(@overrides) 
 // A platform that isn't in the tree has no reference.
 pub fn Scene.reference_of(self, name: Str) -> Reference { @references()[try @tree.find(name)] }
 
+pub spec fn Scene.inherits(self, name: Str) -> Bool {
+  @tree.find(name) is some(platform) and @overrides.get(platform) == :inherit
+}
+
 pub fn Scene.refers_to(self, id: ImageId) -> Bool { @overrides.has(:own(id)) }
 
 // The methods below record a write that the store has confirmed, with the revision that it made.
