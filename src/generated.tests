@@ -15,6 +15,10 @@ pub type SamplePlatforms = List<SamplePlatform> where it.size <= 12
 pub type FewPlatforms = List<SamplePlatform> where it.size <= 7  // for the model of a branch
 pub data Limits { levels: u8, outliers: Small } where levels <= 5
 
+// What the command names, besides its pictures.
+pub type SampleMode = plain | branch(top: u8) | inherit(heirs: SampleHeirs)
+pub type SampleHeirs = List<u8> where 1 <= it.size <= 4
+
 // Without an override, the colleague puts back the one that the platform began with. A delay is a
 // number of requests.
 pub data SampleEdit { delay: Small, platform: u8, override: SampleOverride? }

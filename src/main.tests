@@ -8,8 +8,8 @@ import server/scenarios {
 import ./branch_model { ModelPlatform, Role }
 import ./fake_store { Contents, Edit, FakeStore, Fault, gray_file, gray_id, id_of }
 import ./generated {
-  FewPlatforms, Harm, Limits, SampleDamages, SampleEdits, SampleFault, SampleOutage, SamplePicture,
-  SamplePlatform, SamplePlatforms,
+  FewPlatforms, Harm, Limits, SampleDamages, SampleEdits, SampleFault, SampleHeirs, SampleMode,
+  SampleOutage, SamplePicture, SamplePlatform, SamplePlatforms,
 }
 
 with scenarios
@@ -1336,13 +1336,14 @@ test "three people can release two cards and approve a third at once" {
 
 // ## Generated scenes
 
-// A command, the picture that it approves for each platform, and its branch and groups.
+// A command, the picture that it approves for each platform, its branch and groups, and its heirs.
 data SampleApproval {
   arguments: Text,
   limits: Limits,
   files: Map<Text, List<u8>>,
   top: Text?,
   groups: List<Text>,
+  heirs: List<Text>,
 }
 
 // Puts the tree in the store. Returns none if there's nothing to approve.
@@ -1350,11 +1351,17 @@ fn sample_approval(
   platforms: SamplePlatforms,
   limits: Limits,
   damages: SampleDamages = [],
-  branch: u8? = none,
+  mode: SampleMode = :plain,
 ) -> SampleApproval? {
   if platforms.is_empty() { return none }
 
-  top: Text? = branch.map(at => "card{Int(at) % platforms.size}")
+  var top: Text? = none, heirs = List<Text>()
+  match mode {
+    :plain => {}
+    :branch(at) => top = "card{Int(at) % platforms.size}"
+    :inherit(places) => heirs = places.map(at => "card{Int(at) % platforms.size}")
+  }
+
   var arguments = "--tolerance {limits.levels} --outliers {limits.outliers} water"
   var files = Map<Text, List<u8>>()
   for at, platform in platforms {
@@ -1364,6 +1371,7 @@ fn sample_approval(
     Peers.apply(name, platform.override.to_edit())
 
     sample = platform.approved else continue
+    if heirs.has(name) { continue }
     if top is some(above) and not Peers.contents.is_in_branch(name, above) { continue }
     Peers.allow(name)
     write_file("{name}.ppm", sample.file())
@@ -1371,12 +1379,17 @@ fn sample_approval(
     files[name] = sample.file()
   }
 
+  for heir in heirs {
+    Peers.allow_heir(heir)
+    arguments.add(" --inherit {heir}")
+  }
+
   var groups = List<Text>()
   if top is some(name) {
     arguments.add(" --branch {name}")
     groups = Peers.contents.groups_from(name).filter(group => not files.has(group))
     for group in groups { Peers.allow(group) }
-  } else if files.is_empty() {
+  } else if files.is_empty() and heirs.is_empty() {
     return none
   }
 
@@ -1387,8 +1400,11 @@ fn sample_approval(
     Peers.damage(file, damage.harm.done_to(file))
   }
 
-  SampleApproval { arguments, limits, files, top, groups }
+  SampleApproval { arguments, limits, files, top, groups, heirs }
 }
+
+// The platforms that may move without a picture.
+fn SampleApproval.followers(self) -> List<Text> { @groups + @heirs }
 
 // Has colleagues make these edits, from this request on.
 fn schedule_edits(platforms: SamplePlatforms, edits: SampleEdits, request: Int) {
@@ -1414,6 +1430,8 @@ fn SampleApproval.expect_finished(self) {
       (child, parent) => parent == group and now.file(child) == now.file(group)
     )
   }
+
+  for heir in @heirs { expect not now.overrides.has(heir) }
 
   top = @top else return
   for name, writer in Peers.last_writers {
@@ -1444,7 +1462,7 @@ fn SampleApproval.expect_report(self, start: Contents, report: Str) {
       }
     }
 
-    is_moved = @groups.has(name) and file != start.file(name)
+    is_moved = @followers().has(name) and file != start.file(name)
     expect lines.has("moved {name} {label}") == is_moved
 
     is_pinned = now.overrides.has(name) and not @files.has(name) and not is_moved
@@ -1491,7 +1509,7 @@ fn SampleApproval.expect_damage_report(self, start: Contents, report: Str) {
     == expected.size
   expect lines[..lines.size - 1].last_items(expected.size).join("\n") == expected.join("\n")
 
-  for name in @files.keys() + @groups.filter(group => now.file(group) != start.file(group)) {
+  for name in @files.keys() + @followers().filter(other => now.file(other) != start.file(other)) {
     line = lines.first_where(line => line.words().get(1) == name) else panic("it has a line")
     if start.file(name) is some(file) and start.damage.has(id_of(file)) and now.file(name) != file {
       is_said = line.ends_with("was {id_of(file).first_bytes(12)} (damaged)")
@@ -1506,10 +1524,10 @@ test "the rules hold for any tree" (
   platforms: SamplePlatforms,
   limits: Limits,
   damages: SampleDamages,
-  branch: u8?,
+  mode: SampleMode,
 ) {
   with_store(() => {
-    sample = sample_approval(platforms, limits, damages, branch) else return
+    sample = sample_approval(platforms, limits, damages, mode) else return
     start = Peers.contents
     preview = run_command("--dry-run {sample.arguments}")
     expect preview.exit_code == 0 and Peers.contents == start
@@ -1554,7 +1572,7 @@ test "any branch ends as a model that tries every way says" (
 ) {
   set_time_limit(120s)
   with_store(() => {
-    sample = sample_approval(platforms, limits, damages, branch) else return
+    sample = sample_approval(platforms, limits, damages, :branch(branch)) else return
     start = Peers.contents
     _ = run_command(sample.arguments.cut_text(" --branch").0)
     model = sample.model(start, Peers.contents.images.values()
@@ -1579,6 +1597,21 @@ test "any branch ends as a model that tries every way says" (
   })
 }
 
+test "on any tree, a run changes only the overrides of its platforms and their children" (
+  platforms: SamplePlatforms,
+  limits: Limits,
+  heirs: SampleHeirs,
+) {
+  with_store(() => {
+    sample = sample_approval(platforms, limits, [], :inherit(heirs)) else return
+    expect run_command(sample.arguments).exit_code == 0
+    mine = sample.files.keys() + sample.heirs
+    for name, _ in Peers.last_writers {
+      expect mine.has(name) or (Peers.contents.parents[name] is some(parent) and mine.has(parent))
+    }
+  })
+}
+
 test "a reference is kept just if it's within tolerance" (
   reference: SamplePicture,
   approved: SamplePicture,
@@ -1597,11 +1630,11 @@ test "on any tree, a run gets past damage to any image" (
   platforms: SamplePlatforms,
   limits: Limits,
   harm: Harm,
-  branch: u8?,
+  mode: SampleMode,
 ) {
   set_time_limit(120s)
   with_store(() => {
-    sample = sample_approval(platforms, limits, [], branch) else return
+    sample = sample_approval(platforms, limits, [], mode) else return
     start = Peers.contents
     for file in start.images.values() + sample.files.values() + [gray_file(99)] {
       Peers.restart(start)
@@ -1626,11 +1659,11 @@ test "on any tree, a second run finishes one that was cut short at any request" 
   platforms: SamplePlatforms,
   limits: Limits,
   damages: SampleDamages,
-  branch: u8?,
+  mode: SampleMode,
 ) {
   set_time_limit(120s)
   with_store(() => {
-    sample = sample_approval(platforms, limits, damages, branch) else return
+    sample = sample_approval(platforms, limits, damages, mode) else return
     start = Peers.contents
     _ = run_command(sample.arguments)
     (goal, requests) = (Peers.contents, Peers.requests)
@@ -1641,7 +1674,7 @@ test "on any tree, a second run finishes one that was cut short at any request" 
       option = "--revision {Peers.contents.revision}"
       advice = if request == 1 { "" } else { ". Once that's mended, run this again with {option}" }
       expect run == failure(3, "the store refused a request: status 403{advice}")
-      for name in sample.files.keys() + sample.groups {
+      for name in sample.files.keys() + sample.followers() {
         expect [start.file(name), goal.file(name)].has(Peers.contents.file(name))
       }
 
@@ -1657,11 +1690,11 @@ test "on any tree, a run survives a lost or late request, and blames no colleagu
   limits: Limits,
   damages: SampleDamages,
   fault: SampleFault,
-  branch: u8?,
+  mode: SampleMode,
 ) {
   set_time_limit(120s)
   with_store(() => {
-    sample = sample_approval(platforms, limits, damages, branch) else return
+    sample = sample_approval(platforms, limits, damages, mode) else return
     start = Peers.contents
     _ = run_command(sample.arguments)
     (goal, requests) = (Peers.contents, Peers.requests)
@@ -1670,7 +1703,7 @@ test "on any tree, a run survives a lost or late request, and blames no colleagu
       Peers.fail_at(request, fault.at(request))
       run = run_command(sample.arguments)
       expect run.exit_code == 0 and not Peers.has_late_repair
-      if branch is not none { expect Peers.contents == goal }
+      if mode is :branch(_) or sample.files.is_empty() { expect Peers.contents == goal }
       sample.expect_finished()
       sample.expect_report(start, run.stdout)
     }
@@ -1684,11 +1717,11 @@ test "on any tree, a run either finishes or names what a colleague changed" (
   damages: SampleDamages,
   edits: SampleEdits,
   fault: SampleFault?,
-  branch: u8?,
+  mode: SampleMode,
 ) {
   set_time_limit(120s)
   with_store(() => {
-    sample = sample_approval(platforms, limits, damages, branch) else return
+    sample = sample_approval(platforms, limits, damages, mode) else return
     start = Peers.contents
     _ = run_command(sample.arguments)
     requests = Peers.requests
@@ -1718,11 +1751,11 @@ test "on any tree, running again as a failed run says to overwrites no colleague
   damages: SampleDamages,
   edits: SampleEdits,
   outage: SampleOutage,
-  branch: u8?,
+  mode: SampleMode,
 ) {
   set_time_limit(120s)
   with_store(() => {
-    sample = sample_approval(platforms, limits, damages, branch) else return
+    sample = sample_approval(platforms, limits, damages, mode) else return
     start = Peers.contents
     _ = run_command(sample.arguments)
     requests = Peers.requests
@@ -1750,11 +1783,11 @@ test "on any tree, a dry run among colleagues reports on the scene as it is at t
   limits: Limits,
   damages: SampleDamages,
   edits: SampleEdits,
-  branch: u8?,
+  mode: SampleMode,
 ) {
   set_time_limit(120s)
   with_store(() => {
-    sample = sample_approval(platforms, limits, damages, branch) else return
+    sample = sample_approval(platforms, limits, damages, mode) else return
     start = Peers.contents
     arguments = "--dry-run {sample.arguments}"
     _ = run_command(arguments)
