@@ -215,8 +215,8 @@ pub FakeStore is Peers {
         @lose(request, status)
       }
       :reply_lost(status) => {
-        _ = @serve(request)
-        FakeResponse { status }
+        // A write whose rejection is lost looks just like one that never arrived.
+        if @serve(request).status == 412 { @lose(request, status) } else { FakeResponse { status } }
       }
     }
   }

@@ -472,6 +472,16 @@ test "whichever write's reply is lost, a colleague can put any platform back" {
   })
 }
 
+// The scene is just as it would be if that write had been made, and the colleague's had come later.
+test "a colleague's write is taken for the same one, if its rejection was lost" {
+  with_store(() => {
+    Peers.apply_before(4, "all", :picture(square_file(71)))  // The card could inherit this.
+    Peers.apply_before(4, "card", :picture(square_file(70)))
+    Peers.fail_at(4, :reply_lost(502))
+    expect run_command(card_approval(70)).exit_code == 0 and Peers.level("card") == 71
+  })
+}
+
 test "a write that lands after the scene was read again can still be undone" {
   is_undone = each(true, false)
   with_store(() => {
