@@ -128,11 +128,14 @@ pub shared data FakeStore {
   // The approved platforms that a colleague has changed during the run, with what each had before.
   taken: Map<Text, List<u8>?> = Map(),
   ever_taken: Set<Text> = Set(),
-  last_writers: Map<Text, Writer> = Map(),    // of each override that was written during the run
+  // The heirs that have followed a colleague's change to an outsider, with what each had before.
+  followed: Map<Text, List<u8>?> = Map(),
+  rewired: Set<Text> = Set(),  // those whose override, or an heir's above them, a colleague changed
+  last_writers: Map<Text, Writer> = Map(),  // of each override that was written during the run
   lost_writes: List<(Text, List<u8>?)> = [],  // the references that they would have changed
-  not_found: List<Text> = [],                 // the images whose downloads gave 404
-  repaired: Set<Text> = Set(),                // the damaged images that the program uploaded
-  has_late_repair: Bool = false,              // whether one came after a write to an override
+  not_found: List<Text> = [],  // the images whose downloads gave 404
+  repaired: Set<Text> = Set(),  // the damaged images that the program uploaded
+  has_late_repair: Bool = false,  // whether one came after a write to an override
 }
 
 // Changes the store directly, as a colleague would.
@@ -244,13 +247,24 @@ fn FakeStore.compete(edit self, platform: Str, change: Edit) {
     if now == before.file(name) { continue }
 
     if not @approved.has(platform) and @is_heir_of_outsider(name) {
+      _ = @followed.get_or_insert(name, before.file(name))
       if @taken.has(name) and @taken[name] == now { _ = @taken.swap_remove(name) }
       continue
     }
 
     @ever_taken.add(name)
-    if @taken.get_or_insert(name, before.file(name)) == now { _ = @taken.swap_remove(name) }
+
+    // Putting an heir back to what it had before it followed looks just like pinning it first.
+    had = if @followed.has(name) { @followed[name] } else { before.file(name) }
+    if @taken.get_or_insert(name, had) == now { _ = @taken.swap_remove(name) }
   }
+
+  // An heir that has a new reference hasn't only followed its parent, if its override changed too.
+  if @heirs.has(platform) and before.overrides != @contents.overrides {
+    @rewired.add_all(@heirs.filter(name => @contents.is_in_branch(name, platform)))
+  }
+
+  @ever_taken.add_all(@rewired.filter(name => @followed.has(name)))
 }
 
 // Whether the first platform from `name` upward that isn't an heir is outside the approval.

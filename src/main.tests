@@ -1275,10 +1275,12 @@ test "an heir follows a colleague's change to its parent, before or after its ov
 }
 
 test "an heir loses the pin that a colleague's approval of its parent gave it" {
+  is_pinned_first = each(true, false)
   with_store(() => {
     arguments = release_approval()
-    Peers.apply_before(5, "d", :picture(square_file(10)))
+    if is_pinned_first { Peers.apply_before(5, "d", :picture(square_file(10))) }
     Peers.apply_before(5, "windows", :picture(square_file(30)))
+    if not is_pinned_first { Peers.apply_before(5, "d", :picture(square_file(10))) }
     expect run_command(arguments)
       == CommandResult { stdout: "{released_lines(30)}\nThe scene is at revision 6.\n" }
     expect override_levels() == "all=10 windows=30"
@@ -1325,6 +1327,26 @@ test "an heir doesn't leave a reference that a colleague gave it, even one that 
     arguments = release_approval()
     Peers.apply_before(4, "d", :picture(square_file(10)))
     Peers.apply_before(4, "windows", :picture(square_file(30)))
+    expect run_command(arguments) == failure(1, "a colleague changed d, so this approval stopped")
+    expect override_levels() == "all=10 d=10 windows=30"
+  })
+}
+
+// The run can't tell this from an approval of the heir that came first.
+test "a colleague's override competes, even if the heir had just followed its parent there" {
+  with_store(() => {
+    arguments = release_approval()
+    for name in ["windows", "d"] { Peers.apply_before(5, name, :picture(square_file(30))) }
+    expect run_command(arguments) == failure(1, "a colleague changed d, so this approval stopped")
+    expect override_levels() == "all=10 d=30 windows=30" and Peers.ever_taken.has("d")
+  })
+}
+
+test "a colleague who puts an heir back competes, once the run has seen it follow its parent" {
+  with_store(() => {
+    arguments = release_approval()
+    Peers.apply_before(5, "windows", :picture(square_file(30)))
+    Peers.apply_before(8, "d", :picture(square_file(10)))  // 6 read the scene, and 7 that image.
     expect run_command(arguments) == failure(1, "a colleague changed d, so this approval stopped")
     expect override_levels() == "all=10 d=10 windows=30"
   })
