@@ -64,6 +64,13 @@ pub spec fn Approval.is_verified(self, tree: Tree, overrides: [Override]) -> Boo
   }
 }
 
+// With these overrides, every heir inherits.
+pub spec fn Approval.is_released(self, tree: Tree, overrides: [Override]) -> Bool {
+  every name in @heir_names {
+    tree.find(name) is some(platform) and overrides.get(platform) == :inherit
+  }
+}
+
 pub spec fn has_distinct_names(pictures: [(Text, Picture)]) -> Bool {
   every later in 0..pictures.size, earlier in 0..later { pictures[earlier].0 != pictures[later].0 }
 }
@@ -186,6 +193,16 @@ pub fn Approval.branch_in(self, tree: Tree) -> Branch {
 
 // Fails unless the tree has every heir.
 pub fn Approval.heirs_in(self, tree: Tree) -> Set<Platform> {
+  claim if succeeds {
+    every name in @heir_names { tree.find(name) is some(platform) and result.has(platform) }
+  }
+
+  claim if succeeds {
+    every platform in result {
+      tree.nodes.get(platform) is some(node) and @heir_names.has(node.name)
+    }
+  }
+
   Set.of(@heir_names.keys().sorted().map(name => find(tree, name)))
 }
 

@@ -147,6 +147,7 @@ fn approve(store: Store, edit approval: Approval, options: Options) -> Text {
   claim if succeeds and not options.dry_run {
     last promotion.attempt(_, final, _, _) returned _
       and (old approval).is_met(final.tree, final.overrides)
+      and (old approval).is_released(final.tree, final.overrides)
       and approval.is_verified(final.tree, final.overrides)
       and promotion.is_earned(approval.verified, old approval.verified)
   }
@@ -185,6 +186,13 @@ fn run(options: Options) -> Text {
           and resolve(final.tree, final.overrides, platform) is some(id)
           and promotion.was_sent_or_received(id)
       }
+  }
+
+  // No platform that `--inherit` names ends with an override.
+  claim if succeeds and not options.dry_run {
+    last promotion.attempt(_, final, _, _) returned _ and every name in options.inherit {
+      final.tree.find(name) is some(platform) and final.overrides.get(platform) == :inherit
+    }
   }
 
   // A bad file is named even if no store is set, and before any request is sent.

@@ -91,10 +91,11 @@ pub fn promote(store: Store, start: Scene, edit approval: Approval) -> Text {
     (old approval).branch_name is none or (old approval).is_in_branch(known.tree, change.platform)
   }
 
-  // It watches every platform with a picture, and only plans again from a scene that has been
-  // checked.
+  // It watches every platform with a picture and every heir, and only plans again from a scene that
+  // has been checked.
   claim before attempt(_, _, _, so_far) {
-    every name, _ in (old approval).picture_ids { so_far.watch.platforms.has(name) }
+    (every name, _ in (old approval).picture_ids { so_far.watch.platforms.has(name) })
+      and every name in (old approval).heir_names { so_far.watch.platforms.has(name) }
   }
 
   claim before attempt(_, planned_from, _, so_far) {
@@ -131,6 +132,12 @@ pub fn promote(store: Store, start: Scene, edit approval: Approval) -> Text {
   claim is_earned(approval.verified, old approval.verified)
   claim if succeeds {
     last attempt(_, final, _, _) returned _ and approval.is_verified(final.tree, final.overrides)
+  }
+
+  // No heir ends with an override.
+  claim if succeeds {
+    last attempt(_, final, _, _) returned _
+      and (old approval).is_released(final.tree, final.overrides)
   }
 
   var scene = copy start
@@ -226,6 +233,7 @@ fn attempt(store: Store, edit scene: Scene, edit approval: Approval, edit attemp
 
   claim if succeeds { approval.is_met(scene.tree, scene.overrides) }
   claim if succeeds { approval.is_verified(scene.tree, scene.overrides) }
+  claim if succeeds { approval.is_released(scene.tree, scene.overrides) }
   claim is_earned(approval.verified, old approval.verified)
 
   branch = approval.branch_in(scene.tree)
@@ -298,6 +306,8 @@ fn measure_references(store: Store, scene: Scene, edit approval: Approval) -> Se
 
   var damaged = Set<ImageId>()
   for id in scene.images {
+    invariant is_earned(approval.verified, old approval.verified)
+
     if (scene.refers_to(id) or approval.is_picture(id)) and not approval.has_verified(id) {
       if store.download(id) is some(image) { approval.measure(id, image) } else { damaged.add(id) }
     }
