@@ -3,6 +3,7 @@ Promotes approved pictures of a rendering test to a shared reference store. Simi
 
     refapprove [--tolerance N] [--outliers N] [--revision N] [--dry-run] SCENE PICTURE...
     refapprove --branch PLATFORM [other options] SCENE [PICTURE...]
+    refapprove --inherit PLATFORM [other options] SCENE [PICTURE...]
 
 Each picture is a PPM file (P3 or P6, with 8 bits a channel) named `PLATFORM.ppm`. A P3 file needs a final newline, or other whitespace or a comment, after its last sample. One that ends in a digit of a sample is refused even if it's whole, since it may have been cut off.
 
@@ -13,6 +14,7 @@ Each picture is a PPM file (P3 or P6, with 8 bits a channel) named `PLATFORM.ppm
 | `--tolerance N` | A pixel's red, green or blue may be off by N levels. The default is 0. |
 | `--outliers N` | N pixels may be off by more than that. The default is 0. |
 | `--branch PLATFORM` | Let the parents from PLATFORM down follow their cards, [as below](#approving-a-branch). |
+| `--inherit PLATFORM` | Remove PLATFORM's override, [as below](#letting-a-platform-inherit-again). It may be given several times. |
 | `--dry-run` | Print the report and the scene's revision, and change nothing. |
 | `--revision N` | Stop unless the scene is still at revision N, so that you don't replace an approval that you haven't seen. |
 
@@ -36,7 +38,7 @@ The last command prints:
 | `added` | The platform has an image that no platform had before. |
 | `shared` | It has an image that another platform has, or had. |
 | `kept` | Its reference was within tolerance, and stays. |
-| `moved` | It's a group in the branch, and has followed its cards to another reference. |
+| `moved` | It's a group in the branch, and has followed its cards to another reference. Or `--inherit` names it, and it has taken its parent's. |
 | `pinned` | It has no picture, and got an override so that it wouldn't follow its parent. |
 | `removed` | An override or an image is no longer needed. |
 | `repaired` | The store's copy of an approved picture was damaged, and has been uploaded again. |
@@ -75,13 +77,32 @@ It chooses among the images that the scene uses, and those that the same run wou
 
 A colleague's change to a group during your run competes with it. One to a card with no picture doesn't.
 
+## Letting a platform inherit again
+A card that was pinned while its machine was away, or one that's been retired, holds on to an outdated image. `--inherit PLATFORM` releases it without a picture. PLATFORM joins the approval as an *heir*: it loses its override, if it has one, and takes the reference that its parent ends the run with, even if that's damaged or "no reference". A root ends with no reference.
+
+After the commands above,
+
+    tmp/main --inherit windows --inherit rtx-3080 water
+
+prints:
+
+    moved   windows   808bc72aad0c  was 1a299ecdd902
+    moved   rtx-3080  808bc72aad0c  was 1a299ecdd902
+    pinned  rtx-4090  1a299ecdd902
+    removed  override of windows
+    The scene is at revision 12.
+
+- An heir's children keep their pixels, unless they're in the approval too.
+- Pictures for other platforms are approved in the same run. A picture for an heir, an unknown heir, or `--branch` as well exits 2 and writes nothing.
+- A colleague's change to an heir during your run competes with it. If they change its parent, and that isn't in your approval, the run plans again, and the heir takes the parent's new reference.
+
 ## How it works
 It measures the pictures against each other and the scene's references, and chooses a reference for each approved platform. If a download isn't the image, it reads the scene again, to tell damage from a colleague's deletion. It then uploads the new images and the repairs, sets overrides from the cards upward, removes overrides from the root downward, and deletes unused images. Every write names the revision that it was planned for. If a colleague gets in first, it reads the scene again, and stops if they changed one of your platforms. Otherwise it makes a new plan. A dry run, or a run with nothing to write, reads the scene again before it reports.
 
-The pictures are held in memory, and every pair is compared. On four cores, 24 pictures of 4K take about 5 s and 700 MB, and 64 take 30 s and 1.6 GB. Choosing for a branch of 2,000 platforms and 200 small images takes about a second.
+The pictures are held in memory, and every pair is compared. On four cores, 24 pictures of 4K take about 5 s and 700 MB, and 64 take 30 s and 1.6 GB. Choosing for a branch of 2,000 platforms and 200 small images takes about a second, and releasing 2,000 heirs from the demo store takes about two.
 
 ## What's proved
-These hold for any tree, of the program's copy of the scene. That's the same as the store's if the store keeps the guarantees in STORE.md. The proofs know images by their ids, so they say the same of pixels unless SHA-256 has a collision. The approval is the platforms with pictures, and with `--branch` the groups too. The numbers are those of the rules in [NOTES.md](NOTES.md).
+These hold for any tree, of the program's copy of the scene. That's the same as the store's if the store keeps the guarantees in STORE.md. The proofs know images by their ids, so they say the same of pixels unless SHA-256 has a collision. The approval is the platforms with pictures, the heirs, and with `--branch` the groups. The numbers are those of the rules in [NOTES.md](NOTES.md).
 
 1. No write changes the image that a platform outside the approval resolves to, damaged or not. Each request for an override names the platform and the image that were planned.
 2. When a run succeeds, each platform with a picture resolves to an image of the same size as that picture, and within your `--tolerance` and `--outliers` of it. The run either uploaded that image, or downloaded pixels that have its id. The bytes of each upload have the hash that they're stored under. The proof starts from the pictures as they were read, so reading a PPM file and its name is only tested.
@@ -89,13 +110,14 @@ These hold for any tree, of the program's copy of the scene. That's the same as 
 4. The rule about colleagues is proved in parts:
    - With `--revision`, an approval only begins from a read of the scene at that revision.
    - Each write names the revision that it was planned for, and a run only succeeds once the store has confirmed its last revision.
-   - A run only plans again from a new read of the scene, which it has checked against the scene as it left it. If an approved platform has a new reference there, the run stops and names it, unless it had planned that reference or one of its own writes would have given it.
+   - A run only plans again from a new read of the scene, which it has checked against the scene as it left it. If an approved platform has a new reference there, the run stops and names it, unless it had planned that reference, one of its own writes would have given it, or it's an heir that has no override there and had none before, or after such a write. That such an heir is only let off if it follows a platform outside the approval is only tested.
    - No write replaces a reference that the check found to be a colleague's. If a platform only becomes a group during the run, keeping what a colleague gave it before that is only tested.
-   - An override's write that got no clear reply is remembered, and the check notices if it was made and then undone. That's proved for one such write, on a tree that doesn't change.
+   - An override's write that got no clear reply is remembered, and the check notices if it was made and then undone, unless an heir is left with no override either way. That's proved for one such write, on a tree that doesn't change.
    - The revision that an unfinished run gives is one that it began from, checked or made itself. That running again with it overwrites no colleague is only tested.
 5. After every write, each approved platform has the reference that the current plan began with, or the one that it ends with. That a second run finishes the job is only tested.
 6. A dry run sends only GET requests.
 7. With `--branch`, no override outside the branch is written. When a run succeeds, each group has the reference of one of its children. No other overrides would be fewer in the branch, if they gave each picture one of the matches that the last plan had, and left the platforms outside the approval as they were. That those matches are just the ones that the rules allow, how ties are settled, and that a second run writes nothing are only tested.
+8. When a run succeeds, no platform that `--inherit` names has an override, so each has its parent's reference. That a second run writes nothing is only tested.
 
 ### Checked at run time
 Each download is checked against its id as it arrives, and each scene is checked for a broken tree, or an override whose image isn't listed.
@@ -103,4 +125,4 @@ Each download is checked against its id as it arrives, and each scene is checked
 ### Only tested
 These are only tested too: reading a scene's JSON, which images are downloaded, that a download has the exact header, telling damage from an outage or a deletion, that a repair comes before the overrides, telling a rejected write from one that's in doubt, the report and the exit codes. Nothing proves that a run succeeds, or that it finds an image to share. Choosing new images is greedy, so it may use more images than the fewest possible.
 
-The tests run the whole command on generated trees, with pictures of several sizes and outliers. At each request in turn they cut it short, lose or delay the request, lose the reply, take the store down, or have colleagues change overrides. Those trees may have damaged images. They also damage each image in turn, and check reports against the store's writes. Each of these is run with and without `--branch`, and a branch's references are compared with a model that tries every way. The fake store checks rules 1, 3 and 4 at every write. Generated PPM files are cut off and changed at every byte.
+The tests run the whole command on generated trees, with pictures of several sizes and outliers. At each request in turn they cut it short, lose or delay the request, lose the reply, take the store down, or have colleagues change overrides. Those trees may have damaged images. They also damage each image in turn, and check reports against the store's writes. Each of these is run with `--branch`, with `--inherit` and with neither, and a branch's references are compared with a model that tries every way. The fake store checks rules 1, 3 and 4 at every write. Generated PPM files are cut off and changed at every byte.
