@@ -102,27 +102,39 @@ It measures the pictures against each other and the scene's references, and choo
 The pictures are held in memory, and every pair is compared. On four cores, 24 pictures of 4K take about 5 s and 700 MB, and 64 take 30 s and 1.6 GB. Choosing for a branch of 2,000 platforms and 200 small images takes about a second, and releasing 2,000 heirs from the demo store takes about two.
 
 ## What's proved
-These hold for any tree, of the program's copy of the scene. That's the same as the store's if the store keeps the guarantees in STORE.md. The proofs know images by their ids, so they say the same of pixels unless SHA-256 has a collision. The approval is the platforms with pictures, the heirs, and with `--branch` the groups. The numbers are those of the rules in [NOTES.md](NOTES.md).
+*Your platforms* are those with pictures, the heirs, and with `--branch` the groups. The numbers are those of the rules in [NOTES.md](NOTES.md).
 
-1. No write changes the image that a platform outside the approval resolves to, damaged or not. Each request for an override names the platform and the image that were planned.
-2. When a run succeeds, each platform with a picture resolves to an image of the same size as that picture, and within your `--tolerance` and `--outliers` of it. The run either uploaded that image, or downloaded pixels that have its id. The bytes of each upload have the hash that they're stored under. The proof starts from the pictures as they were read, so reading a PPM file and its name is only tested.
+1. No write changes the image that any other platform resolves to, damaged or not.
+2. When a run succeeds, each platform with a picture has a reference of the same size, within your `--tolerance` and `--outliers` of it. The run uploaded that image, or downloaded it intact. Each upload is stored under its own hash.
 3. An image is never deleted while an override refers to it, damaged or not, and no override is set before the scene lists its image.
-4. The rule about colleagues is proved in parts:
-   - With `--revision`, an approval only begins from a read of the scene at that revision.
+4. The rule is that if a colleague changes one of your platforms during your run, you're told, and their reference stays. These parts of it are proved:
+   - With `--revision`, a run that isn't a dry run only begins if the scene is at that revision.
    - Each write names the revision that it was planned for, and a run only succeeds once the store has confirmed its last revision.
-   - A run only plans again from a new read of the scene, which it has checked against the scene as it left it. If an approved platform has a new reference there, the run stops and names it, unless it had planned that reference, one of its own writes would have given it, or it's an heir that has no override there and had none before, or after such a write. That such an heir is only let off if it follows a platform outside the approval is only tested.
-   - No write replaces a reference that the check found to be a colleague's. If a platform only becomes a group during the run, keeping what a colleague gave it before that is only tested.
-   - An override's write that got no clear reply is remembered, and the check notices if it was made and then undone, unless an heir is left with no override either way. That's proved for one such write, on a tree that doesn't change.
+   - Before it plans again, a run reads the scene and checks your platforms. If one has a new reference, the run stops or leaves that reference alone. The two exceptions follow.
+   - The check lets a change pass if it's just what a write in doubt would have made. A write is *in doubt* if the run can't tell whether the store made it. Deciding that is only tested, and a write that's refused with 429 is wrongly counted as one ([REVIEWS.md](REVIEWS.md)).
+   - The check may also let a change pass if it's to an heir that has no override before or after. That it only does so when the heir has followed someone else's platform is only tested.
+   - Apart from such an heir, the check notices if a write in doubt was made and a colleague then undid it. That's proved for one such write, on a tree that doesn't change.
    - The revision that an unfinished run gives is one that it began from, checked or made itself. That running again with it overwrites no colleague is only tested.
-5. After every write, each approved platform has the reference that the current plan began with, or the one that it ends with. That a second run finishes the job is only tested.
+5. After every write, each of your platforms has the reference that it had when the run last planned, or the one that this plan gives it. That a second run finishes the job is only tested.
 6. A dry run sends only GET requests.
-7. With `--branch`, no override outside the branch is written. When a run succeeds, each group has the reference of one of its children. No other overrides would be fewer in the branch, if they gave each picture one of the matches that the last plan had, and left the platforms outside the approval as they were. That those matches are just the ones that the rules allow, how ties are settled, and that a second run writes nothing are only tested.
-8. When a run succeeds, no platform that `--inherit` names has an override, so each has its parent's reference. That a second run writes nothing is only tested.
+7. With `--branch`, no override outside the branch is written. When a run succeeds, each group has the reference of one of its children, and the branch has the fewest overrides possible with the images that the run chose from. Finding those images, and settling ties, are only tested.
+8. When a run succeeds, no platform that `--inherit` names has an override, so each has its parent's reference.
+
+The proofs hold for any tree. They're about the program's copy of the scene, which is the same as the store's if the store keeps the guarantees in STORE.md. They know images by their ids, so they rely on SHA-256 having no collision.
 
 ### Checked at run time
 Each download is checked against its id as it arrives, and each scene is checked for a broken tree, or an override whose image isn't listed.
 
 ### Only tested
-These are only tested too: reading a scene's JSON, which images are downloaded, that a download has the exact header, telling damage from an outage or a deletion, that a repair comes before the overrides, telling a rejected write from one that's in doubt, the report and the exit codes. Nothing proves that a run succeeds, or that it finds an image to share. Choosing new images is greedy, so it may use more images than the fewest possible.
+These are only tested too:
+
+- Reading the command line, a picture's file and name, and a scene's JSON. Writing a PPM file, and a request's address and `If-Match` value.
+- In the check for colleagues, looking up a platform's reference by its name, and whether a change stops the run or is just left alone.
+- Keeping a reference that a colleague gave a platform before a change to the tree made it a group.
+- That a second run with `--branch` or `--inherit` writes nothing.
+- Which images are downloaded, that a download has the exact header, telling damage from an outage or a deletion, and that a repair comes before the overrides.
+- The report, the messages and the exit codes.
+
+Nothing proves that a run succeeds, or that it finds an image to share. Choosing new images is greedy, so it may use more images than the fewest possible.
 
 The tests run the whole command on generated trees, with pictures of several sizes and outliers. At each request in turn they cut it short, lose or delay the request, lose the reply, take the store down, or have colleagues change overrides. Those trees may have damaged images. They also damage each image in turn, and check reports against the store's writes. Each of these is run with `--branch`, with `--inherit` and with neither, and a branch's references are compared with a model that tries every way. The fake store checks rules 1, 3 and 4 at every write. Generated PPM files are cut off and changed at every byte.
