@@ -198,6 +198,13 @@ fn run(options: Options) -> Text {
   // A bad file is named even if no store is set, and before any request is sent.
   claim before stores.connect(_) { read_pictures returned _ }
 
+  // A run can't notice a change from before it first reads the scene. So it hashes and compares no
+  // picture until then, and that read is what it holds the later ones against.
+  claim before Approval.new(_, _, _, _) { Store.read_scene returned _ }
+  claim never uses Picture.id except [Approval.new, approve]
+  claim never uses difference.measure except [Approval.new, approve]
+  claim before promotion.promote(_, _, _) { Store.read_scene.calls.size <= 1 }
+
   heirs = Set.of(options.inherit)
   approved = read_pictures(options.pictures, heirs)
   store = stores.connect(options.scene) catch e { fail bad_input("{e}") }
