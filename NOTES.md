@@ -25,7 +25,8 @@ The approval is the platforms that I give pictures for, the heirs (those that `-
 - Images are shared within a scene, and not between scenes.
 - Only the overrides of approved platforms and their children, or with `--branch` those in the branch, are changed. One of those is removed if inheriting gives the same reference.
 - A finished run deletes every unused image of its scene, including any that an interrupted run left.
-- A colleague's change competes if it gives an approved platform a reference that this run didn't plan, or one that a later plan would replace. If the run can't finish, any change to an approved platform competes. Without `--revision`, changes from before the run began don't count.
+- A colleague's change competes if it gives an approved platform a reference that this run didn't plan, or one that a later plan would replace. If the run can't finish, any change to an approved platform competes.
+- Without `--revision`, a change only counts if it comes after the run's first read of the scene. That's its first request, sent as soon as the files have been read and checked.
 - A colleague's change to a platform outside the approval doesn't compete. The run plans again around it, which may move a group or an heir a second time.
 - An heir follows a parent outside the approval if it has no override, and nor has any heir between them. If a colleague sets or removes one of those overrides and the heir has a new reference, that counts as a change to the heir, even if they changed the parent too.
 - If the tree changes during a run, each plan takes its groups from the tree that it reads. A platform counts as mine for colleagues from the first plan in which it's a group. If a colleague had changed its reference before that, the run stops rather than replace it.

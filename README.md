@@ -97,9 +97,12 @@ prints:
 - A colleague's change to an heir during your run competes with it. If they change its parent, and that isn't in your approval, the run plans again, and the heir takes the parent's new reference.
 
 ## How it works
-It measures the pictures against each other and the scene's references, and chooses a reference for each approved platform. If a download isn't the image, it reads the scene again, to tell damage from a colleague's deletion. It then uploads the new images and the repairs, sets overrides from the cards upward, removes overrides from the root downward, and deletes unused images. Every write names the revision that it was planned for. If a colleague gets in first, it reads the scene again, and stops if they changed one of your platforms. Otherwise it makes a new plan. A dry run, or a run with nothing to write, reads the scene again before it reports.
+It checks the files, and reads the scene. Only then does it measure the pictures against each other and the scene's references, and choose a reference for each approved platform. If a download isn't the image, it reads the scene again, to tell damage from a colleague's deletion. It then uploads the new images and the repairs, sets overrides from the cards upward, removes overrides from the root downward, and deletes unused images. Every write names the revision that it was planned for. If a colleague gets in first, it reads the scene again, and stops if they changed one of your platforms. Otherwise it makes a new plan. A dry run, or a run with nothing to write, reads the scene again before it reports.
 
 The pictures are held in memory, and every pair is compared. On four cores, 24 pictures of 4K take about 5 s and 700 MB, and 64 take 30 s and 1.6 GB. Choosing for a branch of 2,000 platforms and 200 small images takes about a second, and releasing 2,000 heirs from the demo store takes about two.
+
+## Limits
+A run watches for colleagues from its first read of the scene. A change that's made while your files are being read and checked may go unnoticed, and be overwritten. That takes under 2 s for 64 pictures of 4K, and longer only if the store is slow to give that first answer. `--revision` covers this time too.
 
 ## What's proved
 *Your platforms* are those with pictures, the heirs, and with `--branch` the groups. The numbers are those of the rules in [NOTES.md](NOTES.md).
@@ -109,6 +112,7 @@ The pictures are held in memory, and every pair is compared. On four cores, 24 p
 3. An image is never deleted while an override refers to it, damaged or not, and no override is set before the scene lists its image.
 4. The rule is that if a colleague changes one of your platforms during your run, you're told, and their reference stays. These parts of it are proved:
    - With `--revision`, a run that isn't a dry run only begins if the scene is at that revision.
+   - A run reads the scene before it hashes or compares any picture, and plans from that first read.
    - Each write names the revision that it was planned for, and a run only succeeds once the store has confirmed its last revision.
    - Before it plans again, a run reads the scene and checks your platforms. If one has a new reference, the run stops or leaves that reference alone. The two exceptions follow.
    - The check lets a change pass if it's just what a write in doubt would have made. A write is *in doubt* if the run can't tell whether the store made it. Deciding that is only tested, and a write that's refused with 429 is wrongly counted as one ([REVIEWS.md](REVIEWS.md)).

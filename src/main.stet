@@ -130,20 +130,23 @@ fn read_reviewed(store: Store, revision: Revision?) -> Scene {
 }
 
 // If the scene changes meanwhile, it starts again.
-fn dry_run(store: Store, edit approval: Approval, revision: Revision?) -> Text {
-  var retries = promotion.new_retries()
+fn dry_run(store: Store, start: Scene, edit approval: Approval, revision: Revision?) -> Text {
+  var scene = copy start, retries = promotion.new_retries()
   loop {
-    start = read_reviewed(store, revision)
-    return promotion.preview(store, start, edit approval) catch StoreError(problem) {
-      if problem.is_temporary() and retries.wait() { continue }
-      fail problem
+    return promotion.preview(store, scene, edit approval) catch StoreError(problem) {
+      if not problem.is_temporary() or not retries.wait() { fail problem }
+      scene = read_reviewed(store, revision)
+      continue
     }
   }
 }
 
-fn approve(store: Store, edit approval: Approval, options: Options) -> Text {
+fn approve(store: Store, start: Scene, edit approval: Approval, options: Options) -> Text {
   claim before web.Client.send(_, _, call) { not options.dry_run or call.method == "GET" }
-  claim before promotion.promote(_, start, _) { is_reviewed(start, options) }
+  claim before promotion.promote(_, from, _) {
+    identical(from, start) and Store.read_scene never called
+  }
+
   claim if succeeds and not options.dry_run {
     last promotion.attempt(_, final, _, _) returned _
       and (old approval).is_met(final.tree, final.overrides)
@@ -152,8 +155,11 @@ fn approve(store: Store, edit approval: Approval, options: Options) -> Text {
       and promotion.is_earned(approval.verified, old approval.verified)
   }
 
-  if options.dry_run { return dry_run(store, edit approval, options.revision) }
-  promotion.promote(store, read_reviewed(store, options.revision), edit approval)
+  if options.dry_run {
+    return dry_run(store, start, edit approval, options.revision)
+  }
+
+  promotion.promote(store, start, edit approval)
 }
 
 fn run(options: Options) -> Text {
@@ -209,8 +215,11 @@ fn run(options: Options) -> Text {
   approved = read_pictures(options.pictures, heirs)
   store = stores.connect(options.scene) catch e { fail bad_input("{e}") }
   tolerance = Tolerance { levels: options.tolerance, max_outliers: options.outliers }
-  var approval = Approval(approved, tolerance, options.branch, heirs)
-  approve(store, edit approval, options) catch e {
+  {
+    start = read_reviewed(store, options.revision)
+    var approval = Approval(approved, tolerance, options.branch, heirs)
+    approve(store, start, edit approval, options)
+  } catch e {
     fail match e {
       Failure(failure) => failure
       UnknownPlatform(unknown) => bad_input("the store has no platform named {unknown.name}")
