@@ -1366,6 +1366,54 @@ test "three people can release two cards and approve a third at once" {
   })
 }
 
+// ## Refused writes
+
+// Sets up an approval of gray 70 for d, whose override is refused all four times that it's sent.
+// Those are requests 4 to 7.
+fn refused_approval() -> Text {
+  branch_scene()
+  for request in 4..=7 { Peers.fail_at(request, :request_lost(429)) }
+  "--tolerance 1 {inherit_approval([], [("d", 70)])}"
+}
+
+test "a colleague's write isn't taken for one that was refused every time" {
+  with_store(() => {
+    arguments = refused_approval()
+    for card in ["a", "b", "c"] { Peers.apply_before(7, card, :picture(square_file(10))) }
+    Peers.apply_before(7, "d", :picture(square_file(70)))
+    Peers.apply_before(7, "windows", :picture(square_file(71)))
+    expect run_command(arguments) == failure(1, "a colleague changed d, so this approval stopped")
+    expect override_levels() == "a=10 all=10 b=10 c=10 d=70 windows=71"
+  })
+}
+
+test "a write that was refused every time can't have been undone" {
+  with_store(() => {
+    set_peer("store", :slow(1s))
+    process = start_command(refused_approval())
+    wait_for(1m, () => Peers.requests == 6)
+    for level in [u8(30), 31] { Peers.apply("m1", :picture(square_file(level))) }
+    Peers.delete_image(square_id(30))
+    expect process.wait_for_exit(1m) == 0 and override_levels() == "all=10 d=70 m1=31"
+  })
+}
+
+test "a write that got one unclear reply is in doubt, even if it's refused after that" {
+  is_undone = each(false, true)
+  with_store(() => {
+    arguments = refused_approval()
+    Peers.fail_at(4, :reply_lost(502))
+    if is_undone { Peers.apply_before(7, "d", :remove) }
+    run = run_command(arguments)
+    if is_undone {
+      expect run == failure(1, perhaps_undone.replace("card", "d")) and Peers.level("d") == 10
+    } else {
+      expect run.exit_code == 0 and run.stdout.starts_with("added  d  {square(70)} (exact)")
+      expect override_levels() == "all=10 d=70" and Peers.contents.revision == 2
+    }
+  })
+}
+
 // ## Generated scenes
 
 // A command, the picture that it approves for each platform, its branch and groups, and its heirs.
