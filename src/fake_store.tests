@@ -132,7 +132,7 @@ pub shared data FakeStore {
   followed: Map<Text, List<u8>?> = Map(),
   rewired: Set<Text> = Set(),  // those whose override, or an heir's above them, a colleague changed
   last_writers: Map<Text, Writer> = Map(),  // of each override that was written during the run
-  lost_writes: List<(Text, List<u8>?)> = [],  // the references that they would have changed
+  lost_writes: List<(Text, List<u8>?)> = [],  // what those with unclear replies would have changed
   not_found: List<Text> = [],  // the images whose downloads gave 404
   repaired: Set<Text> = Set(),  // the damaged images that the program uploaded
   has_late_repair: Bool = false,  // whether one came after a write to an override
@@ -226,7 +226,8 @@ pub FakeStore is Peers {
 }
 
 fn FakeStore.lose(edit self, request: PeerRequest, status: Int) -> FakeResponse {
-  if request.header("if-match") is some(tag) {
+  is_refusal = 400 <= status <= 499 and status != 408
+  if not is_refusal and request.header("if-match") is some(tag) {
     before = @versions[tag]
     var outcome = copy before
     outcome.write(request)

@@ -8,8 +8,8 @@ import server/scenarios {
 import ./branch_model { ModelPlatform, Role }
 import ./fake_store { Contents, Edit, FakeStore, Fault, gray_file, gray_id, id_of }
 import ./generated {
-  FewPlatforms, Harm, Limits, SampleDamages, SampleEdits, SampleFault, SampleHeirs, SampleMode,
-  SampleOutage, SamplePicture, SamplePlatform, SamplePlatforms,
+  FewPlatforms, Harm, Limits, SampleDamages, SampleEdit, SampleEdits, SampleFault, SampleHeirs,
+  SampleMode, SampleOutage, SamplePicture, SamplePlatform, SamplePlatforms,
 }
 
 with scenarios
@@ -1820,6 +1820,32 @@ test "on any tree, a run either finishes or names what a colleague changed" (
         names = run.stderr.trim_prefix("refapprove: a colleague changed ").cut_text(", so this").0
         expect run.exit_code == 1 and names.split_text(", ").all(name => Peers.ever_taken.has(name))
       }
+    }
+  })
+}
+
+test "on any tree, a write that's refused every time ends just as one that's overtaken" (
+  platforms: SamplePlatforms,
+  limits: Limits,
+  edits: SampleEdits,
+  mode: SampleMode,
+) {
+  set_time_limit(120s)
+  with_store(() => {
+    sample = sample_approval(platforms, limits, [], mode) else return
+    start = Peers.contents
+    _ = run_command(sample.arguments)
+    (writes, requests) = (Peers.contents.revision - start.revision, Peers.requests)
+    for request in requests - writes + 1..=requests {
+      Peers.restart(start)
+      Peers.fail_at(request, :request_lost(412))
+      schedule_edits(platforms, edits.map(change => SampleEdit { ..change, delay: 0 }), request)
+      overtaken = (run_command(sample.arguments), Peers.contents)
+
+      Peers.restart(start)
+      for again in request..request + 4 { Peers.fail_at(again, :request_lost(429)) }
+      schedule_edits(platforms, edits.map(change => SampleEdit { ..change, delay: 0 }), request + 3)
+      expect (run_command(sample.arguments), Peers.contents) == overtaken
     }
   })
 }
