@@ -115,7 +115,7 @@ A run watches for colleagues from its first read of the scene. A change that's m
    - A run reads the scene before it hashes or compares any picture, and plans from that first read.
    - Each write names the revision that it was planned for, and a run only succeeds once the store has confirmed its last revision.
    - Before it plans again, a run reads the scene and checks your platforms. If one has a new reference, the run stops or leaves that reference alone. The two exceptions follow.
-   - The check lets a change pass if it's just what a write in doubt would have made. A write is *in doubt* if the run can't tell whether the store made it. Deciding that is only tested, and a write that's refused with 429 is wrongly counted as one ([REVIEWS.md](REVIEWS.md)).
+   - The check lets a change pass if it's just what a write in doubt would have made. A write is *in doubt* if the run can't tell whether the store made it. One that was refused every time isn't. Deciding that from the store's replies is only tested.
    - The check may also let a change pass if it's to an heir that has no override before or after. That it only does so when the heir has followed someone else's platform is only tested.
    - Apart from such an heir, the check notices if a write in doubt was made and a colleague then undid it. That's proved for one such write, on a tree that doesn't change.
    - The revision that an unfinished run gives is one that it began from, checked or made itself. That running again with it overwrites no colleague is only tested.
@@ -141,4 +141,4 @@ These are only tested too:
 
 Nothing proves that a run succeeds, or that it finds an image to share. Choosing new images is greedy, so it may use more images than the fewest possible.
 
-The tests run the whole command on generated trees, with pictures of several sizes and outliers. At each request in turn they cut it short, lose or delay the request, lose the reply, take the store down, or have colleagues change overrides. Those trees may have damaged images. They also damage each image in turn, and check reports against the store's writes. Each of these is run with `--branch`, with `--inherit` and with neither, and a branch's references are compared with a model that tries every way. The fake store checks rules 1, 3 and 4 at every write. Generated PPM files are cut off and changed at every byte.
+The tests run the whole command on generated trees, with pictures of several sizes and outliers. At each request in turn they cut it short, lose or delay the request, lose the reply, refuse the write with 429, take the store down, or have colleagues change overrides. Those trees may have damaged images. They also damage each image in turn, and check reports against the store's writes. Each of these is run with `--branch`, with `--inherit` and with neither, and a branch's references are compared with a model that tries every way. The fake store checks rules 1, 3 and 4 at every write. Generated PPM files are cut off and changed at every byte.

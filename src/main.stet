@@ -102,7 +102,7 @@ fn conflict_failure(conflict: Conflict) -> Failure {
 fn describe(error: StoreError) -> Text {
   match error {
     :stale => "others keep changing the scene"
-    :unavailable(why) => "the store is unavailable: {why}"
+    :busy(why) | :unavailable(why) => "the store is unavailable: {why}"
     :refused(why) => "the store refused a request: {why}"
     :unusable(why) => "the store sent something unusable: {why}"
   }

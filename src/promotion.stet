@@ -430,7 +430,7 @@ fn make_change(store: Store, edit scene: Scene, change: Change, edit watch: Watc
 
   // A write that may have been made is remembered.
   claim every Store.change_override(_, known, _) failed problem {
-    problem is :stale
+    problem is :stale | :busy(_)
       or (watch.unconfirmed.last() is some(outcome)
         and outcome.revision == known.revision
         and outcome.tree == known.tree
@@ -439,7 +439,7 @@ fn make_change(store: Store, edit scene: Scene, change: Change, edit watch: Watc
   }
 
   store.change_override(edit scene, change) catch problem {
-    if problem is not :stale {
+    if problem is not :stale | :busy(_) {
       var outcome = copy scene
       outcome.set_override(change.platform, change.to, scene.revision)
       watch.add_unconfirmed(outcome)

@@ -15,11 +15,12 @@ pub type Store { api: web.Client, scene_name: Text }
 
 pub type StoreError =
   | stale              // The scene has moved on, so the write wasn't made.
+  | busy(Text)         // It may work later, and the write wasn't made.
   | unavailable(Text)  // It may work later. A write may have been made, or may be yet.
   | refused(Text)
   | unusable(Text)
 
-pub fn StoreError.is_temporary(self) -> Bool { self is :stale | :unavailable(_) }
+pub fn StoreError.is_temporary(self) -> Bool { self is :stale | :busy(_) | :unavailable(_) }
 
 // An image may be a hundred megabytes.
 const image_timeout = 3m
@@ -173,13 +174,24 @@ fn Store.write(self, revision: Revision, path: Url, call: web.Request) -> Revisi
   written.revision
 }
 
+// Whether no try of a call was carried out. Once a try of a write may have been, the client gives
+// :lost in place of any later refusal.
+fn is_turned_away(sent: web.SendResult) -> Bool {
+  sent is :not_sent(_) or (sent.status() is some(status) and 400 <= status <= 499 and status != 408)
+}
+
 fn successful(take sent: web.SendResult) -> web.Response {
   if sent is :invalid(_) { fail StoreError.unusable(sent.describe()) }  // a name such as ".."
-  :response(response) = sent else fail StoreError.unavailable(sent.describe())
+  :response(response) = sent else {
+    if is_turned_away(sent) { fail StoreError.busy(sent.describe()) }
+    fail StoreError.unavailable(sent.describe())
+  }
+
   match response.status {
     200..=299 => response
     412 => fail StoreError.stale
-    408 | 429 | 500..=599 => fail StoreError.unavailable("status {response.status}")
+    429 => fail StoreError.busy("status 429")
+    408 | 500..=599 => fail StoreError.unavailable("status {response.status}")
     else => fail StoreError.refused("status {response.status}")
   }
 }
