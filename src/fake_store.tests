@@ -31,6 +31,9 @@ pub type Fault =
   | reply_lost(Int)
   | late(Int, until: Int)  // It's carried out just ahead of the request with that number.
 
+// A platform that joins the tree, and the platforms that move under it in the same change.
+pub data Newcomer { name: Text, parent: Text, children: List<Text> = [] }
+
 pub type Writer = program | colleague
 
 pub data Contents {
@@ -80,6 +83,12 @@ fn Contents.apply(edit self, platform: Str, change: Edit) {
   @revision += 1
 }
 
+pub fn Contents.join(edit self, newcomer: Newcomer) {
+  @parents[newcomer.name] = newcomer.parent
+  for child in newcomer.children { @parents[child] = newcomer.name }
+  @revision += 1
+}
+
 fn Contents.tag(self) -> Text { "\"{@revision}\"" }
 
 fn Contents.to_json(self) -> Text {
@@ -121,6 +130,7 @@ pub shared data FakeStore {
   interruptions: Map<Int, (Text, u8)> = Map(),
   requests: Int = 0,
   edits: List<(Int, Text, Edit)> = [],
+  newcomers: List<(Int, Newcomer)> = [],
   faults: Map<Int, Fault> = Map(),
   outage: (Int, Int)? = none,  // the first request that fails, and the status of all from then on
   versions: Map<Text, Contents> = Map(),  // those that the program has been told of, by their tags
@@ -171,6 +181,11 @@ pub fn FakeStore.add_platform(edit self, name: Str, parent: Text?) {
   @contents.revision += 1
 }
 
+// Changes the tree just ahead of a request, and of any colleague who gets in then.
+pub fn FakeStore.join_before(edit self, request: Int, newcomer: Newcomer) {
+  @newcomers.push((request, newcomer))
+}
+
 // Has a colleague get in just ahead of the write that finds the scene at this revision.
 pub fn FakeStore.interrupt(edit self, revision: Int, platform: Str, level: u8) {
   @interruptions[revision] = (platform, level)
@@ -204,6 +219,10 @@ pub FakeStore is Peers {
       if number == @requests { _ = @serve(earlier) }
     }
 
+    for (number, newcomer) in copy @newcomers {
+      if number == @requests { @contents.join(newcomer) }
+    }
+
     for (number, platform, change) in copy @edits {
       if number == @requests { @compete(platform, change) }
     }
@@ -231,7 +250,7 @@ fn FakeStore.lose(edit self, request: PeerRequest, status: Int) -> FakeResponse 
     before = @versions[tag]
     var outcome = copy before
     outcome.write(request)
-    for name in @approved {
+    for name in @approved.filter(name => before.parents.has(name)) {
       if outcome.file(name) != before.file(name) { @lost_writes.push((name, outcome.file(name))) }
     }
   }
@@ -243,7 +262,7 @@ fn FakeStore.compete(edit self, platform: Str, change: Edit) {
   before = copy @contents
   @contents.apply(platform, change)
   @last_writers[platform] = :colleague
-  for name in @approved {
+  for name in @approved.filter(name => before.parents.has(name)) {
     now = @contents.file(name)
     if now == before.file(name) { continue }
 

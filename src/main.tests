@@ -6,7 +6,7 @@ import server/scenarios {
   start_command, wait_for, write_file,
 }
 import ./branch_model { ModelPlatform, Role }
-import ./fake_store { Contents, Edit, FakeStore, Fault, gray_file, gray_id, id_of }
+import ./fake_store { Contents, Edit, FakeStore, Fault, Newcomer, gray_file, gray_id, id_of }
 import ./generated {
   FewPlatforms, Harm, Limits, SampleDamages, SampleEdit, SampleEdits, SampleFault, SampleHeirs,
   SampleMode, SampleOutage, SamplePicture, SamplePlatform, SamplePlatforms,
@@ -1064,6 +1064,59 @@ test "a card that becomes a group during the run moves, unless a colleague chang
       expect run.exit_code == 0 and override_levels() == "all=20 d=40 windows=30"
       expect run.stdout.contains("moved  d        {square(40)}  was {square(30)}\n")
     }
+  })
+}
+
+// Sets up an approval of all the cards of windows, two of which move to a new group just before
+// this request. The first write is request 3.
+fn regrouped_approval(request: Int = 3) -> Text {
+  branch_scene()
+  Peers.allow("nvidia")
+  Peers.join_before(request, Newcomer { name: "nvidia", parent: "windows", children: ["c", "d"] })
+  branch_approval("windows", ["a", "b", "c", "d"])
+}
+
+// Has a colleague run `water nvidia=LEVEL` just ahead of a request.
+fn approve_nvidia_before(request: Int, level: u8) {
+  for card in ["c", "d"] { Peers.apply_before(request, card, :picture(square_file(10))) }
+  Peers.apply_before(request, "nvidia", :picture(square_file(level)))
+}
+
+test "a new group that nobody has given a reference moves with its cards" {
+  with_store(() => {
+    run = run_command(regrouped_approval())
+    moves = run.stdout.lines().filter(line => line.starts_with("moved"))
+    expect moves.map(line => line.words().list().join(" "))
+      == ["windows", "nvidia"].map(name => "moved {name} {square(20)} was {square(10)}")
+    expect run.exit_code == 0 and override_levels() == "all=10 windows=20"
+    expect Peers.contents.revision == 3
+  })
+}
+
+test "a colleague's approval of a new group competes, unless the run would leave it so" {
+  level = each(u8(30), 20)
+  with_store(() => {
+    arguments = regrouped_approval()
+    approve_nvidia_before(3, level)
+    run = run_command(arguments)
+    if level == 20 {
+      expect run.exit_code == 0 and override_levels() == "all=10 windows=20"
+    } else {
+      expect run == failure(1, "a colleague changed nvidia, so this approval stopped")
+      expect override_levels() == "all=10 c=10 d=10 nvidia=30"
+    }
+  })
+}
+
+// Running again with the revision that exit 3 gives would overwrite it.
+test "a colleague's approval of a new group is reported even if it gets ahead of the last plan" {
+  with_store(() => {
+    arguments = regrouped_approval(22)
+    for revision in 0..9 { Peers.interrupt(revision, "m1", 99) }
+    approve_nvidia_before(22, 30)
+    expect run_command(arguments)
+      == failure(1, "a colleague changed nvidia, so this approval stopped")
+    expect Peers.requests == 23
   })
 }
 
