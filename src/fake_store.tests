@@ -138,7 +138,8 @@ pub shared data FakeStore {
   // The approved platforms that a colleague has changed during the run, with what each had before.
   taken: Map<Text, List<u8>?> = Map(),
   ever_taken: Set<Text> = Set(),
-  // The heirs that have followed a colleague's change to an outsider, with what each had before.
+  // The heirs that have followed a colleague's change to an outsider, and the platforms that have
+  // joined the tree below a colleague's change, with what each would have without it.
   followed: Map<Text, List<u8>?> = Map(),
   rewired: Set<Text> = Set(),  // those whose override, or an heir's above them, a colleague changed
   last_writers: Map<Text, Writer> = Map(),  // of each override that was written during the run
@@ -220,7 +221,7 @@ pub FakeStore is Peers {
     }
 
     for (number, newcomer) in copy @newcomers {
-      if number == @requests { @contents.join(newcomer) }
+      if number == @requests { @join(newcomer) }
     }
 
     for (number, platform, change) in copy @edits {
@@ -256,6 +257,16 @@ fn FakeStore.lose(edit self, request: PeerRequest, status: Int) -> FakeResponse 
   }
 
   FakeResponse { status }
+}
+
+fn FakeStore.join(edit self, newcomer: Newcomer) {
+  @contents.join(newcomer)
+  parent = newcomer.parent
+  if @taken.has(parent) {
+    @followed[newcomer.name] = @taken[parent]
+  } else if @followed.has(parent) {
+    @followed[newcomer.name] = @followed[parent]
+  }
 }
 
 fn FakeStore.compete(edit self, platform: Str, change: Edit) {

@@ -23,6 +23,11 @@ pub type SampleHeirs = List<u8> where 1 <= it.size <= 4
 // number of requests.
 pub data SampleEdit { delay: Small, platform: u8, override: SampleOverride? }
 pub type SampleEdits = List<SampleEdit> where it.size <= 4
+
+// The bits of `adopts` say which of its parent's children move under it.
+pub data SampleNewcomer { delay: Small, parent: u8, adopts: u8 }
+pub type SampleNewcomers = List<SampleNewcomer> where 1 <= it.size <= 3
+
 pub type SampleFault = request_lost | reply_lost | late(delay: Small)
 pub data SampleOutage { delay: Small, is_refusal: Bool }
 

@@ -9,7 +9,7 @@ import ./branch_model { ModelPlatform, Role }
 import ./fake_store { Contents, Edit, FakeStore, Fault, Newcomer, gray_file, gray_id, id_of }
 import ./generated {
   FewPlatforms, Harm, Limits, SampleDamages, SampleEdit, SampleEdits, SampleFault, SampleHeirs,
-  SampleMode, SampleOutage, SamplePicture, SamplePlatform, SamplePlatforms,
+  SampleMode, SampleNewcomers, SampleOutage, SamplePicture, SamplePlatform, SamplePlatforms,
 }
 
 with scenarios
@@ -1872,6 +1872,64 @@ test "on any tree, a run either finishes or names what a colleague changed" (
       } else {
         names = run.stderr.trim_prefix("refapprove: a colleague changed ").cut_text(", so this").0
         expect run.exit_code == 1 and names.split_text(", ").all(name => Peers.ever_taken.has(name))
+      }
+    }
+  })
+}
+
+// The store itself checks that no colleague's reference is overwritten, on any platform that is a
+// group or is going to be one.
+test "on any tree that grows during the run, a branch spares just what colleagues changed" (
+  platforms: FewPlatforms,
+  limits: Limits,
+  branch: u8,
+  newcomers: SampleNewcomers,
+  edits: SampleEdits,
+) {
+  set_time_limit(120s)
+  with_store(() => {
+    sample = sample_approval(platforms, limits, [], :branch(branch)) else return
+    top = sample.top else panic("it's a branch")
+    start = Peers.contents
+    _ = run_command(sample.arguments)
+    requests = Peers.requests
+    for request in 2..=requests {
+      Peers.restart(start)
+      var grown = copy start, joins_at = Map<Text, Int>(), at = request
+      var members = start.parents.keys().filter(name => start.is_in_branch(name, top))
+      for number, newcomer in newcomers {
+        parent = members[Int(newcomer.parent) % members.size]
+        var children = List<Text>()
+        for bit, child in grown.parents.keys().filter(name => grown.parents[name] == parent) {
+          if (Int(newcomer.adopts) >> bit) % 2 == 1 { children.push(child) }
+        }
+
+        joining = Newcomer { name: "new{number}", parent, children }
+        at += newcomer.delay
+        grown.join(joining)
+        Peers.join_before(at, joining)
+        joins_at[joining.name] = at
+        members.insert(0, joining.name)
+      }
+
+      for group in grown.groups_from(top) { Peers.allow(group) }
+      for change in edits {
+        name = members[Int(change.platform) % members.size]
+        when = (joins_at.get(name) else request) + change.delay
+        Peers.apply_before(when, name, change.override?.to_edit() else :remove)
+      }
+
+      run = run_command(sample.arguments)
+      if run.exit_code == 0 {
+        sample.expect_finished()
+        continue
+      }
+
+      // A colleague has written the override of each platform that's named, or of one above it.
+      expect run.exit_code == 1
+      names = run.stderr.trim_prefix("refapprove: a colleague changed ").cut_text(", so this").0
+      for name in names.split_text(", ") {
+        expect Peers.edits.any(((_, edited, _)) => grown.is_in_branch(name, edited))
       }
     }
   })
