@@ -29,7 +29,8 @@ The approval is the platforms that I give pictures for, the heirs (those that `-
 - Without `--revision`, a change only counts if it comes after the run's first read of the scene. That's its first request, sent as soon as the files have been read and checked.
 - A colleague's change to a platform outside the approval doesn't compete. The run plans again around it, which may move a group or an heir a second time.
 - An heir follows a parent outside the approval if it has no override, and nor has any heir between them. If a colleague sets or removes one of those overrides and the heir has a new reference, that counts as a change to the heir, even if they changed the parent too.
-- If the tree changes during a run, each plan takes its groups from the tree that it reads. A platform counts as mine for colleagues from the first plan in which it's a group. If a colleague had changed its reference before that, the run stops rather than replace it.
+- If the tree changes during a run, each plan takes its groups from the tree that it reads. A platform counts as mine for colleagues from the first read in which it's a group. If a colleague had changed its reference before that, the run stops rather than replace it.
+- A platform that joins the tree during a run has a colleague's reference if it has an override when the run first sees it, or inherits one that a colleague has changed since the run last looked. The run can't tell those from an approval of that platform.
 - A colleague's change doesn't count if it's taken back before the run looks, or comes after the run's last request. One that's just what a write in doubt would have made is taken for that write.
 - A write wasn't made if each time that it was sent, it was refused with a 4xx other than 408, or couldn't reach the store. One that got no clear reply even once is in doubt. It may have been lost, or made and then undone. If the revision has risen enough for an undo, beyond the changes that can be seen, the run exits 1 and says that it's uncertain. That can be a false alarm, above all if the tree changed too, which counts as just one visible change. A colleague's repair can't be seen at all.
 - A dry run starts again if the scene changes while it's measuring.

@@ -75,7 +75,7 @@ It chooses among the images that the scene uses, and those that the same run wou
 - Within those rules, the branch ends with the fewest overrides possible, counting any on PLATFORM. Overrides outside it aren't touched.
 - Ties are settled from the top down. A platform takes its parent's reference, or else the one that it had. Failing both, one with a picture takes the closest, and a group takes the lowest id, with no reference last.
 
-A colleague's change to a group during your run competes with it. One to a card with no picture doesn't.
+A colleague's change to a group during your run competes with it, even if the group has only just joined the tree. One to a card with no picture doesn't.
 
 ## Letting a platform inherit again
 A card that was pinned while its machine was away, or one that's been retired, holds on to an outdated image. `--inherit PLATFORM` releases it without a picture. PLATFORM joins the approval as an *heir*: it loses its override, if it has one, and takes the reference that its parent ends the run with, even if that's damaged or "no reference". A root ends with no reference.
@@ -134,11 +134,11 @@ These are only tested too:
 
 - Reading the command line, a picture's file and name, and a scene's JSON. Writing a PPM file, and a request's address and `If-Match` value.
 - In the check for colleagues, looking up a platform's reference by its name, and whether a change stops the run or is just left alone.
-- Keeping a reference that a colleague gave a platform before a change to the tree made it a group.
+- Keeping a reference that a colleague gave a platform before a change to the tree made it a group, or as it joined the tree.
 - That a second run with `--branch` or `--inherit` writes nothing.
 - Which images are downloaded, that a download has the exact header, telling damage from an outage or a deletion, and that a repair comes before the overrides.
 - The report, the messages and the exit codes.
 
 Nothing proves that a run succeeds, or that it finds an image to share. Choosing new images is greedy, so it may use more images than the fewest possible.
 
-The tests run the whole command on generated trees, with pictures of several sizes and outliers. At each request in turn they cut it short, lose or delay the request, lose the reply, refuse the write with 429, take the store down, or have colleagues change overrides. Those trees may have damaged images. They also damage each image in turn, and check reports against the store's writes. Each of these is run with `--branch`, with `--inherit` and with neither, and a branch's references are compared with a model that tries every way. The fake store checks rules 1, 3 and 4 at every write. Generated PPM files are cut off and changed at every byte.
+The tests run the whole command on generated trees, with pictures of several sizes and outliers. At each request in turn they cut it short, lose or delay the request, lose the reply, refuse the write with 429, take the store down, or have colleagues change overrides. Those trees may have damaged images. They also damage each image in turn, and check reports against the store's writes. Each of these is run with `--branch`, with `--inherit` and with neither. A branch's references are compared with a model that tries every way, and it's also run as platforms join it. The fake store checks rules 1, 3 and 4 at every write. Generated PPM files are cut off and changed at every byte.

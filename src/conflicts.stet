@@ -14,6 +14,8 @@ pub type Watch {
   pub readonly platforms: List<Text>,
   heirs: Set<Text>,  // those of them that are to inherit again
   start: Scene,
+  // The platforms that joined the tree with a reference that no colleague can have given them.
+  arrivals: Set<(Text, Reference)> = Set(),
   intended: Set<(Text, Reference)> = Set(),  // what any of its plans gave each platform
   // For each write that got no clear reply, the scene as it would leave it. Each has the revision
   // that the write named.
@@ -38,14 +40,14 @@ pub fn Watch.new(pictured: [Text], start: Scene, heirs: Set<Text> = Set()) -> Wa
   Watch { platforms: pictured + heirs.keys(), heirs, start }
 }
 
-// Watches a group from now on. A change to the tree can make one of a platform whose reference a
-// colleague has already changed, and that reference mustn't be replaced either.
+// Watches a group from now on. A change to the tree can make one of a platform, old or new, that a
+// colleague has already given a reference, and that mustn't be replaced either.
 pub fn Watch.add_group(edit self, name: Str, reference: Reference) {
   claim @platforms.has(name)
 
   if @platforms.has(name) { return }
   @platforms.push(name)
-  if @differs_from_start(name, reference) {
+  if not @is_untouched(name, reference) {
     @settled.add(name)
     @seen_changed.add(name)
   }
@@ -83,7 +85,35 @@ pub fn Watch.catch_up(edit self, edit scene: Scene, latest: Scene) {
   if not contested.is_empty() { fail @conflict(latest, contested) }
 
   @settled.extend(changed)
+  if latest.tree != scene.tree { @add_arrivals(scene, latest) }
   scene = latest
+}
+
+// A colleague can give a new platform a reference by an override of its own, or by approving it
+// together with its parent.
+fn Watch.add_arrivals(edit self, known: Scene, latest: Scene) {
+  references = latest.references()
+  for platform, node in latest.tree.nodes {
+    if known.tree.find(node.name) is not none or latest.overrides[platform] is :own(_) { continue }
+    if node.parent is some(parent) {
+      above = latest.tree.nodes[parent].name
+      is_given = if known.tree.find(above) is none {
+        not @is_untouched(above, references[parent])
+      } else {
+        @is_changed_by_others(above, known, latest)
+      }
+
+      if is_given { continue }
+    }
+
+    @arrivals.add((node.name, references[platform]))
+  }
+}
+
+// Whether a platform that this run hasn't moved would have this reference with no colleague.
+fn Watch.is_untouched(self, name: Str, reference: Reference) -> Bool {
+  if @start.tree.find(name) is none { return @arrivals.has((name, reference)) }
+  reference == @start.reference_of(name)
 }
 
 // Records the references that a plan ends with, or fails if it would replace a colleague's.
@@ -125,7 +155,7 @@ fn Watch.conflict(self, latest: Scene, contested: [Text]) -> Conflict {
   }
 }
 
-// A platform that has joined the tree since had no reference to change.
+// It's false for a platform that has joined the tree since.
 fn Watch.differs_from_start(self, name: Str, reference: Reference) -> Bool {
   @start.tree.find(name) is not none and reference != @start.reference_of(name)
 }

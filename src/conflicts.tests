@@ -82,16 +82,35 @@ test "a group is watched like a platform with a picture" {
 }
 
 test "what a colleague gave a platform before it was a group isn't replaced" {
-  later = family([:own(a), :own(b), :own(c)])
-  var watch = Watch([], family([:own(a), :inherit]))
-  watch.add_group("p1", b)
-  watch.add_group("p2", c)  // It has only just joined the tree.
-  watch.intend(later, [a, b, a])
-  expect watch.intend(later, [a, a, a]) fails Conflict {
-    contested: ["p1"],
+  later = family([:own(a), :own(b), :own(c), :inherit])  // p2 and p3 have only just joined.
+  var scene = family([:own(a), :inherit]), watch = Watch([], scene)
+  watch.catch_up(edit scene, later)
+  for (name, reference) in [("p1", b), ("p2", c), ("p3", a)] { watch.add_group(name, reference) }
+
+  watch.intend(later, [a, b, c, b])
+  expect watch.intend(later, [a, a, a, b]) fails Conflict {
+    contested: ["p1", "p2"],
     promoted: [],
     is_certain: true,
   }
+}
+
+test "what a new group inherits is a colleague's just if they changed its parent as it joined" {
+  (start, known) = each((a, a), (a, b), (b, b))
+  var scene = family([:own(start)]), watch = Watch([], scene)
+  watch.catch_up(edit scene, family([:own(known)]))
+  watch.catch_up(edit scene, family([:own(b), :inherit]))
+  watch.add_group("p1", b)
+  expect watch.settled.has("p1") == (known == a)
+}
+
+test "a new card that becomes a group is a colleague's if it has moved, and not if it was pinned" {
+  now = each(a, b)
+  var scene = family([:own(a)]), watch = Watch([], scene)
+  watch.catch_up(edit scene, family([:own(a), :inherit]))
+  watch.catch_up(edit scene, family([:own(c), :own(now), :inherit]))
+  watch.add_group("p1", now)
+  expect watch.settled.has("p1") == (now == b)
 }
 
 test "an heir may follow its parent, unless that has a picture" {

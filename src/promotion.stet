@@ -148,6 +148,9 @@ pub fn promote(store: Store, start: Scene, edit approval: Approval) -> Text {
 
     attempt(store, edit scene, edit approval, edit attempts) catch StoreError(problem) {
       recover(store, problem, edit scene, edit attempts.watch, edit retries) catch StoreError(e) {
+        // The last read may have shown new groups. If the branch is broken, no run will write.
+        branch = approval.branch_in(scene.tree) catch _ { Branch {} }
+        attempts.add_groups(branch.group_references(scene))
         attempts.watch.give_up(scene)
         fail Unfinished { problem: e, revision: scene.revision }
       }
