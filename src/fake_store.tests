@@ -187,6 +187,12 @@ pub fn FakeStore.join_before(edit self, request: Int, newcomer: Newcomer) {
   @newcomers.push((request, newcomer))
 }
 
+// Drops a card from the tree, and keeps its override.
+pub fn FakeStore.retire(edit self, card: Str) {
+  _ = @contents.parents.swap_remove(card)
+  @contents.revision += 1
+}
+
 // Has a colleague get in just ahead of the write that finds the scene at this revision.
 pub fn FakeStore.interrupt(edit self, revision: Int, platform: Str, level: u8) {
   @interruptions[revision] = (platform, level)

@@ -1467,6 +1467,56 @@ test "a write that got one unclear reply is in doubt, even if it's refused after
   })
 }
 
+// ## Retired cards
+
+// Like `branch_scene`, but d has an override to gray 20 and has left the tree.
+fn retired_scene(overrides: [(Str, u8)] = []) {
+  branch_scene(overrides + [("d", 20)])
+  Peers.retire("d")
+  Peers.restart(Contents { ..Peers.contents, revision: 0 })
+}
+
+test "a retired card doesn't stop an approval, and keeps its override and its image" {
+  (card, was) = each(("a", u8(10)), ("c", u8(20)))
+  with_store(() => {
+    if was == 10 { retired_scene() } else { retired_scene([(card, was)]) }
+    arguments = inherit_approval([], [(card, 30)])
+    line =
+      "added  {card}  {square(30)} (exact)  was {square(was)} (4 pixels off by up to {30 - was})"
+    expect run_command("--dry-run {arguments}")
+      == CommandResult { stdout: "{line}\nThis was a dry run. The scene is still at revision 0.\n" }
+
+    expect run_command(arguments)
+      == CommandResult { stdout: "{line}\nThe scene is at revision 2.\n" }
+    expect Peers.contents.overrides["d"] == square_id(20)
+      and Peers.contents.is_intact(square_id(20))
+  })
+}
+
+test "a retired card is an unknown platform, and leaves a branch nothing to tidy" {
+  with_store(() => {
+    retired_scene()
+    expect run_command(branch_approval("all"))
+      == CommandResult { stdout: "The scene is at revision 0.\n" }
+    for arguments in [inherit_approval(["d"]), inherit_approval([], [("d", 30)])] {
+      expect run_command(arguments) == failure(2, "the store has no platform named d")
+    }
+
+    expect Peers.contents.revision == 0
+  })
+}
+
+test "a card's image stays if the card is retired during the run" {
+  with_store(() => {
+    branch_scene([("c", 20), ("d", 20)])
+    set_peer("store", :slow(1s))
+    process = start_command(inherit_approval([], [("c", 30)]))
+    wait_for(1m, () => Peers.contents.revision == 1)
+    Peers.retire("d")
+    expect process.wait_for_exit(1m) == 0 and override_levels() == "all=10 c=30 d=20"
+  })
+}
+
 // ## Generated scenes
 
 // A command, the picture that it approves for each platform, its branch and groups, and its heirs.
