@@ -28,6 +28,11 @@ pub type SampleEdits = List<SampleEdit> where it.size <= 4
 pub data SampleNewcomer { delay: Small, parent: u8, adopts: u8 }
 pub type SampleNewcomers = List<SampleNewcomer> where 1 <= it.size <= 3
 
+// A retired card's override is to no reference, to one of the scene's images or the approved
+// pictures, or to an image of its own.
+pub type SampleRetired = blank | known(image: u8) | own(SamplePicture)
+pub type SampleRetirees = List<SampleRetired> where 1 <= it.size <= 3
+
 pub type SampleFault = request_lost | reply_lost | late(delay: Small)
 pub data SampleOutage { delay: Small, is_refusal: Bool }
 

@@ -10,6 +10,7 @@ import ./fake_store { Contents, Edit, FakeStore, Fault, Newcomer, gray_file, gra
 import ./generated {
   FewPlatforms, Harm, Limits, SampleDamages, SampleEdit, SampleEdits, SampleFault, SampleHeirs,
   SampleMode, SampleNewcomers, SampleOutage, SamplePicture, SamplePlatform, SamplePlatforms,
+  SampleRetirees,
 }
 
 with scenarios
@@ -1792,6 +1793,52 @@ test "on any tree, a run changes only the overrides of its platforms and their c
     for name, _ in Peers.last_writers {
       expect mine.has(name) or (Peers.contents.parents[name] is some(parent) and mine.has(parent))
     }
+  })
+}
+
+// The store itself checks that no override loses its image.
+test "on any tree, retired cards' overrides change nothing but which images are deleted" (
+  platforms: SamplePlatforms,
+  limits: Limits,
+  damages: SampleDamages,
+  retirees: SampleRetirees,
+  mode: SampleMode,
+) {
+  with_store(() => {
+    sample = sample_approval(platforms, limits, damages, mode) else return
+    known = Peers.contents.images.values() + sample.files.values() + [gray_file(99)]
+    var start = copy Peers.contents, retired = Map<Text, Text?>()
+    for number, retiree in retirees {
+      file: List<u8>? = match retiree {
+        :blank => none
+        :known(image) => known[Int(image) % known.size]
+        :own(picture) => picture.file()
+      }
+
+      if file is some(image) { start.images[id_of(image)] = image }
+      retired["retired{number}"] = file.map(image => id_of(image))
+    }
+
+    Peers.restart(start)
+    report = run_command(sample.arguments).stdout.cut_text("The scene is").0
+    var expected = copy Peers.contents, lines = report.lines().map(line => copy line)
+    for name, image in retired {
+      start.overrides[name] = image
+      expected.overrides[name] = image
+      id = image else continue
+      if expected.images.has(id) { continue }
+
+      expected.images[id] = start.images[id]
+      if start.damage.has(id) { expected.damage[id] = start.damage[id] }
+      expected.revision -= 1
+      lines.retain(line => line != "removed  image {id.first_bytes(12)}")
+    }
+
+    Peers.restart(start)
+    run = run_command(sample.arguments)
+    expect run.exit_code == 0 and Peers.contents == expected
+    expect run.stdout.cut_text("The scene is").0 == lines.map(line => "{line}\n").join("")
+    expect run_command(sample.arguments).exit_code == 0 and Peers.contents == expected
   })
 }
 
