@@ -78,7 +78,7 @@ It chooses among the images that the scene uses, and those that the same run wou
 A colleague's change to a group during your run competes with it, even if the group has only just joined the tree. One to a card with no picture doesn't.
 
 ## Letting a platform inherit again
-A card that was pinned while its machine was away, or one that's been retired, holds on to an outdated image. `--inherit PLATFORM` releases it without a picture. PLATFORM joins the approval as an *heir*: it loses its override, if it has one, and takes the reference that its parent ends the run with, even if that's damaged or "no reference". A root ends with no reference.
+A card that was pinned while its machine was away, or one that's being retired, holds on to an outdated image. `--inherit PLATFORM` releases it without a picture. PLATFORM joins the approval as an *heir*: it loses its override, if it has one, and takes the reference that its parent ends the run with, even if that's damaged or "no reference". A root ends with no reference.
 
 After the commands above,
 
@@ -96,6 +96,8 @@ prints:
 - Pictures for other platforms are approved in the same run. A picture for an heir, an unknown heir, or `--branch` as well exits 2 and writes nothing.
 - A colleague's change to an heir during your run competes with it. If they change its parent, and that isn't in your approval, the run plans again, and the heir takes the parent's new reference.
 
+**Release a card before it's dropped from the tree.** After that it's an unknown platform, for `--inherit` too. If the store keeps its override, runs choose references and report as if it weren't there, but they leave it in place and never delete its image.
+
 ## How it works
 It checks the files, and reads the scene. Only then does it measure the pictures against each other and the scene's references, and choose a reference for each approved platform. If a download isn't the image, it reads the scene again, to tell damage from a colleague's deletion. It then uploads the new images and the repairs, sets overrides from the cards upward, removes overrides from the root downward, and deletes unused images. Every write names the revision that it was planned for. If a colleague gets in first, it reads the scene again, and stops if they changed one of your platforms. Otherwise it makes a new plan. A dry run, or a run with nothing to write, reads the scene again before it reports.
 
@@ -109,7 +111,7 @@ A run watches for colleagues from its first read of the scene. A change that's m
 
 1. No write changes the image that any other platform resolves to, damaged or not.
 2. When a run succeeds, each platform with a picture has a reference of the same size, within your `--tolerance` and `--outliers` of it. The run uploaded that image, or downloaded it intact. Each upload is stored under its own hash.
-3. An image is never deleted while an override refers to it, damaged or not, and no override is set before the scene lists its image.
+3. An image is never deleted while an override refers to it, even if it's damaged or that override's platform has left the tree. No override is set before the scene lists its image.
 4. The rule is that if a colleague changes one of your platforms during your run, you're told, and their reference stays. These parts of it are proved:
    - With `--revision`, a run that isn't a dry run only begins if the scene is at that revision.
    - A run reads the scene before it hashes or compares any picture, and plans from that first read.
@@ -127,12 +129,12 @@ A run watches for colleagues from its first read of the scene. A change that's m
 The proofs hold for any tree. They're about the program's copy of the scene, which is the same as the store's if the store keeps the guarantees in STORE.md. They know images by their ids, so they rely on SHA-256 having no collision.
 
 ### Checked at run time
-Each download is checked against its id as it arrives, and each scene is checked for a broken tree, or an override whose image isn't listed.
+Each download is checked against its id as it arrives, and each scene is checked for a broken tree, or a platform whose override's image isn't listed.
 
 ### Only tested
 These are only tested too:
 
-- Reading the command line, a picture's file and name, and a scene's JSON. Writing a PPM file, and a request's address and `If-Match` value.
+- Reading the command line, a picture's file and name, and a scene's JSON, with the overrides of platforms that have left the tree. Writing a PPM file, and a request's address and `If-Match` value.
 - In the check for colleagues, looking up a platform's reference by its name, and whether a change stops the run or is just left alone.
 - Keeping a reference that a colleague gave a platform before a change to the tree made it a group, or as it joined the tree.
 - That a second run with `--branch` or `--inherit` writes nothing.

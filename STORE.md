@@ -19,6 +19,7 @@ A store has one tree of platforms. Each test scene has its own overrides, its ow
 
 - `SCENE` and `PLATFORM` are percent-encoded, including any slash. A scene that nobody has written to has no overrides or images, and isn't a 404.
 - `platforms` gives each platform's parent, or null for a root.
+- `overrides` may still have a platform that has left the tree.
 - A platform's reference is that of the nearest override at or above it. A null override means "no reference".
 - An image is a binary PPM whose header is exactly `P6\nWIDTH HEIGHT\n255\n`. Its id is the SHA-256 of that file, in lower-case hex.
 

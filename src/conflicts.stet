@@ -94,8 +94,17 @@ pub fn Watch.catch_up(edit self, edit scene: Scene, latest: Scene) {
 fn Watch.add_arrivals(edit self, known: Scene, latest: Scene) {
   references = latest.references()
   for platform, node in latest.tree.nodes {
-    if known.tree.find(node.name) is not none or latest.overrides[platform] is :own(_) { continue }
-    if node.parent is some(parent) {
+    if known.tree.find(node.name) is not none { continue }
+
+    // A retired platform may come back with the override that it had all along.
+    had: Override = if @start.retired.has(node.name) {
+      :own(@start.retired[node.name])
+    } else {
+      :inherit
+    }
+
+    if latest.overrides[platform] != had { continue }
+    if had is :inherit and node.parent is some(parent) {
       above = latest.tree.nodes[parent].name
       is_given = if known.tree.find(above) is none {
         not @is_untouched(above, references[parent])

@@ -1518,6 +1518,20 @@ test "a card's image stays if the card is retired during the run" {
   })
 }
 
+test "a retired platform that comes back as a group only competes if its override has changed" {
+  is_changed = each(false, true)
+  with_store(() => {
+    arguments = regrouped_approval()
+    var contents = copy Peers.contents
+    contents.overrides["nvidia"] = square_id(10)
+    Peers.restart(contents)
+    Peers.join_before(3, Newcomer { name: "nvidia", parent: "windows", children: ["c", "d"] })
+    if is_changed { approve_nvidia_before(3, 30) }
+    expect run_command(arguments).exit_code == if is_changed { 1 } else { 0 }
+    expect Peers.level("nvidia") == if is_changed { 30 } else { 20 }
+  })
+}
+
 // ## Generated scenes
 
 // A command, the picture that it approves for each platform, its branch and groups, and its heirs.

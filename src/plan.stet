@@ -49,7 +49,9 @@ pub spec fn is_sound(
     and (every override in plan.overrides {
       if override is :own(some(id)) { scene.images.has(id) or plan.uploads.has(id) }
     })
-    and (every id in plan.deletions { not plan.overrides.has(:own(id)) })
+    and (every id in plan.deletions {
+      not plan.overrides.has(:own(id)) and not scene.is_kept_for_retired(id)
+    })
 }
 
 // With these overrides, each platform outside the approval resolves as it does in the scene.
@@ -181,7 +183,8 @@ pub fn make(
     uploads: needed.keys().filter(id => not scene.images.has(id) or unverified.has(id)),
     changes: order.safe_order(scene.tree, scene.overrides, overrides),
     // This includes whatever an interrupted run left behind.
-    deletions: scene.images.keys().filter(id => not needed.has(id)),
+    deletions: scene.images.keys()
+      .filter(id => not needed.has(id) and not scene.is_kept_for_retired(id)),
   }
 }
 

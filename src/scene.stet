@@ -9,25 +9,28 @@ pub type Scene {
   pub readonly tree: Tree,
   pub readonly overrides: List<Override>,
   pub readonly images: Set<ImageId>,
+  // The overrides of platforms that have left the tree. Nothing resolves to them.
+  pub readonly retired: Map<Text, Reference>,
 }
   claim @overrides.size == @tree.size()
 
-  // Nothing refers to an image that isn't there.
+  // No platform refers to an image that isn't there.
   claim every override in @overrides {
     if override is :own(some(id)) { @images.has(id) }
   }
 
-// Returns none if an override refers to an image that isn't there.
+// Returns none if a platform's override refers to an image that isn't there.
 pub fn checked(
   revision: Revision,
   tree: Tree,
   overrides: [Override],
   images: Set<ImageId>,
+  retired: Map<Text, Reference> = Map(),
 ) -> Scene? {
   require overrides.size == tree.size()
 
   if overrides.any(override => override is :own(some(id)) and not images.has(id)) { return none }
-  Scene { revision, tree, overrides, images }
+  Scene { revision, tree, overrides, images, retired }
 }
 
 pub fn Scene.references(self) -> List<Reference> { @tree.references(@overrides) }
@@ -39,7 +42,12 @@ pub spec fn Scene.inherits(self, name: Str) -> Bool {
   @tree.find(name) is some(platform) and @overrides.get(platform) == :inherit
 }
 
+// This leaves out the retired platforms.
 pub fn Scene.refers_to(self, id: ImageId) -> Bool { @overrides.has(:own(id)) }
+
+pub fn Scene.is_kept_for_retired(self, id: ImageId) -> Bool {
+  @retired.any((_, reference) => reference == id)
+}
 
 // The methods below record a write that the store has confirmed, with the revision that it made.
 
@@ -56,7 +64,7 @@ pub fn Scene.set_override(edit self, platform: Platform, to: Override, revision:
 }
 
 pub fn Scene.remove_image(edit self, id: ImageId, revision: Revision) {
-  proved require not @overrides.has(:own(id))
+  proved require not @overrides.has(:own(id)) and not @is_kept_for_retired(id)
 
   _ = @images.swap_remove(id)
   @revision = revision

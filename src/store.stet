@@ -67,16 +67,13 @@ fn parse_scene(text: [u8]) -> Scene {
   platforms = tree.from_parents(body.platforms)
     else fail StoreError.unusable("its platforms don't form a tree")
 
-  // If such an override were ignored, its image would look unused, and be deleted.
-  if body.overrides.keys().first_where(name => not body.platforms.has(name)) is some(name) {
-    fail StoreError.unusable("it has an override for {name}, which isn't a platform")
-  }
-
   overrides: List<Override> = platforms.nodes.map(node => {
     if body.overrides.has(node.name) { :own(body.overrides[node.name]) } else { :inherit }
   })
 
-  scenes.checked(body.revision, platforms, overrides, Set.of(body.images))
+  var retired = copy body.overrides
+  retired.retain((name, _) => not body.platforms.has(name))
+  scenes.checked(body.revision, platforms, overrides, Set.of(body.images), retired)
     else fail StoreError.unusable("an override refers to an image that it doesn't have")
 }
 
@@ -154,7 +151,7 @@ pub fn Store.change_override(self, edit scene: Scene, change: Change) {
 }
 
 pub fn Store.delete_image(self, edit scene: Scene, id: ImageId) {
-  proved require not scene.overrides.has(:own(id))
+  proved require not scene.overrides.has(:own(id)) and not scene.is_kept_for_retired(id)
   claim before web.Client.send(_, _, sent) { names_revision(sent, old scene.revision) }
   claim before web.Client.send(_, path, sent) {
     sent.method == "DELETE" and identical(path, @image_path(id))

@@ -17,11 +17,16 @@ test "a null override isn't the same as none at all" {
   expect scene.revision == 7 and scene.overrides == [:own(a), :own(none), :inherit]
 }
 
+test "an override for a platform that isn't in the tree is set apart, even if its image is gone" {
+  id = each(a, gray(1).id())
+  scene = parse_scene(scene_text(`"all": null`, "\"gone\": \"{id}\", \"blank\": null"))
+  expect scene.overrides == [:inherit] and not scene.refers_to(id) and scene.is_kept_for_retired(id)
+}
+
 test "a scene that makes no sense is refused" {
   text = each(
     "<html>",
     scene_text(`"all": "all"`, ""),
-    scene_text(`"all": null`, `"retired": "A"`),
     scene_text(`"all": null`, `"all": "A", "all": null`),
     scene_text(`"all": null`, `"all": "../x"`),
     scene_text(`"all": null`, "\"all\": \"{gray(1).id()}\""),
