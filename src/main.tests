@@ -186,6 +186,24 @@ test "the store's address has to be set, but the pictures are checked first" {
   })
 }
 
+fn scene_left_out(argument: Str) -> CommandResult {
+  failure(2, "{argument} is named like a picture, but SCENE comes first")
+}
+
+test "a picture isn't taken for the scene, even if no store is set" {
+  without_store(() => {
+    for name in ["rtx-3080", "rtx-4090", "out/m1", "out/m2", "m1", "mac"] {
+      write_file("{name}.ppm", "P3\n1 1\n255\n10 20 255\n")
+    }
+
+    expect run_command("rtx-3080.ppm rtx-4090.ppm") == scene_left_out("rtx-3080.ppm")
+    expect run_command("--dry-run --tolerance 2 out/m1.ppm out/m2.ppm")
+      == scene_left_out("out/m1.ppm")
+    expect run_command("--branch mac m1.ppm") == scene_left_out("m1.ppm")
+    expect run_command("water.ppm.v2 mac.ppm") == failure(2, "REFERENCE_STORE_URL isn't set")
+  })
+}
+
 // ## Colleagues and failures
 
 // Sets up an approval that makes five writes from revision 2: an upload, a pin, an override, the
