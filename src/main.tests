@@ -204,6 +204,18 @@ test "a picture isn't taken for the scene, even if no store is set" {
   })
 }
 
+test "however its pictures are given, a command with no SCENE says so and sends nothing" {
+  options = each("", "--dry-run --tolerance 2 ", "--branch all ", "--inherit arc ", "-- ")
+  folder = each("", "out/", "./", "../out/", "/out/")
+  names = each<List<Text>>(["mac"], ["mac", "all"], ["mac", "missing", "mac"])
+  with_store(() => {
+    for name in ["mac", "all"] { write_file("{name}.ppm", gray_file(1)) }
+    paths = names.map(name => "{folder}{name}.ppm")
+    expect run_command(options + paths.join(" ")) == scene_left_out(paths[0])
+    expect Peers.requests == 0
+  })
+}
+
 // ## Colleagues and failures
 
 // Sets up an approval that makes five writes from revision 2: an upload, a pin, an override, the
