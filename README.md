@@ -5,7 +5,7 @@ Promotes approved pictures of a rendering test to a shared reference store. Simi
     refapprove --branch PLATFORM [other options] SCENE [PICTURE...]
     refapprove --inherit PLATFORM [other options] SCENE [PICTURE...]
 
-Each picture is a PPM file (P3 or P6, with 8 bits a channel) named `PLATFORM.ppm`. A P3 file needs a final newline, or other whitespace or a comment, after its last sample. One that ends in a digit of a sample is refused even if it's whole, since it may have been cut off.
+SCENE comes first, and can't end in `.ppm`. Each picture is a PPM file (P3 or P6, with 8 bits a channel) named `PLATFORM.ppm`. A P3 file needs a final newline, or other whitespace or a comment, after its last sample. One that ends in a digit of a sample is refused even if it's whole, since it may have been cut off.
 
 `REFERENCE_STORE_URL` says where the store is, and `REFERENCE_STORE_TOKEN` is its bearer token, if it needs one. [STORE.md](STORE.md) describes its API.
 

@@ -39,7 +39,8 @@ data Options {
     branch is none or inherit.is_empty(), "--inherit can't be used with --branch"
 
 type SceneName = Text
-  where it.split('/').all(part => part is not "" | "." | ".."), "isn't a scene's name"
+  where not it.ends_with(".ppm") and it.split('/').all(part => part is not "" | "." | ".."),
+    "isn't a scene's name"
 
 Options is cli.Cli {
   scene as "SCENE",
@@ -231,11 +232,25 @@ fn run(options: Options) -> Text {
   }
 }
 
-fn main() -> u8 {
-  options = cli.read<Options>("refapprove") catch e { return cli.report(e) }
-  summary = run(options) catch failure {
-    return io.report(failure.exit.code, "refapprove: {system.unquoted_line(failure.message)}")
+fn Failure.report(self) -> u8 {
+  io.report(@exit.code, "refapprove: {system.unquoted_line(@message)}")
+}
+
+// cli's own message wouldn't name a picture that's in SCENE's place.
+fn report_usage(error: cli.Error) -> u8 {
+  if error.name == "SCENE" and error.position is some(at) {
+    argument = Env.args()[at]
+    if argument.ends_with(".ppm") {
+      return bad_input("{argument} is named like a picture, but SCENE comes first").report()
+    }
   }
+
+  cli.report(error)
+}
+
+fn main() -> u8 {
+  options = cli.read<Options>("refapprove") catch e { return report_usage(e) }
+  summary = run(options) catch failure { return failure.report() }
 
   Console.print(summary.trim_end())
   0
