@@ -50,7 +50,7 @@ A damaged image doesn't stop an approval. It matches nothing, so an approved pla
 |-|-|
 | 0 | Done. |
 | 1 | A colleague's approval competes with yours or may have undone one of your writes, or the scene isn't at your `--revision`. Running again, without `--revision`, overrules them. |
-| 2 | An argument, a picture or a setting is wrong. |
+| 2 | An argument, a picture or a setting is wrong. If the tree changes during the run, so that one of your platforms leaves it or the branch, the approval may be partly done. The message doesn't say so, and `--dry-run` on the other platforms shows what's left. |
 | 3 | The store failed, refused or stayed busy. The approval may be partly done. To finish it, run again with the `--revision` that the message gives, if it gives one. Without that, you'd overrule any approval that this run didn't get to see. |
 | 101, 102, 141 | The program crashed, ran out of memory, or couldn't print. The approval may be partly or wholly done, and `--dry-run` shows what's left. |
 
@@ -104,7 +104,27 @@ It checks the files, and reads the scene. Only then does it measure the pictures
 The pictures are held in memory, and every pair is compared. On four cores, 24 pictures of 4K take about 5 s and 700 MB, and 64 take 30 s and 1.6 GB. Choosing for a branch of 2,000 platforms and 200 small images takes about a second, and releasing 2,000 heirs from the demo store takes about two.
 
 ## Limits
-A run watches for colleagues from its first read of the scene. A change that's made while your files are being read and checked may go unnoticed, and be overwritten. That takes under 2 s for 64 pictures of 4K, and longer only if the store is slow to give that first answer. `--revision` covers this time too.
+A run can miss a colleague's approval of one of your platforms, and overwrite it, in these cases:
+
+- **It's made while your files are being read and checked.** That takes under 2 s for 64 pictures of 4K. A run watches from its first read of the scene, so this lasts until the store has answered that. `--revision` covers this time too.
+- **It leaves the platform with the reference that your run last saw it with.** A run only sees changes of reference. So if a colleague approves an heir's present reference along with a new one for its parent, that looks like a pin, which `--inherit` removes.
+- **It's just what a write of yours would have made, and that write got an unclear reply,** such as a 502. The run takes it for its own. If it then plans again, it may replace that reference and delete the image.
+
+It can also exit 1 when nobody competes:
+
+- After an unclear reply, colleagues' writes to other platforms may look like an undoing of yours. The message says that it's uncertain.
+- A colleague who makes the very change that you wanted, as when you both release one card, may be reported if they finish before your run has made its plan.
+- A group that joins the tree with an override, even a pin, counts as a colleague's approval.
+
+Other limits:
+
+- A run that plans again, as after a lost reply, may choose other images than its dry run did, even with `--revision`. They're still within tolerance.
+- An approved picture that the scene lists but doesn't use, as after an interrupted run, may be chosen where a platform could have shared an image. The scene then keeps more images than it needs.
+- If `--branch` is given several times, only the last counts.
+- A platform with a slash in its name can't be given a picture. `linux/rtx.ppm` is a picture for `rtx`.
+- A dry run exits 3 the first time that it fails to read the scene, so an outage of a few seconds can stop it.
+- If the store keeps answering with `Retry-After`, a run may wait for many minutes, and prints nothing meanwhile. It ignores one that asks for a very long wait, such as an hour.
+- The store's replies have no size limit. One that's huge, or says that it is, ends the run with exit 102.
 
 ## What's proved
 *Your platforms* are those with pictures, the heirs, and with `--branch` the groups. The numbers are those of the rules in [NOTES.md](NOTES.md).
@@ -112,7 +132,7 @@ A run watches for colleagues from its first read of the scene. A change that's m
 1. No write changes the image that any other platform resolves to, damaged or not.
 2. When a run succeeds, each platform with a picture has a reference of the same size, within your `--tolerance` and `--outliers` of it. The run uploaded that image, or downloaded it intact. Each upload is stored under its own hash.
 3. An image is never deleted while an override refers to it, even if it's damaged or that override's platform has left the tree. No override is set before the scene lists its image.
-4. The rule is that if a colleague changes one of your platforms during your run, you're told, and their reference stays. These parts of it are proved:
+4. The rule is that, within [those limits](#limits), if a colleague changes one of your platforms during your run, their reference stays, and you're told if it competes. These parts of it are proved:
    - With `--revision`, a run that isn't a dry run only begins if the scene is at that revision.
    - A run reads the scene before it hashes or compares any picture, and plans from that first read.
    - Each write names the revision that it was planned for, and a run only succeeds once the store has confirmed its last revision.
@@ -143,4 +163,4 @@ These are only tested too:
 
 Nothing proves that a run succeeds, or that it finds an image to share. Choosing new images is greedy, so it may use more images than the fewest possible.
 
-The tests run the whole command on generated trees, with pictures of several sizes and outliers. At each request in turn they cut it short, lose or delay the request, lose the reply, refuse the write with 429, take the store down, or have colleagues change overrides. Those trees may have damaged images. They also damage each image in turn, and check reports against the store's writes. Each of these is run with `--branch`, with `--inherit` and with neither. A branch's references are compared with a model that tries every way, and it's also run as platforms join it. The fake store checks rules 1, 3 and 4 at every write. Generated PPM files are cut off and changed at every byte.
+The tests run the whole command on generated trees, with pictures of several sizes and outliers. At each request in turn they cut it short, lose or delay the request, lose the reply, refuse the write with 429, take the store down, or have colleagues change overrides. Those trees may have damaged images. They also damage each image in turn, and check reports against the store's writes. Each of these is run with `--branch`, with `--inherit` and with neither. A branch's references are compared with a model that tries every way, and it's also run as platforms join it. The fake store checks rules 1, 3 and 4 at every write. Generated trees are also given overrides for platforms that have left them. A script has a colleague get in while 64 pictures of 4K are compared. Generated PPM files are cut off and changed at every byte.
