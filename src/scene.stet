@@ -46,6 +46,8 @@ pub spec fn Scene.inherits(self, name: Str) -> Bool {
 pub fn Scene.refers_to(self, id: ImageId) -> Bool { @overrides.has(:own(id)) }
 
 pub fn Scene.is_kept_for_retired(self, id: ImageId) -> Bool {
+  claim result == any _, reference in @retired { reference == id }
+
   @retired.any((_, reference) => reference == id)
 }
 
