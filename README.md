@@ -1,5 +1,5 @@
 # refapprove
-Promotes approved pictures of a rendering test to a shared reference store. Similar graphics cards share one image, and platforms outside the approval keep exactly the pixels that they had.
+Promotes approved pictures of a rendering test to a shared reference store. Similar graphics cards share one image, though never between scenes, and platforms outside the approval keep exactly the pixels that they had.
 
     refapprove [--tolerance N] [--outliers N] [--revision N] [--dry-run] SCENE PICTURE...
     refapprove --branch PLATFORM [other options] SCENE [PICTURE...]
@@ -11,7 +11,7 @@ SCENE comes first, and can't end in `.ppm`. Each picture is a PPM file (P3 or P6
 
 | Option | Meaning |
 |-|-|
-| `--tolerance N` | A pixel's red, green or blue may be off by N levels. The default is 0. |
+| `--tolerance N` | A pixel's red, green or blue may be off by N levels. The default is 0. Pictures of different widths or heights never match. |
 | `--outliers N` | N pixels may be off by more than that. The default is 0. |
 | `--branch PLATFORM` | Let the parents from PLATFORM down follow their cards, [as below](#approving-a-branch). |
 | `--inherit PLATFORM` | Remove PLATFORM's override, [as below](#letting-a-platform-inherit-again). It may be given several times. |
