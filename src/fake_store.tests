@@ -343,8 +343,10 @@ fn FakeStore.serve(edit self, request: PeerRequest) -> FakeResponse {
   }
 
   @versions[@contents.tag()] = @contents
-  for _, image in @contents.overrides {
-    if image is some(id) { expect @contents.images.has(id) }
+  for platform, image in @contents.overrides {
+    id = image else continue
+    was_unlisted = before.overrides.get(platform) == id and not before.images.has(id)
+    expect @contents.images.has(id) or (was_unlisted and not before.parents.has(platform))
   }
 
   for platform, _ in before.parents {

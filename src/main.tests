@@ -186,6 +186,26 @@ test "the store's address has to be set, but the pictures are checked first" {
   })
 }
 
+test "a mistake in the files or the arguments is named even if no store is set" {
+  (arguments, mistake) = each(
+    ("water monday/mac.ppm tuesday/mac.ppm", "two pictures for mac"),
+    ("water mac.png", "PLATFORM.ppm"),
+    ("--inherit m1 water deep/mac.ppm", "maximum value"),
+    ("--branch mac water m1.ppm m2.ppm", "m2.ppm"),
+    ("--tolerance 256 water mac.ppm", "--tolerance"),
+    ("levels/../water mac.ppm", "scene's name"),
+  )
+  without_store(() => {
+    for path in ["monday/mac.ppm", "tuesday/mac.ppm", "mac.png", "m1.ppm", "mac.ppm"] {
+      write_file(path, "P3\n1 1\n255\n10 20 30\n")
+    }
+
+    write_file("deep/mac.ppm", "P3\n1 1\n65535\n10 20 30\n")
+    run = run_command(arguments)
+    expect run.exit_code == 2 and run.stdout == "" and run.stderr.contains(mistake)
+  })
+}
+
 fn scene_left_out(argument: Str) -> CommandResult {
   failure(2, "{argument} is named like a picture, but SCENE comes first")
 }
@@ -1498,6 +1518,23 @@ test "a write that got one unclear reply is in doubt, even if it's refused after
   })
 }
 
+test "an outage that a run outlasts stops a dry run" {
+  is_dry_run = each(true, false)
+  with_store(() => {
+    branch_scene()
+    arguments = inherit_approval([], [("a", 30)])
+    for request in 2..=9 { Peers.fail_at(request, :request_lost(503)) }
+    if is_dry_run {
+      expect run_command("--dry-run {arguments}")
+        == failure(3, "the store is unavailable: status 503")
+    } else {
+      run = run_command(arguments)
+      expect run.exit_code == 0 and run.stdout.starts_with("added  a  ")
+      expect Peers.contents.revision == 2
+    }
+  })
+}
+
 // ## Retired cards
 
 // Like `branch_scene`, but d has an override to gray 20 and has left the tree.
@@ -1534,6 +1571,22 @@ test "a retired card is an unknown platform, and leaves a branch nothing to tidy
     }
 
     expect Peers.contents.revision == 0
+  })
+}
+
+test "an override whose image isn't listed stops the run, unless its card is retired" {
+  is_retired = each(false, true)
+  with_store(() => {
+    if is_retired { retired_scene() } else { branch_scene([("d", 20)]) }
+    Peers.delete_image(square_id(20))
+    Peers.restart(Contents { ..Peers.contents, revision: 0 })
+    run = run_command(inherit_approval([], [("a", 30)]))
+    if is_retired {
+      expect run.exit_code == 0 and run.stdout.starts_with("added  a  ")
+      expect Peers.contents.overrides["d"] == square_id(20) and Peers.contents.revision == 2
+    } else {
+      expect run.exit_code == 3 and Peers.contents.revision == 0
+    }
   })
 }
 
