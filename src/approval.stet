@@ -4,7 +4,7 @@ import ./branch { Branch }
 import ./difference { Difference, Tolerance, are_close, is_within }
 import ./picture { ImageId, Picture }
 import ./scene { Scene }
-import ./sharing { Approved, Matches }
+import ./sharing { Pictured, Matches }
 import ./tree { Override, Platform, Reference, Tree, has_children, is_at_or_below, resolve }
 
 pub data UnknownPlatform { name: Text }
@@ -30,7 +30,7 @@ pub type Approval {
   }
   claim every (_, other), _ in @differences { @pictures.has(other) or @verified.has(other) }
 
-pub spec fn Approval.has_picture(self, platform: Str, picture: Picture) -> Bool {
+pub spec fn Approval.is_picture_for(self, platform: Str, picture: Picture) -> Bool {
   @picture_ids.get(platform) is some(id) and picture.has_id(id)
 }
 
@@ -46,7 +46,7 @@ pub spec fn Approval.is_group(self, tree: Tree, platform: Int) -> Bool {
     and not @picture_ids.has(tree.nodes[platform].name)
 }
 
-// With these overrides, each approved platform's reference is within tolerance of its own picture.
+// With these overrides, each platform with a picture has a reference within tolerance of it.
 pub spec fn Approval.is_met(self, tree: Tree, overrides: [Override]) -> Bool {
   every name, own in @picture_ids {
     tree.find(name) is some(platform)
@@ -55,7 +55,7 @@ pub spec fn Approval.is_met(self, tree: Tree, overrides: [Override]) -> Bool {
   }
 }
 
-// With these overrides, the store has a good copy of each approved platform's reference.
+// With these overrides, the store has a good copy of the reference of each platform with a picture.
 pub spec fn Approval.is_verified(self, tree: Tree, overrides: [Override]) -> Bool {
   every name, _ in @picture_ids {
     tree.find(name) is some(platform)
@@ -88,7 +88,7 @@ pub fn Approval.new(
   proved require every (name, _) in pictures { not heir_names.has(name) }
   claim result.tolerance == tolerance and result.verified.is_empty()
   claim result.branch_name == branch_name and identical(result.heir_names, heir_names)
-  claim every (name, picture) in pictures { result.has_picture(name, picture) }
+  claim every (name, picture) in pictures { result.is_picture_for(name, picture) }
   claim every name, _ in result.picture_ids {
     any given in pictures { given.0 == name }
   }
@@ -154,9 +154,9 @@ pub fn Approval.unverified_pictures(self) -> Set<ImageId> {
   Set.of(@pictures.keys()).difference(@verified)
 }
 
-pub fn Approval.platforms(self) -> List<Text> { @picture_ids.keys().sorted() }
+pub fn Approval.pictured_names(self) -> List<Text> { @picture_ids.keys().sorted() }
 
-pub fn Approval.covers(self, platform: Str) -> Bool { @picture_ids.has(platform) }
+pub fn Approval.has_picture(self, platform: Str) -> Bool { @picture_ids.has(platform) }
 
 pub fn Approval.picture(self, id: ImageId) -> read Picture { @pictures[id] }
 
@@ -184,7 +184,7 @@ pub fn Approval.branch_in(self, tree: Tree) -> Branch {
 
   top = @branch_name else return Branch {}
   branch = Branch(tree, find(tree, top), Set.of(@picture_ids.keys()))
-  for name in @platforms() {
+  for name in @pictured_names() {
     if not branch.platforms.has(find(tree, name)) { fail OutsideBranch { name, branch: top } }
   }
 
@@ -208,13 +208,13 @@ pub fn Approval.heirs_in(self, tree: Tree) -> Set<Platform> {
 
 fn find(tree: Tree, name: Str) -> Platform { tree.find(name) else fail UnknownPlatform { name } }
 
-// Finds each approved platform's matches, among the images that the scene uses and the pictures.
+// Finds each picture's matches, among the images that the scene uses and the pictures.
 // An unused image is left out even if it has been measured, since a fresh run wouldn't measure it.
 // A damaged image can't be measured, so it's only a match if it's one of the pictures.
 //
 // A branch only has the pictures that the run would add without it, or in their place the images
 // that an earlier plan chose.
-pub fn Approval.matches_in(self, scene: Scene, planned: List<ImageId>? = none) -> Approved {
+pub fn Approval.matches_in(self, scene: Scene, planned: List<ImageId>? = none) -> Pictured {
   claim if succeeds {
     every name, _ in @picture_ids {
       scene.tree.find(name) is some(platform) and result.has(platform)
@@ -230,15 +230,15 @@ pub fn Approval.matches_in(self, scene: Scene, planned: List<ImageId>? = none) -
   }
 
   in_use = scene.images.keys().filter(id => scene.refers_to(id))
-  approved = @all_matches_among(in_use + @pictures.keys(), scene.tree)
-  if @branch_name is none { return approved }
+  pictured = @all_matches_among(in_use + @pictures.keys(), scene.tree)
+  if @branch_name is none { return pictured }
 
   chosen = planned
-    else sharing.choose_references(scene, approved, Set()).filter_map(reference => reference)
+    else sharing.choose_references(scene, pictured, Set()).filter_map(reference => reference)
   @all_matches_among(in_use + chosen, scene.tree)
 }
 
-fn Approval.all_matches_among(self, images: [ImageId], tree: Tree) -> Approved {
+fn Approval.all_matches_among(self, images: [ImageId], tree: Tree) -> Pictured {
   claim if succeeds {
     every name, _ in @picture_ids { tree.find(name) is some(platform) and result.has(platform) }
   }
@@ -253,17 +253,17 @@ fn Approval.all_matches_among(self, images: [ImageId], tree: Tree) -> Approved {
 
   // Sorting settles ties, so the result doesn't depend on the order of the arguments.
   candidates = Set.of(images).keys().sorted()
-  var approved: Approved = Map()
-  names = @platforms()
+  var pictured: Pictured = Map()
+  names = @pictured_names()
   for done, name in names {
     invariant every earlier in names[..done] {
-      tree.find(earlier) is some(platform) and approved.has(platform)
+      tree.find(earlier) is some(platform) and pictured.has(platform)
     }
 
-    approved[find(tree, name)] = @matches_among(candidates, name)
+    pictured[find(tree, name)] = @matches_among(candidates, name)
   }
 
-  approved
+  pictured
 }
 
 spec fn Approval.are_matches(self, platform: Str, ids: [ImageId]) -> Bool {

@@ -6,10 +6,10 @@ fn ids(levels: [u8]) -> List<ImageId> { levels.map(level => gray(level).id()) }
 
 test "each picture has its own matches, closest first" {
   approval = Approval([("p0", gray(10)), ("p1", gray(12)), ("p2", gray(13))], tolerance)
-  approved = approval.matches_in(family([:inherit, :inherit, :inherit]))
-  expect approved[0] == ids([10, 12])
-  expect approved[1] == ids([12, 13, 10])
-  expect approved[2] == ids([13, 12])
+  pictured = approval.matches_in(family([:inherit, :inherit, :inherit]))
+  expect pictured[0] == ids([10, 12])
+  expect pictured[1] == ids([12, 13, 10])
+  expect pictured[2] == ids([13, 12])
 }
 
 test "a stored image is a match only while the scene has it" {

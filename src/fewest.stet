@@ -5,7 +5,7 @@
 // best. So a platform's best references are those that are best for the most children. This ranks
 // them from the cards upward, and then chooses from the root downward. (It's Hartigan's method.)
 import ./scene { Scene }
-import ./sharing { Approved }
+import ./sharing { Pictured }
 import ./tree { Override, Platform, Reference, Tree, children_before, is_child, resolve }
 
 // The references that are worth having for one platform.
@@ -21,12 +21,12 @@ type Ranking {
 // reference.
 pub spec fn is_allowed(
   scene: Scene,
-  approved: Approved,
+  pictured: Pictured,
   groups: Set<Platform>,
   platform: Platform,
   reference: Reference,
 ) -> Bool {
-  if approved.get(platform) is some(matches) {
+  if pictured.get(platform) is some(matches) {
     reference is some(id) and matches.has(id)
   } else {
     groups.has(platform) or reference == resolve(scene.tree, scene.overrides, platform)
@@ -55,25 +55,25 @@ pub spec fn from_parent(tree: Tree, references: [Reference], platform: Int) -> R
 
 pub spec fn are_allowed(
   scene: Scene,
-  approved: Approved,
+  pictured: Pictured,
   groups: Set<Platform>,
   references: [Reference],
 ) -> Bool {
   references.size == scene.tree.nodes.size and every platform in 0..scene.tree.nodes.size {
-    is_allowed(scene, approved, groups, platform, references[platform])
+    is_allowed(scene, pictured, groups, platform, references[platform])
   }
 }
 
 pub fn choose_references(
   scene: Scene,
-  approved: Approved,
+  pictured: Pictured,
   groups: Set<Platform>,
 ) -> List<Reference> {
-  claim are_allowed(scene, approved, groups, result)
+  claim are_allowed(scene, pictured, groups, result)
 
   // A group ends with the reference of one of its children.
   claim every platform, reference in result {
-    if groups.has(platform) and not approved.has(platform) {
+    if groups.has(platform) and not pictured.has(platform) {
       any child in 0..result.size {
         is_child(scene.tree, platform, child) and result[child] == reference
       }
@@ -82,13 +82,13 @@ pub fn choose_references(
 
   // No other choice needs fewer overrides, even one in which groups take whatever they like.
   claim every other: List<Reference> {
-    if are_allowed(scene, approved, groups, other) {
+    if are_allowed(scene, pictured, groups, other) {
       overrides_needed(scene.tree, result, result.size)
         <= overrides_needed(scene.tree, other, result.size)
     }
   }
 
-  rankings = rank_all(scene, approved, groups)
+  rankings = rank_all(scene, pictured, groups)
   var chosen = List<Reference>()
   for platform, current in scene.references() {
     invariant chosen.size == platform
@@ -98,7 +98,7 @@ pub fn choose_references(
   }
 
   prove every other: List<Reference> {
-    if are_allowed(scene, approved, groups, other) {
+    if are_allowed(scene, pictured, groups, other) {
       overrides_needed(scene.tree, chosen, chosen.size)
         <= overrides_needed(scene.tree, other, chosen.size)
     }
@@ -110,10 +110,10 @@ pub fn choose_references(
   chosen
 }
 
-fn rank_all(scene: Scene, approved: Approved, groups: Set<Platform>) -> List<Ranking> {
+fn rank_all(scene: Scene, pictured: Pictured, groups: Set<Platform>) -> List<Ranking> {
   claim result.size == scene.tree.size()
   claim every platform in 0..scene.tree.size() {
-    is_ranked(scene, approved, groups, result, platform)
+    is_ranked(scene, pictured, groups, result, platform)
   }
 
   current = scene.references()
@@ -121,10 +121,10 @@ fn rank_all(scene: Scene, approved: Approved, groups: Set<Platform>) -> List<Ran
   for platform, children in reverse scene.tree.children() {
     invariant rankings.size == scene.tree.size()
     invariant every at in platform..scene.tree.size() {
-      is_ranked(scene, approved, groups, rankings, at)
+      is_ranked(scene, pictured, groups, rankings, at)
     }
 
-    options: List<Reference> = if approved.get(platform) is some(matches) {
+    options: List<Reference> = if pictured.get(platform) is some(matches) {
       matches.map(id => some(id))
     } else if groups.has(platform) {
       inheritable_by_any(children, rankings)
@@ -137,20 +137,20 @@ fn rank_all(scene: Scene, approved: Approved, groups: Set<Platform>) -> List<Ran
     proof votes_are_counted(scene.tree, before, platform, before.size)
     proof votes_come_from_below(scene.tree, before, rankings, platform, before.size)
     prove every at in platform + 1..scene.tree.size() {
-      is_ranked(scene, approved, groups, rankings, at)
+      is_ranked(scene, pictured, groups, rankings, at)
     }
 
     proof unlisted_has_no_votes(children, before, options)
     prove every good in rankings[platform].inheritable {
       every other: Reference {
-        if is_allowed(scene, approved, groups, platform, other) {
+        if is_allowed(scene, pictured, groups, platform, other) {
           votes_among(children, before, other) + penalty(rankings[platform], other)
             <= votes_among(children, before, good) + penalty(rankings[platform], good)
         }
       }
     }
 
-    prove is_ranked(scene, approved, groups, rankings, platform)
+    prove is_ranked(scene, pictured, groups, rankings, platform)
   }
 
   rankings
@@ -243,7 +243,7 @@ spec fn score(tree: Tree, rankings: [Ranking], platform: Int, reference: Referen
 
 spec fn is_ranked(
   scene: Scene,
-  approved: Approved,
+  pictured: Pictured,
   groups: Set<Platform>,
   rankings: [Ranking],
   platform: Platform,
@@ -251,14 +251,14 @@ spec fn is_ranked(
   platform < rankings.size
     and not rankings[platform].best.is_empty()
     and every good in rankings[platform].inheritable {
-      is_allowed(scene, approved, groups, platform, good)
+      is_allowed(scene, pictured, groups, platform, good)
         and (every other: Reference {
-          if is_allowed(scene, approved, groups, platform, other) {
+          if is_allowed(scene, pictured, groups, platform, other) {
             score(scene.tree, rankings, platform, other)
               <= score(scene.tree, rankings, platform, good)
           }
         })
-        and if groups.has(platform) and not approved.has(platform) {
+        and if groups.has(platform) and not pictured.has(platform) {
           any child in 0..rankings.size {
             is_child(scene.tree, platform, child) and rankings[child].inheritable.has(good)
           }

@@ -5,8 +5,8 @@ import ./sharing { Matches }
 import ./tree { Override }
 
 // Platform 0 is a group.
-fn choose(overrides: [Override], approved: [(Platform, Matches)] = []) -> List<Reference> {
-  choose_references(family(overrides), Map.of_pairs(approved), Set.of([0]))
+fn choose(overrides: [Override], pictured: [(Platform, Matches)] = []) -> List<Reference> {
+  choose_references(family(overrides), Map.of_pairs(pictured), Set.of([0]))
 }
 
 test "a group follows most of its cards" {
@@ -43,13 +43,13 @@ test "the choice is that of a model that tries every way" (nodes: SampleNodes) {
 
   platforms = tree.from_parents(parents) else panic("it's a tree")
   var overrides = List<Override>(), model = List<ModelPlatform>()
-  var approved: Approved = Map(), groups = Set<Platform>()
+  var pictured: Pictured = Map(), groups = Set<Platform>()
   for platform, found in platforms.nodes {
     node = nodes[found.name.to_int() else panic("it's a number")]
     had = node.had.map(image => ids[image])
     var role = Role.fixed
     if not node.matches.is_empty() {
-      approved[platform] = node.matches.map(image => ids[image])
+      pictured[platform] = node.matches.map(image => ids[image])
       role = :picture(node.matches.map(image => "{ids[image]}"))
     } else if not node.is_outside and parents.values().has(found.name) {
       groups.add(platform)
@@ -61,6 +61,6 @@ test "the choice is that of a model that tries every way" (nodes: SampleNodes) {
   }
 
   start = scene.checked(0, platforms, overrides, Set.of(ids)) else panic("it has every image")
-  chosen = choose_references(start, approved, groups)
+  chosen = choose_references(start, pictured, groups)
   for platform, reference in branch_model.best_way(model) { expect chosen[platform] == reference }
 }

@@ -3,7 +3,7 @@ import ./branch { Branch }
 import ./order { Change, replay, stays_between }
 import ./picture { ImageId }
 import ./scene { Scene }
-import ./sharing { Approved }
+import ./sharing { Pictured }
 import ./tree { Override, Platform, Reference, Tree, is_child, resolve }
 import ./fewest
 
@@ -34,14 +34,14 @@ pub fn Plan.named_changes(self, tree: Tree) -> Set<(Text, Override)> {
 pub spec fn is_sound(
   plan: Plan,
   scene: Scene,
-  approved: Approved,
+  pictured: Pictured,
   branch: Branch,
   heirs: Set<Platform>,
 ) -> Bool {
   replay(scene.overrides, plan.changes) == plan.overrides
     and stays_between(scene.tree, scene.overrides, plan.overrides, plan.changes)
-    and spares_others(scene, plan.overrides, approved, branch, heirs)
-    and satisfies(scene, plan.overrides, approved)
+    and spares_others(scene, plan.overrides, pictured, branch, heirs)
+    and satisfies(scene, plan.overrides, pictured)
     and (every change in plan.changes { plan.overrides.get(change.platform) == change.to })
     and (every change in plan.changes {
       branch.platforms.is_empty() or branch.platforms.has(change.platform)
@@ -58,22 +58,22 @@ pub spec fn is_sound(
 pub spec fn spares_others(
   scene: Scene,
   overrides: [Override],
-  approved: Approved,
+  pictured: Pictured,
   branch: Branch,
   heirs: Set<Platform>,
 ) -> Bool {
   every platform in 0..scene.tree.nodes.size {
-    approved.has(platform)
+    pictured.has(platform)
       or branch.groups.has(platform)
       or heirs.has(platform)
       or resolve(scene.tree, overrides, platform) == resolve(scene.tree, scene.overrides, platform)
   }
 }
 
-// With these overrides, each approved platform resolves to one of its matches.
-pub spec fn satisfies(scene: Scene, overrides: [Override], approved: Approved) -> Bool {
+// With these overrides, each platform with a picture resolves to one of its matches.
+pub spec fn satisfies(scene: Scene, overrides: [Override], pictured: Pictured) -> Bool {
   every platform in 0..scene.tree.nodes.size {
-    if approved.get(platform) is some(matches) {
+    if pictured.get(platform) is some(matches) {
       resolve(scene.tree, overrides, platform) is some(id) and matches.has(id)
     }
   }
@@ -84,14 +84,14 @@ pub spec fn satisfies(scene: Scene, overrides: [Override], approved: Approved) -
 pub spec fn is_tidy(
   scene: Scene,
   overrides: [Override],
-  approved: Approved,
+  pictured: Pictured,
   branch: Branch,
 ) -> Bool {
   opaque
 
   size = scene.tree.nodes.size
   (every group in 0..size {
-    if branch.groups.has(group) and not approved.has(group) {
+    if branch.groups.has(group) and not pictured.has(group) {
       any child in 0..size {
         is_child(scene.tree, group, child)
           and resolve(scene.tree, overrides, child) == resolve(scene.tree, overrides, group)
@@ -100,8 +100,8 @@ pub spec fn is_tidy(
   })
     and every other: List<Override> {
       if other.size == size
-          and satisfies(scene, other, approved)
-          and spares_others(scene, other, approved, branch, Set()) {
+          and satisfies(scene, other, pictured)
+          and spares_others(scene, other, pictured, branch, Set()) {
         count_in(branch, overrides, size) <= count_in(branch, other, size)
       }
     }
@@ -121,19 +121,19 @@ pub spec fn count_in(branch: Branch, overrides: [Override], end: Int) -> Int {
 // if the scene lists it.
 pub fn make(
   scene: Scene,
-  approved: Approved,
+  pictured: Pictured,
   branch: Branch,
   heirs: Set<Platform>,
   unverified: Set<ImageId>,
 ) -> Plan {
   proved require branch.is_whole(scene.tree)
-  proved require every platform, _ in approved {
+  proved require every platform, _ in pictured {
     branch.platforms.is_empty() or branch.platforms.has(platform)
   }
 
-  proved require every heir in heirs { branch.platforms.is_empty() and not approved.has(heir) }
+  proved require every heir in heirs { branch.platforms.is_empty() and not pictured.has(heir) }
 
-  claim is_sound(result, scene, approved, branch, heirs)
+  claim is_sound(result, scene, pictured, branch, heirs)
   claim every platform, override in result.overrides {
     if heirs.has(platform) { override is :inherit }
   }
@@ -143,7 +143,7 @@ pub fn make(
     resolve(scene.tree, result.overrides, platform) == reference
   }
 
-  claim branch.platforms.is_empty() or is_tidy(scene, result.overrides, approved, branch)
+  claim branch.platforms.is_empty() or is_tidy(scene, result.overrides, pictured, branch)
   claim every platform in 0..scene.tree.nodes.size {
     if resolve(scene.tree, result.overrides, platform) is some(id) and unverified.has(id) {
       result.uploads.has(id)
@@ -151,22 +151,22 @@ pub fn make(
   }
 
   references = if branch.platforms.is_empty() {
-    sharing.choose_references(scene, approved, heirs)
+    sharing.choose_references(scene, pictured, heirs)
   } else {
-    fewest.choose_references(scene, approved, branch.groups)
+    fewest.choose_references(scene, pictured, branch.groups)
   }
 
-  overrides = overrides_for(scene, approved, branch, heirs, references)
-  prove if not branch.platforms.is_empty() { is_tidy(scene, overrides, approved, branch) } by {
+  overrides = overrides_for(scene, pictured, branch, heirs, references)
+  prove if not branch.platforms.is_empty() { is_tidy(scene, overrides, pictured, branch) } by {
     prove every other: List<Override> {
       if other.size == references.size
-          and satisfies(scene, other, approved)
-          and spares_others(scene, other, approved, branch, Set()) {
+          and satisfies(scene, other, pictured)
+          and spares_others(scene, other, pictured, branch, Set()) {
         count_in(branch, overrides, other.size) <= count_in(branch, other, other.size)
       }
     } by {
       spec theirs = range_list(0, other.size).map(platform => resolve(scene.tree, other, platform))
-      prove fewest.are_allowed(scene, approved, branch.groups, theirs)
+      prove fewest.are_allowed(scene, pictured, branch.groups, theirs)
       needs_are_overrides(scene.tree, branch, overrides, references, other, theirs, other.size)
     }
   }
@@ -192,7 +192,7 @@ pub fn make(
 // if they need one. No other is touched.
 fn overrides_for(
   scene: Scene,
-  approved: Approved,
+  pictured: Pictured,
   branch: Branch,
   heirs: Set<Platform>,
   references: [Reference],
@@ -200,7 +200,7 @@ fn overrides_for(
   require references.size == scene.tree.size()
   proved require branch.is_whole(scene.tree)
   proved require every platform, reference in references {
-    approved.has(platform)
+    pictured.has(platform)
       or branch.groups.has(platform)
       or heirs.has(platform)
       or reference == resolve(scene.tree, scene.overrides, platform)
@@ -215,8 +215,7 @@ fn overrides_for(
     if branch.platforms.has(platform) or heirs.has(platform) {
       (override is :inherit)
         == (references[platform] == fewest.from_parent(scene.tree, references, platform))
-    } else if heirs.is_empty()
-        and every pictured, _ in approved { branch.platforms.has(pictured) } {
+    } else if heirs.is_empty() and every card, _ in pictured { branch.platforms.has(card) } {
       override == scene.overrides[platform]
     }
   }
@@ -224,9 +223,9 @@ fn overrides_for(
   List.filled_by(references.size, platform => {
     parent = scene.tree.nodes[platform].parent
     is_affected = branch.platforms.has(platform)
-      or approved.has(platform)
+      or pictured.has(platform)
       or heirs.has(platform)
-      or (parent is some(above) and (approved.has(above) or heirs.has(above)))
+      or (parent is some(above) and (pictured.has(above) or heirs.has(above)))
     if not is_affected {
       scene.overrides[platform]
     } else if references[platform] == scene.tree.inherited(references, platform) {

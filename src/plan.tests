@@ -3,16 +3,16 @@ import ./sharing { Matches }
 
 fn plan_for(
   overrides: [Override],
-  approved: [(Platform, Matches)],
+  pictured: [(Platform, Matches)],
   heirs: [Platform] = [],
 ) -> Plan {
-  make(family(overrides), Map.of_pairs(approved), Branch {}, Set.of(heirs), Set())
+  make(family(overrides), Map.of_pairs(pictured), Branch {}, Set.of(heirs), Set())
 }
 
-fn branch_plan(top: Platform, overrides: [Override], approved: [(Platform, Matches)] = []) -> Plan {
+fn branch_plan(top: Platform, overrides: [Override], pictured: [(Platform, Matches)] = []) -> Plan {
   start = family(overrides)
-  pictures = Set.of(approved.map(((platform, _)) => copy start.tree.nodes[platform].name))
-  make(start, Map.of_pairs(approved), Branch(start.tree, top, pictures), Set(), Set())
+  pictures = Set.of(pictured.map(((platform, _)) => copy start.tree.nodes[platform].name))
+  make(start, Map.of_pairs(pictured), Branch(start.tree, top, pictures), Set(), Set())
 }
 
 test "approving a parent pins the children that inherit from it" {

@@ -9,7 +9,7 @@ import ./picture { ImageId }
 import ./plan as plans { Plan, is_sound, is_tidy, satisfies, spares_others }
 import ./report { Damage }
 import ./scene { Revision, Scene }
-import ./sharing { Approved }
+import ./sharing { Pictured }
 import ./store { Store, StoreError }
 import ./tree { Override, Platform, Reference, Tree, resolve }
 
@@ -79,7 +79,7 @@ pub fn promote(store: Store, start: Scene, edit approval: Approval) -> Text {
   // No write disturbs a platform that has no picture, and is neither a group nor an heir.
   claim before Store.change_override(_, known, change) {
     every platform, node in known.tree.nodes {
-      (old approval).covers(node.name)
+      (old approval).has_picture(node.name)
         or (old approval).is_group(known.tree, platform)
         or (old approval).heir_names.has(node.name)
         or leaves_alone(change, known, platform)
@@ -123,7 +123,7 @@ pub fn promote(store: Store, start: Scene, edit approval: Approval) -> Text {
       or (last Watch.catch_up(_, checked, _) returned _ and unfinished.revision == checked.revision)
   }
 
-  // Each approved platform ends with a reference within tolerance of its own picture.
+  // Each platform with a picture ends with a reference within tolerance of it.
   claim if succeeds {
     last attempt(_, final, _, _) returned _ and (old approval).is_met(final.tree, final.overrides)
   }
@@ -141,7 +141,7 @@ pub fn promote(store: Store, start: Scene, edit approval: Approval) -> Text {
   }
 
   var scene = copy start
-  var attempts = Attempts { watch: Watch(approval.platforms(), start, approval.heir_names) }
+  var attempts = Attempts { watch: Watch(approval.pictured_names(), start, approval.heir_names) }
   var retries = new_retries()
   loop {
     invariant is_earned(approval.verified, old approval.verified)
@@ -193,7 +193,7 @@ fn recover(
 fn attempt(store: Store, edit scene: Scene, edit approval: Approval, edit attempts: Attempts) {
   claim before Store.change_override(_, known, change) {
     every platform, node in known.tree.nodes {
-      (old approval).covers(node.name)
+      (old approval).has_picture(node.name)
         or (old approval).is_group(known.tree, platform)
         or (old approval).heir_names.has(node.name)
         or leaves_alone(change, known, platform)
@@ -244,8 +244,8 @@ fn attempt(store: Store, edit scene: Scene, edit approval: Approval, edit attemp
   heirs = approval.heirs_in(scene.tree)
   damaged = measure_references(store, scene, edit approval)
   planned = attempts.goal?.images_if_current(scene, approval, branch)
-  approved = approval.matches_in(scene, planned)
-  plan = plans.make(scene, approved, branch, heirs, approval.unverified_pictures())
+  pictured = approval.matches_in(scene, planned)
+  plan = plans.make(scene, pictured, branch, heirs, approval.unverified_pictures())
 
   prove every name, _ in approval.picture_ids {
     scene.tree.find(name) is some(platform)
@@ -266,7 +266,7 @@ fn attempt(store: Store, edit scene: Scene, edit approval: Approval, edit attemp
     }
   }
 
-  carry_out(store, edit scene, edit approval, approved, branch, heirs, plan, edit attempts.watch)
+  carry_out(store, edit scene, edit approval, pictured, branch, heirs, plan, edit attempts.watch)
 
   // Without a write for the store to reject, a change during the downloads would go unnoticed.
   if plan.is_empty() { store.confirm(scene) }
@@ -294,7 +294,7 @@ fn Goal.images_if_current(
 ) -> List<ImageId>? {
   if scene.tree != @tree { return none }
   for platform, reference in scene.references() {
-    is_mine = branch.groups.has(platform) or approval.covers(@tree.nodes[platform].name)
+    is_mine = branch.groups.has(platform) or approval.has_picture(@tree.nodes[platform].name)
     if not is_mine and reference != @references[platform] { return none }
   }
 
@@ -325,20 +325,20 @@ fn carry_out(
   store: Store,
   edit scene: Scene,
   edit approval: Approval,
-  approved: Approved,
+  pictured: Pictured,
   branch: Branch,
   heirs: Set<Platform>,
   plan: Plan,
   edit watch: Watch,
 ) {
-  proved require is_sound(plan, scene, approved, branch, heirs)
+  proved require is_sound(plan, scene, pictured, branch, heirs)
 
   // No write disturbs a platform outside the approval.
   claim before Store.change_override(_, known, change) {
     spares_others(
       old scene,
       known.overrides.with_item_at(change.platform, change.to),
-      approved,
+      pictured,
       branch,
       heirs,
     )
@@ -371,7 +371,7 @@ fn carry_out(
   claim never uses Store.change_override except [make_change]
   claim if succeeds and not plan.is_empty() { is_last_written(scene) }
   claim before web.Client.send(_, _, call) { call.headers is [("if-match", _)] }
-  claim if succeeds { satisfies(scene, scene.overrides, approved) }
+  claim if succeeds { satisfies(scene, scene.overrides, pictured) }
   claim is_earned(approval.verified, old approval.verified)
   claim if succeeds {
     scene.overrides == plan.overrides
@@ -411,8 +411,8 @@ fn carry_out(
     // The overrides are finished.
     invariant scene.tree == start.tree and scene.overrides == plan.overrides
 
-    // They give each approved platform one of its matches.
-    invariant satisfies(scene, scene.overrides, approved)
+    // They give each platform with a picture one of its matches.
+    invariant satisfies(scene, scene.overrides, pictured)
 
     // None of them refers to an image that's to be deleted.
     invariant every unused in plan.deletions { not scene.overrides.has(:own(unused)) }

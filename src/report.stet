@@ -35,8 +35,8 @@ pub fn render(
   var rows = List<List<Text>>(), removals = List<List<Text>>()
   for entry in entries {
     is_written = changes.has((entry.name, entry.override))
-    if approval.covers(entry.name) {
-      rows.push(approved_row(approval, damage, entries, entry))
+    if approval.has_picture(entry.name) {
+      rows.push(pictured_row(approval, damage, entries, entry))
     } else if entry.is_follower and entry.reference != entry.old_reference {
       before = damaged_label(damage, entry.old_reference) else label(entry.old_reference)
       rows.push(["moved", entry.name, label(entry.reference), "was {before}"])
@@ -95,7 +95,7 @@ fn compare(
   })
 }
 
-fn approved_row(approval: Approval, damage: Damage, entries: [Entry], entry: Entry) -> List<Text> {
+fn pictured_row(approval: Approval, damage: Damage, entries: [Entry], entry: Entry) -> List<Text> {
   now = describe(approval, entry.name, entry.reference)
   if entry.reference == entry.old_reference { return ["kept", entry.name, now] }
 
@@ -110,7 +110,7 @@ fn is_added_for(approval: Approval, entries: [Entry], entry: Entry) -> Bool {
   if entries.any(other => other.old_reference == entry.reference) { return false }
 
   users = entries.filter(other => other.reference == entry.reference and not other.is_follower)
-  if users.any(user => not approval.covers(user.name)) { return false }
+  if users.any(user => not approval.has_picture(user.name)) { return false }
 
   closest = users.min_by(user => {
     found = approval.difference(user.name, user.reference) else panic("it's a match")

@@ -7,8 +7,8 @@ import ./tree { Platform, Reference, resolve }
 // always one, which is the picture itself.
 pub type Matches = List<ImageId> where it.size > 0
 
-// A platform that isn't a key has no picture.
-pub type Approved = Map<Platform, Matches>
+// The platforms that have pictures, with the matches of each.
+pub type Pictured = Map<Platform, Matches>
 
 fn is_match(matches: [ImageId], reference: Reference) -> Bool {
   reference is some(id) and matches.has(id)
@@ -17,12 +17,12 @@ fn is_match(matches: [ImageId], reference: Reference) -> Bool {
 // Each of the `heirs` takes whatever its parent ends with.
 pub fn choose_references(
   scene: Scene,
-  approved: Approved,
+  pictured: Pictured,
   heirs: Set<Platform>,
 ) -> List<Reference> {
   claim result.size == scene.tree.size()
   claim every platform, reference in result {
-    if approved.get(platform) is some(matches) {
+    if pictured.get(platform) is some(matches) {
       reference is some(id) and matches.has(id)
     } else if heirs.has(platform) {
       reference == scene.tree.inherited(result, platform)
@@ -34,12 +34,12 @@ pub fn choose_references(
   var chosen = List<Reference>(), at_hand = copy scene.images
   for platform, current in scene.references() {
     inherited = scene.tree.inherited(chosen, platform)
-    matches = approved.get(platform) else {
+    matches = pictured.get(platform) else {
       chosen.push(if heirs.has(platform) { inherited } else { current })
       continue
     }
 
-    id = reusable(matches, inherited, current, at_hand) else most_wanted(matches, approved, at_hand)
+    id = reusable(matches, inherited, current, at_hand) else most_wanted(matches, pictured, at_hand)
     at_hand.add(id)
     chosen.push(id)
   }
@@ -63,11 +63,11 @@ fn reusable(
 
 // Picks the new image that would serve the most platforms that still need one. The closest wins a
 // tie. It's greedy, since finding the fewest images is set cover.
-fn most_wanted(matches: Matches, approved: Approved, at_hand: Set<ImageId>) -> ImageId {
+fn most_wanted(matches: Matches, pictured: Pictured, at_hand: Set<ImageId>) -> ImageId {
   claim matches.has(result)
 
   var demand = Map<ImageId, Int>()
-  for _, wanted in approved {
+  for _, wanted in pictured {
     if wanted.any(id => at_hand.has(id)) { continue }
     for id in wanted { demand.increment(id) }
   }

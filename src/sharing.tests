@@ -3,10 +3,10 @@ import ./tree { Override }
 
 fn choose(
   overrides: [Override],
-  approved: [(Platform, Matches)],
+  pictured: [(Platform, Matches)],
   heirs: [Platform] = [],
 ) -> List<Reference> {
-  choose_references(family(overrides), Map.of_pairs(approved), Set.of(heirs))
+  choose_references(family(overrides), Map.of_pairs(pictured), Set.of(heirs))
 }
 
 test "cards that are too far apart share the picture between them" {
