@@ -2,6 +2,7 @@
 import cores
 import ./branch { Branch }
 import ./difference { Difference, Tolerance, are_close, is_within }
+import ./members { Followers }
 import ./picture { ImageId, Picture }
 import ./scene { Scene }
 import ./sharing { Pictured, Matches }
@@ -44,6 +45,14 @@ pub spec fn Approval.is_group(self, tree: Tree, platform: Int) -> Bool {
   @is_in_branch(tree, platform)
     and has_children(tree, platform)
     and not @picture_ids.has(tree.nodes[platform].name)
+}
+
+// Whether a platform is in the approval. This goes by the command line, and not by `Members`.
+pub spec fn Approval.includes(self, tree: Tree, platform: Int) -> Bool {
+  0 <= platform < tree.nodes.size
+    and (@picture_ids.has(tree.nodes[platform].name)
+      or @is_group(tree, platform)
+      or @heir_names.has(tree.nodes[platform].name))
 }
 
 // With these overrides, each platform with a picture has a reference within tolerance of it.
@@ -165,11 +174,17 @@ pub fn Approval.difference(self, platform: Str, reference: Reference) -> Differe
   @differences.get((@picture_ids[platform], try reference))
 }
 
+pub fn Approval.followers_in(self, tree: Tree) -> Followers {
+  claim if succeeds { (result is :branch(_)) == (@branch_name is not none) }
+
+  if @branch_name is some(top) { :branch(@branch_in(tree, top)) } else { :heirs(@heirs_in(tree)) }
+}
+
 // Fails unless the tree has the branch, and every picture is for a platform in it.
-pub fn Approval.branch_in(self, tree: Tree) -> Branch {
+fn Approval.branch_in(self, tree: Tree, top: Str) -> Branch {
+  proved require @branch_name == top
   claim if succeeds { result.is_whole(tree) }
-  claim if succeeds { result.platforms.is_empty() == (@branch_name is none) }
-  claim if succeeds and @branch_name is not none {
+  claim if succeeds {
     every name, _ in @picture_ids {
       tree.find(name) is some(platform) and result.platforms.has(platform)
     }
@@ -182,7 +197,6 @@ pub fn Approval.branch_in(self, tree: Tree) -> Branch {
     }
   }
 
-  top = @branch_name else return Branch {}
   branch = Branch(tree, find(tree, top), Set.of(@picture_ids.keys()))
   for name in @pictured_names() {
     if not branch.platforms.has(find(tree, name)) { fail OutsideBranch { name, branch: top } }
@@ -192,7 +206,7 @@ pub fn Approval.branch_in(self, tree: Tree) -> Branch {
 }
 
 // Fails unless the tree has every heir.
-pub fn Approval.heirs_in(self, tree: Tree) -> Set<Platform> {
+fn Approval.heirs_in(self, tree: Tree) -> Set<Platform> {
   claim if succeeds {
     every name in @heir_names { tree.find(name) is some(platform) and result.has(platform) }
   }

@@ -1,11 +1,9 @@
 // The part of a tree that `--branch` names.
-import ./scene { Scene }
-import ./tree { Platform, Reference, Tree, has_children, is_at_or_below }
+import ./tree { Platform, Tree, has_children, is_at_or_below }
 
-// Without `--branch`, it's empty.
 pub data Branch {
-  platforms: Set<Platform> = Set(),
-  groups: Set<Platform> = Set(),  // those that have children and no picture
+  platforms: Set<Platform>,
+  groups: Set<Platform>,  // those that have children and no picture
 }
 
 // It has its groups, and the children of each of its platforms.
@@ -57,20 +55,6 @@ pub fn Branch.new(tree: Tree, top: Platform, pictures: Set<Text>) -> Branch {
   Branch { platforms, groups }
 }
 
-// Returns each group's reference by name, which still means the same if the tree changes.
-pub fn Branch.group_references(self, scene: Scene) -> Map<Text, Reference> {
-  claim every platform, node in scene.tree.nodes {
-    if @groups.has(platform) { result.has(node.name) }
-  }
-
-  var groups = Map<Text, Reference>()
-  for platform, reference in scene.references() {
-    if @groups.has(platform) { groups[scene.tree.nodes[platform].name] = reference }
-  }
-
-  groups
-}
-
 test "a group is in the branch, and has children and no picture" {
   platforms = tree.from_parents(Map.of_pairs([
     ("all", none),
@@ -83,5 +67,5 @@ test "a group is in the branch, and has children and no picture" {
   ])) else panic("it's a tree")
   expect Branch(platforms, 2, Set.of(["nvidia"]))
     == Branch { platforms: Set.of([2, 4, 5, 6]), groups: Set.of([2]) }
-  expect Branch(platforms, 3, Set()) == Branch { platforms: Set.of([3]) }
+  expect Branch(platforms, 3, Set()) == Branch { platforms: Set.of([3]), groups: Set() }
 }

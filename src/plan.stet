@@ -1,14 +1,16 @@
 // All the writes that an approval needs, for one revision of a scene.
 import ./branch { Branch }
+import ./members { Members }
 import ./order { Change, replay, stays_between }
 import ./picture { ImageId }
 import ./scene { Scene }
 import ./sharing { Pictured }
-import ./tree { Override, Platform, Reference, Tree, is_child, resolve }
+import ./tree { Override, Reference, Tree, is_child, resolve }
 import ./fewest
 
 // The uploads come first, then the changes in their order, and the deletions last.
 pub data Plan {
+  members: Members,
   references: List<Reference>,  // what each platform ends with
   overrides: List<Override>,
   uploads: List<ImageId>,
@@ -31,20 +33,14 @@ pub fn Plan.named_changes(self, tree: Tree) -> Set<(Text, Override)> {
 }
 
 // What has to be true of a plan before any of it is sent.
-pub spec fn is_sound(
-  plan: Plan,
-  scene: Scene,
-  pictured: Pictured,
-  branch: Branch,
-  heirs: Set<Platform>,
-) -> Bool {
+pub spec fn is_sound(plan: Plan, scene: Scene) -> Bool {
   replay(scene.overrides, plan.changes) == plan.overrides
     and stays_between(scene.tree, scene.overrides, plan.overrides, plan.changes)
-    and spares_others(scene, plan.overrides, pictured, branch, heirs)
-    and satisfies(scene, plan.overrides, pictured)
+    and spares_others(scene, plan.overrides, plan.members)
+    and satisfies(scene, plan.overrides, plan.members.pictured)
     and (every change in plan.changes { plan.overrides.get(change.platform) == change.to })
     and (every change in plan.changes {
-      branch.platforms.is_empty() or branch.platforms.has(change.platform)
+      if plan.members.followers is :branch(branch) { branch.platforms.has(change.platform) }
     })
     and (every override in plan.overrides {
       if override is :own(some(id)) { scene.images.has(id) or plan.uploads.has(id) }
@@ -55,17 +51,9 @@ pub spec fn is_sound(
 }
 
 // With these overrides, each platform outside the approval resolves as it does in the scene.
-pub spec fn spares_others(
-  scene: Scene,
-  overrides: [Override],
-  pictured: Pictured,
-  branch: Branch,
-  heirs: Set<Platform>,
-) -> Bool {
+pub spec fn spares_others(scene: Scene, overrides: [Override], members: Members) -> Bool {
   every platform in 0..scene.tree.nodes.size {
-    pictured.has(platform)
-      or branch.groups.has(platform)
-      or heirs.has(platform)
+    members.has(platform)
       or resolve(scene.tree, overrides, platform) == resolve(scene.tree, scene.overrides, platform)
   }
 }
@@ -81,17 +69,13 @@ pub spec fn satisfies(scene: Scene, overrides: [Override], pictured: Pictured) -
 
 // With these overrides, each group resolves as one of its children does. No others that satisfy the
 // pictures and spare the rest have fewer in the branch.
-pub spec fn is_tidy(
-  scene: Scene,
-  overrides: [Override],
-  pictured: Pictured,
-  branch: Branch,
-) -> Bool {
+pub spec fn is_tidy(scene: Scene, overrides: [Override], members: Members) -> Bool {
   opaque
 
+  :branch(branch) = members.followers else return false
   size = scene.tree.nodes.size
   (every group in 0..size {
-    if branch.groups.has(group) and not pictured.has(group) {
+    if branch.groups.has(group) and not members.pictured.has(group) {
       any child in 0..size {
         is_child(scene.tree, group, child)
           and resolve(scene.tree, overrides, child) == resolve(scene.tree, overrides, group)
@@ -100,8 +84,8 @@ pub spec fn is_tidy(
   })
     and every other: List<Override> {
       if other.size == size
-          and satisfies(scene, other, pictured)
-          and spares_others(scene, other, pictured, branch, Set()) {
+          and satisfies(scene, other, members.pictured)
+          and spares_others(scene, other, members) {
         count_in(branch, overrides, size) <= count_in(branch, other, size)
       }
     }
@@ -116,26 +100,13 @@ pub spec fn count_in(branch: Branch, overrides: [Override], end: Int) -> Int {
   count_in(branch, overrides, end - 1) + if is_counted { 1 } else { 0 }
 }
 
-// `heirs` are the platforms that are to lose their overrides. `unverified` has the approved
-// pictures of which the store has shown no good copy. One of those is uploaded if it's needed, even
-// if the scene lists it.
-pub fn make(
-  scene: Scene,
-  pictured: Pictured,
-  branch: Branch,
-  heirs: Set<Platform>,
-  unverified: Set<ImageId>,
-) -> Plan {
-  proved require branch.is_whole(scene.tree)
-  proved require every platform, _ in pictured {
-    branch.platforms.is_empty() or branch.platforms.has(platform)
-  }
-
-  proved require every heir in heirs { branch.platforms.is_empty() and not pictured.has(heir) }
-
-  claim is_sound(result, scene, pictured, branch, heirs)
+// `unverified` has the approved pictures of which the store has shown no good copy. One of those is
+// uploaded if it's needed, even if the scene lists it.
+pub fn make(scene: Scene, take members: Members, unverified: Set<ImageId>) -> Plan {
+  proved require members.fit(scene.tree)
+  claim identical(result.members, members) and is_sound(result, scene)
   claim every platform, override in result.overrides {
-    if heirs.has(platform) { override is :inherit }
+    if members.followers is :heirs(heirs) and heirs.has(platform) { override is :inherit }
   }
 
   claim result.references.size == scene.tree.size()
@@ -143,31 +114,33 @@ pub fn make(
     resolve(scene.tree, result.overrides, platform) == reference
   }
 
-  claim branch.platforms.is_empty() or is_tidy(scene, result.overrides, pictured, branch)
+  claim if members.followers is :branch(_) { is_tidy(scene, result.overrides, members) }
   claim every platform in 0..scene.tree.nodes.size {
     if resolve(scene.tree, result.overrides, platform) is some(id) and unverified.has(id) {
       result.uploads.has(id)
     }
   }
 
-  references = if branch.platforms.is_empty() {
-    sharing.choose_references(scene, pictured, heirs)
-  } else {
-    fewest.choose_references(scene, pictured, branch.groups)
+  references = match members.followers {
+    :heirs(heirs) => sharing.choose_references(scene, members.pictured, heirs)
+    :branch(branch) => fewest.choose_references(scene, members.pictured, branch.groups)
   }
 
-  overrides = overrides_for(scene, pictured, branch, heirs, references)
-  prove if not branch.platforms.is_empty() { is_tidy(scene, overrides, pictured, branch) } by {
-    prove every other: List<Override> {
-      if other.size == references.size
-          and satisfies(scene, other, pictured)
-          and spares_others(scene, other, pictured, branch, Set()) {
-        count_in(branch, overrides, other.size) <= count_in(branch, other, other.size)
+  overrides = overrides_for(scene, members, references)
+  if members.followers is :branch(branch) {
+    prove is_tidy(scene, overrides, members) by {
+      prove every other: List<Override> {
+        if other.size == references.size
+            and satisfies(scene, other, members.pictured)
+            and spares_others(scene, other, members) {
+          count_in(branch, overrides, other.size) <= count_in(branch, other, other.size)
+        }
+      } by {
+        spec theirs =
+          range_list(0, other.size).map(platform => resolve(scene.tree, other, platform))
+        prove fewest.are_allowed(scene, members.pictured, branch.groups, theirs)
+        needs_are_overrides(scene.tree, branch, overrides, references, other, theirs, other.size)
       }
-    } by {
-      spec theirs = range_list(0, other.size).map(platform => resolve(scene.tree, other, platform))
-      prove fewest.are_allowed(scene, pictured, branch.groups, theirs)
-      needs_are_overrides(scene.tree, branch, overrides, references, other, theirs, other.size)
     }
   }
 
@@ -178,6 +151,7 @@ pub fn make(
   }
 
   Plan {
+    members,
     references,
     overrides,
     uploads: needed.keys().filter(id => not scene.images.has(id) or unverified.has(id)),
@@ -188,22 +162,12 @@ pub fn make(
   }
 }
 
-// Platforms with pictures, heirs, the children of both and all in the branch get an override only
-// if they need one. No other is touched.
-fn overrides_for(
-  scene: Scene,
-  pictured: Pictured,
-  branch: Branch,
-  heirs: Set<Platform>,
-  references: [Reference],
-) -> List<Override> {
+// A platform that the run may rewrite gets an override only if it needs one. No other is touched.
+fn overrides_for(scene: Scene, members: Members, references: [Reference]) -> List<Override> {
   require references.size == scene.tree.size()
-  proved require branch.is_whole(scene.tree)
+  proved require members.fit(scene.tree)
   proved require every platform, reference in references {
-    pictured.has(platform)
-      or branch.groups.has(platform)
-      or heirs.has(platform)
-      or reference == resolve(scene.tree, scene.overrides, platform)
+    members.has(platform) or reference == resolve(scene.tree, scene.overrides, platform)
   }
 
   claim result.size == references.size
@@ -212,21 +176,16 @@ fn overrides_for(
   }
 
   claim every platform, override in result {
-    if branch.platforms.has(platform) or heirs.has(platform) {
+    if members.may_rewrite(scene.tree, platform) {
       (override is :inherit)
         == (references[platform] == fewest.from_parent(scene.tree, references, platform))
-    } else if heirs.is_empty() and every card, _ in pictured { branch.platforms.has(card) } {
+    } else {
       override == scene.overrides[platform]
     }
   }
 
   List.filled_by(references.size, platform => {
-    parent = scene.tree.nodes[platform].parent
-    is_affected = branch.platforms.has(platform)
-      or pictured.has(platform)
-      or heirs.has(platform)
-      or (parent is some(above) and (pictured.has(above) or heirs.has(above)))
-    if not is_affected {
+    if not members.may_rewrite(scene.tree, platform) {
       scene.overrides[platform]
     } else if references[platform] == scene.tree.inherited(references, platform) {
       :inherit

@@ -1,18 +1,21 @@
 import ./samples { a, b, c, family }
 import ./sharing { Matches }
+import ./tree { Platform }
 
 fn plan_for(
   overrides: [Override],
   pictured: [(Platform, Matches)],
   heirs: [Platform] = [],
 ) -> Plan {
-  make(family(overrides), Map.of_pairs(pictured), Branch {}, Set.of(heirs), Set())
+  members = Members { pictured: Map.of_pairs(pictured), followers: :heirs(Set.of(heirs)) }
+  make(family(overrides), members, Set())
 }
 
 fn branch_plan(top: Platform, overrides: [Override], pictured: [(Platform, Matches)] = []) -> Plan {
   start = family(overrides)
   pictures = Set.of(pictured.map(((platform, _)) => copy start.tree.nodes[platform].name))
-  make(start, Map.of_pairs(pictured), Branch(start.tree, top, pictures), Set(), Set())
+  branch = Branch(start.tree, top, pictures)
+  make(start, Members { pictured: Map.of_pairs(pictured), followers: :branch(branch) }, Set())
 }
 
 test "approving a parent pins the children that inherit from it" {

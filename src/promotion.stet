@@ -2,16 +2,15 @@
 import backoff { Backoff }
 import web
 import ./approval { Approval }
-import ./branch { Branch }
 import ./conflicts { Watch }
+import ./members { Followers, Members }
 import ./order { Change, replay }
 import ./picture { ImageId }
 import ./plan as plans { Plan, is_sound, is_tidy, satisfies, spares_others }
 import ./report { Damage }
 import ./scene { Revision, Scene }
-import ./sharing { Pictured }
 import ./store { Store, StoreError }
-import ./tree { Override, Platform, Reference, Tree, resolve }
+import ./tree { Override, Reference, Tree, resolve }
 
 // A run that the store didn't let finish. It knows of no competing approval up to `revision`, and
 // can't speak for any later one.
@@ -59,15 +58,14 @@ pub fn new_retries() -> Backoff {
 pub fn preview(store: Store, start: Scene, edit approval: Approval) -> Text {
   claim before web.Client.send(_, _, call) { call.method == "GET" }
 
-  branch = approval.branch_in(start.tree)
-  heirs = approval.heirs_in(start.tree)
+  followers = approval.followers_in(start.tree)
   damaged = measure_references(store, start, edit approval)
-  plan =
-    plans.make(start, approval.matches_in(start), branch, heirs, approval.unverified_pictures())
+  members = Members { pictured: approval.matches_in(start), followers }
+  plan = plans.make(start, members, approval.unverified_pictures())
   store.confirm(start)
   changes = plan.named_changes(start.tree)
   damage = Damage { found: damaged, repairs: plan.repairs(start) }
-  groups = branch.group_references(start)
+  groups = followers.group_references(start)
   report.render(
     approval, groups, start, start.tree, plan.overrides, changes, plan.deletions, damage,
   ) + "This was a dry run. The scene is still at revision {start.revision}."
@@ -76,13 +74,10 @@ pub fn preview(store: Store, start: Scene, edit approval: Approval) -> Text {
 // Returns the report. If a write is overtaken or in doubt, this reads the scene again and makes a
 // new plan, since the old one is only safe for the revision that it was made for.
 pub fn promote(store: Store, start: Scene, edit approval: Approval) -> Text {
-  // No write disturbs a platform that has no picture, and is neither a group nor an heir.
+  // No write disturbs a platform outside the approval.
   claim before Store.change_override(_, known, change) {
-    every platform, node in known.tree.nodes {
-      (old approval).has_picture(node.name)
-        or (old approval).is_group(known.tree, platform)
-        or (old approval).heir_names.has(node.name)
-        or leaves_alone(change, known, platform)
+    every platform in 0..known.tree.nodes.size {
+      (old approval).includes(known.tree, platform) or leaves_alone(change, known, platform)
     }
   }
 
@@ -149,8 +144,7 @@ pub fn promote(store: Store, start: Scene, edit approval: Approval) -> Text {
     attempt(store, edit scene, edit approval, edit attempts) catch StoreError(problem) {
       recover(store, problem, edit scene, edit attempts.watch, edit retries) catch StoreError(e) {
         // The last read may have shown new groups. If the branch is broken, no run will write.
-        branch = approval.branch_in(scene.tree) catch _ { Branch {} }
-        attempts.add_groups(branch.group_references(scene))
+        attempts.add_groups(approval.followers_in(scene.tree).group_references(scene)) catch _ {}
         attempts.watch.give_up(scene)
         fail Unfinished { problem: e, revision: scene.revision }
       }
@@ -192,11 +186,8 @@ fn recover(
 
 fn attempt(store: Store, edit scene: Scene, edit approval: Approval, edit attempts: Attempts) {
   claim before Store.change_override(_, known, change) {
-    every platform, node in known.tree.nodes {
-      (old approval).has_picture(node.name)
-        or (old approval).is_group(known.tree, platform)
-        or (old approval).heir_names.has(node.name)
-        or leaves_alone(change, known, platform)
+    every platform in 0..known.tree.nodes.size {
+      (old approval).includes(known.tree, platform) or leaves_alone(change, known, platform)
     }
   }
 
@@ -205,7 +196,7 @@ fn attempt(store: Store, edit scene: Scene, edit approval: Approval, edit attemp
   }
 
   // However it ends, the next check covers every group.
-  claim if Approval.branch_in returned _ {
+  claim if Approval.followers_in returned _ {
     every platform, node in scene.tree.nodes {
       if approval.is_group(scene.tree, platform) { attempts.watch.platforms.has(node.name) }
     }
@@ -219,7 +210,7 @@ fn attempt(store: Store, edit scene: Scene, edit approval: Approval, edit attemp
   }
 
   // It plans for the scene that was checked, and not for a later read.
-  claim before plans.make(planned_for, _, _, _, _) { identical(planned_for, old scene) }
+  claim before plans.make(planned_for, _, _) { identical(planned_for, old scene) }
 
   // It only succeeds on the store's word that the scene has reached this revision.
   claim if succeeds {
@@ -229,9 +220,9 @@ fn attempt(store: Store, edit scene: Scene, edit approval: Approval, edit attemp
 
   // A branch ends with the fewest overrides that the pictures' matches allow.
   claim if succeeds and approval.branch_name is not none {
-    last Approval.matches_in returned matches
-      and last Approval.branch_in returned members
-      and is_tidy(old scene, scene.overrides, matches, members)
+    last Approval.matches_in returned pictured
+      and last Approval.followers_in returned followers
+      and is_tidy(old scene, scene.overrides, Members { pictured, followers })
   }
 
   claim if succeeds { approval.is_met(scene.tree, scene.overrides) }
@@ -239,13 +230,12 @@ fn attempt(store: Store, edit scene: Scene, edit approval: Approval, edit attemp
   claim if succeeds { approval.is_released(scene.tree, scene.overrides) }
   claim is_earned(approval.verified, old approval.verified)
 
-  branch = approval.branch_in(scene.tree)
-  attempts.add_groups(branch.group_references(scene))
-  heirs = approval.heirs_in(scene.tree)
+  followers = approval.followers_in(scene.tree)
+  attempts.add_groups(followers.group_references(scene))
   damaged = measure_references(store, scene, edit approval)
-  planned = attempts.goal?.images_if_current(scene, approval, branch)
-  pictured = approval.matches_in(scene, planned)
-  plan = plans.make(scene, pictured, branch, heirs, approval.unverified_pictures())
+  planned = attempts.goal?.images_if_current(scene, approval, followers)
+  members = Members { pictured: approval.matches_in(scene, planned), followers }
+  plan = plans.make(scene, members, approval.unverified_pictures())
 
   prove every name, _ in approval.picture_ids {
     scene.tree.find(name) is some(platform)
@@ -266,7 +256,7 @@ fn attempt(store: Store, edit scene: Scene, edit approval: Approval, edit attemp
     }
   }
 
-  carry_out(store, edit scene, edit approval, pictured, branch, heirs, plan, edit attempts.watch)
+  carry_out(store, edit scene, edit approval, plan, edit attempts.watch)
 
   // Without a write for the store to reject, a change during the downloads would go unnoticed.
   if plan.is_empty() { store.confirm(scene) }
@@ -290,11 +280,11 @@ fn Goal.images_if_current(
   self,
   scene: Scene,
   approval: Approval,
-  branch: Branch,
+  followers: Followers,
 ) -> List<ImageId>? {
   if scene.tree != @tree { return none }
   for platform, reference in scene.references() {
-    is_mine = branch.groups.has(platform) or approval.has_picture(@tree.nodes[platform].name)
+    is_mine = followers.has(platform) or approval.has_picture(@tree.nodes[platform].name)
     if not is_mine and reference != @references[platform] { return none }
   }
 
@@ -325,23 +315,14 @@ fn carry_out(
   store: Store,
   edit scene: Scene,
   edit approval: Approval,
-  pictured: Pictured,
-  branch: Branch,
-  heirs: Set<Platform>,
   plan: Plan,
   edit watch: Watch,
 ) {
-  proved require is_sound(plan, scene, pictured, branch, heirs)
+  proved require is_sound(plan, scene)
 
   // No write disturbs a platform outside the approval.
   claim before Store.change_override(_, known, change) {
-    spares_others(
-      old scene,
-      known.overrides.with_item_at(change.platform, change.to),
-      pictured,
-      branch,
-      heirs,
-    )
+    spares_others(old scene, known.overrides.with_item_at(change.platform, change.to), plan.members)
   }
 
   // After each write, every platform has its old reference or its new one.
@@ -365,13 +346,13 @@ fn carry_out(
   }
 
   claim before Store.change_override(_, _, change) {
-    branch.platforms.is_empty() or branch.platforms.has(change.platform)
+    if plan.members.followers is :branch(branch) { branch.platforms.has(change.platform) }
   }
 
   claim never uses Store.change_override except [make_change]
   claim if succeeds and not plan.is_empty() { is_last_written(scene) }
   claim before web.Client.send(_, _, call) { call.headers is [("if-match", _)] }
-  claim if succeeds { satisfies(scene, scene.overrides, pictured) }
+  claim if succeeds { satisfies(scene, scene.overrides, plan.members.pictured) }
   claim is_earned(approval.verified, old approval.verified)
   claim if succeeds {
     scene.overrides == plan.overrides
@@ -412,7 +393,7 @@ fn carry_out(
     invariant scene.tree == start.tree and scene.overrides == plan.overrides
 
     // They give each platform with a picture one of its matches.
-    invariant satisfies(scene, scene.overrides, pictured)
+    invariant satisfies(scene, scene.overrides, plan.members.pictured)
 
     // None of them refers to an image that's to be deleted.
     invariant every unused in plan.deletions { not scene.overrides.has(:own(unused)) }

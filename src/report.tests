@@ -1,5 +1,5 @@
-import ./branch { Branch }
 import ./difference { Tolerance }
+import ./members { Members }
 import ./picture { Picture }
 import ./plan
 import ./samples { family, gray }
@@ -8,8 +8,8 @@ fn short(level: u8) -> Text { gray(level).id().first_bytes(12) }
 
 // Returns the report's lines, without the padding between columns.
 fn report_lines(approval: Approval, scene: Scene) -> List<Text> {
-  made =
-    plan.make(scene, approval.matches_in(scene), Branch {}, Set(), approval.unverified_pictures())
+  members = Members { pictured: approval.matches_in(scene), followers: :heirs(Set()) }
+  made = plan.make(scene, members, approval.unverified_pictures())
   changes = made.named_changes(scene.tree)
   text =
     render(approval, Map(), scene, scene.tree, made.overrides, changes, made.deletions, Damage {})
