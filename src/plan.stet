@@ -3,7 +3,7 @@ import ./branch { Branch }
 import ./members { Members }
 import ./order { Change, replay, stays_between }
 import ./picture { ImageId }
-import ./scene { Scene }
+import ./scene as scenes { Scene }
 import ./sharing { Pictured }
 import ./tree { Override, Reference, Tree, is_child, resolve }
 import ./fewest
@@ -22,14 +22,11 @@ pub fn Plan.is_empty(self) -> Bool {
   @uploads.is_empty() and @changes.is_empty() and @deletions.is_empty()
 }
 
-// The uploads of images that the scene lists already.
-pub fn Plan.repairs(self, scene: Scene) -> Set<ImageId> {
-  Set.of(@uploads).intersection(scene.images)
-}
-
-// Gives each change's platform by name, which still means the same if the tree changes.
-pub fn Plan.named_changes(self, tree: Tree) -> Set<(Text, Override)> {
-  Set.of(@changes.map(change => (tree.nodes[change.platform].name, change.to)))
+// Returns the scene as this plan would leave it, but for its revision.
+pub fn Plan.outcome(self, scene: Scene) -> Scene {
+  images = scene.images.union(Set.of(@uploads)).difference(Set.of(@deletions))
+  scenes.checked(scene.revision, scene.tree, @overrides, images, scene.retired)
+    else panic("a plan leaves every image that it refers to")
 }
 
 // What has to be true of a plan before any of it is sent.

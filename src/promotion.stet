@@ -3,14 +3,15 @@ import backoff { Backoff }
 import web
 import ./approval { Approval }
 import ./conflicts { Watch }
+import ./journal { Journal }
 import ./members { Followers, Members }
 import ./order { Change, replay }
 import ./picture { ImageId }
 import ./plan as plans { Plan, is_sound, is_tidy, satisfies, spares_others }
-import ./report { Damage }
+import ./report
 import ./scene { Revision, Scene }
 import ./store { Store, StoreError }
-import ./tree { Override, Reference, Tree, resolve }
+import ./tree { Reference, Tree, resolve }
 
 // A run that the store didn't let finish. It knows of no competing approval up to `revision`, and
 // can't speak for any later one.
@@ -22,10 +23,7 @@ type Goal { tree: Tree, references: List<Reference> }
 // What all of a run's plans have set out to do.
 type Attempts {
   watch: Watch,
-  groups: Map<Text, Reference> = Map(),  // with what each had when a plan first took it for one
-  changes: Set<(Text, Override)> = Set(),
-  deletions: Set<ImageId> = Set(),
-  damage: Damage = Damage {},
+  journal: Journal,
   goal: Goal? = none,  // the latest
 }
 
@@ -63,12 +61,11 @@ pub fn preview(store: Store, start: Scene, edit approval: Approval) -> Text {
   members = Members { pictured: approval.matches_in(start), followers }
   plan = plans.make(start, members, approval.unverified_pictures())
   store.confirm(start)
-  changes = plan.named_changes(start.tree)
-  damage = Damage { found: damaged, repairs: plan.repairs(start) }
-  groups = followers.group_references(start)
-  report.render(
-    approval, groups, start, start.tree, plan.overrides, changes, plan.deletions, damage,
-  ) + "This was a dry run. The scene is still at revision {start.revision}."
+  var journal = Journal(start)
+  journal.add_groups(followers.group_references(start))
+  journal.add_plan(plan, start, damaged)
+  report.render(approval, journal, plan.outcome(start))
+    + "This was a dry run. The scene is still at revision {start.revision}."
 }
 
 // Returns the report. If a write is overtaken or in doubt, this reads the scene again and makes a
@@ -136,7 +133,11 @@ pub fn promote(store: Store, start: Scene, edit approval: Approval) -> Text {
   }
 
   var scene = copy start
-  var attempts = Attempts { watch: Watch(approval.pictured_names(), start, approval.heir_names) }
+  var attempts = Attempts {
+    watch: Watch(approval.pictured_names(), start, approval.heir_names),
+    journal: Journal(start),
+  }
+
   var retries = new_retries()
   loop {
     invariant is_earned(approval.verified, old approval.verified)
@@ -152,11 +153,8 @@ pub fn promote(store: Store, start: Scene, edit approval: Approval) -> Text {
       continue
     }
 
-    Attempts { groups, changes, deletions, damage, .. } = attempts
-    deleted = deletions.difference(scene.images).keys()
-    return report.render(
-      approval, groups, start, scene.tree, scene.overrides, changes, deleted, damage,
-    ) + "The scene is at revision {scene.revision}."
+    return report.render(approval, attempts.journal, scene)
+      + "The scene is at revision {scene.revision}."
   }
 }
 
@@ -244,10 +242,7 @@ fn attempt(store: Store, edit scene: Scene, edit approval: Approval, edit attemp
   }
 
   attempts.goal = Goal { tree: scene.tree, references: plan.references }
-  attempts.damage.found.add_all(damaged)
-  attempts.damage.repairs.add_all(plan.repairs(scene))
-  attempts.changes.add_all(plan.named_changes(scene.tree))
-  attempts.deletions.extend(plan.deletions)
+  attempts.journal.add_plan(plan, scene, damaged)
   attempts.watch.intend(scene, plan.references)
   prove every platform, node in scene.tree.nodes {
     if (old attempts).watch.settled.has(node.name) {
@@ -267,10 +262,8 @@ fn Attempts.add_groups(edit self, groups: Map<Text, Reference>) {
   claim every name in old @watch.platforms { @watch.platforms.has(name) }
   claim every name in old @watch.settled { @watch.settled.has(name) }
 
-  for name, reference in groups {
-    @watch.add_group(name, reference)
-    if not @groups.has(name) { @groups[name] = reference }
-  }
+  for name, reference in groups { @watch.add_group(name, reference) }
+  @journal.add_groups(groups)
 }
 
 // A run's own writes can leave an image unused for a moment, or change which pictures it would add.

@@ -2,9 +2,9 @@
 // damaged.
 import unicode
 import ./approval { Approval }
-import ./picture { ImageId }
+import ./journal { Journal }
 import ./scene { Scene }
-import ./tree { Override, Reference, Tree }
+import ./tree { Override, Reference }
 
 // One platform, before and after the approval.
 type Entry {
@@ -15,30 +15,16 @@ type Entry {
   override: Override,
 }
 
-// The images that any of a run's plans found to be damaged, and those that one set out to repair.
-pub data Damage { found: Set<ImageId> = Set(), repairs: Set<ImageId> = Set() }
-
-// `groups` has each group's old reference. `tree` and `overrides` are those that the approval ends
-// with. `changes` are those of all its plans, so any other difference from `start` is a
-// colleague's.
-pub fn render(
-  approval: Approval,
-  groups: Map<Text, Reference>,
-  start: Scene,
-  tree: Tree,
-  overrides: [Override],
-  changes: Set<(Text, Override)>,
-  deleted: [ImageId],
-  damage: Damage,
-) -> Text {
-  entries = compare(approval, groups, start, tree, overrides)
+// `end` is the scene as the run leaves it, or as a dry run would.
+pub fn render(approval: Approval, journal: Journal, end: Scene) -> Text {
+  entries = compare(approval, journal, end)
   var rows = List<List<Text>>(), removals = List<List<Text>>()
   for entry in entries {
-    is_written = changes.has((entry.name, entry.override))
+    is_written = journal.changes.has((entry.name, entry.override))
     if approval.has_picture(entry.name) {
-      rows.push(pictured_row(approval, damage, entries, entry))
+      rows.push(pictured_row(approval, journal, entries, entry))
     } else if entry.is_follower and entry.reference != entry.old_reference {
-      before = damaged_label(damage, entry.old_reference) else label(entry.old_reference)
+      before = damaged_label(journal, entry.old_reference) else label(entry.old_reference)
       rows.push(["moved", entry.name, label(entry.reference), "was {before}"])
     } else if is_written and entry.override is :own(_) {
       rows.push(["pinned", entry.name, label(entry.reference)])
@@ -49,21 +35,23 @@ pub fn render(
     }
   }
 
-  for id in deleted { removals.push(["removed", "image {label(id)}"]) }
+  for id in journal.deletions.difference(end.images) {
+    removals.push(["removed", "image {label(id)}"])
+  }
 
   unicode.format_table(rows, [])
     + unicode.format_table(removals, [])
-    + damage_lines(approval, damage, entries)
+    + damage_lines(approval, journal, entries)
 }
 
 // An image that's no longer used gets no line here, and nor does one that a colleague has repaired.
-fn damage_lines(approval: Approval, damage: Damage, entries: [Entry]) -> Text {
+fn damage_lines(approval: Approval, journal: Journal, entries: [Entry]) -> Text {
   var lines = ""
-  for id in damage.found.keys().sorted() {
+  for id in journal.damaged.keys().sorted() {
     users = entries.filter(entry => entry.reference == id).map(entry => entry.name)
     if users.is_empty() { continue }
 
-    if damage.repairs.has(id) {
+    if journal.repairs.has(id) {
       lines.add("repaired  image {label(id)}\n")
     } else if not approval.has_verified(id) {
       lines.add("damaged  image {label(id)}  {users.sorted().join(", ")}\n")
@@ -73,34 +61,34 @@ fn damage_lines(approval: Approval, damage: Damage, entries: [Entry]) -> Text {
   lines
 }
 
-fn compare(
-  approval: Approval,
-  groups: Map<Text, Reference>,
-  start: Scene,
-  tree: Tree,
-  overrides: [Override],
-) -> List<Entry> {
+fn compare(approval: Approval, journal: Journal, end: Scene) -> List<Entry> {
+  Journal { start, groups, .. } = journal
   old_references = start.references()
-  references = tree.references(overrides)
-  List.filled_by(tree.size(), platform => {
-    name = tree.nodes[platform].name
+  references = end.references()
+  List.filled_by(end.tree.size(), platform => {
+    name = end.tree.nodes[platform].name
     at_start = if start.tree.find(name) is some(at) { old_references[at] } else { none }
     Entry {
       name,
       is_follower: groups.has(name) or approval.heir_names.has(name),
       old_reference: if groups.has(name) { groups[name] } else { at_start },
       reference: references[platform],
-      override: overrides[platform],
+      override: end.overrides[platform],
     }
   })
 }
 
-fn pictured_row(approval: Approval, damage: Damage, entries: [Entry], entry: Entry) -> List<Text> {
+fn pictured_row(
+  approval: Approval,
+  journal: Journal,
+  entries: [Entry],
+  entry: Entry,
+) -> List<Text> {
   now = describe(approval, entry.name, entry.reference)
   if entry.reference == entry.old_reference { return ["kept", entry.name, now] }
 
   verb = if is_added_for(approval, entries, entry) { "added" } else { "shared" }
-  before = damaged_label(damage, entry.old_reference)
+  before = damaged_label(journal, entry.old_reference)
     else describe(approval, entry.name, entry.old_reference)
   [verb, entry.name, now, "was {before}"]
 }
@@ -129,8 +117,8 @@ fn describe(approval: Approval, platform: Str, reference: Reference) -> Text {
   "{label(reference)} ({pixels} off by up to {found.largest_gap})"
 }
 
-fn damaged_label(damage: Damage, reference: Reference) -> Text? {
-  if damage.found.has(try reference) { "{label(reference)} (damaged)" } else { none }
+fn damaged_label(journal: Journal, reference: Reference) -> Text? {
+  if journal.damaged.has(try reference) { "{label(reference)} (damaged)" } else { none }
 }
 
 fn label(reference: Reference) -> Text { reference?.first_bytes(12) else "no reference" }

@@ -10,9 +10,9 @@ fn short(level: u8) -> Text { gray(level).id().first_bytes(12) }
 fn report_lines(approval: Approval, scene: Scene) -> List<Text> {
   members = Members { pictured: approval.matches_in(scene), followers: :heirs(Set()) }
   made = plan.make(scene, members, approval.unverified_pictures())
-  changes = made.named_changes(scene.tree)
-  text =
-    render(approval, Map(), scene, scene.tree, made.overrides, changes, made.deletions, Damage {})
+  var journal = Journal(scene)
+  journal.add_plan(made, scene, Set())
+  text = render(approval, journal, made.outcome(scene))
   text.lines().map(line => line.words().list().join(" "))
 }
 
