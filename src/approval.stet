@@ -55,6 +55,18 @@ pub spec fn Approval.includes(self, tree: Tree, platform: Int) -> Bool {
       or @heir_names.has(tree.nodes[platform].name))
 }
 
+// These heirs are among those that were named, or this branch has every platform with a picture.
+pub spec fn Approval.admits(self, tree: Tree, followers: Followers) -> Bool {
+  match followers {
+    :heirs(heirs) => every heir in heirs {
+      tree.nodes.get(heir) is some(node) and @heir_names.has(node.name)
+    }
+    :branch(branch) => branch.is_whole(tree) and every name, _ in @picture_ids {
+      tree.find(name) is some(platform) and branch.platforms.has(platform)
+    }
+  }
+}
+
 // With these overrides, each platform with a picture has a reference within tolerance of it.
 pub spec fn Approval.is_met(self, tree: Tree, overrides: [Override]) -> Bool {
   every name, own in @picture_ids {
@@ -176,6 +188,7 @@ pub fn Approval.difference(self, platform: Str, reference: Reference) -> Differe
 
 pub fn Approval.followers_in(self, tree: Tree) -> Followers {
   claim if succeeds { (result is :branch(_)) == (@branch_name is not none) }
+  claim if succeeds { @admits(tree, result) }
 
   if @branch_name is some(top) { :branch(@branch_in(tree, top)) } else { :heirs(@heirs_in(tree)) }
 }

@@ -40,6 +40,12 @@ pub fn Watch.new(pictured: [Text], start: Scene, heirs: Set<Text> = Set()) -> Wa
   Watch { platforms: pictured + heirs.keys(), heirs, start }
 }
 
+pub fn Watch.add_groups(edit self, groups: Map<Text, Reference>) {
+  claim every name, _ in groups { @platforms.has(name) }
+
+  for name, reference in groups { @add_group(name, reference) }
+}
+
 // Watches a group from now on. A change to the tree can make one of a platform, old or new, that a
 // colleague has already given a reference, and that mustn't be replaced either.
 pub fn Watch.add_group(edit self, name: Str, reference: Reference) {

@@ -11,7 +11,8 @@ import ./approval { Approval, OutsideBranch, UnknownPlatform, has_distinct_names
 import ./conflicts { Conflict }
 import ./difference { Tolerance, are_close }
 import ./picture { Picture }
-import ./promotion { Unfinished }
+import ./planner
+import ./promotion { Unfinished, Unreviewed }
 import ./scene { Revision, Scene }
 import ./store as stores { Store, StoreError }
 import ./tree { resolve }
@@ -87,6 +88,12 @@ fn read_pictures(files: [cli.File], heirs: Set<Text>) -> List<(Text, Picture)> {
   pictures
 }
 
+fn unreviewed_failure(scene: Unreviewed) -> Failure {
+  message =
+    "the scene is at revision {scene.revision}, not {scene.reviewed}, so nothing was changed"
+  Failure { exit: :conflict, message }
+}
+
 fn conflict_failure(conflict: Conflict) -> Failure {
   var message = "a colleague changed {conflict.contested.join(", ")}, so this approval stopped"
   if not conflict.promoted.is_empty() {
@@ -120,28 +127,6 @@ spec fn is_reviewed(scene: Scene, options: Options) -> Bool {
   promotion.is_last_read(scene) and (options.revision is none or options.revision == scene.revision)
 }
 
-fn read_reviewed(store: Store, revision: Revision?) -> Scene {
-  scene = store.read_scene()
-  if revision is some(reviewed) and reviewed != scene.revision {
-    message = "the scene is at revision {scene.revision}, not {reviewed}, so nothing was changed"
-    fail Failure { exit: :conflict, message }
-  }
-
-  scene
-}
-
-// If the scene changes meanwhile, it starts again.
-fn dry_run(store: Store, start: Scene, edit approval: Approval, revision: Revision?) -> Text {
-  var scene = copy start, retries = promotion.new_retries()
-  loop {
-    return promotion.preview(store, scene, edit approval) catch StoreError(problem) {
-      if not problem.is_temporary() or not retries.wait() { fail problem }
-      scene = read_reviewed(store, revision)
-      continue
-    }
-  }
-}
-
 fn approve(store: Store, start: Scene, edit approval: Approval, options: Options) -> Text {
   claim before web.Client.send(_, _, call) { not options.dry_run or call.method == "GET" }
   claim before promotion.promote(_, from, _) {
@@ -149,15 +134,15 @@ fn approve(store: Store, start: Scene, edit approval: Approval, options: Options
   }
 
   claim if succeeds and not options.dry_run {
-    last promotion.attempt(_, final, _, _) returned _
+    last promotion.attempt(_, final, _, _, _) returned _
       and (old approval).is_met(final.tree, final.overrides)
       and (old approval).is_released(final.tree, final.overrides)
       and approval.is_verified(final.tree, final.overrides)
-      and promotion.is_earned(approval.verified, old approval.verified)
+      and planner.is_earned(approval.verified, old approval.verified)
   }
 
   if options.dry_run {
-    return dry_run(store, start, edit approval, options.revision)
+    return promotion.preview(store, start, edit approval, options.revision)
   }
 
   promotion.promote(store, start, edit approval)
@@ -173,7 +158,7 @@ fn run(options: Options) -> Text {
   // Each platform ends within the user's tolerance of the picture that was read for it.
   claim if succeeds and not options.dry_run {
     last read_pictures returned pictures
-      and last promotion.attempt(_, final, _, _) returned _
+      and last promotion.attempt(_, final, _, _, _) returned _
       and every (name, own) in pictures {
         final.tree.find(name) is some(platform)
           and resolve(final.tree, final.overrides, platform) is some(id)
@@ -187,17 +172,17 @@ fn run(options: Options) -> Text {
   // Its reference is an image that this run downloaded intact or uploaded.
   claim if succeeds and not options.dry_run {
     last read_pictures returned pictures
-      and last promotion.attempt(_, final, _, _) returned _
+      and last promotion.attempt(_, final, _, _, _) returned _
       and every (name, _) in pictures {
         final.tree.find(name) is some(platform)
           and resolve(final.tree, final.overrides, platform) is some(id)
-          and promotion.was_sent_or_received(id)
+          and planner.was_sent_or_received(id)
       }
   }
 
   // No platform that `--inherit` names ends with an override.
   claim if succeeds and not options.dry_run {
-    last promotion.attempt(_, final, _, _) returned _ and every name in options.inherit {
+    last promotion.attempt(_, final, _, _, _) returned _ and every name in options.inherit {
       final.tree.find(name) is some(platform) and final.overrides.get(platform) == :inherit
     }
   }
@@ -217,12 +202,12 @@ fn run(options: Options) -> Text {
   store = stores.connect(options.scene) catch e { fail bad_input("{e}") }
   tolerance = Tolerance { levels: options.tolerance, max_outliers: options.outliers }
   {
-    start = read_reviewed(store, options.revision)
+    start = promotion.read_reviewed(store, options.revision)
     var approval = Approval(approved, tolerance, options.branch, heirs)
     approve(store, start, edit approval, options)
   } catch e {
     fail match e {
-      Failure(failure) => failure
+      Unreviewed(scene) => unreviewed_failure(scene)
       UnknownPlatform(unknown) => bad_input("the store has no platform named {unknown.name}")
       OutsideBranch(outside) => bad_input("{outside.name} isn't in the branch {outside.branch}")
       Conflict(conflict) => conflict_failure(conflict)

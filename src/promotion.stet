@@ -1,31 +1,23 @@
-// Takes an approval to the store: reads the scene, measures it, plans, and makes the writes.
+// Takes an approval to the store: has it planned, makes the writes, and tries again if need be.
 import backoff { Backoff }
 import web
 import ./approval { Approval }
 import ./conflicts { Watch }
-import ./journal { Journal }
-import ./members { Followers, Members }
+import ./members { Members }
 import ./order { Change, replay }
-import ./picture { ImageId }
 import ./plan as plans { Plan, is_sound, is_tidy, satisfies, spares_others }
+import ./planner { Planner, is_earned }
 import ./report
 import ./scene { Revision, Scene }
 import ./store { Store, StoreError }
-import ./tree { Reference, Tree, resolve }
+import ./tree { resolve }
 
 // A run that the store didn't let finish. It knows of no competing approval up to `revision`, and
 // can't speak for any later one.
 pub data Unfinished { problem: StoreError, revision: Revision }
 
-// What each platform was to end with, by one plan.
-type Goal { tree: Tree, references: List<Reference> }
-
-// What all of a run's plans have set out to do.
-type Attempts {
-  watch: Watch,
-  journal: Journal,
-  goal: Goal? = none,  // the latest
-}
+// The scene isn't at the revision that the user asked for.
+pub data Unreviewed { revision: Revision, reviewed: Revision }
 
 spec fn leaves_alone(change: Change, scene: Scene, platform: Int) -> Bool {
   change.platform < scene.overrides.size
@@ -39,34 +31,46 @@ pub spec fn is_last_read(scene: Scene) -> Bool {
   last Store.read_scene returned latest and identical(scene, latest)
 }
 
-pub spec fn was_sent_or_received(id: ImageId) -> Bool {
-  Store.download(_, id) returned some(_) or Store.upload(_, _, id, _) returned _
-}
-
-// An image only becomes verified by being downloaded intact, or uploaded.
-pub spec fn is_earned(verified: Set<ImageId>, earlier: Set<ImageId>) -> Bool {
-  every id in verified { earlier.has(id) or was_sent_or_received(id) }
-}
-
-pub fn new_retries() -> Backoff {
+fn new_retries() -> Backoff {
   Backoff(max_attempts: 10, first_delay: 250ms, max_delay: 15s)
 }
 
-// Returns the report that `promote` would. It fails if the scene has changed since `start`.
-pub fn preview(store: Store, start: Scene, edit approval: Approval) -> Text {
+// Reads the scene, and fails if `reviewed` is any revision but its own.
+pub fn read_reviewed(store: Store, reviewed: Revision?) -> Scene {
+  scene = store.read_scene()
+  if reviewed is some(wanted) and wanted != scene.revision {
+    fail Unreviewed { revision: scene.revision, reviewed: wanted }
+  }
+
+  scene
+}
+
+// ## A dry run
+
+// Returns the report that `promote` would. With no writes to finish or to account for, it just
+// starts again if the scene changes meanwhile, and stops at the first read of it that fails.
+pub fn preview(store: Store, start: Scene, edit approval: Approval, reviewed: Revision?) -> Text {
   claim before web.Client.send(_, _, call) { call.method == "GET" }
 
-  followers = approval.followers_in(start.tree)
-  damaged = measure_references(store, start, edit approval)
-  members = Members { pictured: approval.matches_in(start), followers }
-  plan = plans.make(start, members, approval.unverified_pictures())
-  store.confirm(start)
-  var journal = Journal(start)
-  journal.add_groups(followers.group_references(start))
-  journal.add_plan(plan, start, damaged)
-  report.render(approval, journal, plan.outcome(start))
-    + "This was a dry run. The scene is still at revision {start.revision}."
+  var scene = copy start, retries = new_retries()
+  loop {
+    return rehearse(store, scene, edit approval) catch StoreError(problem) {
+      if not problem.is_temporary() or not retries.wait() { fail problem }
+      scene = read_reviewed(store, reviewed)
+      continue
+    }
+  }
 }
+
+fn rehearse(store: Store, scene: Scene, edit approval: Approval) -> Text {
+  var planner = Planner(scene)
+  plan = planner.plan(store, scene, edit approval, approval.followers_in(scene.tree))
+  store.confirm(scene)
+  report.render(approval, planner.journal, plan.outcome(scene))
+    + "This was a dry run. The scene is still at revision {scene.revision}."
+}
+
+// ## A real run
 
 // Returns the report. If a write is overtaken or in doubt, this reads the scene again and makes a
 // new plan, since the old one is only safe for the revision that it was made for.
@@ -85,16 +89,16 @@ pub fn promote(store: Store, start: Scene, edit approval: Approval) -> Text {
 
   // It watches every platform with a picture and every heir, and only plans again from a scene that
   // has been checked.
-  claim before attempt(_, _, _, so_far) {
-    (every name, _ in (old approval).picture_ids { so_far.watch.platforms.has(name) })
-      and every name in (old approval).heir_names { so_far.watch.platforms.has(name) }
+  claim before attempt(_, _, _, watching, _) {
+    (every name, _ in (old approval).picture_ids { watching.platforms.has(name) })
+      and every name in (old approval).heir_names { watching.platforms.has(name) }
   }
 
-  claim before attempt(_, planned_from, _, so_far) {
+  claim before attempt(_, planned_from, _, watching, _) {
     if attempt called {
       last Watch.catch_up(watch, checked, _) returned _
         and identical(planned_from, checked)
-        and identical(so_far.watch, watch)
+        and identical(watching, watch)
     } else {
       identical(planned_from, start)
     }
@@ -102,8 +106,8 @@ pub fn promote(store: Store, start: Scene, edit approval: Approval) -> Text {
 
   // That check compares the scene as the latest attempt left it with a new read of the store.
   claim before Watch.catch_up(watch, known, _) {
-    after attempt(_, left, _, so_far) failed _ {
-      attempt called or (identical(known, left) and identical(watch, so_far.watch))
+    after attempt(_, left, _, watching, _) failed _ {
+      attempt called or (identical(known, left) and identical(watch, watching))
     }
   }
 
@@ -111,78 +115,88 @@ pub fn promote(store: Store, start: Scene, edit approval: Approval) -> Text {
 
   // The revision that the user is told to go on from has been checked too.
   claim if fails Unfinished(unfinished) {
-    (any attempt(_, left, _, _) failed _ { unfinished.revision == left.revision })
+    (any attempt(_, left, _, _, _) failed _ { unfinished.revision == left.revision })
       or (last Watch.catch_up(_, checked, _) returned _ and unfinished.revision == checked.revision)
   }
 
   // Each platform with a picture ends with a reference within tolerance of it.
   claim if succeeds {
-    last attempt(_, final, _, _) returned _ and (old approval).is_met(final.tree, final.overrides)
+    last attempt(_, final, _, _, _) returned _
+      and (old approval).is_met(final.tree, final.overrides)
   }
 
   // That reference is an image that was downloaded intact, or uploaded.
   claim is_earned(approval.verified, old approval.verified)
   claim if succeeds {
-    last attempt(_, final, _, _) returned _ and approval.is_verified(final.tree, final.overrides)
+    last attempt(_, final, _, _, _) returned _ and approval.is_verified(final.tree, final.overrides)
   }
 
   // No heir ends with an override.
   claim if succeeds {
-    last attempt(_, final, _, _) returned _
+    last attempt(_, final, _, _, _) returned _
       and (old approval).is_released(final.tree, final.overrides)
   }
 
-  var scene = copy start
-  var attempts = Attempts {
-    watch: Watch(approval.pictured_names(), start, approval.heir_names),
-    journal: Journal(start),
-  }
-
-  var retries = new_retries()
+  var scene = copy start, planner = Planner(start), retries = new_retries()
+  var watch = Watch(approval.pictured_names(), start, approval.heir_names)
   loop {
     invariant is_earned(approval.verified, old approval.verified)
 
-    attempt(store, edit scene, edit approval, edit attempts) catch StoreError(problem) {
-      recover(store, problem, edit scene, edit attempts.watch, edit retries) catch StoreError(e) {
-        // The last read may have shown new groups. If the branch is broken, no run will write.
-        attempts.add_groups(approval.followers_in(scene.tree).group_references(scene)) catch _ {}
-        attempts.watch.give_up(scene)
-        fail Unfinished { problem: e, revision: scene.revision }
-      }
-
-      continue
+    attempt(store, edit scene, edit approval, edit watch, edit planner) catch StoreError(problem) {
+      obstacle = recover(store, problem, edit scene, edit watch, edit retries) else continue
+      fail give_up(obstacle, scene, approval, edit watch)
     }
 
-    return report.render(approval, attempts.journal, scene)
+    return report.render(approval, planner.journal, scene)
       + "The scene is at revision {scene.revision}."
   }
 }
 
-// Brings `scene` up to date for another attempt, or fails if there's to be none.
+// Brings `scene` up to date for another attempt. If there's to be none, returns the reason.
 fn recover(
   store: Store,
   problem: StoreError,
   edit scene: Scene,
   edit watch: Watch,
   edit retries: Backoff,
-) {
-  if not problem.is_temporary() { fail problem }
+) -> StoreError? {
+  if not problem.is_temporary() { return problem }
 
   loop {
     may_retry = retries.wait()
     latest = store.read_scene() catch failure {
       if failure.is_temporary() and may_retry { continue }
-      fail failure
+      return failure
     }
 
-    // It looks for a conflict even as it gives up, so that it can name the platform.
+    // It looks for a conflict even on its last try, so that it can name the platform.
     watch.catch_up(edit scene, latest)
-    if may_retry { return }
-    fail problem
+    return if may_retry { none } else { problem }
   }
 }
 
-fn attempt(store: Store, edit scene: Scene, edit approval: Approval, edit attempts: Attempts) {
+// Fails if the run that would finish this one could overwrite a colleague's reference.
+fn give_up(
+  obstacle: StoreError,
+  scene: Scene,
+  approval: Approval,
+  edit watch: Watch,
+) -> Unfinished {
+  // The last read may have shown new groups. If the approval no longer fits the tree, though, no
+  // run will write.
+  watch.add_groups(approval.followers_in(scene.tree).group_references(scene)) catch _ {}
+  watch.give_up(scene)
+  Unfinished { problem: obstacle, revision: scene.revision }
+}
+
+// Makes one plan, and carries it out.
+fn attempt(
+  store: Store,
+  edit scene: Scene,
+  edit approval: Approval,
+  edit watch: Watch,
+  edit planner: Planner,
+) {
   claim before Store.change_override(_, known, change) {
     every platform in 0..known.tree.nodes.size {
       (old approval).includes(known.tree, platform) or leaves_alone(change, known, platform)
@@ -196,14 +210,14 @@ fn attempt(store: Store, edit scene: Scene, edit approval: Approval, edit attemp
   // However it ends, the next check covers every group.
   claim if Approval.followers_in returned _ {
     every platform, node in scene.tree.nodes {
-      if approval.is_group(scene.tree, platform) { attempts.watch.platforms.has(node.name) }
+      if approval.is_group(scene.tree, platform) { watch.platforms.has(node.name) }
     }
   }
 
   // No write replaces a reference that's known to be a colleague's.
   claim before Store.change_override(_, known, change) {
     every platform, node in known.tree.nodes {
-      if (old attempts).watch.settled.has(node.name) { leaves_alone(change, known, platform) }
+      if (old watch).settled.has(node.name) { leaves_alone(change, known, platform) }
     }
   }
 
@@ -229,80 +243,23 @@ fn attempt(store: Store, edit scene: Scene, edit approval: Approval, edit attemp
   claim is_earned(approval.verified, old approval.verified)
 
   followers = approval.followers_in(scene.tree)
-  attempts.add_groups(followers.group_references(scene))
-  damaged = measure_references(store, scene, edit approval)
-  planned = attempts.goal?.images_if_current(scene, approval, followers)
-  members = Members { pictured: approval.matches_in(scene, planned), followers }
-  plan = plans.make(scene, members, approval.unverified_pictures())
-
-  prove every name, _ in approval.picture_ids {
-    scene.tree.find(name) is some(platform)
-      and resolve(scene.tree, plan.overrides, platform) is some(id)
-      and (approval.verified.has(id) or plan.uploads.has(id))
-  }
-
-  attempts.goal = Goal { tree: scene.tree, references: plan.references }
-  attempts.journal.add_plan(plan, scene, damaged)
-  attempts.watch.intend(scene, plan.references)
+  watch.add_groups(followers.group_references(scene))
+  plan = planner.plan(store, scene, edit approval, followers)
+  watch.intend(scene, plan.references)
   prove every platform, node in scene.tree.nodes {
-    if (old attempts).watch.settled.has(node.name) {
+    if (old watch).settled.has(node.name) {
       resolve(scene.tree, plan.overrides, platform)
         == resolve(scene.tree, scene.overrides, platform)
     }
   }
 
-  carry_out(store, edit scene, edit approval, plan, edit attempts.watch)
+  carry_out(store, edit scene, edit approval, plan, edit watch)
 
   // Without a write for the store to reject, a change during the downloads would go unnoticed.
   if plan.is_empty() { store.confirm(scene) }
 }
 
-fn Attempts.add_groups(edit self, groups: Map<Text, Reference>) {
-  claim every name, _ in groups { @watch.platforms.has(name) }
-  claim every name in old @watch.platforms { @watch.platforms.has(name) }
-  claim every name in old @watch.settled { @watch.settled.has(name) }
-
-  for name, reference in groups { @watch.add_group(name, reference) }
-  @journal.add_groups(groups)
-}
-
-// A run's own writes can leave an image unused for a moment, or change which pictures it would add.
-// So a branch keeps to its goal's images, and thereby to the same references, unless a colleague
-// has changed what it was planned around.
-fn Goal.images_if_current(
-  self,
-  scene: Scene,
-  approval: Approval,
-  followers: Followers,
-) -> List<ImageId>? {
-  if scene.tree != @tree { return none }
-  for platform, reference in scene.references() {
-    is_mine = followers.has(platform) or approval.has_picture(@tree.nodes[platform].name)
-    if not is_mine and reference != @references[platform] { return none }
-  }
-
-  images = @references.filter_map(reference => reference)
-  if images.all(id => scene.images.has(id) or approval.is_picture(id)) { images } else { none }
-}
-
-// Having an image's pixels already doesn't show that the store's copy is good, so this downloads
-// those of the approved pictures too. Returns the images that are damaged.
-fn measure_references(store: Store, scene: Scene, edit approval: Approval) -> Set<ImageId> {
-  claim is_earned(approval.verified, old approval.verified)
-
-  var damaged = Set<ImageId>()
-  for id in scene.images {
-    invariant is_earned(approval.verified, old approval.verified)
-
-    if (scene.refers_to(id) or approval.is_picture(id)) and not approval.has_verified(id) {
-      if store.download(id) is some(image) { approval.measure(id, image) } else { damaged.add(id) }
-    }
-  }
-
-  // If the scene has changed, a colleague may just have deleted them.
-  if not damaged.is_empty() { store.confirm(scene) }
-  damaged
-}
+// ## Writing
 
 fn carry_out(
   store: Store,
