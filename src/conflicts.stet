@@ -4,32 +4,35 @@ import ./scene { Scene }
 import ./tree { Override, Reference, resolve }
 
 pub data Conflict {
-  contested: List<Text>,  // the approved platforms that a colleague changed during the run
+  contested: List<Text>,  // the members of the approval that a colleague changed during the run
   promoted: List<Text>,   // those that have their new references already
   is_certain: Bool,       // false if a write that the store lost could explain one of the contested
 }
 
+// How a run knows of a colleague's change.
+pub type Evidence =
+  | seen      // A read of the scene showed it.
+  | inferred  // A read only left room for it, as the undoing of a write in doubt.
+
 // What a run remembers of its own work, so that it can recognize someone else's.
 pub type Watch {
-  pub readonly platforms: List<Text>,
-  heirs: Set<Text>,  // those of them that are to inherit again
+  pub readonly members: List<Text>,  // the platforms with pictures, the heirs and the groups so far
+  heirs: Set<Text>,
   start: Scene,
-  // The platforms that joined the tree with a reference that no colleague can have given them.
-  arrivals: Set<(Text, Reference)> = Set(),
-  intended: Set<(Text, Reference)> = Set(),  // what any of its plans gave each platform
-  // For each write that got no clear reply, the scene as it would leave it. Each has the revision
-  // that the write named.
+  // The reference that each platform had when the run first saw it. One that joined the tree with
+  // a reference that a colleague may have given it is left out.
+  baseline: Set<(Text, Reference)>,
+  intended: Set<(Text, Reference)> = Set(),  // what any of this run's plans gave each platform
+  // For each of this run's writes that got no clear reply, the scene as it would leave it. Each has
+  // the revision that the write named.
   pub readonly unconfirmed: List<Scene> = [],
-  // The platforms to which a colleague has given a reference that this run intended too, or one
-  // from before they were groups.
-  pub readonly settled: Set<Text> = Set(),
-  // The platforms for which a read has shown a colleague's change, and not just left room for one.
-  seen_changed: Set<Text> = Set(),
+  // The members that colleagues have changed. The run may only go on while it leaves them alone.
+  pub readonly changed_by_colleagues: Map<Text, Evidence> = Map(),
 }
   // Nothing is forgotten.
   claim every method {
-    (every name in old @platforms { @platforms.has(name) })
-      and (every name in old @settled { @settled.has(name) })
+    (every name in old @members { @members.has(name) })
+      and (every name, _ in old @changed_by_colleagues { @changed_by_colleagues.has(name) })
       and @unconfirmed.size >= old @unconfirmed.size
       and every at, outcome in old @unconfirmed { identical(@unconfirmed[at], outcome) }
   }
@@ -37,25 +40,23 @@ pub type Watch {
 // Takes the names of the platforms that have pictures, the scene as the run first read it, and the
 // names of the heirs.
 pub fn Watch.new(pictured: [Text], start: Scene, heirs: Set<Text> = Set()) -> Watch {
-  Watch { platforms: pictured + heirs.keys(), heirs, start }
+  var baseline = Set<(Text, Reference)>()
+  for platform, reference in start.references() {
+    baseline.add((start.tree.nodes[platform].name, reference))
+  }
+
+  Watch { members: pictured + heirs.keys(), heirs, start, baseline }
 }
 
+// Watches these groups from now on. A change to the tree can make one of a platform, old or new,
+// that a colleague has already given a reference, and that mustn't be replaced either.
 pub fn Watch.add_groups(edit self, groups: Map<Text, Reference>) {
-  claim every name, _ in groups { @platforms.has(name) }
+  claim every name, _ in groups { @members.has(name) }
 
-  for name, reference in groups { @add_group(name, reference) }
-}
-
-// Watches a group from now on. A change to the tree can make one of a platform, old or new, that a
-// colleague has already given a reference, and that mustn't be replaced either.
-pub fn Watch.add_group(edit self, name: Str, reference: Reference) {
-  claim @platforms.has(name)
-
-  if @platforms.has(name) { return }
-  @platforms.push(name)
-  if not @is_untouched(name, reference) {
-    @settled.add(name)
-    @seen_changed.add(name)
+  for name, reference in groups {
+    if @members.has(name) { continue }
+    @members.push(name)
+    if not @baseline.has((name, reference)) { @changed_by_colleagues[name] = :seen }
   }
 }
 
@@ -66,10 +67,10 @@ pub fn Watch.catch_up(edit self, edit scene: Scene, latest: Scene) {
   claim if succeeds { identical(scene, latest) }
 
   // Each platform that a colleague changed is reported, or else has what this run wanted for it.
-  claim every name in @platforms {
-    if (old self).is_changed_by_others(name, old scene, latest) {
+  claim every name in @members {
+    if (old self).is_colleagues_change(name, old scene, latest) {
       if @intended.has((name, latest.reference_of(name))) {
-        fails or @settled.has(name)
+        fails or @changed_by_colleagues.has(name)
       } else {
         fails Conflict(conflict) and conflict.contested.has(name)
       }
@@ -79,63 +80,63 @@ pub fn Watch.catch_up(edit self, edit scene: Scene, latest: Scene) {
   // No other is blamed.
   claim if fails Conflict(conflict) {
     not conflict.contested.is_empty() and every name in conflict.contested {
-      @platforms.has(name) and (old self).is_changed_by_others(name, old scene, latest)
+      @members.has(name) and (old self).is_colleagues_change(name, old scene, latest)
     }
   }
 
-  changed = @platforms.filter(name => @is_changed_by_others(name, scene, latest))
-  visible = changed.filter(name => @differs(name, scene, latest))
-  @seen_changed.extend(visible)
+  changed = @members.filter(name => @is_colleagues_change(name, scene, latest))
+  for name in changed {
+    if @has_moved(name, scene, latest) {
+      @changed_by_colleagues[name] = :seen
+    } else if not @changed_by_colleagues.has(name) {
+      @changed_by_colleagues[name] = :inferred
+    }
+  }
 
   contested = changed.filter(name => not @intended.has((name, latest.reference_of(name))))
   if not contested.is_empty() { fail @conflict(latest, contested) }
 
-  @settled.extend(changed)
-  if latest.tree != scene.tree { @add_arrivals(scene, latest) }
+  if latest.tree != scene.tree { @extend_baseline(scene, latest) }
   scene = latest
 }
 
-// A colleague can give a new platform a reference by an override of its own, or by approving it
-// together with its parent.
-fn Watch.add_arrivals(edit self, known: Scene, latest: Scene) {
+// Adds the platforms that have joined the tree, unless a colleague has given them their references.
+fn Watch.extend_baseline(edit self, known: Scene, latest: Scene) {
   references = latest.references()
   for platform, node in latest.tree.nodes {
-    if known.tree.find(node.name) is not none { continue }
+    if known.tree.has(node.name) or @start.tree.has(node.name) { continue }
 
     // A retired platform may come back with the override that it had all along.
-    had: Override = if @start.retired.has(node.name) {
-      :own(@start.retired[node.name])
-    } else {
-      :inherit
-    }
-
-    if latest.overrides[platform] != had { continue }
-    if had is :inherit and node.parent is some(parent) {
-      above = latest.tree.nodes[parent].name
-      is_given = if known.tree.find(above) is none {
-        not @is_untouched(above, references[parent])
-      } else {
-        @is_changed_by_others(above, known, latest)
-      }
-
-      if is_given { continue }
-    }
-
-    @arrivals.add((node.name, references[platform]))
+    override = latest.overrides[platform]
+    is_colleagues = override != @start.retired_override(node.name)
+      or (override is :inherit
+        and node.parent is some(parent)
+        and @passes_on_change(latest.tree.nodes[parent].name, references[parent], known, latest))
+    if not is_colleagues { @baseline.add((node.name, references[platform])) }
   }
 }
 
-// Whether a platform that this run hasn't moved would have this reference with no colleague.
-fn Watch.is_untouched(self, name: Str, reference: Reference) -> Bool {
-  if @start.tree.find(name) is none { return @arrivals.has((name, reference)) }
-  reference == @start.reference_of(name)
+// Whether a new platform would inherit a colleague's change from this parent, which has `reference`
+// now. If the parent is new too, that has just been decided for it.
+fn Watch.passes_on_change(
+  self,
+  parent: Str,
+  reference: Reference,
+  known: Scene,
+  latest: Scene,
+) -> Bool {
+  if known.tree.has(parent) {
+    @is_colleagues_change(parent, known, latest)
+  } else {
+    not @baseline.has((parent, reference))
+  }
 }
 
 // Records the references that a plan ends with, or fails if it would replace a colleague's.
 pub fn Watch.intend(edit self, scene: Scene, references: [Reference]) {
   require references.size == scene.tree.size()
   claim succeeds == every platform, node in scene.tree.nodes {
-    if @settled.has(node.name) {
+    if @changed_by_colleagues.has(node.name) {
       references[platform] == resolve(scene.tree, scene.overrides, platform)
     }
   }
@@ -143,57 +144,52 @@ pub fn Watch.intend(edit self, scene: Scene, references: [Reference]) {
   var contested = List<Text>()
   for platform, current in scene.references() {
     name = scene.tree.nodes[platform].name
-    if @settled.has(name) and references[platform] != current { contested.push(name) }
+    if @changed_by_colleagues.has(name) and references[platform] != current { contested.push(name) }
     @intended.add((name, references[platform]))
   }
 
   if not contested.is_empty() { fail @conflict(scene, contested) }
 }
 
-// Fails if a colleague has changed an approved platform at all. This run would have left their
-// reference alone, but the next won't know whose it is.
+// Fails if a colleague has changed a member at all. This run would have left their reference
+// alone, but the next won't know whose it is.
 pub fn Watch.give_up(self, scene: Scene) {
-  if not @settled.is_empty() { fail @conflict(scene, @settled.keys()) }
+  if not @changed_by_colleagues.is_empty() { fail @conflict(scene, @changed_by_colleagues.keys()) }
 }
 
 fn Watch.conflict(self, latest: Scene, contested: [Text]) -> Conflict {
-  promoted = @platforms.filter(name => {
-    not contested.has(name)
-      and @differs_from_start(name, latest.reference_of(name))
-      and @differs(name, @start, latest)
+  promoted = @members.filter(name => {
+    not contested.has(name) and @start.tree.has(name) and @has_moved(name, @start, latest)
   })
 
   Conflict {
     contested: contested.sorted(),
     promoted: promoted.sorted(),
-    is_certain: contested.all(name => @seen_changed.has(name)),
+    is_certain: contested.all(name => @changed_by_colleagues.get(name) == :seen),
   }
 }
 
-// It's false for a platform that has joined the tree since.
-fn Watch.differs_from_start(self, name: Str, reference: Reference) -> Bool {
-  @start.tree.find(name) is not none and reference != @start.reference_of(name)
-}
-
-fn Watch.is_changed_by_others(self, name: Str, known: Scene, latest: Scene) -> Bool {
+// Whether someone else has moved a platform since `known`, or may have moved it back.
+fn Watch.is_colleagues_change(self, name: Str, known: Scene, latest: Scene) -> Bool {
   // A change is someone else's, unless one of this run's writes would have made it.
-  claim if @differs(name, known, latest) {
-    result or any outcome in @unconfirmed { not @differs(name, outcome, latest) }
+  claim if @has_moved(name, known, latest) {
+    result or any outcome in @unconfirmed { not @has_moved(name, outcome, latest) }
   }
 
   claim if identical(latest, known) { not result }
 
   possible = @unconfirmed.filter(outcome => may_have_been_made(outcome, known, latest))
-  if not @differs(name, known, latest) {
+  if not @has_moved(name, known, latest) {
     // It looks untouched, but this run may have changed it, and a colleague changed it back.
-    possible.any(outcome => @differs(name, outcome, latest))
+    possible.any(outcome => @has_moved(name, outcome, latest))
   } else {
-    possible.all(outcome => @differs(name, outcome, latest))
+    possible.all(outcome => @has_moved(name, outcome, latest))
   }
 }
 
-// Whether a platform has another reference in `later`, and hasn't just followed an outsider to it.
-fn Watch.differs(self, name: Str, earlier: Scene, later: Scene) -> Bool {
+// Whether a platform has another reference in `later`, whoever gave it that. An heir that has just
+// followed an outsider hasn't moved.
+fn Watch.has_moved(self, name: Str, earlier: Scene, later: Scene) -> Bool {
   // Only an heir that has no override in either scene can get a new reference unnoticed.
   claim if earlier.reference_of(name) == later.reference_of(name) {
     not result
@@ -214,7 +210,7 @@ fn Watch.follows_outsider(self, name: Str, scene: Scene) -> Bool {
   while scene.overrides[platform] is :inherit {
     platform = scene.tree.nodes[platform].parent else return true
     above = scene.tree.nodes[platform].name
-    if not @heirs.has(above) { return not @platforms.has(above) }
+    if not @heirs.has(above) { return not @members.has(above) }
   }
 
   false
@@ -268,7 +264,9 @@ pub proof fn undoing_is_noticed(
   require outcome.revision == known.revision
   require latest.tree == outcome.tree, latest.overrides == replay(outcome.overrides, later)
   require latest.revision >= known.revision + 1 + later.size + images_differing(outcome, latest)
-  claim if watch.differs(name, outcome, latest) { watch.is_changed_by_others(name, known, latest) }
+  claim if watch.has_moved(name, outcome, latest) {
+    watch.is_colleagues_change(name, known, latest)
+  }
 
   one_override_per_change(outcome.overrides, later)
 }

@@ -76,7 +76,7 @@ test "no conflict is certain if every read shows the same references" (plans: Li
 test "a group is watched like a platform with a picture" {
   known = family([:own(a), :inherit, :inherit])
   var watch = Watch(["p1"], known)
-  watch.add_group("p0", a)
+  watch.add_groups(Map.of_pairs([("p0", a)]))
   expect contested(watch, known, family([:own(b), :inherit, :inherit])) == ["p0", "p1"]
   expect contested(watch, known, family([:own(a), :inherit, :own(b)])).is_empty()
 }
@@ -85,7 +85,7 @@ test "what a colleague gave a platform before it was a group isn't replaced" {
   later = family([:own(a), :own(b), :own(c), :inherit])  // p2 and p3 have only just joined.
   var scene = family([:own(a), :inherit]), watch = Watch([], scene)
   watch.catch_up(edit scene, later)
-  for (name, reference) in [("p1", b), ("p2", c), ("p3", a)] { watch.add_group(name, reference) }
+  watch.add_groups(Map.of_pairs([("p1", b), ("p2", c), ("p3", a)]))
 
   watch.intend(later, [a, b, c, b])
   expect watch.intend(later, [a, a, a, b]) fails Conflict {
@@ -100,8 +100,8 @@ test "what a new group inherits is a colleague's just if they changed its parent
   var scene = family([:own(start)]), watch = Watch([], scene)
   watch.catch_up(edit scene, family([:own(known)]))
   watch.catch_up(edit scene, family([:own(b), :inherit]))
-  watch.add_group("p1", b)
-  expect watch.settled.has("p1") == (known == a)
+  watch.add_groups(Map.of_pairs([("p1", b)]))
+  expect watch.changed_by_colleagues.has("p1") == (known == a)
 }
 
 test "a new card that becomes a group is a colleague's if it has moved, and not if it was pinned" {
@@ -109,8 +109,8 @@ test "a new card that becomes a group is a colleague's if it has moved, and not 
   var scene = family([:own(a)]), watch = Watch([], scene)
   watch.catch_up(edit scene, family([:own(a), :inherit]))
   watch.catch_up(edit scene, family([:own(c), :own(now), :inherit]))
-  watch.add_group("p1", now)
-  expect watch.settled.has("p1") == (now == b)
+  watch.add_groups(Map.of_pairs([("p1", now)]))
+  expect watch.changed_by_colleagues.has("p1") == (now == b)
 }
 
 test "an heir may follow its parent, unless that has a picture" {

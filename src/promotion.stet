@@ -90,8 +90,8 @@ pub fn promote(store: Store, start: Scene, edit approval: Approval) -> Text {
   // It watches every platform with a picture and every heir, and only plans again from a scene that
   // has been checked.
   claim before attempt(_, _, _, watching, _) {
-    (every name, _ in (old approval).picture_ids { watching.platforms.has(name) })
-      and every name in (old approval).heir_names { watching.platforms.has(name) }
+    (every name, _ in (old approval).picture_ids { watching.members.has(name) })
+      and every name in (old approval).heir_names { watching.members.has(name) }
   }
 
   claim before attempt(_, planned_from, _, watching, _) {
@@ -210,14 +210,14 @@ fn attempt(
   // However it ends, the next check covers every group.
   claim if Approval.followers_in returned _ {
     every platform, node in scene.tree.nodes {
-      if approval.is_group(scene.tree, platform) { watch.platforms.has(node.name) }
+      if approval.is_group(scene.tree, platform) { watch.members.has(node.name) }
     }
   }
 
   // No write replaces a reference that's known to be a colleague's.
   claim before Store.change_override(_, known, change) {
     every platform, node in known.tree.nodes {
-      if (old watch).settled.has(node.name) { leaves_alone(change, known, platform) }
+      if (old watch).changed_by_colleagues.has(node.name) { leaves_alone(change, known, platform) }
     }
   }
 
@@ -247,7 +247,7 @@ fn attempt(
   plan = planner.plan(store, scene, edit approval, followers)
   watch.intend(scene, plan.references)
   prove every platform, node in scene.tree.nodes {
-    if (old watch).settled.has(node.name) {
+    if (old watch).changed_by_colleagues.has(node.name) {
       resolve(scene.tree, plan.overrides, platform)
         == resolve(scene.tree, scene.overrides, platform)
     }

@@ -45,6 +45,11 @@ pub spec fn Scene.inherits(self, name: Str) -> Bool {
 // This leaves out the retired platforms.
 pub fn Scene.refers_to(self, id: ImageId) -> Bool { @overrides.has(:own(id)) }
 
+// Returns the override that a platform outside the tree would have if it joined.
+pub fn Scene.retired_override(self, name: Str) -> Override {
+  if @retired.has(name) { :own(@retired[name]) } else { :inherit }
+}
+
 pub fn Scene.is_kept_for_retired(self, id: ImageId) -> Bool {
   claim result == any _, reference in @retired { reference == id }
 

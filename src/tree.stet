@@ -59,6 +59,8 @@ pub fn Tree.size(self) -> Size { @nodes.size }
 
 pub fn Tree.find(self, name: Str) -> Platform? { @nodes.find_where(node => node.name == name) }
 
+pub fn Tree.has(self, name: Str) -> Bool { @find(name) is not none }
+
 // Returns every platform's children.
 pub fn Tree.children(self) -> List<List<Platform>> {
   claim result.size == @size()
