@@ -14,7 +14,7 @@ import ./picture { Picture }
 import ./planner
 import ./promotion { Unfinished, Unreviewed }
 import ./scene { Revision, Scene }
-import ./store as stores { Store, StoreError }
+import ./store as stores { Problem, Store, StoreError }
 import ./tree { resolve }
 
 // Every write is made by `carry_out`, for an `attempt` of `promote`, so their claims cover them
@@ -107,10 +107,10 @@ fn conflict_failure(conflict: Conflict) -> Failure {
   Failure { exit: :conflict, message }
 }
 
-fn describe(error: StoreError) -> Text {
-  match error {
+fn describe(problem: Problem) -> Text {
+  match problem {
     :stale => "others keep changing the scene"
-    :busy(why) | :unavailable(why) => "the store is unavailable: {why}"
+    :unavailable(why) => "the store is unavailable: {why}"
     :refused(why) => "the store refused a request: {why}"
     :unusable(why) => "the store sent something unusable: {why}"
   }
@@ -212,7 +212,7 @@ fn run(options: Options) -> Text {
       OutsideBranch(outside) => bad_input("{outside.name} isn't in the branch {outside.branch}")
       Conflict(conflict) => conflict_failure(conflict)
       Unfinished(unfinished) => unfinished_failure(unfinished)
-      StoreError(error) => Failure { exit: :unfinished, message: describe(error) }
+      StoreError(error) => Failure { exit: :unfinished, message: describe(error.problem) }
     }
   }
 }

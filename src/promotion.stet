@@ -9,12 +9,12 @@ import ./plan as plans { Plan, is_sound, is_tidy, satisfies, spares_others }
 import ./planner { Planner, is_earned }
 import ./report
 import ./scene { Revision, Scene }
-import ./store { Store, StoreError }
+import ./store { Problem, Store, StoreError }
 import ./tree { resolve }
 
 // A run that the store didn't let finish. It knows of no competing approval up to `revision`, and
 // can't speak for any later one.
-pub data Unfinished { problem: StoreError, revision: Revision }
+pub data Unfinished { problem: Problem, revision: Revision }
 
 // The scene isn't at the revision that the user asked for.
 pub data Unreviewed { revision: Revision, reviewed: Revision }
@@ -54,8 +54,8 @@ pub fn preview(store: Store, start: Scene, edit approval: Approval, reviewed: Re
 
   var scene = copy start, retries = new_retries()
   loop {
-    return rehearse(store, scene, edit approval) catch StoreError(problem) {
-      if not problem.is_temporary() or not retries.wait() { fail problem }
+    return rehearse(store, scene, edit approval) catch StoreError(error) {
+      if not error.problem.is_temporary() or not retries.wait() { fail error }
       scene = read_reviewed(store, reviewed)
       continue
     }
@@ -142,8 +142,8 @@ pub fn promote(store: Store, start: Scene, edit approval: Approval) -> Text {
   loop {
     invariant is_earned(approval.verified, old approval.verified)
 
-    attempt(store, edit scene, edit approval, edit watch, edit planner) catch StoreError(problem) {
-      obstacle = recover(store, problem, edit scene, edit watch, edit retries) else continue
+    attempt(store, edit scene, edit approval, edit watch, edit planner) catch StoreError(error) {
+      obstacle = recover(store, error.problem, edit scene, edit watch, edit retries) else continue
       fail give_up(obstacle, scene, approval, edit watch)
     }
 
@@ -155,18 +155,18 @@ pub fn promote(store: Store, start: Scene, edit approval: Approval) -> Text {
 // Brings `scene` up to date for another attempt. If there's to be none, returns the reason.
 fn recover(
   store: Store,
-  problem: StoreError,
+  problem: Problem,
   edit scene: Scene,
   edit watch: Watch,
   edit retries: Backoff,
-) -> StoreError? {
+) -> Problem? {
   if not problem.is_temporary() { return problem }
 
   loop {
     may_retry = retries.wait()
-    latest = store.read_scene() catch failure {
-      if failure.is_temporary() and may_retry { continue }
-      return failure
+    latest = store.read_scene() catch error {
+      if error.problem.is_temporary() and may_retry { continue }
+      return error.problem
     }
 
     // It looks for a conflict even on its last try, so that it can name the platform.
@@ -176,12 +176,7 @@ fn recover(
 }
 
 // Fails if the run that would finish this one could overwrite a colleague's reference.
-fn give_up(
-  obstacle: StoreError,
-  scene: Scene,
-  approval: Approval,
-  edit watch: Watch,
-) -> Unfinished {
+fn give_up(obstacle: Problem, scene: Scene, approval: Approval, edit watch: Watch) -> Unfinished {
   // The last read may have shown new groups. If the approval no longer fits the tree, though, no
   // run will write.
   watch.add_groups(approval.followers_in(scene.tree).group_references(scene)) catch _ {}
@@ -363,8 +358,8 @@ fn make_change(store: Store, edit scene: Scene, change: Change, edit watch: Watc
   }
 
   // A write that may have been made is remembered.
-  claim every Store.change_override(_, known, _) failed problem {
-    problem is :stale | :busy(_)
+  claim every Store.change_override(_, known, _) failed error {
+    not error.is_in_doubt
       or (watch.unconfirmed.last() is some(outcome)
         and outcome.revision == known.revision
         and outcome.tree == known.tree
@@ -372,13 +367,13 @@ fn make_change(store: Store, edit scene: Scene, change: Change, edit watch: Watc
         and outcome.overrides == known.overrides.with_item_at(change.platform, change.to))
   }
 
-  store.change_override(edit scene, change) catch problem {
-    if problem is not :stale | :busy(_) {
+  store.change_override(edit scene, change) catch error {
+    if error.is_in_doubt {
       var outcome = copy scene
       outcome.set_override(change.platform, change.to, scene.revision)
       watch.add_unconfirmed(outcome)
     }
 
-    fail problem
+    fail error
   }
 }

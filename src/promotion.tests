@@ -8,7 +8,9 @@ table Answer    | is_unclear: Bool {
   cut_off_429   | false
   overtaken     | false
   cut_off_412   | false
+  forbidden     | false
   no_connection | false
+  redirected    | true
   timeout_408   | true
   crashed       | true
   bad_gateway   | true
@@ -27,6 +29,8 @@ fn Answer.result(self) -> web.SendResult {
     :cut_off_429 => :truncated(429, :stalled)
     :overtaken => web.reply(412)
     :cut_off_412 => :truncated(412, :ended_early)
+    :forbidden => web.reply(403)
+    :redirected => web.reply(302)
     :no_connection => :not_sent(:timed_out)
     :timeout_408 => web.reply(408)
     :crashed => web.reply(500)

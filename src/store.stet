@@ -13,14 +13,18 @@ import ./tree { Override, Reference }
 
 pub type Store { api: web.Client, scene_name: Text }
 
-pub type StoreError =
-  | stale              // The scene has moved on, so the write wasn't made.
-  | busy(Text)         // It may work later, and the write wasn't made.
-  | unavailable(Text)  // It may work later. A write may have been made, or may be yet.
+pub type Problem =
+  | stale  // The scene has moved on.
+  | unavailable(Text)
   | refused(Text)
   | unusable(Text)
 
-pub fn StoreError.is_temporary(self) -> Bool { self is :stale | :busy(_) | :unavailable(_) }
+pub fn Problem.is_temporary(self) -> Bool { self is :stale | :unavailable(_) }
+
+// A write that's in doubt may have been made, or may be yet.
+pub data StoreError { problem: Problem, is_in_doubt: Bool = false }
+
+fn unusable(why: Str) -> StoreError { StoreError { problem: :unusable(why) } }
 
 // An image may be a hundred megabytes.
 const image_timeout = 3m
@@ -59,13 +63,13 @@ pub fn Store.read_scene(self) -> Scene {
 
 // Fails unless the store still holds exactly `scene`.
 pub fn Store.confirm(self, scene: Scene) {
-  if @read_scene().revision != scene.revision { fail StoreError.stale }
+  if @read_scene().revision != scene.revision { fail StoreError { problem: :stale } }
 }
 
 fn parse_scene(text: [u8]) -> Scene {
-  body = json.decode<SceneBody>(text) catch e { fail StoreError.unusable("{e}") }
-  platforms = tree.from_parents(body.platforms)
-    else fail StoreError.unusable("its platforms don't form a tree")
+  body = json.decode<SceneBody>(text) catch e { fail unusable("{e}") }
+  platforms =
+    tree.from_parents(body.platforms) else fail unusable("its platforms don't form a tree")
 
   overrides: List<Override> = platforms.nodes.map(node => {
     if body.overrides.has(node.name) { :own(body.overrides[node.name]) } else { :inherit }
@@ -74,7 +78,7 @@ fn parse_scene(text: [u8]) -> Scene {
   var retired = copy body.overrides
   retired.retain((name, _) => not body.platforms.has(name))
   scenes.checked(body.revision, platforms, overrides, Set.of(body.images), retired)
-    else fail StoreError.unusable("an override refers to an image that it doesn't have")
+    else fail unusable("an override refers to an image that it doesn't have")
 }
 
 // Returns none if the store gives a 404, or anything but that image's exact file.
@@ -165,30 +169,39 @@ fn Store.write(self, revision: Revision, path: Url, call: web.Request) -> Revisi
   tag = tag_for(revision)
   response = successful(@api.send(path, web.Request { ..call, headers: [("if-match", tag)] }))
   written = json.decode<Written>(response.body) catch _ {
-    fail StoreError.unavailable("its reply to a write has no revision")
+    problem = Problem.unavailable("its reply to a write has no revision")
+    fail StoreError { problem, is_in_doubt: true }
   }
 
   written.revision
 }
 
+// ## Replies
+
+fn successful(take sent: web.SendResult) -> web.Response {
+  match take sent {
+    :response(response) if 200 <= response.status <= 299 => response
+    other => fail StoreError {
+      problem: problem_with(other),
+      is_in_doubt: not is_turned_away(other),
+    }
+  }
+}
+
 // Whether no try of a call was carried out. Once a try of a write may have been, the client gives
 // :lost in place of any later refusal.
 fn is_turned_away(sent: web.SendResult) -> Bool {
-  sent is :not_sent(_) or (sent.status() is some(status) and 400 <= status <= 499 and status != 408)
+  sent is :not_sent(_) | :invalid(_)
+    or (sent.status() is some(status) and 400 <= status <= 499 and status != 408)
 }
 
-fn successful(take sent: web.SendResult) -> web.Response {
-  if sent is :invalid(_) { fail StoreError.unusable(sent.describe()) }  // a name such as ".."
-  :response(response) = sent else {
-    if is_turned_away(sent) { fail StoreError.busy(sent.describe()) }
-    fail StoreError.unavailable(sent.describe())
-  }
-
+// What to tell the user, and whether to try again. It says nothing of whether a write was made.
+fn problem_with(sent: web.SendResult) -> Problem {
+  if sent is :invalid(_) { return :unusable(sent.describe()) }  // a name such as ".."
+  :response(response) = sent else return :unavailable(sent.describe())
   match response.status {
-    200..=299 => response
-    412 => fail StoreError.stale
-    429 => fail StoreError.busy("status 429")
-    408 | 500..=599 => fail StoreError.unavailable("status {response.status}")
-    else => fail StoreError.refused("status {response.status}")
+    412 => :stale
+    408 | 429 | 500..=599 => :unavailable("status {response.status}")
+    else => :refused("status {response.status}")
   }
 }

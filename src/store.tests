@@ -31,7 +31,7 @@ test "a scene that makes no sense is refused" {
     scene_text(`"all": null`, `"all": "../x"`),
     scene_text(`"all": null`, "\"all\": \"{gray(1).id()}\""),
   )
-  expect parse_scene(text) fails :unusable(_)
+  expect parse_scene(text) fails StoreError { problem: :unusable(_), .. }
 }
 
 test "each write names the revision that the one before it made" {
@@ -39,7 +39,10 @@ test "each write names the revision that the one before it made" {
   var http = web.FakeHttp { replies: [web.reply(200, `{"revision": 5}`), web.reply(412)] }
   with Http = edit http {
     sample_store().change_override(edit scene, Change { platform: 0, to: :own(none) })
-    expect sample_store().delete_image(edit scene, a) fails :stale
+    expect sample_store().delete_image(edit scene, a) fails StoreError {
+      problem: :stale,
+      is_in_doubt: false,
+    }
   }
 
   expect http.sent[0].header("if-match") == `"0"` and http.sent[1].header("if-match") == `"5"`
