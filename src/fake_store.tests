@@ -15,8 +15,8 @@ pub const platforms: List<(Text, Text?)> = [
   ("rtx4090", "nvidia"),
 ]
 
-// A picture of one gray pixel.
-pub fn gray_file(level: u8) -> List<u8> { concat(["P6\n1 1\n255\n", [level, level, level]]) }
+// Gray N is a 2 by 2 picture whose samples are all N.
+pub fn gray_file(level: u8) -> List<u8> { concat(["P6\n2 2\n255\n", List.filled(12, level)]) }
 
 pub fn id_of(file: [u8]) -> Text { codec.hex(sha256.sha256(file)) }
 

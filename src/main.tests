@@ -23,19 +23,35 @@ fn with_store(story: fn()) {
 
 fn without_store(story: fn()) { scenarios.run(main, autostart: false, story) }
 
-// Saves a gray picture to be approved, and returns its path.
-fn save_picture(platform: Str, level: u8) -> Text {
-  path = "{level}/{platform}.ppm"
-  Peers.allow(platform)
-  write_file(path, gray_file(level))
-  path
+// Returns the arguments that approve these gray pictures, with these heirs or this branch. It saves
+// each picture as LEVEL/PLATFORM.ppm, and tells the store which platforms may change.
+fn command(grays: [(Str, u8)] = [], heirs: [Str] = [], branch: Str? = none) -> Text {
+  var arguments = ""
+  if branch is some(top) {
+    for group in Peers.contents.groups_from(top) { Peers.allow(group) }
+    arguments.add("--branch {top} ")
+  }
+
+  for heir in heirs {
+    Peers.allow_heir(heir)
+    arguments.add("--inherit {heir} ")
+  }
+
+  arguments.add("water")
+  for (platform, level) in grays {
+    path = "{level}/{platform}.ppm"
+    Peers.allow(platform)
+    write_file(path, gray_file(level))
+    arguments.add(" {path}")
+  }
+
+  arguments
 }
 
-// Returns the arguments that approve these pictures.
-fn pictures(grays: [(Str, u8)]) -> Text {
-  "water " + grays.map(((platform, level)) => save_picture(platform, level)).join(" ")
-}
+// Gives all of these platforms the same gray.
+fn alike(level: u8, platforms: [Str]) -> List<(Str, u8)> { platforms.map(name => (name, level)) }
 
+// How a report names a gray picture.
 fn short(level: u8) -> Text { gray_id(level).first_bytes(12) }
 
 fn failure(exit_code: Int, message: Str) -> CommandResult {
@@ -46,12 +62,12 @@ test "similar cards share one image, and the other card keeps its pixels" {
   with_store(() => {
     Peers.set("all", 10)
     Peers.set("rtx4090", 20)
-    run = run_command("--tolerance 1 {pictures([("nvidia", 200), ("rtx4090", 201)])}")
+    run = run_command("--tolerance 1 {command([("nvidia", 200), ("rtx4090", 201)])}")
     expect run == CommandResult {
       stdout: """
-        added   nvidia   {short(200)} (exact)                   was {short(10)} (1 pixel off by up to 190)
+        added   nvidia   {short(200)} (exact)                    was {short(10)} (4 pixels off by up to 190)
         pinned  rtx3080  {short(10)}
-        shared  rtx4090  {short(200)} (1 pixel off by up to 1)  was {short(20)} (1 pixel off by up to 181)
+        shared  rtx4090  {short(200)} (4 pixels off by up to 1)  was {short(20)} (4 pixels off by up to 181)
         removed  override of rtx4090
         removed  image {short(20)}
         The scene is at revision 7.
@@ -64,10 +80,10 @@ test "similar cards share one image, and the other card keeps its pixels" {
   })
 }
 
-test "outliers let a pixel be off by any amount" {
+test "outliers let pixels be off by any amount" {
   with_store(() => {
     Peers.set("all", 10)
-    expect run_command("--outliers 1 {pictures([("mac", 200)])}").stdout.contains("kept")
+    expect run_command("--outliers 4 {command([("mac", 200)])}").stdout.contains("kept")
     expect Peers.contents.revision == 1
   })
 }
@@ -87,7 +103,7 @@ test "a dry run changes nothing, and its revision lets the real run do just what
 test "an approval since the reviewed revision is a conflict" {
   with_store(() => {
     Peers.set("mac", 99)
-    expect run_command("--revision 0 {pictures([("mac", 1)])}")
+    expect run_command("--revision 0 {command([("mac", 1)])}")
       == failure(1, "the scene is at revision 1, not 0, so nothing was changed")
     expect Peers.contents.revision == 1
   })
@@ -95,7 +111,7 @@ test "an approval since the reviewed revision is a conflict" {
 
 test "bad input is refused before anything is written" {
   with_store(() => {
-    good = pictures([("mac", 1)])
+    good = command([("mac", 1)])
     write_file("arc.ppm", "P6 2 2 255\nabc")
     write_file("amiga.ppm", gray_file(1))
     expect run_command("{good} all.ppm") == failure(2, "all.ppm: no such file or folder")
@@ -149,7 +165,7 @@ test "a file whose P6 runs into its width isn't a picture" {
 
 test "a store that refuses or fails is reported" {
   with_store(() => {
-    arguments = pictures([("mac", 1)])
+    arguments = command([("mac", 1)])
     set_peer("store", :status(401))
     expect run_command(arguments) == failure(3, "the store refused a request: status 401")
     set_peer("store", :status(503))
@@ -162,7 +178,7 @@ test "a corrupt copy of the approved picture isn't taken for a good one" {
   with_store(() => {
     Peers.set("mac", if is_referenced { 70 } else { 20 })
     Peers.damage(gray_file(70), copy "P6\n".bytes)
-    run = run_command(pictures([("mac", 70)]))
+    run = run_command(command([("mac", 70)]))
     expect run.exit_code == 0 and run.stdout.contains("repaired  image {short(70)}")
     expect Peers.level("mac") == 70 and Peers.contents.is_intact(gray_id(70))
   })
@@ -171,7 +187,7 @@ test "a corrupt copy of the approved picture isn't taken for a good one" {
 test "a read of the scene that times out is tried again" {
   with_store(() => {
     Peers.fail_at(1, :request_lost(408))
-    expect run_command(pictures([("mac", 1)])).exit_code == 0
+    expect run_command(command([("mac", 1)])).exit_code == 0
   })
 }
 
@@ -243,7 +259,7 @@ test "however its pictures are given, a command with no SCENE says so and sends 
 fn busy_approval() -> Text {
   Peers.set("all", 10)
   Peers.set("rtx4090", 20)
-  "--tolerance 1 {pictures([("nvidia", 200), ("rtx4090", 201)])}"
+  "--tolerance 1 {command([("nvidia", 200), ("rtx4090", 201)])}"
 }
 
 fn nvidia_levels() -> List<u8?> {
@@ -287,7 +303,7 @@ test "a pin is reported even if a colleague changed that card during the run" {
     Peers.set("all", 10)
     Peers.set("rtx3080", 20)
     Peers.apply_before(4, "rtx3080", :remove)
-    expect run_command(pictures([("nvidia", 200)])).stdout.contains("pinned  rtx3080  {short(10)}")
+    expect run_command(command([("nvidia", 200)])).stdout.contains("pinned  rtx3080  {short(10)}")
   })
 }
 
@@ -295,7 +311,7 @@ test "the removal of an override that a colleague has just made is reported" {
   with_store(() => {
     Peers.set("all", 10)
     Peers.apply_before(3, "rtx3080", :picture(gray_file(200)))
-    run = run_command(pictures([("nvidia", 200)]))
+    run = run_command(command([("nvidia", 200)]))
     expect not Peers.contents.overrides.has("rtx3080")
     expect run.stdout.contains("removed  override of rtx3080")
   })
@@ -341,7 +357,7 @@ test "a competing approval that gets ahead of the last plan is still reported" {
 
 test "a competing approval is reported even if the store is down for a moment after it" {
   with_store(() => {
-    Peers.apply_before(4, "card", :picture(square_file(99)))
+    Peers.apply_before(4, "card", :picture(gray_file(99)))
     for request in 5..=8 { Peers.fail_at(request, :request_lost(503)) }
     expect run_command(card_approval(70))
       == failure(1, "a colleague changed card, so this approval stopped")
@@ -350,15 +366,15 @@ test "a competing approval is reported even if the store is down for a moment af
 
 test "a colleague who approves the same picture doesn't compete" {
   with_store(() => {
-    Peers.apply_before(4, "card", :picture(square_file(70)))
+    Peers.apply_before(4, "card", :picture(gray_file(70)))
     expect run_command(card_approval(70)).exit_code == 0 and Peers.level("card") == 70
   })
 }
 
 test "a later plan doesn't replace a colleague's reference that the first one agreed with" {
   with_store(() => {
-    Peers.apply_before(4, "card", :picture(square_file(70)))
-    Peers.apply_before(4, "all", :picture(square_file(71)))  // The card could inherit this.
+    Peers.apply_before(4, "card", :picture(gray_file(70)))
+    Peers.apply_before(4, "all", :picture(gray_file(71)))  // The card could inherit this.
     expect run_command(card_approval(70))
       == failure(1, "a colleague changed card, so this approval stopped")
     expect Peers.level("card") == 70
@@ -367,7 +383,7 @@ test "a later plan doesn't replace a colleague's reference that the first one ag
 
 test "a run that can't finish names a colleague's reference that it had agreed with" {
   with_store(() => {
-    Peers.apply_before(4, "card", :picture(square_file(70)))
+    Peers.apply_before(4, "card", :picture(gray_file(70)))
     Peers.fail_from(6, 403)
     expect run_command(card_approval(70))
       == failure(1, "a colleague changed card, so this approval stopped")
@@ -406,8 +422,8 @@ test "whatever fails, each platform has its old or its new reference, and a seco
 
 test "three people can approve neighboring platforms at once" {
   with_store(() => {
-    commands = [busy_approval(), pictures([("rtx3080", 20)]), pictures([("windows", 30)])]
-    runs = simulate(only: [], () => tasks.map(commands, command => run_command(command)))
+    commands = [busy_approval(), command([("rtx3080", 20)]), command([("windows", 30)])]
+    runs = simulate(only: [], () => tasks.map(commands, arguments => run_command(arguments)))
     expect runs.all(run => run.exit_code == 0)
     expect nvidia_levels() == [200, 20, 200] and Peers.level("windows") == 30
   })
@@ -415,13 +431,13 @@ test "three people can approve neighboring platforms at once" {
 
 test "of two people who approve one platform at once, one wins and the other is told" {
   with_store(() => {
-    commands = [pictures([("nvidia", 1)]), pictures([("nvidia", 2)])]
+    commands = [command([("nvidia", 1)]), command([("nvidia", 2)])]
 
     // Both read the scene before either has written.
     set_peer("store", :slow(1s))
     sim.set_max_delay(100ms)
 
-    runs = simulate(only: [], () => tasks.map(commands, command => run_command(command)))
+    runs = simulate(only: [], () => tasks.map(commands, arguments => run_command(arguments)))
     outcome = (runs[0].exit_code, runs[1].exit_code, Peers.level("nvidia"))
     expect outcome is (0, 1, some(1)) | (1, 0, some(2))
   })
@@ -432,21 +448,17 @@ test "of two people who approve one platform at once, one wins and the other is 
 const perhaps_undone = "a colleague changed card, so this approval stopped. "
   + "Or else the store lost a write, which looks the same as one that was undone"
 
-fn square_file(level: u8) -> List<u8> { concat(["P6\n2 2\n255\n", List.filled(12, level)]) }
-
 // Sets up an approval of a card that inherits gray 10, at revision 3. Request 1 reads the scene,
 // and 2 downloads that image. If the card needs a new one, 3 uploads it and 4 sets the override.
 fn card_approval(level: u8) -> Text {
   Peers.add_platform("card", "all")
-  Peers.apply("all", :picture(square_file(10)))
-  Peers.allow("card")
-  write_file("card.ppm", square_file(level))
-  "--tolerance 1 water card.ppm"
+  Peers.apply("all", :picture(gray_file(10)))
+  "--tolerance 1 {command([("card", level)])}"
 }
 
 test "an approval that needs no write still notices a competing one" {
   with_store(() => {
-    Peers.apply_before(2, "card", :picture(square_file(99)))
+    Peers.apply_before(2, "card", :picture(gray_file(99)))
     expect run_command(card_approval(11))
       == failure(1, "a colleague changed card, so this approval stopped")
     expect Peers.level("card") == 99 and Peers.contents.revision == 5
@@ -455,7 +467,7 @@ test "an approval that needs no write still notices a competing one" {
 
 test "an approval that needs no write reports the revision that another card's approval made" {
   with_store(() => {
-    Peers.apply_before(2, "mac", :picture(square_file(99)))
+    Peers.apply_before(2, "mac", :picture(gray_file(99)))
     run = run_command(card_approval(11))
     expect run.exit_code == 0 and run.stdout.starts_with("kept  card")
     expect run.stdout.ends_with("The scene is at revision 5.\n") and Peers.contents.revision == 5
@@ -465,7 +477,7 @@ test "an approval that needs no write reports the revision that another card's a
 test "a dry run doesn't report on a scene that has changed since" {
   is_image_deleted = each(false, true)
   with_store(() => {
-    Peers.apply_before(2, "all", :picture(square_file(99)))
+    Peers.apply_before(2, "all", :picture(gray_file(99)))
     if is_image_deleted { Peers.fail_at(2, :request_lost(404)) }
     run = run_command("--dry-run {card_approval(70)}")
     expect run.stdout.ends_with("The scene is still at revision 5.\n")
@@ -476,7 +488,7 @@ test "a dry run doesn't report on a scene that has changed since" {
 test "a dry run that started again still shows what the real run does" {
   with_store(() => {
     arguments = card_approval(70)
-    Peers.apply("mac", :picture(square_file(71)))
+    Peers.apply("mac", :picture(gray_file(71)))
     Peers.apply_before(3, "mac", :remove)  // That leaves its image unused, but already measured.
     preview = run_command("--dry-run {arguments}").stdout
     run = run_command("--revision 6 {arguments}").stdout
@@ -486,7 +498,7 @@ test "a dry run that started again still shows what the real run does" {
 
 test "a dry run stops if the scene leaves the reviewed revision" {
   with_store(() => {
-    Peers.apply_before(2, "card", :picture(square_file(99)))
+    Peers.apply_before(2, "card", :picture(gray_file(99)))
     expect run_command("--dry-run --revision 3 {card_approval(70)}")
       == failure(1, "the scene is at revision 5, not 3, so nothing was changed")
   })
@@ -494,7 +506,7 @@ test "a dry run stops if the scene leaves the reviewed revision" {
 
 test "a write that a colleague undoes isn't made again, even if its reply was lost" {
   status = each(502, 500, 408, 200, 0)  // That 200 has no revision.
-  undo = each(Edit.remove, :picture(square_file(10)))
+  undo = each(Edit.remove, :picture(gray_file(10)))
   with_store(() => {
     Peers.fail_at(4, :reply_lost(status))
     Peers.apply_before(5, "card", undo)
@@ -526,8 +538,8 @@ test "whichever write's reply is lost, a colleague can put any platform back" {
 // The scene is just as it would be if that write had been made, and the colleague's had come later.
 test "a colleague's write is taken for the same one, if its rejection was lost" {
   with_store(() => {
-    Peers.apply_before(4, "all", :picture(square_file(71)))  // The card could inherit this.
-    Peers.apply_before(4, "card", :picture(square_file(70)))
+    Peers.apply_before(4, "all", :picture(gray_file(71)))  // The card could inherit this.
+    Peers.apply_before(4, "card", :picture(gray_file(70)))
     Peers.fail_at(4, :reply_lost(502))
     expect run_command(card_approval(70)).exit_code == 0 and Peers.level("card") == 71
   })
@@ -548,7 +560,7 @@ test "another card's approval doesn't hide an undone write" {
   with_store(() => {
     Peers.fail_at(4, :reply_lost(502))
     Peers.apply_before(5, "card", :remove)
-    Peers.apply_before(5, "mac", :picture(square_file(99)))
+    Peers.apply_before(5, "mac", :picture(gray_file(99)))
     expect run_command(card_approval(70)) == failure(1, perhaps_undone)
     expect Peers.level("card") == 10
   })
@@ -558,7 +570,7 @@ test "another card's approval isn't taken for an undone write" {
   fault = each(Fault.request_lost(502), :reply_lost(502))
   with_store(() => {
     Peers.fail_at(4, fault)
-    Peers.apply_before(5, "mac", :picture(square_file(99)))
+    Peers.apply_before(5, "mac", :picture(gray_file(99)))
     expect run_command(card_approval(70)).exit_code == 0
     expect Peers.level("card") == 70 and Peers.level("mac") == 99
   })
@@ -578,8 +590,8 @@ test "writes that cancel out only stop a run whose own write is in doubt" {
 test "a doubt isn't reported as a fact because an earlier plan kept the reference" {
   with_store(() => {
     arguments = card_approval(70)
-    Peers.apply("card", :picture(square_file(70)))
-    Peers.apply_before(4, "all", :picture(square_file(71)))  // Now the card should inherit.
+    Peers.apply("card", :picture(gray_file(70)))
+    Peers.apply_before(4, "all", :picture(gray_file(71)))  // Now the card should inherit.
     Peers.fail_at(7, :request_lost(502))
     Peers.apply_before(7, "mac", :blank)
     Peers.apply_before(7, "mac", :remove)
@@ -589,13 +601,9 @@ test "a doubt isn't reported as a fact because an earlier plan kept the referenc
 
 // ## Damaged images
 
-fn square_id(level: u8) -> Text { id_of(square_file(level)) }
-
-fn square(level: u8) -> Text { square_id(level).first_bytes(12) }
-
 // Sets up a scene at revision 0, in which `all` has gray 10 and `mac` has a damaged gray 50.
-// Request 1 reads it, 2 and 3 download those, and 4 reads it again. Returns the arguments.
-fn damaged_approval(instead: List<u8>?, grays: [(Str, u8)]) -> Text {
+// Request 1 reads it, 2 and 3 download those, and 4 reads it again.
+fn damaged_scene(instead: List<u8>?) {
   Peers.restart(Contents {
     parents: Map.of_pairs([
       ("all", none),
@@ -604,52 +612,46 @@ fn damaged_approval(instead: List<u8>?, grays: [(Str, u8)]) -> Text {
       ("m1", "mac"),
       ("a", "windows"),
     ]),
-    overrides: Map.of_pairs([("all", square_id(10)), ("mac", square_id(50))]),
-    images: Map.of_pairs([(square_id(10), square_file(10))]),
+    overrides: Map.of_pairs([("all", gray_id(10)), ("mac", gray_id(50))]),
+    images: Map.of_pairs([(gray_id(10), gray_file(10))]),
   })
 
-  Peers.damage(square_file(50), instead)
-  var arguments = "water"
-  for (platform, level) in grays {
-    Peers.allow(platform)
-    write_file("{platform}.ppm", square_file(level))
-    arguments.add(" {platform}.ppm")
-  }
-
-  arguments
+  Peers.damage(gray_file(50), instead)
 }
 
-const kinds_of_damage: List<List<u8>?> = [square_file(51), none]
+const kinds_of_damage: List<List<u8>?> = [gray_file(51), none]
 
 test "another platform's damaged image is reported, and doesn't stop or delay an approval" {
   instead = each(kinds_of_damage)
   with_store(() => {
-    arguments = damaged_approval(instead, [("a", 20)])
+    damaged_scene(instead)
+    arguments = command([("a", 20)])
     began = Clock.monotonic()
     expect run_command(arguments) == CommandResult {
       stdout: """
-        added  a  {square(20)} (exact)  was {square(10)} (4 pixels off by up to 10)
-        damaged  image {square(50)}  m1, mac
+        added  a  {short(20)} (exact)  was {short(10)} (4 pixels off by up to 10)
+        damaged  image {short(50)}  m1, mac
         The scene is at revision 2.
 
         """,
     }
 
     expect Clock.monotonic() - began < 100ms  // That's less than any wait for another try.
-    expect Peers.contents.images.has(square_id(50)) and Peers.contents.revision == 2
+    expect Peers.contents.images.has(gray_id(50)) and Peers.contents.revision == 2
   })
 }
 
 test "approving a damaged image's own picture repairs it" {
   instead = each(kinds_of_damage)
   with_store(() => {
-    arguments = damaged_approval(instead, [("m1", 50)])
+    damaged_scene(instead)
+    arguments = command([("m1", 50)])
     start = Peers.contents
-    kept = "kept  m1  {square(50)} (exact)\n"
+    kept = "kept  m1  {short(50)} (exact)\n"
     revision = "The scene is at revision 1.\n"
     expect run_command(arguments)
-      == CommandResult { stdout: "{kept}repaired  image {square(50)}\n{revision}" }
-    expect Peers.contents.is_intact(square_id(50)) and Peers.contents.overrides == start.overrides
+      == CommandResult { stdout: "{kept}repaired  image {short(50)}\n{revision}" }
+    expect Peers.contents.is_intact(gray_id(50)) and Peers.contents.overrides == start.overrides
 
     expect run_command(arguments) == CommandResult { stdout: kept + revision }
     expect Peers.contents.revision == 1
@@ -659,31 +661,33 @@ test "approving a damaged image's own picture repairs it" {
 test "a damaged image is within tolerance of nothing, and is deleted once it's unused" {
   instead = each(kinds_of_damage)
   with_store(() => {
-    arguments = damaged_approval(instead, [("mac", 51), ("m1", 51)])
+    damaged_scene(instead)
+    arguments = command([("mac", 51), ("m1", 51)])
     expect run_command("--tolerance 5 {arguments}") == CommandResult {
       stdout: """
-        added   mac  {square(51)} (exact)  was {square(50)} (damaged)
-        shared  m1   {square(51)} (exact)  was {square(50)} (damaged)
-        removed  image {square(50)}
+        added   mac  {short(51)} (exact)  was {short(50)} (damaged)
+        shared  m1   {short(51)} (exact)  was {short(50)} (damaged)
+        removed  image {short(50)}
         The scene is at revision 3.
 
         """,
     }
 
     now = Peers.contents
-    expect now.overrides["mac"] == square_id(51) and not now.overrides.has("m1")
-    expect not now.images.has(square_id(50)) and now.revision == 3
+    expect now.overrides["mac"] == gray_id(51) and not now.overrides.has("m1")
+    expect not now.images.has(gray_id(50)) and now.revision == 3
   })
 }
 
 test "a card outside the approval is pinned to its damaged image, as a dry run shows" {
   instead = each(kinds_of_damage)
   with_store(() => {
-    arguments = damaged_approval(instead, [("mac", 60)])
+    damaged_scene(instead)
+    arguments = command([("mac", 60)])
     lines = """
-      added   mac  {square(60)} (exact)  was {square(50)} (damaged)
-      pinned  m1   {square(50)}
-      damaged  image {square(50)}  m1
+      added   mac  {short(60)} (exact)  was {short(50)} (damaged)
+      pinned  m1   {short(50)}
+      damaged  image {short(50)}  m1
       """
     expect run_command("--dry-run {arguments}") == CommandResult {
       stdout: "{lines}\nThis was a dry run. The scene is still at revision 0.\n",
@@ -694,7 +698,7 @@ test "a card outside the approval is pinned to its damaged image, as a dry run s
       == CommandResult { stdout: "{lines}\nThe scene is at revision 3.\n" }
 
     now = Peers.contents
-    expect now.overrides["m1"] == square_id(50) and now.images.has(square_id(50))
+    expect now.overrides["m1"] == gray_id(50) and now.images.has(gray_id(50))
     expect now.revision == 3
   })
 }
@@ -702,9 +706,10 @@ test "a card outside the approval is pinned to its damaged image, as a dry run s
 test "an outage or a refusal of a download isn't damage" {
   (status, problem) = each((503, "is unavailable"), (403, "refused a request"))
   with_store(() => {
-    arguments = damaged_approval(none, [("m1", 50)])
+    damaged_scene(none)
+    arguments = command([("m1", 50)])
     set_peer_behavior("store", Behavior {
-      path: "/scenes/water/images/{square_id(50)}",
+      path: "/scenes/water/images/{gray_id(50)}",
       response: :status(status),
     })
 
@@ -717,20 +722,22 @@ test "an outage or a refusal of a download isn't damage" {
 test "a bad download isn't damage if the scene has changed since it was read" {
   instead = each(kinds_of_damage)
   with_store(() => {
-    arguments = damaged_approval(instead, [("mac", 60)])
-    Peers.apply_before(4, "mac", :picture(square_file(50)))  // This puts a good copy there.
+    damaged_scene(instead)
+    arguments = command([("mac", 60)])
+    Peers.apply_before(4, "mac", :picture(gray_file(50)))  // This puts a good copy there.
     run = run_command(arguments)
     expect run.exit_code == 0 and not run.stdout.contains("damaged")
-    expect run.stdout.contains("was {square(50)} (4 pixels off by up to 10)")
+    expect run.stdout.contains("was {short(50)} (4 pixels off by up to 10)")
   })
 }
 
 test "a later plan may keep an image that a colleague has repaired" {
   with_store(() => {
-    arguments = damaged_approval(none, [("m1", 51)])
-    Peers.apply_before(5, "mac", :picture(square_file(50)))
+    damaged_scene(none)
+    arguments = command([("m1", 51)])
+    Peers.apply_before(5, "mac", :picture(gray_file(50)))
     expect run_command("--tolerance 1 {arguments}") == CommandResult {
-      stdout: "kept  m1  {square(50)} (4 pixels off by up to 1)\nThe scene is at revision 2.\n",
+      stdout: "kept  m1  {short(50)} (4 pixels off by up to 1)\nThe scene is at revision 2.\n",
     }
   })
 }
@@ -738,24 +745,26 @@ test "a later plan may keep an image that a colleague has repaired" {
 test "a repair that got no clear reply is made once, and reported" {
   fault = each(Fault.request_lost(200), :reply_lost(200), :late(200, 7), :late(200, 9))
   with_store(() => {
-    arguments = damaged_approval(none, [("m1", 50)])
+    damaged_scene(none)
+    arguments = command([("m1", 50)])
     Peers.fail_at(5, fault)
     run = run_command(arguments)
-    expect run.stdout.ends_with("repaired  image {square(50)}\nThe scene is at revision 1.\n")
-    expect run.exit_code == 0 and Peers.contents.is_intact(square_id(50))
+    expect run.stdout.ends_with("repaired  image {short(50)}\nThe scene is at revision 1.\n")
+    expect run.exit_code == 0 and Peers.contents.is_intact(gray_id(50))
   })
 }
 
 test "an image that's repaired for another platform was still damaged for its old one" {
   with_store(() => {
-    arguments = damaged_approval(none, [("m1", 60), ("a", 50)])
-    Peers.damage(square_file(10), none)
+    damaged_scene(none)
+    arguments = command([("m1", 60), ("a", 50)])
+    Peers.damage(gray_file(10), none)
     expect run_command(arguments) == CommandResult {
       stdout: """
-        added   m1  {square(60)} (exact)  was {square(50)} (damaged)
-        shared  a   {square(50)} (exact)  was {square(10)} (damaged)
-        damaged  image {square(10)}  all, windows
-        repaired  image {square(50)}
+        added   m1  {short(60)} (exact)  was {short(50)} (damaged)
+        shared  a   {short(50)} (exact)  was {short(10)} (damaged)
+        damaged  image {short(10)}  all, windows
+        repaired  image {short(50)}
         The scene is at revision 4.
 
         """,
@@ -765,9 +774,9 @@ test "an image that's repaired for another platform was still damaged for its ol
 
 test "three people can repair an image, pin a card to it and work beside it at once" {
   with_store(() => {
-    _ = damaged_approval(none, [("a", 50), ("mac", 60), ("all", 20)])
-    commands: List<Text> = ["water a.ppm", "water mac.ppm", "water all.ppm"]
-    runs = simulate(only: [], () => tasks.map(commands, command => run_command(command)))
+    damaged_scene(none)
+    commands = [command([("a", 50)]), command([("mac", 60)]), command([("all", 20)])]
+    runs = simulate(only: [], () => tasks.map(commands, arguments => run_command(arguments)))
     expect runs.all(run => run.exit_code == 0)
     expect ["all", "mac", "m1", "windows", "a"].map(name => Peers.level(name))
       == [20, 60, 50, 10, 50]
@@ -777,7 +786,8 @@ test "three people can repair an image, pin a card to it and work beside it at o
 
 test "an override that names an image that isn't listed stops the run" {
   with_store(() => {
-    arguments = damaged_approval(none, [("m1", 50)])
+    damaged_scene(none)
+    arguments = command([("m1", 50)])
     Peers.restart(Contents { ..Peers.contents, images: Map() })
     expect run_command(arguments) == failure(
       3,
@@ -788,10 +798,11 @@ test "an override that names an image that isn't listed stops the run" {
 
 // ## Branches
 
-const cards: List<Text> = ["m1", "m2", "a", "b", "c", "d"]
+const cards: [Str] = ["m1", "m2", "a", "b", "c", "d"]
 
 // Sets up a scene at revision 0, in which `all` has gray 10 and these platforms have overrides too.
-fn branch_scene(overrides: [(Str, u8)] = []) {
+// `all` has the children mac and windows, mac has m1 and m2, and windows has a, b, c and d.
+fn usual_scene(overrides: [(Str, u8)] = []) {
   var contents = Contents { parents: Map.of_pairs([("all", none)]) }
   for name in ["mac", "windows"] { contents.parents[name] = "all" }
   for card in cards {
@@ -799,24 +810,10 @@ fn branch_scene(overrides: [(Str, u8)] = []) {
   }
 
   Peers.restart(contents)
-  Peers.apply("all", :picture(square_file(10)))
-  for (platform, level) in overrides { Peers.apply(platform, :picture(square_file(level))) }
+  Peers.apply("all", :picture(gray_file(10)))
+  for (platform, level) in overrides { Peers.apply(platform, :picture(gray_file(level))) }
 
   Peers.restart(Contents { ..Peers.contents, revision: 0 })
-}
-
-// Returns the arguments that approve a branch, with one gray picture for all of these platforms.
-fn branch_approval(top: Str, platforms: [Text] = [], level: u8 = 20) -> Text {
-  for group in Peers.contents.groups_from(top) { Peers.allow(group) }
-
-  var arguments = "--branch {top} water"
-  for platform in platforms {
-    Peers.allow(platform)
-    write_file("{platform}.ppm", square_file(level))
-    arguments.add(" {platform}.ppm")
-  }
-
-  arguments
 }
 
 // Lists the overrides with their grays, as in "all=10 d=20".
@@ -829,9 +826,9 @@ fn override_levels() -> Text {
 
 test "parents follow their cards, and a second run writes nothing" {
   with_store(() => {
-    branch_scene()
-    arguments = branch_approval("all", cards)
-    (old_id, new_id) = (square(10), square(20))
+    usual_scene()
+    arguments = command(alike(20, cards), branch: "all")
+    (old_id, new_id) = (short(10), short(20))
     measured = "{new_id} (exact)  was {old_id} (4 pixels off by up to 10)"
     expect run_command(arguments) == CommandResult {
       stdout: """
@@ -860,14 +857,14 @@ test "parents follow their cards, and a second run writes nothing" {
 test "an unknown branch, or a picture outside the branch, is refused" {
   option = each("", "--dry-run ")
   with_store(() => {
-    branch_scene()
-    expect run_command(option + branch_approval("windows", cards))
+    usual_scene()
+    expect run_command(option + command(alike(20, cards), branch: "windows"))
       == failure(2, "m1 isn't in the branch windows")
-    expect run_command(option + branch_approval("windows", ["all"]))
+    expect run_command(option + command([("all", 20)], branch: "windows"))
       == failure(2, "all isn't in the branch windows")
-    expect run_command(option + branch_approval("windows", ["amiga"]))
+    expect run_command(option + command([("amiga", 20)], branch: "windows"))
       == failure(2, "the store has no platform named amiga")
-    expect run_command(option + branch_approval("linux"))
+    expect run_command(option + command(branch: "linux"))
       == failure(2, "the store has no platform named linux")
     expect Peers.contents.revision == 0
   })
@@ -890,15 +887,15 @@ test "pictures are optional just with a branch, and are still checked first" {
 
 test "a card with no picture is pinned when its group moves" {
   with_store(() => {
-    branch_scene()
-    measured = "{square(20)} (exact)  was {square(10)} (4 pixels off by up to 10)"
-    expect run_command(branch_approval("windows", ["a", "b", "c"])) == CommandResult {
+    usual_scene()
+    measured = "{short(20)} (exact)  was {short(10)} (4 pixels off by up to 10)"
+    expect run_command(command(alike(20, ["a", "b", "c"]), branch: "windows")) == CommandResult {
       stdout: """
-        moved   windows  {square(20)}          was {square(10)}
+        moved   windows  {short(20)}          was {short(10)}
         added   a        {measured}
         shared  b        {measured}
         shared  c        {measured}
-        pinned  d        {square(10)}
+        pinned  d        {short(10)}
         The scene is at revision 3.
 
         """,
@@ -910,10 +907,10 @@ test "a card with no picture is pinned when its group moves" {
 
 test "a colleague's change to a group stops the run" {
   with_store(() => {
-    branch_scene()
-    for card in ["a", "b", "c", "d"] { Peers.apply_before(3, card, :picture(square_file(10))) }
-    Peers.apply_before(3, "windows", :picture(square_file(30)))
-    expect run_command(branch_approval("windows", ["a", "b", "c"]))
+    usual_scene()
+    for card in ["a", "b", "c", "d"] { Peers.apply_before(3, card, :picture(gray_file(10))) }
+    Peers.apply_before(3, "windows", :picture(gray_file(30)))
+    expect run_command(command(alike(20, ["a", "b", "c"]), branch: "windows"))
       == failure(1, "a colleague changed windows, so this approval stopped")
     expect override_levels() == "a=10 all=10 b=10 c=10 d=10 windows=30"
   })
@@ -921,24 +918,24 @@ test "a colleague's change to a group stops the run" {
 
 // Sets up a scene that takes nine writes to tidy, from request 5 on.
 fn worn_approval() -> Text {
-  branch_scene([("m1", 20), ("m2", 20), ("a", 30), ("b", 30), ("c", 30), ("d", 30)])
-  branch_approval("all")
+  usual_scene([("m1", 20), ("m2", 20), ("a", 30), ("b", 30), ("c", 30), ("d", 30)])
+  command(branch: "all")
 }
 
 test "a branch with no pictures is tidied, as a dry run shows" {
   with_store(() => {
     arguments = worn_approval()
     lines = """
-      moved  all      {square(20)}  was {square(10)}
-      moved  mac      {square(20)}  was {square(10)}
-      moved  windows  {square(30)}  was {square(10)}
+      moved  all      {short(20)}  was {short(10)}
+      moved  mac      {short(20)}  was {short(10)}
+      moved  windows  {short(30)}  was {short(10)}
       removed  override of m1
       removed  override of m2
       removed  override of a
       removed  override of b
       removed  override of c
       removed  override of d
-      removed  image {square(10)}
+      removed  image {short(10)}
       """
     expect run_command("--dry-run {arguments}") == CommandResult {
       stdout: "{lines}\nThis was a dry run. The scene is still at revision 0.\n",
@@ -964,20 +961,20 @@ test "tidying that's cut short at any write ends the same when it's run again" {
 
 test "a card gives up a reference that matches, to share its neighbors'" {
   with_store(() => {
-    branch_scene([("a", 22), ("b", 22), ("c", 22), ("d", 20)])
-    arguments = branch_approval("windows", ["d"], 21)
+    usual_scene([("a", 22), ("b", 22), ("c", 22), ("d", 20)])
+    arguments = command([("d", 21)], branch: "windows")
     off = "(4 pixels off by up to 1)"
-    expect run_command("--tolerance 2 water d.ppm")
-      == CommandResult { stdout: "kept  d  {square(20)} {off}\nThe scene is at revision 0.\n" }
+    expect run_command("--tolerance 2 {command([("d", 21)])}")
+      == CommandResult { stdout: "kept  d  {short(20)} {off}\nThe scene is at revision 0.\n" }
     expect run_command("--tolerance 2 {arguments}") == CommandResult {
       stdout: """
-        moved   windows  {square(22)}                            was {square(10)}
-        shared  d        {square(22)} {off}  was {square(20)} {off}
+        moved   windows  {short(22)}                            was {short(10)}
+        shared  d        {short(22)} {off}  was {short(20)} {off}
         removed  override of a
         removed  override of b
         removed  override of c
         removed  override of d
-        removed  image {square(20)}
+        removed  image {short(20)}
         The scene is at revision 6.
 
         """,
@@ -992,10 +989,8 @@ test "a write with no clear reply doesn't cost a branch an image that it was to 
   request = each(4..=6)
   fault = each(Fault.request_lost(200), :reply_lost(200), :late(200, request + 2))
   with_store(() => {
-    branch_scene([("d", 22)])
-    arguments = branch_approval("windows", ["a", "b", "c", "d"])
-    write_file("b.ppm", square_file(24))
-    write_file("d.ppm", square_file(50))
+    usual_scene([("d", 22)])
+    arguments = command([("a", 20), ("b", 24), ("c", 20), ("d", 50)], branch: "windows")
     Peers.fail_at(request, fault)
     expect run_command("--tolerance 2 {arguments}").exit_code == 0
     expect override_levels() == "all=10 d=50 windows=22" and Peers.contents.revision == 3
@@ -1004,29 +999,28 @@ test "a write with no clear reply doesn't cost a branch an image that it was to 
 
 test "a branch does without an image that a colleague deleted while it was unused" {
   with_store(() => {
-    branch_scene([("d", 22)])
-    arguments = branch_approval("windows", ["a", "b", "c", "d"])
-    write_file("d.ppm", square_file(50))
+    usual_scene([("d", 22)])
+    arguments = command([("a", 20), ("b", 20), ("c", 20), ("d", 50)], branch: "windows")
     set_peer("store", :slow(1s))
     process = start_command("--tolerance 2 {arguments}")
     wait_for(1m, () => Peers.level("d") == 50)
-    Peers.delete_image(square_id(22))
+    Peers.delete_image(gray_id(22))
     expect process.wait_for_exit(1m) == 0 and override_levels() == "all=10 d=50 windows=20"
   })
 }
 
 test "a group that keeps its reference is pinned, and one may move to no reference" {
   with_store(() => {
-    branch_scene([("a", 20), ("b", 20), ("c", 20), ("d", 20)])
+    usual_scene([("a", 20), ("b", 20), ("c", 20), ("d", 20)])
     for card in ["m1", "m2"] { Peers.apply(card, :blank) }
     Peers.add_platform("linux", "all")
     Peers.add_platform("mesa", "linux")
-    lines = run_command(branch_approval("all")).stdout.lines().map(line => copy line)
+    lines = run_command(command(branch: "all")).stdout.lines().map(line => copy line)
     expect lines[..4] == [
-      "moved   all      no reference  was {square(10)}",
-      "pinned  linux    {square(10)}",
-      "moved   mac      no reference  was {square(10)}",
-      "moved   windows  {square(20)}  was {square(10)}",
+      "moved   all      no reference  was {short(10)}",
+      "pinned  linux    {short(10)}",
+      "moved   mac      no reference  was {short(10)}",
+      "moved   windows  {short(20)}  was {short(10)}",
     ]
     expect override_levels() == "linux=10 windows=20"
   })
@@ -1035,15 +1029,15 @@ test "a group that keeps its reference is pinned, and one may move to no referen
 test "a group may leave a damaged image, or follow its cards to one" {
   instead = each(kinds_of_damage)
   with_store(() => {
-    branch_scene([("m1", 50), ("m2", 50)])
-    for level in [u8(10), 50] { Peers.damage(square_file(level), instead) }
-    expect run_command(branch_approval("mac")) == CommandResult {
+    usual_scene([("m1", 50), ("m2", 50)])
+    for level in [u8(10), 50] { Peers.damage(gray_file(level), instead) }
+    expect run_command(command(branch: "mac")) == CommandResult {
       stdout: """
-        moved  mac  {square(50)}  was {square(10)} (damaged)
+        moved  mac  {short(50)}  was {short(10)} (damaged)
         removed  override of m1
         removed  override of m2
-        damaged  image {square(10)}  a, all, b, c, d, windows
-        damaged  image {square(50)}  m1, m2, mac
+        damaged  image {short(10)}  a, all, b, c, d, windows
+        damaged  image {short(50)}  m1, m2, mac
         The scene is at revision 3.
 
         """,
@@ -1066,7 +1060,7 @@ test "a run plans again around a colleague's change to cards with no picture" {
   request = each(5..14)
   with_store(() => {
     arguments = worn_approval()
-    for card in ["m1", "m2"] { Peers.apply_before(request, card, :picture(square_file(30))) }
+    for card in ["m1", "m2"] { Peers.apply_before(request, card, :picture(gray_file(30))) }
     expect run_command(arguments).exit_code == 0 and override_levels() == "all=30"
     expect Peers.contents.images.size == 1
   })
@@ -1090,7 +1084,7 @@ test "a group that joins the tree during the run is pinned with its card" {
       Peers.add_platform("iris", "intel")
     })
 
-    expect run.exit_code == 0 and run.stdout.contains("pinned  intel    {square(10)}\n")
+    expect run.exit_code == 0 and run.stdout.contains("pinned  intel    {short(10)}\n")
     expect Peers.level("iris") == 10 and override_levels() == "all=20 intel=10 windows=30"
   })
 }
@@ -1101,7 +1095,7 @@ test "a card that becomes a group during the run moves, unless a colleague chang
     run = during_tidying(() => {
       if is_changed { Peers.set("d", 99) }
       Peers.add_platform("d2", "d")
-      Peers.apply("d2", :picture(square_file(40)))
+      Peers.apply("d2", :picture(gray_file(40)))
       Peers.allow("d")
     })
 
@@ -1113,7 +1107,7 @@ test "a card that becomes a group during the run moves, unless a colleague chang
       expect Peers.level("d") == 99
     } else {
       expect run.exit_code == 0 and override_levels() == "all=20 d=40 windows=30"
-      expect run.stdout.contains("moved  d        {square(40)}  was {square(30)}\n")
+      expect run.stdout.contains("moved  d        {short(40)}  was {short(30)}\n")
     }
   })
 }
@@ -1121,16 +1115,16 @@ test "a card that becomes a group during the run moves, unless a colleague chang
 // Sets up an approval of all the cards of windows, two of which move to a new group just before
 // this request. The first write is request 3.
 fn regrouped_approval(request: Int = 3) -> Text {
-  branch_scene()
+  usual_scene()
   Peers.allow("nvidia")
   Peers.join_before(request, Newcomer { name: "nvidia", parent: "windows", children: ["c", "d"] })
-  branch_approval("windows", ["a", "b", "c", "d"])
+  command(alike(20, ["a", "b", "c", "d"]), branch: "windows")
 }
 
 // Has a colleague run `water nvidia=LEVEL` just ahead of a request.
 fn approve_nvidia_before(request: Int, level: u8) {
-  for card in ["c", "d"] { Peers.apply_before(request, card, :picture(square_file(10))) }
-  Peers.apply_before(request, "nvidia", :picture(square_file(level)))
+  for card in ["c", "d"] { Peers.apply_before(request, card, :picture(gray_file(10))) }
+  Peers.apply_before(request, "nvidia", :picture(gray_file(level)))
 }
 
 test "a new group that nobody has given a reference moves with its cards" {
@@ -1138,7 +1132,7 @@ test "a new group that nobody has given a reference moves with its cards" {
     run = run_command(regrouped_approval())
     moves = run.stdout.lines().filter(line => line.starts_with("moved"))
     expect moves.map(line => line.words().list().join(" "))
-      == ["windows", "nvidia"].map(name => "moved {name} {square(20)} was {square(10)}")
+      == ["windows", "nvidia"].map(name => "moved {name} {short(20)} was {short(10)}")
     expect run.exit_code == 0 and override_levels() == "all=10 windows=20"
     expect Peers.contents.revision == 3
   })
@@ -1173,15 +1167,13 @@ test "a colleague's approval of a new group is reported even if it gets ahead of
 
 test "three people can approve two branches and a card in one of them at once" {
   with_store(() => {
-    branch_scene([("m1", 20), ("m2", 20)])
-    write_file("d.ppm", square_file(40))
-    Peers.allow("d")
+    usual_scene([("m1", 20), ("m2", 20)])
     commands = [
-      branch_approval("mac"),
-      branch_approval("windows", ["a", "b", "c"], 30),
-      "water d.ppm",
+      command(branch: "mac"),
+      command(alike(30, ["a", "b", "c"]), branch: "windows"),
+      command([("d", 40)]),
     ]
-    runs = simulate(only: [], () => tasks.map(commands, command => run_command(command)))
+    runs = simulate(only: [], () => tasks.map(commands, arguments => run_command(arguments)))
     expect runs.all(run => run.exit_code == 0)
     expect override_levels() == "all=10 d=40 mac=20 windows=30"
   })
@@ -1189,36 +1181,18 @@ test "three people can approve two branches and a card in one of them at once" {
 
 // ## Heirs
 
-// Returns the arguments that let these platforms inherit, and approve these gray pictures.
-fn inherit_approval(heirs: [Str], grays: [(Str, u8)] = []) -> Text {
-  var arguments = ""
-  for heir in heirs {
-    Peers.allow_heir(heir)
-    arguments.add("--inherit {heir} ")
-  }
-
-  arguments.add("water")
-  for (platform, level) in grays {
-    Peers.allow(platform)
-    write_file("{platform}.ppm", square_file(level))
-    arguments.add(" {platform}.ppm")
-  }
-
-  arguments
-}
-
 // Sets up the release of d from gray 20. Request 1 reads the scene, 2 and 3 download its images, 4
 // removes the override and 5 deletes gray 20.
 fn release_approval() -> Text {
-  branch_scene([("d", 20)])
-  inherit_approval(["d"])
+  usual_scene([("d", 20)])
+  command(heirs: ["d"])
 }
 
 fn released_lines(level: u8) -> Text {
   """
-    moved  d  {square(level)}  was {square(20)}
+    moved  d  {short(level)}  was {short(20)}
     removed  override of d
-    removed  image {square(20)}
+    removed  image {short(20)}
     """
 }
 
@@ -1261,12 +1235,12 @@ test "an heir needs no picture, can't have one and can't be in a branch, even if
 
 test "an heir only moves if its reference changes, and may be named twice" {
   with_store(() => {
-    branch_scene([("d", 10)])
+    usual_scene([("d", 10)])
     Peers.apply("c", :blank)
     Peers.restart(Contents { ..Peers.contents, revision: 0 })
-    expect run_command(inherit_approval(["c", "d", "c"])) == CommandResult {
+    expect run_command(command(heirs: ["c", "d", "c"])) == CommandResult {
       stdout: """
-        moved  c  {square(10)}  was no reference
+        moved  c  {short(10)}  was no reference
         removed  override of c
         removed  override of d
         The scene is at revision 2.
@@ -1280,12 +1254,12 @@ test "an heir only moves if its reference changes, and may be named twice" {
 
 test "heirs follow their parent to its new picture" {
   with_store(() => {
-    branch_scene()
-    expect run_command(inherit_approval(["m1", "m2"], [("mac", 20)])) == CommandResult {
+    usual_scene()
+    expect run_command(command([("mac", 20)], heirs: ["m1", "m2"])) == CommandResult {
       stdout: """
-        added  mac  {square(20)} (exact)  was {square(10)} (4 pixels off by up to 10)
-        moved  m1   {square(20)}          was {square(10)}
-        moved  m2   {square(20)}          was {square(10)}
+        added  mac  {short(20)} (exact)  was {short(10)} (4 pixels off by up to 10)
+        moved  m1   {short(20)}          was {short(10)}
+        moved  m2   {short(20)}          was {short(10)}
         The scene is at revision 2.
 
         """,
@@ -1297,14 +1271,14 @@ test "heirs follow their parent to its new picture" {
 
 test "an heir's children keep their pixels, unless they're in the approval" {
   with_store(() => {
-    branch_scene([("windows", 20), ("b", 10)])
-    run = run_command("--tolerance 1 {inherit_approval(["windows", "a"], [("c", 11)])}")
+    usual_scene([("windows", 20), ("b", 10)])
+    run = run_command("--tolerance 1 {command([("c", 11)], heirs: ["windows", "a"])}")
     expect run == CommandResult {
       stdout: """
-        moved   windows  {square(10)}                            was {square(20)}
-        moved   a        {square(10)}                            was {square(20)}
-        shared  c        {square(10)} (4 pixels off by up to 1)  was {square(20)} (4 pixels off by up to 9)
-        pinned  d        {square(20)}
+        moved   windows  {short(10)}                            was {short(20)}
+        moved   a        {short(10)}                            was {short(20)}
+        shared  c        {short(10)} (4 pixels off by up to 1)  was {short(20)} (4 pixels off by up to 9)
+        pinned  d        {short(20)}
         removed  override of windows
         removed  override of b
         The scene is at revision 3.
@@ -1318,9 +1292,9 @@ test "an heir's children keep their pixels, unless they're in the approval" {
 
 test "a root that inherits has no reference" {
   with_store(() => {
-    branch_scene()
-    run = run_command(inherit_approval(["all"]))
-    expect run.stdout.starts_with("moved   all      no reference  was {square(10)}\n")
+    usual_scene()
+    run = run_command(command(heirs: ["all"]))
+    expect run.stdout.starts_with("moved   all      no reference  was {short(10)}\n")
     expect run.exit_code == 0 and override_levels() == "mac=10 windows=10"
   })
 }
@@ -1329,13 +1303,13 @@ test "an heir may leave a damaged image, and inherit one" {
   instead = each(kinds_of_damage)
   with_store(() => {
     arguments = release_approval()
-    for level in [u8(10), 20] { Peers.damage(square_file(level), instead) }
+    for level in [u8(10), 20] { Peers.damage(gray_file(level), instead) }
     expect run_command(arguments) == CommandResult {
       stdout: """
-        moved  d  {square(10)}  was {square(20)} (damaged)
+        moved  d  {short(10)}  was {short(20)} (damaged)
         removed  override of d
-        removed  image {square(20)}
-        damaged  image {square(10)}  a, all, b, c, d, m1, m2, mac, windows
+        removed  image {short(20)}
+        damaged  image {short(10)}  a, all, b, c, d, m1, m2, mac, windows
         The scene is at revision 2.
 
         """,
@@ -1347,7 +1321,7 @@ test "a colleague's approval of an heir stops the run" {
   request = each(4, 5)
   with_store(() => {
     arguments = release_approval()
-    Peers.apply_before(request, "d", :picture(square_file(30)))
+    Peers.apply_before(request, "d", :picture(gray_file(30)))
     expect run_command(arguments) == failure(1, "a colleague changed d, so this approval stopped")
     expect override_levels() == "all=10 d=30"
   })
@@ -1356,8 +1330,8 @@ test "a colleague's approval of an heir stops the run" {
 test "a run plans again around a colleague's approval of an heir's parent" {
   with_store(() => {
     arguments = release_approval()
-    for card in ["a", "b", "c"] { Peers.apply_before(4, card, :picture(square_file(10))) }
-    Peers.apply_before(4, "windows", :picture(square_file(30)))
+    for card in ["a", "b", "c"] { Peers.apply_before(4, card, :picture(gray_file(10))) }
+    Peers.apply_before(4, "windows", :picture(gray_file(30)))
     expect run_command(arguments)
       == CommandResult { stdout: "{released_lines(30)}\nThe scene is at revision 7.\n" }
     expect override_levels() == "a=10 all=10 b=10 c=10 windows=30"
@@ -1371,7 +1345,7 @@ test "an heir follows a colleague's change to its parent, before or after its ov
   with_store(() => {
     arguments = release_approval()
     if fault is some(kind) { Peers.fail_at(4, kind) }
-    Peers.apply_before(request, platform, :picture(square_file(30)))
+    Peers.apply_before(request, platform, :picture(gray_file(30)))
     run = run_command(arguments)
     expect run.exit_code == 0 and run.stdout.starts_with(released_lines(30))
     expect Peers.level("d") == 30 and not Peers.contents.overrides.has("d")
@@ -1382,9 +1356,9 @@ test "an heir loses the pin that a colleague's approval of its parent gave it" {
   is_pinned_first = each(true, false)
   with_store(() => {
     arguments = release_approval()
-    if is_pinned_first { Peers.apply_before(5, "d", :picture(square_file(10))) }
-    Peers.apply_before(5, "windows", :picture(square_file(30)))
-    if not is_pinned_first { Peers.apply_before(5, "d", :picture(square_file(10))) }
+    if is_pinned_first { Peers.apply_before(5, "d", :picture(gray_file(10))) }
+    Peers.apply_before(5, "windows", :picture(gray_file(30)))
+    if not is_pinned_first { Peers.apply_before(5, "d", :picture(gray_file(10))) }
     expect run_command(arguments)
       == CommandResult { stdout: "{released_lines(30)}\nThe scene is at revision 6.\n" }
     expect override_levels() == "all=10 windows=30"
@@ -1393,13 +1367,13 @@ test "an heir loses the pin that a colleague's approval of its parent gave it" {
 
 test "a run with nothing to write follows a colleague's change through a line of heirs" {
   with_store(() => {
-    branch_scene()
-    Peers.apply_before(2, "all", :picture(square_file(30)))
-    expect run_command(inherit_approval(["windows", "d"])) == CommandResult {
+    usual_scene()
+    Peers.apply_before(2, "all", :picture(gray_file(30)))
+    expect run_command(command(heirs: ["windows", "d"])) == CommandResult {
       stdout: """
-        moved  windows  {square(30)}  was {square(10)}
-        moved  d        {square(30)}  was {square(10)}
-        removed  image {square(10)}
+        moved  windows  {short(30)}  was {short(10)}
+        moved  d        {short(30)}  was {short(10)}
+        removed  image {short(10)}
         The scene is at revision 3.
 
         """,
@@ -1409,9 +1383,9 @@ test "a run with nothing to write follows a colleague's change through a line of
 
 test "a colleague's change to an heir's parent competes if that's mine too" {
   with_store(() => {
-    branch_scene()
-    Peers.apply_before(3, "mac", :picture(square_file(30)))
-    expect run_command(inherit_approval(["m1"], [("mac", 20)]))
+    usual_scene()
+    Peers.apply_before(3, "mac", :picture(gray_file(30)))
+    expect run_command(command([("mac", 20)], heirs: ["m1"]))
       == failure(1, "a colleague changed m1, mac, so this approval stopped")
     expect override_levels() == "all=10 mac=30"
   })
@@ -1419,9 +1393,9 @@ test "a colleague's change to an heir's parent competes if that's mine too" {
 
 test "an heir that only followed its parent isn't said to have been promoted" {
   with_store(() => {
-    branch_scene()
-    for name in ["windows", "m1"] { Peers.apply_before(3, name, :picture(square_file(30))) }
-    expect run_command(inherit_approval(["d"], [("m1", 20)]))
+    usual_scene()
+    for name in ["windows", "m1"] { Peers.apply_before(3, name, :picture(gray_file(30))) }
+    expect run_command(command([("m1", 20)], heirs: ["d"]))
       == failure(1, "a colleague changed m1, so this approval stopped")
   })
 }
@@ -1429,8 +1403,8 @@ test "an heir that only followed its parent isn't said to have been promoted" {
 test "an heir doesn't leave a reference that a colleague gave it, even one that the run had planned" {
   with_store(() => {
     arguments = release_approval()
-    Peers.apply_before(4, "d", :picture(square_file(10)))
-    Peers.apply_before(4, "windows", :picture(square_file(30)))
+    Peers.apply_before(4, "d", :picture(gray_file(10)))
+    Peers.apply_before(4, "windows", :picture(gray_file(30)))
     expect run_command(arguments) == failure(1, "a colleague changed d, so this approval stopped")
     expect override_levels() == "all=10 d=10 windows=30"
   })
@@ -1440,7 +1414,7 @@ test "an heir doesn't leave a reference that a colleague gave it, even one that 
 test "a colleague's override competes, even if the heir had just followed its parent there" {
   with_store(() => {
     arguments = release_approval()
-    for name in ["windows", "d"] { Peers.apply_before(5, name, :picture(square_file(30))) }
+    for name in ["windows", "d"] { Peers.apply_before(5, name, :picture(gray_file(30))) }
     expect run_command(arguments) == failure(1, "a colleague changed d, so this approval stopped")
     expect override_levels() == "all=10 d=30 windows=30" and Peers.ever_taken.has("d")
   })
@@ -1449,8 +1423,8 @@ test "a colleague's override competes, even if the heir had just followed its pa
 test "a colleague who puts an heir back competes, once the run has seen it follow its parent" {
   with_store(() => {
     arguments = release_approval()
-    Peers.apply_before(5, "windows", :picture(square_file(30)))
-    Peers.apply_before(8, "d", :picture(square_file(10)))  // 6 read the scene, and 7 that image.
+    Peers.apply_before(5, "windows", :picture(gray_file(30)))
+    Peers.apply_before(8, "d", :picture(gray_file(10)))  // 6 read the scene, and 7 that image.
     expect run_command(arguments) == failure(1, "a colleague changed d, so this approval stopped")
     expect override_levels() == "all=10 d=10 windows=30"
   })
@@ -1458,13 +1432,9 @@ test "a colleague who puts an heir back competes, once the run has seen it follo
 
 test "three people can release two cards and approve a third at once" {
   with_store(() => {
-    branch_scene([("d", 20), ("m1", 30)])
-    commands = [
-      inherit_approval(["d"]),
-      inherit_approval(["m1"]),
-      inherit_approval([], [("a", 40)]),
-    ]
-    runs = simulate(only: [], () => tasks.map(commands, command => run_command(command)))
+    usual_scene([("d", 20), ("m1", 30)])
+    commands = [command(heirs: ["d"]), command(heirs: ["m1"]), command([("a", 40)])]
+    runs = simulate(only: [], () => tasks.map(commands, arguments => run_command(arguments)))
     expect runs.all(run => run.exit_code == 0)
     expect override_levels() == "a=40 all=10" and Peers.contents.images.size == 2
   })
@@ -1475,17 +1445,17 @@ test "three people can release two cards and approve a third at once" {
 // Sets up an approval of gray 70 for d, whose override is refused all four times that it's sent.
 // Those are requests 4 to 7.
 fn refused_approval() -> Text {
-  branch_scene()
+  usual_scene()
   for request in 4..=7 { Peers.fail_at(request, :request_lost(429)) }
-  "--tolerance 1 {inherit_approval([], [("d", 70)])}"
+  "--tolerance 1 {command([("d", 70)])}"
 }
 
 test "a colleague's write isn't taken for one that was refused every time" {
   with_store(() => {
     arguments = refused_approval()
-    for card in ["a", "b", "c"] { Peers.apply_before(7, card, :picture(square_file(10))) }
-    Peers.apply_before(7, "d", :picture(square_file(70)))
-    Peers.apply_before(7, "windows", :picture(square_file(71)))
+    for card in ["a", "b", "c"] { Peers.apply_before(7, card, :picture(gray_file(10))) }
+    Peers.apply_before(7, "d", :picture(gray_file(70)))
+    Peers.apply_before(7, "windows", :picture(gray_file(71)))
     expect run_command(arguments) == failure(1, "a colleague changed d, so this approval stopped")
     expect override_levels() == "a=10 all=10 b=10 c=10 d=70 windows=71"
   })
@@ -1496,8 +1466,8 @@ test "a write that was refused every time can't have been undone" {
     set_peer("store", :slow(1s))
     process = start_command(refused_approval())
     wait_for(1m, () => Peers.requests == 6)
-    for level in [u8(30), 31] { Peers.apply("m1", :picture(square_file(level))) }
-    Peers.delete_image(square_id(30))
+    for level in [u8(30), 31] { Peers.apply("m1", :picture(gray_file(level))) }
+    Peers.delete_image(gray_id(30))
     expect process.wait_for_exit(1m) == 0 and override_levels() == "all=10 d=70 m1=31"
   })
 }
@@ -1512,7 +1482,7 @@ test "a write that got one unclear reply is in doubt, even if it's refused after
     if is_undone {
       expect run == failure(1, perhaps_undone.replace("card", "d")) and Peers.level("d") == 10
     } else {
-      expect run.exit_code == 0 and run.stdout.starts_with("added  d  {square(70)} (exact)")
+      expect run.exit_code == 0 and run.stdout.starts_with("added  d  {short(70)} (exact)")
       expect override_levels() == "all=10 d=70" and Peers.contents.revision == 2
     }
   })
@@ -1521,8 +1491,8 @@ test "a write that got one unclear reply is in doubt, even if it's refused after
 test "an outage that a run outlasts stops a dry run" {
   is_dry_run = each(true, false)
   with_store(() => {
-    branch_scene()
-    arguments = inherit_approval([], [("a", 30)])
+    usual_scene()
+    arguments = command([("a", 30)])
     for request in 2..=9 { Peers.fail_at(request, :request_lost(503)) }
     if is_dry_run {
       expect run_command("--dry-run {arguments}")
@@ -1537,9 +1507,9 @@ test "an outage that a run outlasts stops a dry run" {
 
 // ## Retired cards
 
-// Like `branch_scene`, but d has an override to gray 20 and has left the tree.
+// Like `usual_scene`, but d has an override to gray 20 and has left the tree.
 fn retired_scene(overrides: [(Str, u8)] = []) {
-  branch_scene(overrides + [("d", 20)])
+  usual_scene(overrides + [("d", 20)])
   Peers.retire("d")
   Peers.restart(Contents { ..Peers.contents, revision: 0 })
 }
@@ -1548,25 +1518,23 @@ test "a retired card doesn't stop an approval, and keeps its override and its im
   (card, was) = each(("a", u8(10)), ("c", u8(20)))
   with_store(() => {
     if was == 10 { retired_scene() } else { retired_scene([(card, was)]) }
-    arguments = inherit_approval([], [(card, 30)])
-    line =
-      "added  {card}  {square(30)} (exact)  was {square(was)} (4 pixels off by up to {30 - was})"
+    arguments = command([(card, 30)])
+    line = "added  {card}  {short(30)} (exact)  was {short(was)} (4 pixels off by up to {30 - was})"
     expect run_command("--dry-run {arguments}")
       == CommandResult { stdout: "{line}\nThis was a dry run. The scene is still at revision 0.\n" }
 
     expect run_command(arguments)
       == CommandResult { stdout: "{line}\nThe scene is at revision 2.\n" }
-    expect Peers.contents.overrides["d"] == square_id(20)
-      and Peers.contents.is_intact(square_id(20))
+    expect Peers.contents.overrides["d"] == gray_id(20) and Peers.contents.is_intact(gray_id(20))
   })
 }
 
 test "a retired card is an unknown platform, and leaves a branch nothing to tidy" {
   with_store(() => {
     retired_scene()
-    expect run_command(branch_approval("all"))
+    expect run_command(command(branch: "all"))
       == CommandResult { stdout: "The scene is at revision 0.\n" }
-    for arguments in [inherit_approval(["d"]), inherit_approval([], [("d", 30)])] {
+    for arguments in [command(heirs: ["d"]), command([("d", 30)])] {
       expect run_command(arguments) == failure(2, "the store has no platform named d")
     }
 
@@ -1577,13 +1545,13 @@ test "a retired card is an unknown platform, and leaves a branch nothing to tidy
 test "an override whose image isn't listed stops the run, unless its card is retired" {
   is_retired = each(false, true)
   with_store(() => {
-    if is_retired { retired_scene() } else { branch_scene([("d", 20)]) }
-    Peers.delete_image(square_id(20))
+    if is_retired { retired_scene() } else { usual_scene([("d", 20)]) }
+    Peers.delete_image(gray_id(20))
     Peers.restart(Contents { ..Peers.contents, revision: 0 })
-    run = run_command(inherit_approval([], [("a", 30)]))
+    run = run_command(command([("a", 30)]))
     if is_retired {
       expect run.exit_code == 0 and run.stdout.starts_with("added  a  ")
-      expect Peers.contents.overrides["d"] == square_id(20) and Peers.contents.revision == 2
+      expect Peers.contents.overrides["d"] == gray_id(20) and Peers.contents.revision == 2
     } else {
       expect run.exit_code == 3 and Peers.contents.revision == 0
     }
@@ -1592,9 +1560,9 @@ test "an override whose image isn't listed stops the run, unless its card is ret
 
 test "a card's image stays if the card is retired during the run" {
   with_store(() => {
-    branch_scene([("c", 20), ("d", 20)])
+    usual_scene([("c", 20), ("d", 20)])
     set_peer("store", :slow(1s))
-    process = start_command(inherit_approval([], [("c", 30)]))
+    process = start_command(command([("c", 30)]))
     wait_for(1m, () => Peers.contents.revision == 1)
     Peers.retire("d")
     expect process.wait_for_exit(1m) == 0 and override_levels() == "all=10 c=30 d=20"
@@ -1606,7 +1574,7 @@ test "a retired platform that comes back as a group only competes if its overrid
   with_store(() => {
     arguments = regrouped_approval()
     var contents = copy Peers.contents
-    contents.overrides["nvidia"] = square_id(10)
+    contents.overrides["nvidia"] = gray_id(10)
     Peers.restart(contents)
     Peers.join_before(3, Newcomer { name: "nvidia", parent: "windows", children: ["c", "d"] })
     if is_changed { approve_nvidia_before(3, 30) }
