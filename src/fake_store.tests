@@ -1,5 +1,9 @@
 // A store for the scene "water", written from STORE.md. It checks the spec's rules at every write,
 // and shares no code with the program.
+//
+// A colleague gets in during a run by `apply_before`, which counts requests, or by
+// `set_before_write`, which goes by the revision. The store records both, and checks rule 4 by
+// them. A change that a test makes directly, as by `set` or `apply`, isn't recorded.
 import codec
 import json
 import sha256
@@ -61,6 +65,7 @@ pub fn Contents.groups_from(self, top: Str) -> List<Text> {
   @parents.keys().filter(name => @is_in_branch(name, top) and @parents.values().has(name))
 }
 
+// Unlike `apply`, this takes just one revision, even for a new image.
 fn Contents.set(edit self, platform: Str, level: u8) {
   @images[gray_id(level)] = gray_file(level)
   @overrides[platform] = gray_id(level)
@@ -127,9 +132,9 @@ pub shared data FakeStore {
   contents: Contents = Contents {},
   approved: Set<Text> = Set(),  // the platforms that the program may change
   heirs: Set<Text> = Set(),     // those of them that are to inherit again
-  interruptions: Map<Int, (Text, u8)> = Map(),
   requests: Int = 0,
-  edits: List<(Int, Text, Edit)> = [],
+  edits: List<(Int, Text, Edit)> = [],          // what colleagues will do, by the request
+  interruptions: Map<Int, (Text, u8)> = Map(),  // and by the revision
   newcomers: List<(Int, Newcomer)> = [],
   faults: Map<Int, Fault> = Map(),
   outage: (Int, Int)? = none,  // the first request that fails, and the status of all from then on
@@ -149,7 +154,6 @@ pub shared data FakeStore {
   has_late_repair: Bool = false,  // whether one came after a write to an override
 }
 
-// Changes the store directly, as a colleague would.
 pub fn FakeStore.set(edit self, platform: Str, level: u8) { @contents.set(platform, level) }
 
 // Like `set`, but also deletes the platform's old image.
@@ -177,6 +181,11 @@ pub fn FakeStore.apply_before(edit self, request: Int, platform: Str, change: Ed
   @edits.push((request, platform, change))
 }
 
+// Has a colleague get in just ahead of the write that finds the scene at this revision.
+pub fn FakeStore.set_before_write(edit self, revision: Int, platform: Str, level: u8) {
+  @interruptions[revision] = (platform, level)
+}
+
 pub fn FakeStore.add_platform(edit self, name: Str, parent: Text?) {
   @contents.parents[name] = parent
   @contents.revision += 1
@@ -191,11 +200,6 @@ pub fn FakeStore.join_before(edit self, request: Int, newcomer: Newcomer) {
 pub fn FakeStore.retire(edit self, card: Str) {
   _ = @contents.parents.swap_remove(card)
   @contents.revision += 1
-}
-
-// Has a colleague get in just ahead of the write that finds the scene at this revision.
-pub fn FakeStore.interrupt(edit self, revision: Int, platform: Str, level: u8) {
-  @interruptions[revision] = (platform, level)
 }
 
 pub fn FakeStore.fail_at(edit self, request: Int, fault: Fault) { @faults[request] = fault }
@@ -231,7 +235,10 @@ pub FakeStore is Peers {
     }
 
     for (number, platform, change) in copy @edits {
-      if number == @requests { @compete(platform, change) }
+      if number != @requests { continue }
+      before = copy @contents
+      @apply(platform, change)
+      @record_colleague(platform, before)
     }
 
     if @outage is some((first, status)) and @requests >= first { return @lose(request, status) }
@@ -275,9 +282,8 @@ fn FakeStore.join(edit self, newcomer: Newcomer) {
   }
 }
 
-fn FakeStore.compete(edit self, platform: Str, change: Edit) {
-  before = copy @contents
-  @contents.apply(platform, change)
+// Works out which approved platforms a colleague has taken, by changing this one's override.
+fn FakeStore.record_colleague(edit self, platform: Str, before: Contents) {
   @last_writers[platform] = :colleague
   for name in @approved.filter(name => before.parents.has(name)) {
     now = @contents.file(name)
@@ -328,7 +334,9 @@ fn FakeStore.serve(edit self, request: PeerRequest) -> FakeResponse {
   }
 
   if @interruptions.swap_remove(@contents.revision) is some((platform, level)) {
+    earlier = copy @contents
     @set(platform, level)
+    @record_colleague(platform, earlier)
   }
 
   if request.header("if-match") != @contents.tag() { return FakeResponse { status: 412 } }

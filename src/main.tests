@@ -269,7 +269,7 @@ fn nvidia_levels() -> List<u8?> {
 test "a competing approval stops the run, whichever write it gets ahead of" {
   revision = each(2..7)
   with_store(() => {
-    Peers.interrupt(revision, "rtx4090", 99)
+    Peers.set_before_write(revision, "rtx4090", 99)
     progress = if revision >= 5 { " after it had promoted nvidia" } else { "" }
     expect run_command(busy_approval())
       == failure(1, "a colleague changed rtx4090, so this approval stopped{progress}")
@@ -280,7 +280,7 @@ test "a competing approval stops the run, whichever write it gets ahead of" {
 test "a colleague's approval of another card survives, even of the image that was to be deleted" {
   revision = each(2..7)
   with_store(() => {
-    Peers.interrupt(revision, "rtx3080", 20)
+    Peers.set_before_write(revision, "rtx3080", 20)
     run = run_command(busy_approval())
     expect run.exit_code == 0 and nvidia_levels() == [200, 20, 200]
     expect not run.stdout.contains("rtx3080") and not run.stdout.contains("image")
@@ -340,7 +340,7 @@ test "a parent doesn't move if one of its cards can't be pinned" {
 
 test "a run that's always overtaken gives up" {
   with_store(() => {
-    for revision in 2..100 { Peers.interrupt(revision, "mac", 99) }
+    for revision in 2..100 { Peers.set_before_write(revision, "mac", 99) }
     expect run_command(busy_approval())
       == failure(3, "others keep changing the scene. To finish, run this again with --revision 12")
   })
@@ -348,8 +348,8 @@ test "a run that's always overtaken gives up" {
 
 test "a competing approval that gets ahead of the last plan is still reported" {
   with_store(() => {
-    for revision in 2..11 { Peers.interrupt(revision, "mac", 99) }
-    Peers.interrupt(11, "rtx4090", 99)
+    for revision in 2..11 { Peers.set_before_write(revision, "mac", 99) }
+    Peers.set_before_write(11, "rtx4090", 99)
     expect run_command(busy_approval())
       == failure(1, "a colleague changed rtx4090, so this approval stopped")
   })
@@ -1049,7 +1049,7 @@ test "a colleague's change to a group stops the run, whichever write it gets ahe
   revision = each(0..9)
   with_store(() => {
     arguments = worn_approval()
-    Peers.interrupt(revision, "mac", 99)
+    Peers.set_before_write(revision, "mac", 99)
     run = run_command(arguments)
     expect run.exit_code == 1 and run.stderr.starts_with("refapprove: a colleague changed mac, so")
     expect Peers.level("mac") == 99 and Peers.contents.revision == revision + 1
@@ -1157,7 +1157,7 @@ test "a colleague's approval of a new group competes, unless the run would leave
 test "a colleague's approval of a new group is reported even if it gets ahead of the last plan" {
   with_store(() => {
     arguments = regrouped_approval(22)
-    for revision in 0..9 { Peers.interrupt(revision, "m1", 99) }
+    for revision in 0..9 { Peers.set_before_write(revision, "m1", 99) }
     approve_nvidia_before(22, 30)
     expect run_command(arguments)
       == failure(1, "a colleague changed nvidia, so this approval stopped")
