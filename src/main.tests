@@ -1655,6 +1655,29 @@ fn sample_approval(
 // The platforms that may move without a picture.
 fn SampleApproval.followers(self) -> List<Text> { @groups + @heirs }
 
+// A run that nothing got in the way of.
+data CleanRun { start: Contents, end: Contents, requests: Int }
+
+fn clean_run(arguments: Str) -> CleanRun {
+  start = Peers.contents
+  _ = run_command(arguments)
+  CleanRun { start, end: Peers.contents, requests: Peers.requests }
+}
+
+// Calls `trial` for each of the run's requests from `first` on, with the store as the run found it.
+fn CleanRun.at_each_request(self, first: Int, trial: fn(Int)) {
+  for request in first..=@requests {
+    Peers.restart(@start)
+    trial(request)
+  }
+}
+
+// The platforms that a run says that a colleague changed.
+fn blamed_by(run: CommandResult) -> List<Text> {
+  names = run.stderr.trim_prefix("refapprove: a colleague changed ").cut_text(", so this").0
+  names.split_text(", ").map(name => copy name)
+}
+
 // Has colleagues make these edits, from this request on.
 fn schedule_edits(platforms: SamplePlatforms, edits: SampleEdits, request: Int) {
   for change in edits {
@@ -1959,24 +1982,21 @@ test "on any tree, a second run finishes one that was cut short at any request" 
   set_time_limit(120s)
   with_store(() => {
     sample = sample_approval(platforms, limits, damages, mode) else return
-    start = Peers.contents
-    _ = run_command(sample.arguments)
-    (goal, requests) = (Peers.contents, Peers.requests)
-    for request in 1..=requests {
-      Peers.restart(start)
+    clean = clean_run(sample.arguments)
+    clean.at_each_request(1, request => {
       Peers.fail_at(request, :request_lost(403))
       run = run_command(sample.arguments)
       option = "--revision {Peers.contents.revision}"
       advice = if request == 1 { "" } else { ". Once that's mended, run this again with {option}" }
       expect run == failure(3, "the store refused a request: status 403{advice}")
       for name in sample.files.keys() + sample.followers() {
-        expect [start.file(name), goal.file(name)].has(Peers.contents.file(name))
+        expect [clean.start.file(name), clean.end.file(name)].has(Peers.contents.file(name))
       }
 
       expect run_command("{option} {sample.arguments}").exit_code == 0
-      if sample.files.is_empty() { expect Peers.contents == goal }
+      if sample.files.is_empty() { expect Peers.contents == clean.end }
       sample.expect_finished()
-    }
+    })
   })
 }
 
@@ -1990,18 +2010,15 @@ test "on any tree, a run survives a lost or late request, and blames no colleagu
   set_time_limit(120s)
   with_store(() => {
     sample = sample_approval(platforms, limits, damages, mode) else return
-    start = Peers.contents
-    _ = run_command(sample.arguments)
-    (goal, requests) = (Peers.contents, Peers.requests)
-    for request in 1..=requests {
-      Peers.restart(start)
+    clean = clean_run(sample.arguments)
+    clean.at_each_request(1, request => {
       Peers.fail_at(request, fault.at(request))
       run = run_command(sample.arguments)
       expect run.exit_code == 0 and not Peers.has_late_repair
-      if mode is :branch(_) or sample.files.is_empty() { expect Peers.contents == goal }
+      if mode is :branch(_) or sample.files.is_empty() { expect Peers.contents == clean.end }
       sample.expect_finished()
-      sample.expect_report(start, run.stdout)
-    }
+      sample.expect_report(clean.start, run.stdout)
+    })
   })
 }
 
@@ -2017,25 +2034,21 @@ test "on any tree, a run either finishes or names what a colleague changed" (
   set_time_limit(120s)
   with_store(() => {
     sample = sample_approval(platforms, limits, damages, mode) else return
-    start = Peers.contents
-    _ = run_command(sample.arguments)
-    requests = Peers.requests
-    for request in 2..=requests {
-      Peers.restart(start)
+    clean = clean_run(sample.arguments)
+    clean.at_each_request(2, request => {
       if fault is some(kind) { Peers.fail_at(request, kind.at(request)) }
       schedule_edits(platforms, edits, request)
 
       run = run_command(sample.arguments)
       if run.exit_code == 0 {
         sample.expect_finished()
-        sample.expect_report(start, run.stdout)
+        sample.expect_report(clean.start, run.stdout)
       } else if run.stderr.contains("Or else the store lost a write") {
         expect run.exit_code == 1 and fault is not none and not edits.is_empty()
       } else {
-        names = run.stderr.trim_prefix("refapprove: a colleague changed ").cut_text(", so this").0
-        expect run.exit_code == 1 and names.split_text(", ").all(name => Peers.ever_taken.has(name))
+        expect run.exit_code == 1 and blamed_by(run).all(name => Peers.ever_taken.has(name))
       }
-    }
+    })
   })
 }
 
@@ -2052,13 +2065,10 @@ test "on any tree that grows during the run, a branch spares just what colleague
   with_store(() => {
     sample = sample_approval(platforms, limits, [], :branch(branch)) else return
     top = sample.top else panic("it's a branch")
-    start = Peers.contents
-    _ = run_command(sample.arguments)
-    requests = Peers.requests
-    for request in 2..=requests {
-      Peers.restart(start)
-      var grown = copy start, joins_at = Map<Text, Int>(), at = request
-      var members = start.parents.keys().filter(name => start.is_in_branch(name, top))
+    clean = clean_run(sample.arguments)
+    clean.at_each_request(2, request => {
+      var grown = copy clean.start, joins_at = Map<Text, Int>(), at = request
+      var members = clean.start.parents.keys().filter(name => clean.start.is_in_branch(name, top))
       for number, newcomer in newcomers {
         parent = members[Int(newcomer.parent) % members.size]
         var children = List<Text>()
@@ -2084,16 +2094,15 @@ test "on any tree that grows during the run, a branch spares just what colleague
       run = run_command(sample.arguments)
       if run.exit_code == 0 {
         sample.expect_finished()
-        continue
+        return
       }
 
       // A colleague has written the override of each platform that's named, or of one above it.
       expect run.exit_code == 1
-      names = run.stderr.trim_prefix("refapprove: a colleague changed ").cut_text(", so this").0
-      for name in names.split_text(", ") {
+      for name in blamed_by(run) {
         expect Peers.edits.any(((_, edited, _)) => grown.is_in_branch(name, edited))
       }
-    }
+    })
   })
 }
 
@@ -2106,20 +2115,18 @@ test "on any tree, a write that's refused every time ends just as one that's ove
   set_time_limit(120s)
   with_store(() => {
     sample = sample_approval(platforms, limits, [], mode) else return
-    start = Peers.contents
-    _ = run_command(sample.arguments)
-    (writes, requests) = (Peers.contents.revision - start.revision, Peers.requests)
-    for request in requests - writes + 1..=requests {
-      Peers.restart(start)
+    clean = clean_run(sample.arguments)
+    writes = clean.end.revision - clean.start.revision
+    clean.at_each_request(clean.requests - writes + 1, request => {
       Peers.fail_at(request, :request_lost(412))
       schedule_edits(platforms, edits.map(change => SampleEdit { ..change, delay: 0 }), request)
       overtaken = (run_command(sample.arguments), Peers.contents)
 
-      Peers.restart(start)
+      Peers.restart(clean.start)
       for again in request..request + 4 { Peers.fail_at(again, :request_lost(429)) }
       schedule_edits(platforms, edits.map(change => SampleEdit { ..change, delay: 0 }), request + 3)
       expect (run_command(sample.arguments), Peers.contents) == overtaken
-    }
+    })
   })
 }
 
@@ -2135,15 +2142,12 @@ test "on any tree, running again as a failed run says to overwrites no colleague
   set_time_limit(120s)
   with_store(() => {
     sample = sample_approval(platforms, limits, damages, mode) else return
-    start = Peers.contents
-    _ = run_command(sample.arguments)
-    requests = Peers.requests
-    for request in 2..=requests {
-      Peers.restart(start)
+    clean = clean_run(sample.arguments)
+    clean.at_each_request(2, request => {
       schedule_edits(platforms, edits, request)
       Peers.fail_from(request + outage.delay, if outage.is_refusal { 403 } else { 503 })
       first = run_command(sample.arguments)
-      if first.exit_code != 3 { continue }
+      if first.exit_code != 3 { return }
 
       Peers.end_outage()
       options = first.stderr.trim_end().cut_text("run this again with ").1 else ""
@@ -2153,7 +2157,7 @@ test "on any tree, running again as a failed run says to overwrites no colleague
       } else {
         expect second.exit_code == 1 and not edits.is_empty()
       }
-    }
+    })
   })
 }
 
@@ -2167,16 +2171,13 @@ test "on any tree, a dry run among colleagues reports on the scene as it is at t
   set_time_limit(120s)
   with_store(() => {
     sample = sample_approval(platforms, limits, damages, mode) else return
-    start = Peers.contents
     arguments = "--dry-run {sample.arguments}"
-    _ = run_command(arguments)
-    requests = Peers.requests
-    for request in 1..=requests {
-      Peers.restart(start)
+    clean = clean_run(arguments)
+    clean.at_each_request(1, request => {
       schedule_edits(platforms, edits, request)
       run = run_command(arguments)
       Peers.restart(Peers.contents)
       expect run.exit_code == 0 and run == run_command(arguments)
-    }
+    })
   })
 }
