@@ -2,7 +2,7 @@
 import sim
 import tasks
 import server/scenarios {
-  CommandResult, Peers, peer_address, run_command, set_peer, set_peer_behavior, Behavior,
+  Behavior, CommandResult, Peers, peer_address, run_command, set_peer, set_peer_behavior,
   start_command, wait_for, write_file,
 }
 import ./branch_model { ModelPlatform, Role }
@@ -12,51 +12,20 @@ import ./generated {
   SampleMode, SampleNewcomers, SampleOutage, SamplePicture, SamplePlatform, SamplePlatforms,
   SampleRetirees,
 }
+import ./end_to_end/setup {
+  alike, busy_approval, card_approval, cards, command, failure, kinds_of_damage, nvidia_levels,
+  override_levels, perhaps_undone, short, usual_scene,
+}
 
 with scenarios
 with Peers = FakeStore {}
 
-fn with_store(story: fn()) {
+pub fn with_store(story: fn()) {
   settings: [Str] = ["REFERENCE_STORE_URL={peer_address("store")}"]
   scenarios.run(main, autostart: false, settings: settings, story)
 }
 
-fn without_store(story: fn()) { scenarios.run(main, autostart: false, story) }
-
-// Returns the arguments that approve these gray pictures, with these heirs or this branch. It saves
-// each picture as LEVEL/PLATFORM.ppm, and tells the store which platforms may change.
-fn command(grays: [(Str, u8)] = [], heirs: [Str] = [], branch: Str? = none) -> Text {
-  var arguments = ""
-  if branch is some(top) {
-    for group in Peers.contents.groups_from(top) { Peers.allow(group) }
-    arguments.add("--branch {top} ")
-  }
-
-  for heir in heirs {
-    Peers.allow_heir(heir)
-    arguments.add("--inherit {heir} ")
-  }
-
-  arguments.add("water")
-  for (platform, level) in grays {
-    path = "{level}/{platform}.ppm"
-    Peers.allow(platform)
-    write_file(path, gray_file(level))
-    arguments.add(" {path}")
-  }
-
-  arguments
-}
-
-// Gives all of these platforms the same gray.
-fn alike(level: u8, platforms: [Str]) -> List<(Str, u8)> { platforms.map(name => (name, level)) }
-
-// How a report names a gray picture.
-fn short(level: u8) -> Text { gray_id(level).first_bytes(12) }
-
-fn failure(exit_code: Int, message: Str) -> CommandResult {
-  CommandResult { exit_code, stderr: "refapprove: {message}\n" }
-}
+pub fn without_store(story: fn()) { scenarios.run(main, autostart: false, story) }
 
 test "similar cards share one image, and the other card keeps its pixels" {
   with_store(() => {
@@ -254,18 +223,6 @@ test "however its pictures are given, a command with no SCENE says so and sends 
 
 // ## Colleagues and failures
 
-// Sets up an approval that makes five writes from revision 2: an upload, a pin, an override, the
-// removal of an override, and a deletion.
-fn busy_approval() -> Text {
-  Peers.set("all", 10)
-  Peers.set("rtx4090", 20)
-  "--tolerance 1 {command([("nvidia", 200), ("rtx4090", 201)])}"
-}
-
-fn nvidia_levels() -> List<u8?> {
-  ["nvidia", "rtx3080", "rtx4090"].map(name => Peers.level(name))
-}
-
 test "a competing approval stops the run, whichever write it gets ahead of" {
   revision = each(2..7)
   with_store(() => {
@@ -445,17 +402,6 @@ test "of two people who approve one platform at once, one wins and the other is 
 
 // ## Races that no rejected write gives away
 
-const perhaps_undone = "a colleague changed card, so this approval stopped. "
-  + "Or else the store lost a write, which looks the same as one that was undone"
-
-// Sets up an approval of a card that inherits gray 10, at revision 3. Request 1 reads the scene,
-// and 2 downloads that image. If the card needs a new one, 3 uploads it and 4 sets the override.
-fn card_approval(level: u8) -> Text {
-  Peers.add_platform("card", "all")
-  Peers.apply("all", :picture(gray_file(10)))
-  "--tolerance 1 {command([("card", level)])}"
-}
-
 test "an approval that needs no write still notices a competing one" {
   with_store(() => {
     Peers.apply_before(2, "card", :picture(gray_file(99)))
@@ -618,8 +564,6 @@ fn damaged_scene(instead: List<u8>?) {
 
   Peers.damage(gray_file(50), instead)
 }
-
-const kinds_of_damage: List<List<u8>?> = [gray_file(51), none]
 
 test "another platform's damaged image is reported, and doesn't stop or delay an approval" {
   instead = each(kinds_of_damage)
@@ -797,32 +741,6 @@ test "an override that names an image that isn't listed stops the run" {
 }
 
 // ## Branches
-
-const cards: [Str] = ["m1", "m2", "a", "b", "c", "d"]
-
-// Sets up a scene at revision 0, in which `all` has gray 10 and these platforms have overrides too.
-// `all` has the children mac and windows, mac has m1 and m2, and windows has a, b, c and d.
-fn usual_scene(overrides: [(Str, u8)] = []) {
-  var contents = Contents { parents: Map.of_pairs([("all", none)]) }
-  for name in ["mac", "windows"] { contents.parents[name] = "all" }
-  for card in cards {
-    contents.parents[card] = if card.starts_with("m") { "mac" } else { "windows" }
-  }
-
-  Peers.restart(contents)
-  Peers.apply("all", :picture(gray_file(10)))
-  for (platform, level) in overrides { Peers.apply(platform, :picture(gray_file(level))) }
-
-  Peers.restart(Contents { ..Peers.contents, revision: 0 })
-}
-
-// Lists the overrides with their grays, as in "all=10 d=20".
-fn override_levels() -> Text {
-  names = Peers.contents.overrides.keys().sorted()
-  names
-    .map(name => if Peers.level(name) is some(level) { "{name}={level}" } else { "{name}=none" })
-    .join(" ")
-}
 
 test "parents follow their cards, and a second run writes nothing" {
   with_store(() => {
@@ -1502,70 +1420,6 @@ test "an outage that a run outlasts stops a dry run" {
       expect run.exit_code == 0 and run.stdout.starts_with("added  a  ")
       expect Peers.contents.revision == 2
     }
-  })
-}
-
-// ## Retired cards
-
-// Like `usual_scene`, but d has an override to gray 20 and has left the tree.
-fn retired_scene(overrides: [(Str, u8)] = []) {
-  usual_scene(overrides + [("d", 20)])
-  Peers.retire("d")
-  Peers.restart(Contents { ..Peers.contents, revision: 0 })
-}
-
-test "a retired card doesn't stop an approval, and keeps its override and its image" {
-  (card, was) = each(("a", u8(10)), ("c", u8(20)))
-  with_store(() => {
-    if was == 10 { retired_scene() } else { retired_scene([(card, was)]) }
-    arguments = command([(card, 30)])
-    line = "added  {card}  {short(30)} (exact)  was {short(was)} (4 pixels off by up to {30 - was})"
-    expect run_command("--dry-run {arguments}")
-      == CommandResult { stdout: "{line}\nThis was a dry run. The scene is still at revision 0.\n" }
-
-    expect run_command(arguments)
-      == CommandResult { stdout: "{line}\nThe scene is at revision 2.\n" }
-    expect Peers.contents.overrides["d"] == gray_id(20) and Peers.contents.is_intact(gray_id(20))
-  })
-}
-
-test "a retired card is an unknown platform, and leaves a branch nothing to tidy" {
-  with_store(() => {
-    retired_scene()
-    expect run_command(command(branch: "all"))
-      == CommandResult { stdout: "The scene is at revision 0.\n" }
-    for arguments in [command(heirs: ["d"]), command([("d", 30)])] {
-      expect run_command(arguments) == failure(2, "the store has no platform named d")
-    }
-
-    expect Peers.contents.revision == 0
-  })
-}
-
-test "an override whose image isn't listed stops the run, unless its card is retired" {
-  is_retired = each(false, true)
-  with_store(() => {
-    if is_retired { retired_scene() } else { usual_scene([("d", 20)]) }
-    Peers.delete_image(gray_id(20))
-    Peers.restart(Contents { ..Peers.contents, revision: 0 })
-    run = run_command(command([("a", 30)]))
-    if is_retired {
-      expect run.exit_code == 0 and run.stdout.starts_with("added  a  ")
-      expect Peers.contents.overrides["d"] == gray_id(20) and Peers.contents.revision == 2
-    } else {
-      expect run.exit_code == 3 and Peers.contents.revision == 0
-    }
-  })
-}
-
-test "a card's image stays if the card is retired during the run" {
-  with_store(() => {
-    usual_scene([("c", 20), ("d", 20)])
-    set_peer("store", :slow(1s))
-    process = start_command(command([("c", 30)]))
-    wait_for(1m, () => Peers.contents.revision == 1)
-    Peers.retire("d")
-    expect process.wait_for_exit(1m) == 0 and override_levels() == "all=10 c=30 d=20"
   })
 }
 
