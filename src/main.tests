@@ -1,7 +1,7 @@
-// These tests run the real main against a fake store, which checks the rules at every write.
+// Tests of the command line and its files. Those of what a run does are in end_to_end/, by feature.
 import server/scenarios { CommandResult, Peers, peer_address, run_command, write_file }
 import ./fake_store { FakeStore, gray_file }
-import ./end_to_end/setup { busy_approval, command, failure, short }
+import ./end_to_end/setup { command, failure }
 
 with scenarios
 with Peers = FakeStore {}
@@ -12,57 +12,6 @@ pub fn with_store(story: fn()) {
 }
 
 pub fn without_store(story: fn()) { scenarios.run(main, autostart: false, story) }
-
-test "similar cards share one image, and the other card keeps its pixels" {
-  with_store(() => {
-    Peers.set("all", 10)
-    Peers.set("rtx4090", 20)
-    run = run_command("--tolerance 1 {command([("nvidia", 200), ("rtx4090", 201)])}")
-    expect run == CommandResult {
-      stdout: """
-        added   nvidia   {short(200)} (exact)                    was {short(10)} (4 pixels off by up to 190)
-        pinned  rtx3080  {short(10)}
-        shared  rtx4090  {short(200)} (4 pixels off by up to 1)  was {short(20)} (4 pixels off by up to 181)
-        removed  override of rtx4090
-        removed  image {short(20)}
-        The scene is at revision 7.
-
-        """,
-    }
-
-    expect Peers.contents.overrides.keys().sorted() == ["all", "nvidia", "rtx3080"]
-    expect Peers.level("rtx4090") == 200 and Peers.contents.images.size == 2
-  })
-}
-
-test "outliers let pixels be off by any amount" {
-  with_store(() => {
-    Peers.set("all", 10)
-    expect run_command("--outliers 4 {command([("mac", 200)])}").stdout.contains("kept")
-    expect Peers.contents.revision == 1
-  })
-}
-
-test "a dry run changes nothing, and its revision lets the real run do just what it showed" {
-  with_store(() => {
-    arguments = busy_approval()
-    preview = run_command("--dry-run {arguments}").stdout
-    expect Peers.contents.revision == 2
-    expect run_command("--revision 2 {arguments}").stdout == preview.replace(
-      "This was a dry run. The scene is still at revision 2.",
-      "The scene is at revision 7.",
-    )
-  })
-}
-
-test "an approval since the reviewed revision is a conflict" {
-  with_store(() => {
-    Peers.set("mac", 99)
-    expect run_command("--revision 0 {command([("mac", 1)])}")
-      == failure(1, "the scene is at revision 1, not 0, so nothing was changed")
-    expect Peers.contents.revision == 1
-  })
-}
 
 test "bad input is refused before anything is written" {
   with_store(() => {
@@ -191,5 +140,18 @@ test "pictures are optional just with a branch, and are still checked first" {
     write_file("m1.ppm", "P3\n1 1\n255\n10 20 255\n")
     run = run_command("water m1.ppm --branch")
     expect run.exit_code == 2 and run.stdout == "" and run.stderr.contains("--branch")
+  })
+}
+
+test "an heir needs no picture, can't have one and can't be in a branch, even if no store is set" {
+  without_store(() => {
+    for name in ["mac", "rtx-3080"] { write_file("{name}.ppm", "P3\n1 1\n255\n10 20 255\n") }
+    no_store = failure(2, "REFERENCE_STORE_URL isn't set")
+    expect run_command("--inherit rtx-3080 water") == no_store
+    expect run_command("--inherit m1 --inherit m2 --dry-run water mac.ppm") == no_store
+    expect run_command("--inherit rtx-3080 water rtx-3080.ppm")
+      == failure(2, "rtx-3080 can't both inherit and have a picture")
+    expect run_command("--inherit rtx-3080 --branch windows water")
+      == failure(2, "--inherit can't be used with --branch (see --help)")
   })
 }

@@ -1,8 +1,8 @@
 // Letting platforms inherit again, with `--inherit`.
 import tasks
-import server/scenarios { CommandResult, Peers, run_command, write_file }
+import server/scenarios { CommandResult, Peers, run_command }
 import ../fake_store { Contents, FakeStore, Fault, gray_file }
-import ../main { with_store, without_store }
+import ../main { with_store }
 import ./setup { command, failure, kinds_of_damage, override_levels, short, usual_scene }
 
 with scenarios
@@ -44,19 +44,6 @@ test "an unknown heir is refused" {
     expect run_command("{option}{release_approval()} --inherit nope")
       == failure(2, "the store has no platform named nope")
     expect Peers.contents.revision == 0
-  })
-}
-
-test "an heir needs no picture, can't have one and can't be in a branch, even if no store is set" {
-  without_store(() => {
-    for name in ["mac", "rtx-3080"] { write_file("{name}.ppm", "P3\n1 1\n255\n10 20 255\n") }
-    no_store = failure(2, "REFERENCE_STORE_URL isn't set")
-    expect run_command("--inherit rtx-3080 water") == no_store
-    expect run_command("--inherit m1 --inherit m2 --dry-run water mac.ppm") == no_store
-    expect run_command("--inherit rtx-3080 water rtx-3080.ppm")
-      == failure(2, "rtx-3080 can't both inherit and have a picture")
-    expect run_command("--inherit rtx-3080 --branch windows water")
-      == failure(2, "--inherit can't be used with --branch (see --help)")
   })
 }
 
