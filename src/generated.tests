@@ -1,4 +1,4 @@
-// Generated trees and pictures for main's tests, and a plain version of the tolerance. Like the
+// Generated trees and pictures for end_to_end/, and a plain version of the tolerance. Like the
 // fake store, this shares no code with the program.
 import ./fake_store { Edit, Fault }
 

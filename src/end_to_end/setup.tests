@@ -1,5 +1,5 @@
-// What the tests in this folder share. Each file runs the real main against the fake store, which
-// checks the rules at every write, and needs no helpers but its own and these.
+// The helpers that the tests in this folder share. Those tests run the real main against the fake
+// store, which checks the rules at every write.
 import server/scenarios { CommandResult, Peers, write_file }
 import ../fake_store { Contents, FakeStore, gray_file, gray_id }
 
