@@ -1,17 +1,9 @@
-#!/usr/bin/env python3
+#!/usr/bin/env -S python3 -B
 # Times the built program on branches of 2,000 platforms and 200 images, against the demo store.
-import hashlib
-import os
 import pathlib
 import random
-import subprocess
-import sys
-import threading
-import time
 
-sys.dont_write_bytecode = True
-sys.path.insert(0, str(pathlib.Path(__file__).resolve().parent.parent / "demo"))
-from store import Store
+from harness import gray, gray_images, run, start_store
 
 PLATFORMS, IMAGES = 2000, 200
 SECONDS = 10  # The goal is a few, and this leaves room for a busy machine.
@@ -21,43 +13,29 @@ SHAPES = {
     "deep": lambda number: (number - 1) // 2 * 2,
 }
 
-store = Store(int(os.environ["PORT"]), {})
-threading.Thread(target=store.serve_forever, daemon=True).start()
+store = start_store({})
 rng = random.Random(1)
-
-
-def picture(level):
-    return b"P6\n2 2\n255\n" + bytes([level] * 12)
-
-
-def run(*arguments):
-    began = time.monotonic()
-    settings = os.environ | {"REFERENCE_STORE_URL": os.environ["URL"]}
-    command = [os.environ["PROGRAM"], "--branch", "p0", *arguments]
-    subprocess.run(command, env=settings, stdout=subprocess.DEVNULL, timeout=120, check=True)
-    return time.monotonic() - began
-
 
 for shape, parent_of in SHAPES.items():
     store.platforms = {"p0": None} | {f"p{n}": f"p{parent_of(n)}" for n in range(1, PLATFORMS)}
     cards = sorted(set(store.platforms) - set(store.platforms.values()))
     scene = store.scenes[shape]
-    scene.images = {hashlib.sha256(picture(n)).hexdigest(): picture(n) for n in range(IMAGES)}
+    scene.images = gray_images(IMAGES)
     ids = list(scene.images)
     for number, card in enumerate(cards):
         scene.overrides[card] = ids[number % IMAGES]
-        pathlib.Path(f"{card}.ppm").write_bytes(picture(rng.randrange(IMAGES)))
+        pathlib.Path(f"{card}.ppm").write_bytes(gray(rng.randrange(IMAGES)))
 
     files = [f"{card}.ppm" for card in cards]
     for tolerance, given in [(0, []), (0, files), (40, files), (255, files)]:
-        seconds = run("--dry-run", "--tolerance", str(tolerance), shape, *given)
+        seconds = run("--dry-run", "--branch=p0", f"--tolerance={tolerance}", shape, *given)
         print(f"{shape}, {len(given)} pictures, tolerance {tolerance}: {seconds:.1f} s")
         assert seconds < SECONDS
 
 # Every image suits every card, so one override is enough.
-run("--tolerance", "255", shape, *files)
+run("--branch=p0", "--tolerance=255", shape, *files)
 assert len(scene.overrides) == 1 and len(scene.images) == 1
 
 revision = scene.revision
-run("--tolerance", "255", shape, *files)
+run("--branch=p0", "--tolerance=255", shape, *files)
 assert scene.revision == revision
