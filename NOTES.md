@@ -29,7 +29,7 @@ The approval is the platforms that I give pictures for, the heirs (those that `-
 
 ### When the store fails
 - A write wasn't made if each time that it was sent, it was refused with a 4xx other than 408, or couldn't reach the store. Any other that isn't confirmed is in doubt: it may have been lost, or made and then undone. If the revision has risen enough for an undo, beyond the changes that can be seen, the run exits 1. A change to the tree counts as just one of those changes. A colleague's repair isn't counted at all, and nor is a change to the override of a platform that has left the tree.
-- A run gives up after ten tries, which takes about a minute if the store answers promptly. Each plan is a try, and so is each failure to read the scene again. A dry run starts again if the scene changes while it's measuring. Any run stops if its first read fails.
+- A run gives up after ten tries, which takes about a minute if the store answers promptly. Each plan is a try, and so is each failure to read the scene again, except in a dry run. That starts again if the scene changes while it's measuring. Any run stops if its first read fails.
 - A run that stops isn't rolled back. If the store stopped it, it gives the last revision that it checked. Running again with that stops if anything has changed since, even by a write of its own whose reply was lost.
 
 ### Damaged images
