@@ -189,6 +189,11 @@ pub fn Approval.difference(self, platform: Str, reference: Reference) -> Differe
 pub fn Approval.followers_in(self, tree: Tree) -> Followers {
   claim if succeeds { (result is :branch(_)) == (@branch_name is not none) }
   claim if succeeds { @admits(tree, result) }
+  claim if succeeds {
+    every platform: Platform {
+      if result.has(platform) { @includes(tree, platform) }
+    }
+  }
 
   if @branch_name is some(top) { :branch(@branch_in(tree, top)) } else { :heirs(@heirs_in(tree)) }
 }

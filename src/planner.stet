@@ -3,7 +3,7 @@ import ./approval { Approval }
 import ./journal { Journal }
 import ./members { Followers, Members }
 import ./picture { ImageId }
-import ./plan as plans { Plan }
+import ./plan as plans { Plan, is_sound, is_tidy }
 import ./scene { Scene }
 import ./store { Store }
 import ./tree { Reference, Tree, resolve }
@@ -33,6 +33,38 @@ pub fn Planner.plan(
   followers: Followers,
 ) -> Plan {
   proved require approval.admits(scene.tree, followers)
+  claim before plans.make(planned_for, _, _) { identical(planned_for, scene) }
+  claim is_earned(approval.verified, old approval.verified)
+  claim if succeeds {
+    is_sound(result, scene) and identical(result.members.followers, followers)
+  }
+
+  claim if succeeds { approval.is_met(scene.tree, result.overrides) }
+  claim if succeeds {
+    result.references.size == scene.tree.size() and every platform, reference in result.references {
+      resolve(scene.tree, result.overrides, platform) == reference
+    }
+  }
+
+  // Only the followers and the platforms with pictures move.
+  claim if succeeds {
+    every platform, node in scene.tree.nodes {
+      followers.has(platform)
+        or approval.has_picture(node.name)
+        or resolve(scene.tree, result.overrides, platform)
+          == resolve(scene.tree, scene.overrides, platform)
+    }
+  }
+
+  // Each heir loses its override, and a branch keeps the fewest that it can.
+  claim if succeeds and followers is :heirs(heirs) {
+    every heir in heirs { result.overrides.get(heir) == :inherit }
+  }
+
+  claim if succeeds and followers is :branch(_) {
+    last Approval.matches_in returned pictured
+      and is_tidy(scene, result.overrides, Members { pictured, followers })
+  }
 
   // Each platform with a picture is to end with an image that's known to be good, or is uploaded.
   claim if succeeds {
